@@ -1,0 +1,104 @@
+// Points and straight lines, in whole millimeters. Nothing is rounded when two lines are compared,
+// so there is no crack for a toad to slip through.
+import json { Json }
+
+// A hundred kilometers is far beyond any field, and small enough that no product overflows.
+pub type Coordinate = Int where -100_000_000 <= it <= 100_000_000
+
+// A place, or the way from one place to another. x grows to the east, and y to the south.
+pub data Point { x: Coordinate, y: Coordinate }
+pub Point is Json
+
+pub fn Point.new(x: Coordinate, y: Coordinate) -> Point { Point { x, y } }
+pub fn Point.plus(self, other: Point) -> Point { Point(@x + other.x, @y + other.y) }
+pub fn Point.minus(self, other: Point) -> Point { Point(@x - other.x, @y - other.y) }
+pub fn Point.opposite(self) -> Point { Point(-@x, -@y) }
+pub fn Point.dot(self, other: Point) -> Int { @x * other.x + @y * other.y }
+pub fn Point.length(self) -> Int { @dot(self).isqrt() }
+pub fn Point.distance_to(self, other: Point) -> Int { other.minus(self).length() }
+
+// The same direction at about this length. Zero has no direction, and stays zero.
+pub fn Point.with_length(self, length: Int) -> Point {
+  current = @length()
+  if current == 0 { self } else { Point(@x * length / current, @y * length / current) }
+}
+
+// The place that is `distance` nearer to the target, or the target itself if that is closer.
+pub fn Point.toward(self, target: Point, distance: Int) -> Point {
+  if @distance_to(target) <= distance { return target }
+  @plus(target.minus(self).with_length(distance))
+}
+
+// A straight line that includes both of its ends.
+pub data Segment { from: Point, to: Point }
+pub Segment is Json
+
+pub fn Segment.new(from: Point, to: Point) -> Segment { Segment { from, to } }
+pub fn Segment.direction(self) -> Point { @to.minus(@from) }
+pub fn Segment.length(self) -> Int { @direction().length() }
+pub fn Segment.reversed(self) -> Segment { Segment(@to, @from) }
+
+pub fn Segment.distance_to(self, point: Point) -> Int {
+  along = point.minus(@from).dot(@direction()) / max(@length(), 1)
+  @from.toward(@to, max(along, 0)).distance_to(point)
+}
+
+// This is positive to the right of the line, negative to its left, and zero on it.
+pub fn Segment.side_of(self, point: Point) -> Int {
+  (@to.x - @from.x) * (point.y - @from.y) - (@to.y - @from.y) * (point.x - @from.x)
+}
+
+// Whether the two have no point in common. Touching at an end isn't clear.
+pub fn Segment.is_clear_of(self, other: Segment) -> Bool {
+  are_apart(@from.x, @to.x, other.from.x, other.to.x)
+    or are_apart(@from.y, @to.y, other.from.y, other.to.y)
+    or @is_beside(other)
+    or other.is_beside(self)
+}
+
+// Whether the numbers from a to b and those from c to d have none in common.
+fn are_apart(a: Int, b: Int, c: Int, d: Int) -> Bool {
+  max(a, b) < min(c, d) or max(c, d) < min(a, b)
+}
+
+fn Segment.is_beside(self, line: Segment) -> Bool {
+  (first, second) = (line.side_of(@from), line.side_of(@to))
+  (first > 0 and second > 0) or (first < 0 and second < 0)
+}
+
+// Whether the point that is s/n of the way along a is also t/n of the way along b.
+pub spec fn meet_at(a: Segment, b: Segment, s: Int, t: Int, n: Int) -> Bool {
+  n > 0
+    and 0 <= s <= n
+    and 0 <= t <= n
+    and (n - s) * a.from.x + s * a.to.x == (n - t) * b.from.x + t * b.to.x
+    and (n - s) * a.from.y + s * a.to.y == (n - t) * b.from.y + t * b.to.y
+}
+
+// This ties `is_clear_of` to what crossing means, so that a slip in it can't hide behind the claims
+// that use it.
+pub proof fn segments_that_meet_are_never_clear(a: Segment, b: Segment, s: Int, t: Int, n: Int) {
+  require meet_at(a, b, s, t, n)
+  claim not a.is_clear_of(b)
+
+  ranges_overlap(a.from.x, a.to.x, b.from.x, b.to.x, s, t, n)
+  ranges_overlap(a.from.y, a.to.y, b.from.y, b.to.y, s, t, n)
+  is_not_beside(a, b, s, t, n)
+  is_not_beside(b, a, t, s, n)
+}
+
+proof fn ranges_overlap(a: Int, b: Int, c: Int, d: Int, s: Int, t: Int, n: Int) {
+  require n > 0 and 0 <= s <= n and 0 <= t <= n
+  require (n - s) * a + s * b == (n - t) * c + t * d
+  claim not are_apart(a, b, c, d)
+
+  prove n * min(a, b) <= (n - s) * a + s * b <= n * max(a, b)
+  prove n * min(c, d) <= (n - t) * c + t * d <= n * max(c, d)
+}
+
+proof fn is_not_beside(a: Segment, b: Segment, s: Int, t: Int, n: Int) {
+  require meet_at(a, b, s, t, n)
+  claim not a.is_beside(b)
+
+  prove (n - s) * b.side_of(a.from) + s * b.side_of(a.to) == 0
+}
