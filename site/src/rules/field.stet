@@ -1,0 +1,45 @@
+// The ground that every level shares: a field, with a lane running across it from west to east.
+import ./geometry { Point, Segment }
+
+pub const meter = 1000
+pub const width = 48 * meter
+pub const height = 32 * meter
+
+// The lane includes a strip of verge on each side of its tarmac.
+pub const lane_north = 13_500
+pub const lane_south = 18_500
+pub const lane_middle = (lane_north + lane_south) / 2
+pub const verge = 700
+
+// How far a tunnel's mouth reaches to each side of its middle.
+pub const half_mouth = 1 * meter
+
+pub type Bank = north | south
+
+pub fn Bank.other(self) -> Bank {
+  if self == :north { :south } else { :north }
+}
+
+// The y of the bank's edge, or of a line that is `inset` from there into the lane.
+pub fn Bank.edge(self, inset: Int = 0) -> Int {
+  if self == :north { lane_north + inset } else { lane_south - inset }
+}
+
+pub fn nearest_bank(point: Point) -> Bank {
+  if point.y < lane_middle { :north } else { :south }
+}
+
+pub fn is_in_lane(point: Point) -> Bool { lane_north < point.y < lane_south }
+
+pub fn is_on_tarmac(point: Point) -> Bool { lane_north + verge < point.y < lane_south - verge }
+
+pub fn is_in_field(point: Point) -> Bool { 0 <= point.x <= width and 0 <= point.y <= height }
+
+// These two take meters, which are easier to read in levels and tests.
+pub fn place(x: F64, y: F64) -> Point { Point(millimeters(x), millimeters(y)) }
+
+pub fn line(x1: F64, y1: F64, x2: F64, y2: F64) -> Segment { Segment(place(x1, y1), place(x2, y2)) }
+
+fn millimeters(meters: F64) -> Int {
+  (meters * F64(meter)).round().to_int() else panic("that isn't a distance")
+}

@@ -1,0 +1,19 @@
+import ./field { line }
+
+const south = Point(0, 1000)
+
+test "a toad turns whichever way is closer to its heading" {
+  expect meet(line(0, 0, 5, 5), south).fence == line(0, 0, 5, 5)
+  expect meet(line(0, 5, 5, 0), south).fence == line(5, 0, 0, 5)
+  expect meet(line(0, 0, 5, 5), south.opposite()).fence == line(5, 5, 0, 0)
+}
+
+test "a toad that is exactly square on goes east, or else south" {
+  expect meet(line(9, 3, 1, 3), south).fence == line(1, 3, 9, 3)
+  expect meet(line(3, 9, 3, 1), Point(1000, 0)).fence == line(3, 1, 3, 9)
+}
+
+test "59° is shallow and 61° is steep" {
+  expect meet(line(0, 0, 8.572, 5.150), south).is_shallow
+  expect not meet(line(0, 0, 8.746, 4.848), south).is_shallow
+}

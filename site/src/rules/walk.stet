@@ -1,0 +1,69 @@
+// One toad's whole trip, from where it starts to how it's counted.
+import ./field
+import ./geometry { Point, Segment }
+import ./toad { Toad }
+
+// A toad that is still walking after this many ticks is caught by the dawn, and turns back.
+pub const night_ticks = 900
+
+pub type Outcome = tunneled | carried | turned_back
+
+// The trail has the toad's place at each tick.
+pub data Walk { trail: List<Point>, outcome: Outcome } where trail.size > 0
+
+pub fn Walk.end(self) -> Point { @trail[@trail.size - 1] }
+
+pub spec fn keeps_clear(trail: [Point], fences: [Segment]) -> Bool {
+  every i in 1..trail.size {
+    trail[i - 1] == trail[i]
+      or every fence in fences { Segment(trail[i - 1], trail[i]).is_clear_of(fence) }
+  }
+}
+
+type Stage = approaching | in_tunnel(exit: Point) | across | finished(Outcome)
+
+// A tunnel is given by the x of its middle.
+pub fn walk(route: Segment, fences: [Segment], tunnels: [Int]) -> Walk {
+  claim result.trail[0] == route.from
+  claim keeps_clear(result.trail, fences)
+
+  // Nobody is called safe who didn't get there, or who had no tunnel to take.
+  claim if result.outcome == :tunneled { result.end() == route.to and not tunnels.is_empty() }
+  claim if result.outcome == :carried { field.is_in_lane(result.end()) }
+
+  var toad = Toad(route.from), stage = Stage.approaching
+  var trail: List<Point> = [route.from]
+  for _ in 0..night_ticks {
+    invariant trail.size > 0 and trail[0] == route.from and trail[trail.size - 1] == toad.at
+    invariant keeps_clear(trail, fences)
+    invariant stage is not :finished(_) and (stage == :approaching or not tunnels.is_empty())
+
+    toad.advance(if stage is :in_tunnel(exit) { exit } else { route.to }, fences)
+    trail.push(toad.at)
+    stage = stage.next(toad.at, route, tunnels)
+    if stage is :finished(outcome) { return Walk { trail, outcome } }
+    if toad.has_given_up() { break }
+  }
+
+  Walk { trail, outcome: :turned_back }
+}
+
+fn Stage.next(self, at: Point, route: Segment, tunnels: [Int]) -> Stage {
+  match self {
+    :approaching if field.is_in_lane(at) => reach_lane(at, tunnels)
+    :in_tunnel(exit) if at == exit => :across
+    :across if at == route.to => :finished(:tunneled)
+    // A fence has led the toad back to the road, and it won't cross twice.
+    :across if field.is_on_tarmac(at) => :finished(:turned_back)
+    else => self
+  }
+}
+
+fn reach_lane(at: Point, tunnels: [Int]) -> Stage {
+  tunnel =
+    tunnels.first_where(x => (x - at.x).abs() <= field.half_mouth) else return :finished(:carried)
+
+  // The exit is further than a toad's nose from any fence, so none is met underground.
+  far_bank = field.nearest_bank(at).other()
+  :in_tunnel(Point(tunnel + (at.x - tunnel) / 3, far_bank.edge(inset: 500)))
+}

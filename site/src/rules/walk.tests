@@ -1,0 +1,79 @@
+import ./field { line, place }
+
+const due_south = line(20, 1, 20, 30)
+
+test "with nothing built, a toad walks straight to the lane and is carried" {
+  found = walk(due_south, [], [])
+  expect found.outcome == :carried and found.end() == place(20, 13.6)
+  expect found.trail.all(point => point.x == 20_000)
+}
+
+test "a tunnel takes only the toads that reach its mouth" {
+  expect walk(due_south, [], [21_000]).outcome == :tunneled
+  expect walk(due_south, [], [21_001]).outcome == :carried
+  expect walk(due_south, [], [5000, 19_000]).outcome == :tunneled
+}
+
+test "a fence at a shallow angle leads a toad to a tunnel, but only from its own side" {
+  fences = [line(18, 6.5, 25, 13.5)]
+  expect walk(due_south, fences, [26_000]).outcome == :tunneled
+  expect walk(due_south.reversed(), fences, [26_000]).outcome == :carried
+}
+
+test "a toad gives up after twelve meters of a shallow fence" {
+  found = walk(due_south, [line(19, 1, 31.5, 13.5)], [32_500])
+  expect found.outcome == :turned_back
+  expect 11_400 < found.end().distance_to(place(20, 1.6)) <= 12_000
+}
+
+test "a rest between two fences lets a toad follow more than twelve meters" {
+  fences = [line(19.5, 1.5, 27, 6), line(26, 8.5, 32, 13.5)]
+  expect walk(line(20, 1, 34, 31), fences, [33_000]).outcome == :tunneled
+}
+
+test "a toad gives up within about a meter at a steep fence" {
+  found = walk(due_south, [line(10, 10, 30, 10)], [])
+  expect found.outcome == :turned_back and found.end().x == 21_000
+}
+
+test "a toad gets round a steep fence whose end is near" {
+  expect walk(due_south, [line(10, 10, 20.5, 10)], []).outcome == :carried
+}
+
+test "a toad is stuck in a funnel that has no opening" {
+  fences = [line(17, 5, 22, 10), line(27, 5, 22, 10)]
+  expect walk(due_south, fences, [22_000]).outcome == :turned_back
+}
+
+test "a toad that is stopped beyond the tunnel has turned back" {
+  found = walk(due_south, [line(10, 18.5, 30, 18.5)], [20_000])
+  expect found.outcome == :turned_back and found.end().y > 17_800
+}
+
+test "a toad that starts on a fence stays there" {
+  found = walk(due_south, [line(15, 1, 25, 1)], [20_000])
+  expect found.outcome == :turned_back and found.end() == due_south.from
+}
+
+type Column = Int where 12 <= it <= 28
+type Row = Int where 2 <= it <= 13
+
+// This solves for the crossing in floats, so it shares nothing with `is_clear_of`.
+fn crosses(a: Segment, b: Segment) -> Bool {
+  (u, v, gap) = (a.direction(), b.direction(), b.from.minus(a.from))
+  determinant = F64(u.x * v.y - u.y * v.x)
+  0.0 <= F64(gap.x * v.y - gap.y * v.x) / determinant <= 1.0
+    and 0.0 <= F64(gap.x * u.y - gap.y * u.x) / determinant <= 1.0
+}
+
+test "in any tangle, a toad takes short steps and crosses nothing" (
+  ends: List<(Column, Row, Column, Row)>,
+) {
+  fences = ends[..min(ends.size, 8)].map(((a, b, c, d)) => line(F64(a), F64(b), F64(c), F64(d)))
+  trail = walk(due_south, fences, [20_000]).trail
+  for i in 1..trail.size {
+    step = Segment(trail[i - 1], trail[i])
+    expect step.length() <= 203
+    expect not fences.any(fence => crosses(step, fence))
+  }
+}
