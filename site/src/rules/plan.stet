@@ -1,0 +1,68 @@
+// What the player has built. An editor may propose any Layout, but only a lawful one becomes a
+// Plan.
+import json { Json }
+import ./field { half_mouth, lane_north, lane_south }
+import ./geometry { Coordinate, Segment }
+import ./level { Level }
+
+pub const max_tunnels = 2
+pub const shortest_fence = 500
+
+// A tunnel is given by the x of its middle.
+pub data Layout { fences: List<Segment> = [], tunnels: List<Coordinate> = [] }
+pub Layout is Json
+
+pub fn Layout.fencing(self) -> Int { @fences.sum(fence => fence.length()) }
+
+pub table Refusal  | reason: Str {
+  outside_field    | "That's outside the field."
+  fence_in_lane    | "A fence can't stand in the lane."
+  fence_too_short  | "A fence has to be at least half a meter long."
+  roll_used_up     | "The roll has run out. Shorten or remove a fence."
+  too_many_tunnels | "You have only two tunnels. Drag one to move it."
+  tunnels_overlap  | "That's too close to the other tunnel."
+  tunnel_on_pipe   | "You can't dig there, because of the water main."
+}
+
+pub type Plan { pub readonly level: Level, pub readonly layout: Layout }
+  claim @layout.fencing() <= @level.roll
+  claim @layout.tunnels.size <= 2
+  claim every fence in @layout.fences {
+    max(fence.from.y, fence.to.y) <= lane_north or min(fence.from.y, fence.to.y) >= lane_south
+  }
+  claim every x in @layout.tunnels {
+    every pipe in @level.pipes { x + half_mouth <= pipe.west or pipe.east <= x - half_mouth }
+  }
+
+pub fn Plan.empty(level: Level) -> Plan { Plan { level, layout: Layout {} } }
+
+pub fn Plan.of(level: Level, layout: Layout) -> Plan fails Refusal {
+  claim if succeeds { result.layout == layout and result.level == level }
+
+  (fences, tunnels) = (layout.fences, layout.tunnels)
+  if not is_in_field(layout) { fail Refusal.outside_field }
+  if not fences.all(is_on_one_bank) { fail Refusal.fence_in_lane }
+  if fences.any(fence => fence.length() < shortest_fence) { fail Refusal.fence_too_short }
+  if layout.fencing() > level.roll { fail Refusal.roll_used_up }
+  if tunnels.size > max_tunnels { fail Refusal.too_many_tunnels }
+  if tunnels is [a, b] and (a - b).abs() < 2 * half_mouth { fail Refusal.tunnels_overlap }
+  if tunnels.any(x => level.pipes.any(pipe => pipe.is_under(x))) { fail Refusal.tunnel_on_pipe }
+  Plan { level, layout }
+}
+
+pub fn Plan.fencing_left(self) -> Int {
+  claim result >= 0
+
+  @level.roll - @layout.fencing()
+}
+
+fn is_in_field(layout: Layout) -> Bool {
+  layout.fences.all(fence => field.is_in_field(fence.from) and field.is_in_field(fence.to))
+    and layout.tunnels.all(x => half_mouth <= x <= field.width - half_mouth)
+}
+
+fn is_on_one_bank(fence: Segment) -> Bool {
+  not field.is_in_lane(fence.from)
+    and not field.is_in_lane(fence.to)
+    and field.nearest_bank(fence.from) == field.nearest_bank(fence.to)
+}

@@ -1,0 +1,35 @@
+import ./field { line }
+import ./level { Pipe }
+
+const site = Level { roll: 10_000, colonies: [], pipes: [Pipe { west: 20_000, east: 24_000 }] }
+
+fn refusal(fences: List<Segment> = [], tunnels: List<Coordinate> = []) -> Refusal? {
+  _ = Plan.of(site, Layout { fences, tunnels }) catch reason { return reason }
+  none
+}
+
+test "the whole roll can be used, and no more" {
+  expect refusal(fences: [line(0, 0, 3, 4), line(0, 20, 5, 20)]) is none
+  expect refusal(fences: [line(0, 0, 3, 4), line(0, 20, 5.001, 20)]) == :roll_used_up
+  expect Plan.of(site, Layout { fences: [line(0, 0, 3.6, 4.8)] }).fencing_left() == 4000
+}
+
+test "a fence may reach the lane, but not enter or span it" {
+  expect refusal(fences: [line(5, 10, 5, 13.5), line(5, 18.5, 5, 20)]) is none
+  expect refusal(fences: [line(5, 10, 5, 13.6)]) == :fence_in_lane
+  expect refusal(fences: [line(5, 13, 5, 19)]) == :fence_in_lane
+}
+
+test "a fence has to be in the field, and long enough to see" {
+  expect refusal(fences: [line(47, 1, 49, 1)]) == :outside_field
+  expect refusal(fences: [line(5, 1, 5.499, 1)]) == :fence_too_short
+}
+
+test "there are two tunnels, which keep clear of each other, the pipes and the edges" {
+  expect refusal(tunnels: [1000, 3000]) is none
+  expect refusal(tunnels: [19_000, 25_000]) is none
+  expect refusal(tunnels: [1000, 4000, 8000]) == :too_many_tunnels
+  expect refusal(tunnels: [2999, 1000]) == :tunnels_overlap
+  expect refusal(tunnels: [19_001]) == :tunnel_on_pipe
+  expect refusal(tunnels: [47_001]) == :outside_field
+}
