@@ -2,14 +2,14 @@
 // Plan.
 import json { Json }
 import ./field { half_mouth, lane_north, lane_south }
-import ./geometry { Coordinate, Segment }
+import ./geometry { Segment }
 import ./level { Level }
 
 pub const max_tunnels = 2
 pub const shortest_fence = 500
 
 // A tunnel is given by the x of its middle.
-pub data Layout { fences: List<Segment> = [], tunnels: List<Coordinate> = [] }
+pub data Layout { fences: List<Segment> = [], tunnels: List<Int> = [] }
 pub Layout is Json
 
 pub fn Layout.fencing(self) -> Int { @fences.sum(fence => fence.length()) }
@@ -54,6 +54,13 @@ pub fn Plan.fencing_left(self) -> Int {
   claim result >= 0
 
   @level.roll - @layout.fencing()
+}
+
+// Everything that can stop a toad.
+pub fn Plan.barriers(self) -> List<Segment> {
+  claim every fence in @layout.fences { result.has(fence) }
+
+  @layout.fences + @level.walls
 }
 
 fn is_in_field(layout: Layout) -> Bool {

@@ -3,7 +3,7 @@ import ./level { Pipe }
 
 const site = Level { roll: 10_000, colonies: [], pipes: [Pipe { west: 20_000, east: 24_000 }] }
 
-fn refusal(fences: List<Segment> = [], tunnels: List<Coordinate> = []) -> Refusal? {
+fn refusal(fences: List<Segment> = [], tunnels: List<Int> = []) -> Refusal? {
   _ = Plan.of(site, Layout { fences, tunnels }) catch reason { return reason }
   none
 }

@@ -11,7 +11,8 @@ pub type Outcome = tunneled | carried | turned_back
 // The trail has the toad's place at each tick.
 pub data Walk { trail: List<Point>, outcome: Outcome } where trail.size > 0
 
-pub fn Walk.end(self) -> Point { @trail[@trail.size - 1] }
+pub fn Walk.last_tick(self) -> Int { @trail.size - 1 }
+pub fn Walk.end(self) -> Point { @trail[@last_tick()] }
 
 pub spec fn keeps_clear(trail: [Point], fences: [Segment]) -> Bool {
   every i in 1..trail.size {

@@ -1,0 +1,53 @@
+// A year's two trips over one plan, and the stars that they earn.
+import ./plan { Plan }
+import ./trip { Trip }
+import ./walk { keeps_clear }
+
+pub table Leg | title: Str {
+  outward     | "To the pond"
+  homeward    | "Back home"
+}
+
+pub data Migration { outward: Trip, homeward: Trip }
+
+pub fn migrate(plan: Plan) -> Migration {
+  spec toads = plan.level.routes()
+  spec barriers = plan.barriers()
+
+  // Both trips are walked over the same fences and tunnels, by the same toads.
+  claim result.outward == Trip(toads, barriers, plan.layout.tunnels)
+  claim result.homeward == Trip(toads.map(route => route.reversed()), barriers, plan.layout.tunnels)
+  claim result.outward.walks.size == toads.size and result.homeward.walks.size == toads.size
+  claim every leg: Leg {
+    every walk in result.trip(leg).walks { keeps_clear(walk.trail, barriers) }
+  }
+
+  routes = plan.level.routes()
+  (fences, tunnels) = (plan.barriers(), plan.layout.tunnels)
+  Migration {
+    outward: Trip(routes, fences, tunnels),
+    homeward: Trip(routes.map(route => route.reversed()), fences, tunnels),
+  }
+}
+
+pub fn Migration.trip(self, leg: Leg) -> read Trip {
+  if leg == :outward { @outward } else { @homeward }
+}
+
+pub type Stars = Int where 0 <= it <= 3
+
+// A plan is only as good as its worse trip.
+pub fn Migration.stars(self) -> Stars {
+  claim (result == 3) == every leg: Leg { @trip(leg).walks.all(walk => walk.outcome == :tunneled) }
+
+  min(
+    stars_for(@outward.tally().tunneled, @outward.walks.size),
+    stars_for(@homeward.tally().tunneled, @homeward.walks.size),
+  )
+}
+
+fn stars_for(tunneled: Size, toads: Size) -> Stars {
+  if tunneled == toads { return 3 }
+  if 4 * tunneled >= 3 * toads { return 2 }
+  if 2 * tunneled >= toads { 1 } else { 0 }
+}

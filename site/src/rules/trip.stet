@@ -1,0 +1,45 @@
+// All the toads' walks in one direction, and how they are counted.
+import ./geometry { Segment }
+import ./walk { Outcome, Walk, keeps_clear }
+
+pub data Tally { tunneled: Size = 0, carried: Size = 0, turned_back: Size = 0 }
+
+pub data Trip { walks: List<Walk> }
+
+pub fn Trip.new(routes: [Segment], fences: [Segment], tunnels: [Int]) -> Trip {
+  claim result.walks.size == routes.size
+  claim every i, route in routes { result.walks[i].trail[0] == route.from }
+  claim every found in result.walks { keeps_clear(found.trail, fences) }
+
+  Trip { walks: routes.map(route => walk.walk(route, fences, tunnels)) }
+}
+
+pub fn Trip.last_tick(self) -> Int {
+  claim every found in @walks { found.last_tick() <= result }
+
+  @walks.map(found => found.last_tick()).max() else 0
+}
+
+// Counts the toads whose walks are over by this tick.
+pub fn Trip.tally_at(self, tick: Int) -> Tally {
+  claim result.tunneled + result.carried + result.turned_back
+    == @walks.count(found => found.last_tick() <= tick)
+
+  Tally {
+    tunneled: @count_of(:tunneled, tick),
+    carried: @count_of(:carried, tick),
+    turned_back: @count_of(:turned_back, tick),
+  }
+}
+
+pub fn Trip.tally(self) -> Tally {
+  claim result.tunneled + result.carried + result.turned_back == @walks.size
+  claim result.tunneled == @walks.count(found => found.outcome == :tunneled)
+  claim result.carried == @walks.count(found => found.outcome == :carried)
+
+  @tally_at(@last_tick())
+}
+
+fn Trip.count_of(self, outcome: Outcome, tick: Int) -> Size {
+  @walks.count(found => found.outcome == outcome and found.last_tick() <= tick)
+}
