@@ -90,7 +90,7 @@ pub const all: List<Lane> = [
       tunnels: [15_500, 31_500],
       fences: [
         line(23.5, 24, 30.5, 18.5), line(24.5, 6.5, 30.5, 13.5), line(24, 6.5, 16.5, 13.5),
-        line(23.5, 25.5, 16.5, 18.5), line(14, 19, 14.5, 18.5),
+        line(23.5, 25.5, 16.5, 18.5), line(13.5, 19.5, 14.5, 18.5),
       ],
     },
   },
@@ -105,7 +105,7 @@ pub const all: List<Lane> = [
     answer: Layout {
       tunnels: [18_000, 31_000],
       fences: [
-        line(29.5, 24, 30, 18.5), line(19.5, 22.5, 19, 18.5), line(29.5, 13, 19, 13.5),
+        line(29.5, 24, 30, 18.5), line(19.5, 22.5, 19, 18.5), line(30, 13.5, 19, 13.5),
         line(13.5, 18.5, 17, 18.5), line(15.5, 13.5, 17, 13.5),
       ],
     },

@@ -1,0 +1,146 @@
+// What a press, a drag and a release do to a plan. There are no modes: it depends on what's
+// pressed.
+import ./field { Bank }
+import ./geometry { Point, Segment }
+import ./plan { Layout, Plan, Refusal, shortest_fence }
+import ./snapping { mouth_corners, post_at, tunnel_at }
+
+pub type Piece = fence(index: Int) | tunnel(index: Int)
+
+// `reach` is how far off the pointer may be, which is more for a finger on a small screen.
+pub fn piece_at(layout: Layout, point: Point, reach: Int) -> Piece? {
+  if field.is_in_lane(point) {
+    distances = layout.tunnels.map(x => (x - point.x).abs())
+    if nearest(distances, max(reach, field.half_mouth)) is some(index) { return :tunnel(index) }
+  }
+
+  if field.is_on_tarmac(point) { return none }
+  :fence(try nearest(layout.fences.map(fence => fence.distance_to(point)), reach))
+}
+
+fn nearest(distances: [Int], reach: Int) -> Int? {
+  least = try distances.min()
+  if least <= reach { try distances.find(least) } else { none }
+}
+
+pub fn without(take layout: Layout, piece: Piece) -> Layout {
+  match piece {
+    :fence(index) => _ = layout.fences.remove(index)
+    :tunnel(index) => _ = layout.tunnels.remove(index)
+  }
+
+  layout
+}
+
+// `anchor` is the end of the fence that stays where it is.
+pub type Grip = new_fence | post(index: Int, anchor: Point) | new_tunnel | tunnel(index: Int)
+
+pub fn grip_at(layout: Layout, point: Point, reach: Int) -> Grip {
+  if field.is_on_tarmac(point) {
+    return if piece_at(layout, point, reach) is some(:tunnel(index)) {
+      :tunnel(index)
+    } else {
+      :new_tunnel
+    }
+  }
+
+  // Each fence is listed twice, so that either of its ends can be the one that's taken.
+  ends = layout.fences.flat_map(fence => [fence, fence.reversed()])
+  found = nearest(ends.map(end => end.to.distance_to(point)), reach) else return :new_fence
+  distance = ends[found].to.distance_to(point)
+  corners = mouth_corners(layout.tunnels, field.nearest_bank(point))
+  if corners.any(
+    corner => corner.distance_to(point) <= distance and not ends.any(end => end.to == corner)
+  ) {
+    return :new_fence
+  }
+
+  :post(found / 2, ends[found].from)
+}
+
+pub type Gesture {
+  before: Plan,
+  grip: Grip,
+  start: Point,
+  reach: Int,
+  has_moved: Bool = false,
+  // The plan as it would be if the pointer were let go now.
+  pub readonly draft: Plan,
+  pub readonly refusal: Refusal? = none,
+}
+
+pub fn Gesture.new(plan: Plan, start: Point, reach: Int) -> Gesture {
+  grip = grip_at(plan.layout, start, reach)
+  var gesture = Gesture { before: plan, draft: plan, grip, start, reach }
+  if grip == :new_tunnel { gesture.redraft(start) }
+  gesture
+}
+
+pub fn Gesture.move_to(edit self, point: Point) {
+  // A hand that shakes a little is still making a click.
+  if 2 * point.distance_to(@start) >= @reach { @has_moved = true }
+  if @has_moved { @redraft(point) }
+}
+
+// The piece that was clicked, if the pointer hasn't been dragged.
+pub fn Gesture.clicked(self) -> Piece? {
+  if @has_moved { none } else { piece_at(@before.layout, @start, @reach) }
+}
+
+// The fence that is being drawn or moved.
+pub fn Gesture.fence_in_hand(self) -> Segment? {
+  match @grip {
+    :post(index, _) => @draft.layout.fences[index]
+    else => try @draft.layout.fences.get(@before.layout.fences.size)
+  }
+}
+
+fn Gesture.redraft(edit self, point: Point) {
+  @refusal = none
+  @draft = Plan.of(@before.level, @proposal(point)) catch refusal {
+    @refusal = refusal
+
+    // Dragging a new fence back to its start calls it off. Anything else stays where it last
+    // fitted.
+    if @grip == :new_fence { @before } else { @draft }
+  }
+}
+
+fn Gesture.proposal(self, point: Point) -> Layout fails Refusal {
+  var layout = @before.layout
+  left = @before.fencing_left()
+  match @grip {
+    :new_tunnel => layout.tunnels.push(tunnel_at(point.x))
+    :tunnel(index) => slide_tunnel(edit layout, index, point.x - @start.x)
+    :new_fence => {
+      if left < shortest_fence { fail Refusal.roll_used_up }
+      anchor = post_at(@start, point, field.nearest_bank(@start), layout.tunnels)
+      layout.fences.push(unroll(anchor, point, layout.tunnels, left))
+    }
+    :post(index, anchor) => {
+      layout.fences[index] =
+        unroll(anchor, point, layout.tunnels, left + layout.fences[index].length())
+    }
+  }
+
+  layout
+}
+
+// A fence from the anchor toward the pointer, which stops short if the roll runs out.
+fn unroll(anchor: Point, pointer: Point, tunnels: [Int], fencing: Int) -> Segment {
+  post = post_at(pointer, anchor, field.nearest_bank(anchor), tunnels)
+  Segment(anchor, anchor.toward(post, fencing))
+}
+
+// The fences that are joined to a tunnel go with it.
+fn slide_tunnel(edit layout: Layout, index: Int, distance: Int) {
+  from = layout.tunnels[index]
+  shift = Point(tunnel_at(from + distance) - from, 0)
+  corners = Bank.all.flat_map(bank => mouth_corners([from], bank))
+  layout.tunnels[index] += shift.x
+  for edit fence in layout.fences {
+    if corners.has(fence.from) or corners.has(fence.to) {
+      fence = Segment(fence.from.plus(shift), fence.to.plus(shift))
+    }
+  }
+}

@@ -1,0 +1,84 @@
+import ./field { line, place }
+import ./lanes
+import ./level { Level, Pipe }
+import ./migration { migrate }
+
+const site = Level { roll: 20_000, colonies: [], pipes: [Pipe { west: 30_000, east: 36_000 }] }
+
+fn built(fences: List<Segment> = [], tunnels: List<Int> = []) -> Plan {
+  Plan.of(site, Layout { fences, tunnels })
+}
+
+fn drag(plan: Plan, path: Segment, reach: Int = 600) -> Gesture {
+  var gesture = Gesture(plan, path.from, reach)
+  gesture.move_to(path.to)
+  gesture
+}
+
+test "a drag on the grass draws a fence, on the grid" {
+  expect drag(built(), line(2.1, 2.9, 5.3, 7)).draft.layout.fences == [line(2, 3, 5.5, 7)]
+}
+
+test "a fence stops at the lane, at the field's edge and at the end of the roll" {
+  expect drag(built(), line(5, 10, 5, 25)).fence_in_hand() == line(5, 10, 5, 13.5)
+  expect drag(built(), line(5, 30, -9, 40)).fence_in_hand() == line(5, 30, 0, 32)
+  expect drag(built(), line(1, 5, 40, 5)).fence_in_hand() == line(1, 5, 21, 5)
+  expect drag(built(fences: [line(1, 5, 21, 5)]), line(1, 9, 9, 9)).refusal == :roll_used_up
+}
+
+test "a fence to the middle of a mouth joins the corner on its own side" {
+  plan = built(tunnels: [10_000])
+  expect drag(plan, line(5, 9, 10.4, 13.8)).fence_in_hand() == line(5, 9, 9, 13.5)
+  expect drag(plan, line(9.6, 13.2, 15, 9)).fence_in_hand() == line(11, 13.5, 15, 9)
+}
+
+test "a finger at a free corner starts a fence, though the other corner's post is in reach" {
+  plan = built(fences: [line(5, 9, 9, 13.5)], tunnels: [10_000])
+  expect drag(plan, line(10.3, 13.5, 15, 9), reach: 1500).draft.layout.fences.size == 2
+}
+
+test "either post of a fence can be moved, even when the roll is empty" {
+  plan = built(fences: [line(1, 5, 21, 5)])
+  expect drag(plan, line(1.2, 5, 9, 9)).draft.layout.fences == [line(21, 5, 9, 9)]
+  expect drag(plan, line(21, 5, 9, 9)).draft.layout.fences == [line(1, 5, 9, 9)]
+}
+
+test "a fence that is dragged back to its start isn't built" {
+  var gesture = drag(built(), line(5, 5, 9, 9))
+  gesture.move_to(place(5, 5))
+  expect gesture.draft.layout == Layout {}
+}
+
+test "a tunnel takes its fences along, and stops short of a pipe" {
+  plan = built(fences: [line(5, 9, 9, 13.5), line(1, 1, 4, 1)], tunnels: [10_000])
+  var gesture = drag(plan, line(10.5, 16, 20.5, 16))
+  gesture.move_to(place(32, 16))
+  expect gesture.refusal == :tunnel_on_pipe
+  expect gesture.draft.layout
+    == Layout { fences: [line(15, 9, 19, 13.5), line(1, 1, 4, 1)], tunnels: [20_000] }
+}
+
+test "a click picks a piece and changes nothing" {
+  plan = built(fences: [line(1, 1, 4, 1), line(5, 9, 9, 9)], tunnels: [10_000])
+  click = drag(plan, line(7, 9.2, 7.1, 9.3))
+  expect click.clicked() == :fence(1) and click.draft.layout == plan.layout
+  expect drag(plan, line(10, 16, 10, 16)).clicked() == :tunnel(0)
+  expect drag(plan, line(20, 5, 20, 5)).clicked() is none
+}
+
+test "every lane's answer can be drawn by hand" {
+  lane = lanes.all[each(0..lanes.all.size)]
+  var plan = Plan.empty(lane.level)
+  for x in lane.answer.tunnels { plan = Gesture(plan, Point(x, field.lane_middle), 600).draft }
+  for fence in lane.answer.fences { plan = drag(plan, fence.reversed()).draft }
+  expect plan.layout.fences.map(fence => fence.reversed()) == lane.answer.fences
+  expect migrate(plan).stars() == 3
+}
+
+type Across = Int where 0 <= it <= 48_000
+type Down = Int where 0 <= it <= 13_500
+
+test "cutting a fence to fit the roll never overshoots" (x: Across, y: Down) {
+  expect drag(built(fences: [line(0, 30, 17.3, 30)]), Segment(place(24, 7), Point(x, y))).refusal
+    != :roll_used_up
+}
