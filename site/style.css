@@ -47,6 +47,17 @@ main {
 
 .board { display: grid }
 .board canvas { grid-area: 1 / 1; width: 100%; height: auto; border-radius: var(--radius) }
+#field { cursor: crosshair; touch-action: none; user-select: none }
+
+.toolbar { display: flex; flex-wrap: wrap; align-items: center; gap: 0.25rem 1rem }
+.supply { display: flex; align-items: center; gap: 0.5rem; color: #ecd9a8; font-variant-numeric: tabular-nums }
+.supply progress { --primary: #ecd9a8; width: clamp(3.5rem, 10vw, 9rem) }
+#fencing { min-width: 5.2em }
+#tunnels { min-width: 6.2em }
+.tools { display: flex; margin-left: auto }
+
+#coach { color: #c3cdbb; text-align: center }
+#coach.refused { color: #ffb199 }
 
 @media (max-width: 56rem) {
   .game { padding-inline: 0.5rem }

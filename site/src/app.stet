@@ -2,6 +2,7 @@
 import ./board { Board }
 import ./game
 import ./rules/lanes
+import ./toolbar { Coach, Toolbar }
 
 view Page() {
   <div class="game dark">
@@ -15,7 +16,9 @@ view Page() {
         <p>{game.lane.brief}</p>
       </section>
       <section class="table-top" aria-label="The field">
+        <Toolbar/>
         <Board/>
+        <Coach/>
       </section>
     </main>
   </div>

@@ -1,19 +1,48 @@
-// The picture of the field.
+// The picture of the field. The scenery seldom changes, so it has a canvas of its own underneath.
 import browser
+import ./controls
 import ./game
-import ./paint/brush { canvas_height, canvas_width }
+import ./paint/brush { Pen, canvas_height, canvas_width, fresh_pen }
 import ./paint/scenery
+import ./paint/works
 
 pub view Board() {
-  task paint_scenery {
+  task repaint_scenery {
     restart on game.lane_index
 
     await next_draw()
-    canvas = document.element("canvas#scenery")
-    scenery.paint(brush.fresh_pen(canvas) else return, game.lane.level, :outward)
+    pen = fresh_pen(document.element("canvas#scenery")) else return
+    scenery.paint(pen, game.lane.level, :outward)
+  }
+
+  task repaint_field {
+    restart on game.shown, game.picked, game.fence_in_hand
+
+    await next_draw()
+    paint_field(fresh_pen(document.element("canvas#field")) else return)
   }
 
   <div class="board">
     <canvas id="scenery" width={canvas_width} height={canvas_height} aria-hidden="true"></canvas>
+    <canvas
+      id="field"
+      width={canvas_width}
+      height={canvas_height}
+      role="img"
+      aria-label="Map of {game.lane.name}"
+      on.pointerdown={controls.pointer_down(event)}
+      on.pointermove={controls.pointer_move(event)}
+      on.pointerup={controls.pointer_up(event)}
+      on.pointercancel={controls.pointer_cancel(event)}
+    ></canvas>
   </div>
+}
+
+fn paint_field(pen: Pen) {
+  layout = game.shown.layout
+  if game.picked is some(piece) { works.paint_highlight(pen, layout, piece) }
+  for x in layout.tunnels { works.paint_tunnel(pen, x) }
+  for x in layout.tunnels { works.paint_grating(pen, x) }
+  for fence in layout.fences { works.paint_fence(pen, fence) }
+  if game.fence_in_hand is some(fence) { works.paint_length(pen, fence) }
 }

@@ -1,7 +1,83 @@
-// Which lane is being played.
+// The lane that is being played, and the plan that is being built on it.
+import extra/undo { History }
+import ./rules/geometry { Point }
+import ./rules/gesture { Gesture, Piece, without }
 import ./rules/lanes
+import ./rules/plan { Plan, Refusal }
 
 pub var lane_index = 0
 pub live lane = lanes.all[@lane_index]
 
-pub fn open_lane(index: Int) { @lane_index = index }
+var built = Plan.empty(lanes.all[0].level)
+var history = History<Plan>.new()
+var in_progress: Gesture? = none
+var last_refusal: Refusal? = none
+pub var picked: Piece? = none
+
+// Everything on the page shows the plan as it would be if the pointer were let go now.
+pub live shown = @in_progress?.draft else @built
+pub live refusal = if @in_progress is some(held) { held.refusal } else { @last_refusal }
+pub live fence_in_hand = @in_progress?.fence_in_hand()
+pub live is_dragging = @in_progress is not none
+pub live can_undo = @history.can_undo()
+pub live can_redo = @history.can_redo()
+
+pub fn open_lane(index: Int) {
+  if index == @lane_index { return }
+  let_go()
+  @lane_index = index
+  @built = Plan.empty(@lane.level)
+  @history.clear()
+}
+
+pub fn press(point: Point, reach: Int) {
+  let_go()
+  @in_progress = Gesture(@built, point, reach)
+}
+
+pub fn drag_to(point: Point) {
+  if edit @in_progress is some(held) { held.move_to(point) }
+}
+
+pub fn release() {
+  finished = @in_progress.take() else return
+  build(finished.draft)
+  @picked = finished.clicked()
+  @last_refusal = finished.refusal
+}
+
+// Calls off any drag, and unpicks any piece. Both refer to the plan, so this comes before it
+// changes.
+pub fn let_go() {
+  @in_progress = none
+  @picked = none
+  @last_refusal = none
+}
+
+pub fn remove_picked() {
+  piece = @picked else return
+  rest = Plan.of(@built.level, without(@built.layout, piece)) catch _ {
+    panic("removing a piece broke a rule")
+  }
+
+  build(rest)
+}
+
+pub fn clear() { build(Plan.empty(@built.level)) }
+
+pub fn undo_step() {
+  let_go()
+  @history.undo(edit @built)
+}
+
+pub fn redo_step() {
+  let_go()
+  @history.redo(edit @built)
+}
+
+fn build(next: Plan) {
+  let_go()
+  if next == @built { return }
+  @history.record(@built)
+  @built = next
+}

@@ -1,0 +1,65 @@
+import test_tabs { open_blank_tab, open_tab }
+import ./helpers {
+  begin_drag, board, click_at, coach, drag, has_post, has_tunnel, pixels, supplies,
+}
+
+with test_tabs
+
+test "a fence is drawn where it's dragged, and comes off the roll" {
+  tab = open_tab("/")
+  expect supplies(tab) == ["36.0 m left", "2 tunnels left"]
+  drag(tab, 2, 5, 5, 9)
+  expect supplies(tab) == ["31.0 m left", "2 tunnels left"]
+  expect has_post(tab, 2, 5) and has_post(tab, 5, 9)
+  drag(tab, 5, 9, 14, 10)
+  expect supplies(tab)[0] == "23.0 m left" and has_post(tab, 14, 10) and not has_post(tab, 5, 9)
+}
+
+test "a third tunnel and a fence past the end of the roll are refused, with the reason" {
+  tab = open_tab("/")
+  for x in [4.0, 8.0, 12.0] { click_at(tab, x, 16) }
+  expect coach(tab) == "You have only two tunnels. Drag one to move it."
+  expect has_tunnel(tab, 4) and has_tunnel(tab, 8) and not has_tunnel(tab, 12)
+  drag(tab, 1, 9, 47, 9)
+  drag(tab, 1, 22, 9, 22)
+  expect coach(tab) == "The roll has run out. Shorten or remove a fence."
+  expect supplies(tab) == ["0.0 m left", "0 tunnels left"] and has_post(tab, 37, 9)
+}
+
+test "removing and clearing give things back, and can be undone" {
+  tab = open_tab("/")
+  click_at(tab, 8, 16)
+  drag(tab, 2, 5, 8, 5)
+  drag(tab, 2, 9, 12, 9)
+  click_at(tab, 5, 5)
+  tab.click("Remove")
+  expect supplies(tab) == ["26.0 m left", "1 tunnel left"] and tab.is_disabled("Remove")
+  tab.click("Clear")
+  expect supplies(tab) == ["36.0 m left", "2 tunnels left"]
+  tab.click("Undo")
+  tab.click("Undo")
+  expect supplies(tab) == ["20.0 m left", "1 tunnel left"]
+  tab.click("Redo")
+  expect supplies(tab) == ["26.0 m left", "1 tunnel left"]
+}
+
+test "undoing a fence that is picked unpicks it" {
+  tab = open_tab("/")
+  drag(tab, 2, 5, 8, 5)
+  click_at(tab, 5, 5)
+  tab.click("Undo")
+  expect tab.is_disabled("Remove") and tab.is_disabled("Undo")
+}
+
+test "a second finger is ignored, and a touch that is canceled builds nothing" {
+  tab = open_blank_tab()
+  tab.add_touch_screen()
+  tab.visit("/")
+  tab.finger_down(board(), pixels(tab, 2), pixels(tab, 5))
+  tab.finger_move(board(), pixels(tab, 12), pixels(tab, 5))
+  tab.finger_down(board(), pixels(tab, 30), pixels(tab, 16), finger: 2)
+  tab.finger_up(finger: 2)
+  expect supplies(tab) == ["26.0 m left", "2 tunnels left"]
+  tab.cancel_touch()
+  expect supplies(tab) == ["36.0 m left", "2 tunnels left"]
+}

@@ -1,0 +1,41 @@
+// Steps for the page tests. Places are in meters.
+import test_tabs { BrowserTab, TestColor, css }
+
+pub fn board() -> Text { css("#field") }
+
+pub fn pixels(tab: BrowserTab, meters: F64) -> F64 {
+  meters * tab.bounding_box(board()).width / 48.0
+}
+
+pub fn point(tab: BrowserTab, x: F64, y: F64) {
+  tab.point_at(board(), pixels(tab, x), pixels(tab, y))
+}
+
+pub fn begin_drag(tab: BrowserTab, x1: F64, y1: F64, x2: F64, y2: F64) {
+  point(tab, x1, y1)
+  tab.pointer_down()
+  point(tab, x2, y2)
+}
+
+pub fn drag(tab: BrowserTab, x1: F64, y1: F64, x2: F64, y2: F64) {
+  begin_drag(tab, x1, y1, x2, y2)
+  tab.pointer_up()
+}
+
+pub fn click_at(tab: BrowserTab, x: F64, y: F64) { drag(tab, x, y, x, y) }
+
+pub fn supplies(tab: BrowserTab) -> List<Text> { tab.texts(css(".supply span")) }
+
+pub fn coach(tab: BrowserTab) -> Text { tab.texts(css("#coach")).join("") }
+
+pub fn color(tab: BrowserTab, x: F64, y: F64) -> TestColor {
+  tab.color_at(board(), pixels(tab, x), pixels(tab, y))
+}
+
+pub fn has_post(tab: BrowserTab, x: F64, y: F64) -> Bool {
+  color(tab, x, y) == TestColor { r: 0x94, g: 0x68, b: 0x3a, a: 255 }
+}
+
+pub fn has_tunnel(tab: BrowserTab, x: F64) -> Bool {
+  color(tab, x - 1.02, 16.2) == TestColor { r: 0xae, g: 0xb0, b: 0xa4, a: 255 }
+}

@@ -1,0 +1,59 @@
+// Paints what the player builds.
+import ../rules/field { Bank, half_mouth, lane_north, lane_south, verge }
+import ../rules/geometry { Point, Segment }
+import ../rules/gesture { Piece }
+import ../rules/plan { Layout }
+import ../rules/snapping { mouth_corners }
+import ../words
+import ./brush { Pen, box, disc, label, oval, stroke }
+
+const highlight = "rgb(255 255 255 / 0.35)"
+
+// A real toad tunnel has a grating for a roof, which also lets the player see who's inside.
+pub fn paint_tunnel(pen: Pen, x: Int) {
+  (west, length) = (x - half_mouth, lane_south - lane_north)
+  box(pen, west - 130, lane_north, 2 * half_mouth + 260, length, "#aeb0a4")
+  box(pen, west + 90, lane_north, 2 * half_mouth - 180, length, "#151b19")
+  for bank in Bank.all {
+    oval(pen, Point(x, bank.edge()), half_mouth - 90, 300, "#151b19")
+    for corner in mouth_corners([x], bank) { disc(pen, corner, 250, "#cfd0c4") }
+  }
+}
+
+pub fn paint_grating(pen: Pen, x: Int) {
+  for y in lane_north + verge..=lane_south - verge by 450 {
+    box(pen, x - half_mouth, y - 60, 2 * half_mouth, 120, "#8b8f88")
+  }
+}
+
+pub fn paint_fence(pen: Pen, fence: Segment) {
+  shadow = Point(70, 150)
+  stroke(pen, [fence.from.plus(shadow), fence.to.plus(shadow)], 300, "rgb(0 0 0 / 0.35)")
+  stroke(pen, [fence.from, fence.to], 210, "#ecd9a8")
+  panels = fence.length() / 1600 + 1
+  for i in 1..panels {
+    disc(pen, fence.from.toward(fence.to, fence.length() * i / panels), 170, "#b08850")
+  }
+
+  for post in [fence.from, fence.to] {
+    disc(pen, post, 300, "#fbf0cf")
+    disc(pen, post, 160, "#94683a")
+  }
+}
+
+pub fn paint_length(pen: Pen, fence: Segment) {
+  middle = fence.from.toward(fence.to, fence.length() / 2)
+  above = Point(middle.x.clamp(1500, field.width - 1500), max(middle.y - 1200, 600))
+  label(pen, words.meters(fence.length()), above, "#fbf0cf")
+}
+
+pub fn paint_highlight(pen: Pen, layout: Layout, piece: Piece) {
+  match piece {
+    :fence(index) =>
+      stroke(pen, [layout.fences[index].from, layout.fences[index].to], 1000, highlight)
+    :tunnel(index) => {
+      x = layout.tunnels[index]
+      stroke(pen, [Point(x, lane_north + 500), Point(x, lane_south - 500)], 3200, highlight)
+    }
+  }
+}

@@ -1,0 +1,64 @@
+// What's left to build with, and the buttons that take things back.
+import icons { Icon }
+import ./game
+import ./rules/plan { Layout, max_tunnels }
+import ./words
+
+pub view Toolbar() {
+  live fencing = game.shown.fencing_left()
+  live tunnels = max_tunnels - game.shown.layout.tunnels.size
+
+  <div class="toolbar">
+    <p class="supply">
+      <Icon name={icons.fence}/>
+      <progress aria-label="Fencing left" max={game.lane.level.roll} value={@fencing}></progress>
+      <span id="fencing">"{words.meters(@fencing)} left"</span>
+    </p>
+    <p class="supply">
+      <Icon name={icons.shovel}/>
+      <span id="tunnels">"{@tunnels.with_noun("tunnel")} left"</span>
+    </p>
+    <div class="tools">
+      <Tool
+        name="Undo"
+        icon={icons.undo_2}
+        disabled={not game.can_undo}
+        on.click={game.undo_step()}
+      />
+      <Tool
+        name="Redo"
+        icon={icons.redo_2}
+        disabled={not game.can_redo}
+        on.click={game.redo_step()}
+      />
+      <Tool
+        name="Remove"
+        icon={icons.eraser}
+        disabled={game.picked is none}
+        on.click={game.remove_picked()}
+      />
+      <Tool
+        name="Clear"
+        icon={icons.trash_2}
+        disabled={game.shown.layout == Layout {}}
+        on.click={game.clear()}
+      />
+    </div>
+  </div>
+}
+
+view Tool(name: Str, icon: icons.Drawing, ...button) {
+  <button class="ghost small" ...><Icon name={icon}/>{name}</button>
+}
+
+pub view Coach() {
+  <p id="coach" role="status" class.refused={game.refusal is not none}>
+    if game.refusal is some(refusal) {
+      {refusal.reason}
+    } else if game.picked is not none {
+      "Press Remove to take this piece back."
+    } else {
+      {words.next_step(game.shown.layout)}
+    }
+  </p>
+}
