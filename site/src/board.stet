@@ -4,7 +4,9 @@ import ./controls
 import ./game
 import ./paint/brush { Pen, canvas_height, canvas_width, fresh_pen }
 import ./paint/scenery
+import ./paint/toads
 import ./paint/works
+import ./rules/forecast
 
 pub view Board() {
   task repaint_scenery {
@@ -40,9 +42,13 @@ pub view Board() {
 
 fn paint_field(pen: Pen) {
   layout = game.shown.layout
+  routes = game.lane.level.routes()
+  for route in routes { toads.paint_route(pen, route) }
   if game.picked is some(piece) { works.paint_highlight(pen, layout, piece) }
   for x in layout.tunnels { works.paint_tunnel(pen, x) }
   for x in layout.tunnels { works.paint_grating(pen, x) }
   for fence in layout.fences { works.paint_fence(pen, fence) }
+  for turn in forecast.first_turns(routes, game.shown.barriers()) { toads.paint_turn(pen, turn) }
+  for number, route in routes { toads.paint_toad(pen, number, route.from, route.direction()) }
   if game.fence_in_hand is some(fence) { works.paint_length(pen, fence) }
 }

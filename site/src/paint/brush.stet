@@ -69,3 +69,12 @@ pub fn label(pen: Pen, text: Str, middle: Point, color: Str) {
   pen.fill_style = color
   pen.fill_text(text, middle.x, middle.y)
 }
+
+// Paints a figure that's drawn at the origin, facing east, at another place and angle.
+pub fn turned(pen: Pen, at: Point, facing: Point, paint: fn()) {
+  pen.save()
+  pen.translate(at.x, at.y)
+  pen.rotate(F64(facing.y).atan2(F64(facing.x)))
+  paint()
+  pen.restore()
+}

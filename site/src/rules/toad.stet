@@ -44,7 +44,11 @@ pub proof fn either_end_may_come_first(fence: Segment, heading: Point) {
   claim meet(fence, heading).fence == meet(fence.reversed(), heading).fence
 }
 
-pub type Toad { pub readonly at: Point, guide: Guide? = none, patience: Int = full_patience }
+pub type Toad {
+  pub readonly at: Point,
+  pub readonly guide: Guide? = none,
+  patience: Int = full_patience,
+}
 
 pub fn Toad.new(at: Point) -> Toad { Toad { at } }
 
