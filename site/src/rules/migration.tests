@@ -23,8 +23,8 @@ test "each of the three endings is counted in its own column" {
 test "a toad isn't counted until its walk is over" {
   trip = migrate_past([]).outward
   expect trip.tally_at(30) == Tally {}
-  expect trip.tally_at(70) == Tally { carried: 2 }
-  expect trip.tally_at(140) == Tally { tunneled: 1, carried: 2 }
+  expect trip.tally_at(100) == Tally { carried: 2 }
+  expect trip.tally_at(180) == Tally { tunneled: 1, carried: 2 }
 }
 
 test "a funnel on one side earns nothing, since it's no help on the way back" {

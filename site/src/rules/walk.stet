@@ -33,7 +33,7 @@ pub fn walk(route: Segment, fences: [Segment], tunnels: [Int]) -> Walk {
   claim if result.outcome == :carried { field.is_in_lane(result.end()) }
 
   var toad = Toad(route.from), stage = Stage.approaching
-  var trail: List<Point> = [route.from]
+  var trail = List.filled(ticks_asleep(route), route.from)
   for _ in 0..night_ticks {
     invariant trail.size > 0 and trail[0] == route.from and trail[trail.size - 1] == toad.at
     invariant keeps_clear(trail, fences)
@@ -48,6 +48,10 @@ pub fn walk(route: Segment, fences: [Segment], tunnels: [Int]) -> Walk {
 
   Walk { trail, outcome: :turned_back }
 }
+
+// Toads set off at slightly different times. They never meet each other, so that changes no
+// outcome.
+fn ticks_asleep(route: Segment) -> Size { 1 + route.from.y.floor_mod(40) }
 
 fn Stage.next(self, at: Point, route: Segment, tunnels: [Int]) -> Stage {
   match self {

@@ -1,0 +1,53 @@
+// A migration, and how far through it the player has watched.
+import ./migration { Leg, Migration, migrate }
+import ./patrol { Patrol }
+import ./plan { Plan }
+import ./trip { Tally, Trip }
+
+pub const ticks_per_second = 26.0
+
+// Each trip's last picture is held for a moment.
+const resting_ticks = 20
+
+pub type Replay {
+  pub readonly plan: Plan,
+  pub readonly migration: Migration,
+  outward_patrol: Patrol,
+  homeward_patrol: Patrol,
+}
+
+pub fn Replay.new(plan: Plan) -> Replay {
+  year = migrate(plan)
+  Replay {
+    plan,
+    outward_patrol: Patrol(year.outward, :north),
+    homeward_patrol: Patrol(year.homeward, :south),
+    migration: year,
+  }
+}
+
+pub fn Replay.trip(self, leg: Leg) -> read Trip { @migration.trip(leg) }
+
+pub fn Replay.patrol(self, leg: Leg) -> read Patrol {
+  if leg == :outward { @outward_patrol } else { @homeward_patrol }
+}
+
+pub data Playhead { leg: Leg = :outward, time: F64 = 0.0 }
+
+// The time is in ticks, and its fraction places the toads between two steps.
+pub fn Playhead.tick(self) -> Int { @time.floor().to_int() else panic("the time isn't a number") }
+
+pub fn Replay.end_of(self, leg: Leg) -> Playhead {
+  Playhead { leg, time: F64(max(@trip(leg).last_tick(), @patrol(leg).trail.size) + resting_ticks) }
+}
+
+// The way home follows the way out, and then the replay stays at its end.
+pub fn Replay.after(self, now: Playhead, seconds: F64) -> Playhead {
+  later = Playhead { ..now, time: now.time + seconds * ticks_per_second }
+  if later.time < @end_of(now.leg).time { return later }
+  if now.leg == :outward { Playhead { leg: :homeward } } else { @end_of(:homeward) }
+}
+
+pub fn Replay.tally(self, leg: Leg, now: Playhead) -> Tally {
+  if leg == now.leg { @trip(leg).tally_at(now.tick()) } else { @trip(leg).tally() }
+}
