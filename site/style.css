@@ -59,6 +59,14 @@ main {
 #coach { color: #c3cdbb; text-align: center }
 #coach.refused { color: #ffb199 }
 
+.results { grid-area: results; display: grid; gap: 0.6rem; align-content: start; grid-template-columns: minmax(0, 1fr) }
+.transport { display: flex; gap: 0.5rem }
+.transport button { height: 2.75rem }
+#play { flex: 1 }
+.results [role="tab"] { flex: 1; justify-content: center }
+.results [role="tabpanel"] { margin: 0; padding: 0 }
+.results input { width: 100% }
+
 @media (max-width: 56rem) {
   .game { padding-inline: 0.5rem }
   main { grid-template: "brief" "field" "results" / minmax(0, 1fr) }

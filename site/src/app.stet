@@ -1,6 +1,7 @@
 // A puzzle about guiding toads under a lane, with fences that have to work in both directions.
 import ./board { Board }
 import ./game
+import ./results { Results }
 import ./rules/lanes
 import ./toolbar { Coach, Toolbar }
 
@@ -20,6 +21,7 @@ view Page() {
         <Board/>
         <Coach/>
       </section>
+      <Results/>
     </main>
   </div>
 }

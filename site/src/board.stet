@@ -4,21 +4,21 @@ import ./controls
 import ./game
 import ./paint/brush { Pen, canvas_height, canvas_width, fresh_pen }
 import ./paint/scenery
-import ./paint/toads
+import ./paint/scenes
 import ./paint/works
-import ./rules/forecast
+import ./playback
 
 pub view Board() {
   task repaint_scenery {
-    restart on game.lane_index
+    restart on game.lane_index, playback.leg
 
     await next_draw()
     pen = fresh_pen(document.element("canvas#scenery")) else return
-    scenery.paint(pen, game.lane.level, :outward)
+    scenery.paint(pen, game.lane.level, playback.leg)
   }
 
   task repaint_field {
-    restart on game.shown, game.picked, game.fence_in_hand
+    restart on game.shown, game.picked, game.fence_in_hand, playback.now, playback.current is none
 
     await next_draw()
     paint_field(fresh_pen(document.element("canvas#field")) else return)
@@ -41,14 +41,16 @@ pub view Board() {
 }
 
 fn paint_field(pen: Pen) {
-  layout = game.shown.layout
-  routes = game.lane.level.routes()
-  for route in routes { toads.paint_route(pen, route) }
-  if game.picked is some(piece) { works.paint_highlight(pen, layout, piece) }
-  for x in layout.tunnels { works.paint_tunnel(pen, x) }
-  for x in layout.tunnels { works.paint_grating(pen, x) }
-  for fence in layout.fences { works.paint_fence(pen, fence) }
-  for turn in forecast.first_turns(routes, game.shown.barriers()) { toads.paint_turn(pen, turn) }
-  for number, route in routes { toads.paint_toad(pen, number, route.from, route.direction()) }
+  if game.picked is some(piece) { works.paint_highlight(pen, game.shown.layout, piece) }
+  if playback.current is some(replay) {
+    scenes.paint_replay(pen, replay, playback.now)
+  } else {
+    if playback.latest is some(earlier) and earlier.plan.level == game.lane.level {
+      scenes.paint_old_mishaps(pen, earlier)
+    }
+
+    scenes.paint_building(pen, game.shown)
+  }
+
   if game.fence_in_hand is some(fence) { works.paint_length(pen, fence) }
 }

@@ -39,3 +39,16 @@ pub fn has_post(tab: BrowserTab, x: F64, y: F64) -> Bool {
 pub fn has_tunnel(tab: BrowserTab, x: F64) -> Bool {
   color(tab, x - 1.02, 16.2) == TestColor { r: 0xae, g: 0xb0, b: 0xa4, a: 255 }
 }
+
+// On Mill Lane, this gets every toad to the pond.
+pub fn build_north_funnel(tab: BrowserTab) {
+  click_at(tab, 24, 16)
+  drag(tab, 17, 8.5, 23, 13.5)
+  drag(tab, 31, 8.5, 25, 13.5)
+}
+
+// With this as well, they all get home.
+pub fn build_south_funnel(tab: BrowserTab) {
+  drag(tab, 18, 23, 23, 18.5)
+  drag(tab, 30, 23, 25, 18.5)
+}

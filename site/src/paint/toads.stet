@@ -12,8 +12,8 @@ pub fn paint_toad(pen: Pen, number: Int, at: Point, facing: Point, swing: Int = 
   skin = skins[number % skins.size]
   brush.turned(pen, at, facing, () => {
     for side in [-1, 1] { paint_legs(pen, side, swing * side, skin) }
-    oval(pen, Point(0, 0), 400, 290, outline)
-    oval(pen, Point(0, 0), 360, 250, skin)
+    oval(pen, Point(0, 0), 450, 290, outline)
+    oval(pen, Point(0, 0), 415, 255, skin)
     for side in [-1, 1] {
       disc(pen, Point(230, 140 * side), 105, "#f8e6a6")
       disc(pen, Point(250, 145 * side), 60, outline)
@@ -23,11 +23,12 @@ pub fn paint_toad(pen: Pen, number: Int, at: Point, facing: Point, swing: Int = 
 }
 
 fn paint_legs(pen: Pen, side: Int, swing: Int, skin: Str) {
-  front = [Point(120, 180 * side), Point(150, 330 * side), Point(300 + swing, 340 * side)]
-  back = [Point(-250, 120 * side), Point(-130 - swing, 350 * side), Point(-420 - swing, 330 * side)]
-  for leg in [front, back] {
-    stroke(pen, leg, 160, outline)
-    stroke(pen, leg, 100, skin)
+  front = [Point(130, 150 * side), Point(170, 290 * side), Point(330 + swing, 390 * side)]
+  knee = Point(-120 - swing, 420 * side)
+  back = [Point(-280, 130 * side), knee, Point(-420, 260 * side), Point(-530 - swing, 400 * side)]
+  for leg in [front[..], back[..]] {
+    stroke(pen, leg, 140, outline)
+    stroke(pen, leg, 90, skin)
   }
 }
 
@@ -43,7 +44,7 @@ pub fn paint_turn(pen: Pen, turn: Turn) {
   })
 }
 
-fn paint_cross(pen: Pen, middle: Point, size: Int, color: Str) {
+pub fn paint_cross(pen: Pen, middle: Point, size: Int, color: Str) {
   for arm in [Point(size, size), Point(size, -size)] {
     stroke(pen, [middle.minus(arm), middle.plus(arm)], 120, color)
   }

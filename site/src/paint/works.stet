@@ -9,8 +9,16 @@ import ./brush { Pen, box, disc, label, oval, stroke }
 
 const highlight = "rgb(255 255 255 / 0.35)"
 
+// The toads are painted above the tunnels' floors, and below their roofs and the fences.
+pub fn paint_layout(pen: Pen, layout: Layout, paint_toads: fn()) {
+  for x in layout.tunnels { paint_tunnel(pen, x) }
+  paint_toads()
+  for x in layout.tunnels { paint_grating(pen, x) }
+  for fence in layout.fences { paint_fence(pen, fence) }
+}
+
 // A real toad tunnel has a grating for a roof, which also lets the player see who's inside.
-pub fn paint_tunnel(pen: Pen, x: Int) {
+fn paint_tunnel(pen: Pen, x: Int) {
   (west, length) = (x - half_mouth, lane_south - lane_north)
   box(pen, west - 130, lane_north, 2 * half_mouth + 260, length, "#aeb0a4")
   box(pen, west + 90, lane_north, 2 * half_mouth - 180, length, "#151b19")
@@ -20,13 +28,13 @@ pub fn paint_tunnel(pen: Pen, x: Int) {
   }
 }
 
-pub fn paint_grating(pen: Pen, x: Int) {
+fn paint_grating(pen: Pen, x: Int) {
   for y in lane_north + verge..=lane_south - verge by 450 {
     box(pen, x - half_mouth, y - 60, 2 * half_mouth, 120, "#8b8f88")
   }
 }
 
-pub fn paint_fence(pen: Pen, fence: Segment) {
+fn paint_fence(pen: Pen, fence: Segment) {
   shadow = Point(70, 150)
   stroke(pen, [fence.from.plus(shadow), fence.to.plus(shadow)], 300, "rgb(0 0 0 / 0.35)")
   stroke(pen, [fence.from, fence.to], 210, "#ecd9a8")
@@ -36,8 +44,8 @@ pub fn paint_fence(pen: Pen, fence: Segment) {
   }
 
   for post in [fence.from, fence.to] {
-    disc(pen, post, 300, "#fbf0cf")
-    disc(pen, post, 160, "#94683a")
+    disc(pen, post, 230, "#fbf0cf")
+    disc(pen, post, 130, "#94683a")
   }
 }
 

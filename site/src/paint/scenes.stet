@@ -1,0 +1,46 @@
+// Puts the layers of the picture in order, for building and for a replay.
+import browser
+import ../rules/forecast
+import ../rules/plan { Plan }
+import ../rules/replay { Playhead, Replay }
+import ./brush { Pen }
+import ./people
+import ./toads
+import ./trails
+import ./works
+
+pub fn paint_building(pen: Pen, plan: Plan) {
+  routes = plan.level.routes()
+  for route in routes { toads.paint_route(pen, route) }
+  works.paint_layout(pen, plan.layout, () => {
+    for number, route in routes { toads.paint_toad(pen, number, route.from, route.direction()) }
+  })
+
+  for turn in forecast.first_turns(routes, plan.barriers()) { toads.paint_turn(pen, turn) }
+}
+
+// While the player mends a plan, the trails that went wrong last time stay faintly on the ground.
+pub fn paint_old_mishaps(pen: Pen, replay: Replay) {
+  pen.global_alpha = 0.3
+  for walk in replay.trip(:outward).walks + replay.trip(:homeward).walks {
+    if walk.outcome != :tunneled { trails.paint_whole_trail(pen, walk) }
+  }
+
+  pen.global_alpha = 1
+}
+
+pub fn paint_replay(pen: Pen, replay: Replay, now: Playhead) {
+  walks = replay.trip(now.leg).walks
+  patrol = replay.patrol(now.leg)
+  works.paint_layout(pen, replay.plan.layout, () => {
+    for walk in walks { trails.paint_trail(pen, walk, now) }
+    for number, route in replay.plan.level.routes() {
+      if patrol.has_in_bucket(number, now.tick()) { continue }
+      goal = if now.leg == :outward { route.to } else { route.from }
+      trails.paint_walker(pen, number, walks[number], goal, now)
+    }
+  })
+
+  people.paint_car(pen, now)
+  people.paint_volunteer(pen, patrol, now)
+}

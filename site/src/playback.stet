@@ -1,0 +1,63 @@
+// The latest replay, and the controls that play it.
+import ./game
+import ./rules/migration { Leg }
+import ./rules/replay { Playhead, Replay }
+
+pub var latest: Replay? = none
+pub var now = Playhead {}
+pub var is_playing = false
+pub var has_seen_end = false
+
+// A replay is shown only over the plan that it was made from. So no change to the fences can come
+// between its two trips, and its counts are never taken for those of another plan.
+pub live current = if @latest?.plan == game.shown { @latest } else { none }
+pub live is_at_end = @current?.end_of(:homeward) == @now
+pub live leg = if @current is none { Leg.outward } else { @now.leg }
+
+pub fn release_toads() {
+  game.let_go()
+  @latest = Replay(game.shown)
+  @now = Playhead {}
+  @has_seen_end = false
+  @is_playing = true
+  if Window.matches_media("(prefers-reduced-motion: reduce)") { show_end_of(:homeward) }
+}
+
+pub fn play_or_pause() {
+  if @current is none { return release_toads() }
+  if @is_at_end { @now = Playhead {} }
+  @is_playing = not @is_playing
+}
+
+pub fn show_end_of(chosen: Leg) {
+  replay = @current else return
+  @is_playing = false
+  go_to(replay.end_of(chosen))
+}
+
+pub fn scrub(tick: Int) {
+  @is_playing = false
+  go_to(Playhead { ..@now, time: F64(tick) })
+}
+
+fn go_to(moment: Playhead) {
+  @now = moment
+  if @is_at_end {
+    @is_playing = false
+    @has_seen_end = true
+  }
+}
+
+task play {
+  run while @is_playing and @current is not none
+
+  var last_frame = await Window.next_frame()
+  loop {
+    frame = await Window.next_frame()
+    replay = @current else return
+
+    // A hidden tab gets no frames, so a long gap counts as a short one.
+    go_to(replay.after(@now, min(frame - last_frame, 250.0) / 1000.0))
+    last_frame = frame
+  }
+}

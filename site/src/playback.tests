@@ -1,0 +1,52 @@
+import test_tabs { BrowserTab, css, open_tab, wait }
+import ./helpers { drag }
+
+with test_tabs
+
+fn open_trip(tab: BrowserTab) -> List<Text> { tab.texts(css("[role=tab][aria-selected=true]")) }
+
+fn start_replay() -> BrowserTab {
+  tab = open_tab("/")
+  tab.set_frame_rate(4)
+  tab.click("Let the toads go")
+  tab
+}
+
+test "a replay plays the way out and the way home, and can be watched again" {
+  tab = start_replay()
+  expect open_trip(tab) == ["To the pond"]
+  wait(8s)
+  expect open_trip(tab) == ["Back home"] and tab.is_visible("Pause")
+  wait(6s)
+  tab.click("Watch again")
+  expect open_trip(tab) == ["To the pond"] and tab.is_visible("Pause")
+}
+
+test "pausing and scrubbing both stop the clock" {
+  tab = start_replay()
+  wait(1s)
+  tab.click("Pause")
+  paused_at = tab.value("Time of night")
+  wait(1s)
+  expect paused_at != "0" and tab.value("Time of night") == paused_at
+  tab.click("Play")
+  tab.type("Time of night", "70")
+  wait(1s)
+  expect tab.value("Time of night") == "70"
+}
+
+test "changing a fence between the trips ends the replay, and the next one starts over" {
+  tab = start_replay()
+  tab.click(css("[role=tab]", text: "Back home"))
+  drag(tab, 2, 22, 8, 22)
+  expect open_trip(tab).is_empty()
+  tab.click("Let the toads go")
+  expect open_trip(tab) == ["To the pond"] and tab.value("Time of night") == "0"
+}
+
+test "someone who has asked for less motion goes straight to the end" {
+  tab = open_tab("/")
+  tab.set_reduced_motion(true)
+  tab.click("Let the toads go")
+  expect tab.is_visible("Watch again")
+}

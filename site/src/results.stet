@@ -1,0 +1,61 @@
+// The button that lets the toads go, and the replay's controls.
+import icons { Icon }
+import widgets/tabs
+import ./playback
+import ./rules/migration { Leg }
+import ./rules/replay { Replay }
+
+pub view Results() {
+  <section class="results" aria-label="Replay">
+    <div class="transport">
+      <PlayButton/>
+      if playback.current is not none and not playback.is_at_end {
+        <button
+          on.click={
+            playback.show_end_of(:homeward)
+            Window.focus("play")
+          }
+        >
+          <Icon name={icons.skip_forward}/>"Skip"
+        </button>
+      }
+    </div>
+    if playback.current is some(replay) { <Timeline replay={replay}/> }
+  </section>
+}
+
+view PlayButton() {
+  <button id="play" class.primary={playback.current is none} on.click={playback.play_or_pause()}>
+    if playback.current is none {
+      <Icon name={icons.cloud_moon_rain}/>"Let the toads go"
+    } else if playback.is_playing {
+      <Icon name={icons.pause}/>"Pause"
+    } else if playback.is_at_end {
+      <Icon name={icons.rotate_ccw}/>"Watch again"
+    } else {
+      <Icon name={icons.play}/>"Play"
+    }
+  </button>
+}
+
+view Timeline(replay: Replay) {
+  <tabs.Tabs
+    id="trip"
+    aria-label="Trip"
+    items={Leg.all}
+    selected={playback.leg}
+    on.select={playback.show_end_of(value)}
+  >
+    view label(leg) { {leg.title} }
+  </tabs.Tabs>
+  <tabs.Panel id="trip">
+    <input
+      type="range"
+      aria-label="Time of night"
+      key={playback.leg.name}
+      max={replay.end_of(playback.leg).tick()}
+      value={playback.now.tick()}
+      on.input={playback.scrub(value)}
+    />
+  </tabs.Panel>
+}
