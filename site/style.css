@@ -67,6 +67,19 @@ main {
 .results [role="tabpanel"] { margin: 0; padding: 0 }
 .results input { width: 100% }
 
+.counts :is(th, td) { padding-inline: 0.35rem; background: none }
+.counts :is(td.tunneled, td.carried, td.turned-back) { font-size: 1.25rem; font-weight: 600; line-height: 1 }
+
+/* These are the trails' colors, which are also in src/paint/trails.stet. */
+.counts .tunneled { color: #8fe8c0 }
+.counts .carried { color: #ffc94d }
+.counts .turned-back { color: #ff8f9c }
+
+.verdict { display: grid; gap: 0.6rem; padding: 0.9rem; border-radius: var(--radius); background: #1a2a25; text-align: center }
+.stars { color: #56625b; line-height: 1 }
+.stars .earned { color: #ffd76a }
+.verdict .stars { font-size: 2rem; letter-spacing: 0.15em }
+
 @media (max-width: 56rem) {
   .game { padding-inline: 0.5rem }
   main { grid-template: "brief" "field" "results" / minmax(0, 1fr) }

@@ -52,3 +52,8 @@ pub fn build_south_funnel(tab: BrowserTab) {
   drag(tab, 18, 23, 23, 18.5)
   drag(tab, 30, 23, 25, 18.5)
 }
+
+pub fn run_to_end(tab: BrowserTab) {
+  tab.click("Let the toads go")
+  tab.click("Skip")
+}

@@ -1,6 +1,7 @@
 // The button that lets the toads go, and the replay's controls.
 import icons { Icon }
 import widgets/tabs
+import ./score { Counts, Verdict }
 import ./playback
 import ./rules/migration { Leg }
 import ./rules/replay { Replay }
@@ -20,7 +21,13 @@ pub view Results() {
         </button>
       }
     </div>
-    if playback.current is some(replay) { <Timeline replay={replay}/> }
+    if playback.current is some(replay) {
+      <Timeline replay={replay}/>
+      <Counts replay={replay}/>
+    }
+    <div role="status">
+      if playback.current is some(replay) and playback.has_seen_end { <Verdict replay={replay}/> }
+    </div>
   </section>
 }
 

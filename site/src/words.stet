@@ -1,4 +1,5 @@
 // The sentences and figures that the page works out.
+import ./rules/migration { Migration, tunneled_for }
 import ./rules/plan { Layout }
 
 pub fn meters(millimeters: Int) -> Text {
@@ -16,4 +17,20 @@ pub fn next_step(layout: Layout) -> Str {
   }
 
   "Drag a post or a tunnel to move it. Click a piece to pick it for removal."
+}
+
+pub fn verdict(year: Migration) -> Text {
+  toads = year.outward.walks.size
+  if year.stars() == 3 {
+    return "All {toads} got there and back, and the bucket stayed dry."
+  }
+
+  carried = year.outward.tally().carried + year.homeward.tally().carried
+  bucket = if carried == 0 {
+    "The bucket stayed dry, but not everyone got through."
+  } else {
+    "That took {carried.with_noun("ride")} in the bucket."
+  }
+
+  "{bucket} For the next star, {tunneled_for(year.stars() + 1, toads)} have to tunnel on each trip."
 }

@@ -47,7 +47,10 @@ pub fn Migration.stars(self) -> Stars {
 }
 
 fn stars_for(tunneled: Size, toads: Size) -> Stars {
-  if tunneled == toads { return 3 }
-  if 4 * tunneled >= 3 * toads { return 2 }
-  if 2 * tunneled >= toads { 1 } else { 0 }
+  if tunneled >= tunneled_for(3, toads) { return 3 }
+  if tunneled >= tunneled_for(2, toads) { return 2 }
+  if tunneled >= tunneled_for(1, toads) { 1 } else { 0 }
 }
+
+// The first star takes half of the toads, and each further star another quarter.
+pub fn tunneled_for(stars: Stars, toads: Size) -> Int { (toads * (stars + 1)).ceil_div(4) }

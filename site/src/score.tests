@@ -1,0 +1,70 @@
+import test_tabs { BrowserTab, TestColor, css, open_tab }
+import ./helpers { build_north_funnel, build_south_funnel, click_at, color, drag, run_to_end }
+
+with test_tabs
+
+fn counts(tab: BrowserTab) -> Text {
+  tab.texts(css("td.tunneled, td.carried, td.turned-back")).join(" ").trim()
+}
+
+fn verdict(tab: BrowserTab) -> Text { tab.texts(css(".verdict p"))[0] }
+
+fn stars(tab: BrowserTab) -> Text { tab.name_of(css(".verdict .stars")) }
+
+test "with nothing built, all twenty are carried both ways" {
+  tab = open_tab("/")
+  run_to_end(tab)
+  expect tab.texts(css("thead th")) == ["20 toads", "Tunneled", "Carried", "Turned back"]
+  expect counts(tab) == "0 20 0 0 20 0" and stars(tab) == "0 of 3 stars"
+  expect verdict(tab)
+    == "That took 40 rides in the bucket. For the next star, 10 have to tunnel on each trip."
+}
+
+test "a fence straight across their way turns them all back, and doesn't help them home" {
+  tab = open_tab("/")
+  drag(tab, 8, 10, 40, 10)
+  run_to_end(tab)
+  expect counts(tab) == "0 0 20 0 20 0"
+}
+
+// Coming home, the toads reach the lane 0.58 m apart, so four of them fit a mouth of 2 m.
+test "one funnel serves one trip, and two serve both" {
+  tab = open_tab("/")
+  build_north_funnel(tab)
+  run_to_end(tab)
+  expect counts(tab) == "20 0 0 4 16 0" and stars(tab) == "0 of 3 stars"
+  build_south_funnel(tab)
+  expect tab.count(css(".counts, .verdict")) == 0
+  run_to_end(tab)
+  expect counts(tab) == "20 0 0 20 0 0" and stars(tab) == "3 of 3 stars"
+  expect verdict(tab) == "All 20 got there and back, and the bucket stayed dry."
+}
+
+test "the count follows the clock, and watching twice counts nobody twice" {
+  tab = open_tab("/")
+  tab.click("Let the toads go")
+  expect counts(tab) == "0 0 0" and tab.count(css(".verdict")) == 0
+  tab.type("Time of night", "110")
+  expect counts(tab) == "0 20 0"
+  tab.click("Skip")
+  tab.click("Watch again")
+  tab.click("Skip")
+  expect counts(tab) == "0 20 0 0 20 0"
+}
+
+// Whether a trail of this color crosses the 40 cm that are centered on a place.
+fn has_trail(tab: BrowserTab, x: F64, y: F64, wanted: TestColor) -> Bool {
+  11.any_below(i => color(tab, x - 0.2 + 0.04 * F64(i), y) == wanted)
+}
+
+// The westernmost toad walks between about (17, 4) and (19.45, 28).
+test "each trip shows its own trails, in the colors of their endings" {
+  mint = TestColor { r: 0x8f, g: 0xe8, b: 0xc0, a: 255 }
+  amber = TestColor { r: 0xff, g: 0xc9, b: 0x4d, a: 255 }
+  tab = open_tab("/")
+  build_north_funnel(tab)
+  run_to_end(tab)
+  expect has_trail(tab, 18.75, 21, amber) and not has_trail(tab, 17.3, 7, mint)
+  tab.click(css("[role=tab]", text: "To the pond"))
+  expect has_trail(tab, 17.3, 7, mint) and not has_trail(tab, 18.75, 21, amber)
+}
