@@ -44,6 +44,8 @@ main {
 .lanes { display: flex; gap: 0.25rem; flex: 0 1 23rem }
 .lanes button { flex: 1; flex-direction: column; gap: 0; min-width: 0; height: 2.75rem; padding: 0; line-height: 1.15 }
 .lanes [aria-pressed="true"] { border-color: var(--primary); color: var(--primary-text) }
+.lanes .stars { font-size: 0.65rem }
+.record { color: #ffd76a; font-size: 0.85rem }
 
 .board { display: grid }
 .board canvas { grid-area: 1 / 1; width: 100%; height: auto; border-radius: var(--radius) }

@@ -1,8 +1,11 @@
 // A puzzle about guiding toads under a lane, with fences that have to work in both directions.
+import widgets/tooltips { Tooltips }
 import ./board { Board }
 import ./game
 import ./results { Results }
 import ./rules/lanes
+import ./score { StarRow }
+import ./words
 import ./toolbar { Coach, Toolbar }
 
 view Page() {
@@ -13,8 +16,13 @@ view Page() {
     </header>
     <main>
       <section class="brief">
-        <h2>{game.lane.name}</h2>
+        <h2 id="lane-name" tabindex="-1">{game.lane.name}</h2>
         <p>{game.lane.brief}</p>
+        if game.saved.record(game.lane).shortest is some(shortest) {
+          <p class="record">
+            "Your best is {words.meters(shortest)} of fence. The warden's is {words.meters(game.lane.answer.fencing())}."
+          </p>
+        }
       </section>
       <section class="table-top" aria-label="The field">
         <Toolbar/>
@@ -23,6 +31,7 @@ view Page() {
       </section>
       <Results/>
     </main>
+    <Tooltips/>
   </div>
 }
 
@@ -31,10 +40,12 @@ view LanePicker() {
     for index, lane in lanes.all key index {
       <button
         aria-label={lane.name}
+        data-tip="{lane.name}, {game.saved.record(lane).stars} of 3 stars"
         aria-pressed={index == game.lane_index}
         on.click={game.open_lane(index)}
       >
         "{index + 1}"
+        <StarRow stars={game.saved.record(lane).stars}/>
       </button>
     }
   </nav>

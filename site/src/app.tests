@@ -1,4 +1,5 @@
 import test_tabs { css, open_tab }
+import ./helpers { build_north_funnel, build_south_funnel, drag, run_to_end, supplies }
 
 with test_tabs
 
@@ -7,4 +8,51 @@ test "the page opens on the first lane, and any other can be picked" {
   expect tab.texts(css("h2")) == ["Mill Lane"]
   tab.click("Crossways")
   expect tab.texts(css("h2")) == ["Crossways"]
+}
+
+// The north fences are each √61 m long, and the south ones √45.25 m.
+test "a win is remembered, even after a worse try and a reload" {
+  tab = open_tab("/")
+  build_north_funnel(tab)
+  build_south_funnel(tab)
+  drag(tab, 2, 5, 4, 5)
+  run_to_end(tab)
+  tab.click("Next lane")
+  expect tab.texts(css("h2")) == ["Two Copses"] and tab.count(css(".counts, .record")) == 0
+  tab.click("Mill Lane")
+  tab.click("Clear")
+  run_to_end(tab)
+  tab.reload()
+  expect tab.count(css(".lanes .earned")) == 3
+    and tab.count(css(".lanes > :first-child .earned")) == 3
+  expect tab.texts(css(".record")) == ["Your best is 31.1 m of fence. The warden's is 29.1 m."]
+}
+
+test "each lane keeps its own plan, and Undo doesn't reach into another" {
+  tab = open_tab("/")
+  drag(tab, 2, 5, 8, 5)
+  tab.click("Two Copses")
+  expect supplies(tab)[0] == "46.0 m left" and tab.is_disabled("Undo")
+  drag(tab, 2, 9, 4, 9)
+  drag(tab, 2, 22, 9, 22)
+  tab.click("Undo")
+  tab.reload()
+  expect supplies(tab)[0] == "44.0 m left"
+  tab.click("Mill Lane")
+  expect supplies(tab)[0] == "30.0 m left"
+}
+
+test "two tabs build on the same plan, and neither can undo the other's work" {
+  (first, second) = (open_tab("/"), open_tab("/"))
+  drag(first, 2, 5, 8, 5)
+  drag(second, 2, 9, 4, 9)
+  expect supplies(first)[0] == "28.0 m left" and first.is_disabled("Undo")
+}
+
+test "the game can be played when nothing can be saved" {
+  tab = open_tab("/")
+  tab.set_storage_full(true)
+  drag(tab, 2, 5, 8, 5)
+  tab.click("Mill Lane")
+  expect supplies(tab)[0] == "30.0 m left"
 }

@@ -1,14 +1,20 @@
 // The lane that is being played, and the plan that is being built on it.
+import storage
 import extra/undo { History }
+import ./rules/migration { Stars }
+import ./rules/progress { Progress }
 import ./rules/geometry { Point }
 import ./rules/gesture { Gesture, Piece, without }
 import ./rules/lanes
 import ./rules/plan { Plan, Refusal }
 
-pub var lane_index = 0
+live slot = storage.slot("progress", Progress {}, on.outside_change: load_plan())
+pub live saved = @slot.value
+
+pub var lane_index: Int = lanes.all.find_where(it => it.name == @saved.last_lane) else 0
 pub live lane = lanes.all[@lane_index]
 
-var built = Plan.empty(lanes.all[0].level)
+var built = @saved.plan(@lane)
 var history = History<Plan>.new()
 var in_progress: Gesture? = none
 var last_refusal: Refusal? = none
@@ -24,10 +30,28 @@ pub live can_redo = @history.can_redo()
 
 pub fn open_lane(index: Int) {
   if index == @lane_index { return }
-  let_go()
   @lane_index = index
-  @built = Plan.empty(@lane.level)
+  @slot.change(it => it.last_lane = lanes.all[index].name)
+  load_plan()
+}
+
+// This also follows another tab's changes, and forgets the history so that Undo can't erase them.
+fn load_plan() {
+  loaded = @saved.plan(@lane)
+  if loaded == @built { return }
+  let_go()
+  @built = loaded
   @history.clear()
+}
+
+fn save_plan() {
+  (played, layout) = (@lane, @built.layout)
+  @slot.change(it => it.keep_layout(played, layout))
+}
+
+pub fn save_score(stars: Stars, fencing: Int) {
+  played = @lane
+  @slot.change(it => it.keep_score(played, stars, fencing))
 }
 
 pub fn press(point: Point, reach: Int) {
@@ -67,12 +91,12 @@ pub fn clear() { build(Plan.empty(@built.level)) }
 
 pub fn undo_step() {
   let_go()
-  @history.undo(edit @built)
+  if @history.undo(edit @built) { save_plan() }
 }
 
 pub fn redo_step() {
   let_go()
-  @history.redo(edit @built)
+  if @history.redo(edit @built) { save_plan() }
 }
 
 fn build(next: Plan) {
@@ -80,4 +104,5 @@ fn build(next: Plan) {
   if next == @built { return }
   @history.record(@built)
   @built = next
+  save_plan()
 }

@@ -41,10 +41,12 @@ pub fn scrub(tick: Int) {
 }
 
 fn go_to(moment: Playhead) {
+  replay = @current else return
   @now = moment
   if @is_at_end {
     @is_playing = false
     @has_seen_end = true
+    game.save_score(replay.migration.stars(), replay.plan.layout.fencing())
   }
 }
 

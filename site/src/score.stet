@@ -1,7 +1,9 @@
 // The count of toads, and what it comes to.
 import fields
 import extra/data_table
+import ./game
 import ./playback
+import ./rules/lanes
 import ./rules/migration { Leg, Stars }
 import ./rules/replay { Replay }
 import ./words
@@ -50,6 +52,17 @@ pub view Verdict(replay: Replay) {
   <div class="verdict">
     <StarRow stars={replay.migration.stars()}/>
     <p>{words.verdict(replay.migration)}</p>
+    if replay.migration.stars() > 0 and game.lane_index + 1 < lanes.all.size {
+      <button
+        class.primary={replay.migration.stars() == 3}
+        on.click={
+          game.open_lane(game.lane_index + 1)
+          Window.focus("lane-name")
+        }
+      >
+        "Next lane"
+      </button>
+    }
   </div>
 }
 
