@@ -24,8 +24,7 @@ h1, h2, h3, p { margin: 0 }
   display: flex;
   flex-wrap: wrap;
   align-items: center;
-  justify-content: space-between;
-  gap: 0.5rem 1rem;
+  gap: 0.5rem;
   margin-bottom: 0.75rem;
 }
 
@@ -41,7 +40,7 @@ main {
 .brief { grid-area: brief; display: grid; gap: 0.5rem }
 .table-top { grid-area: field; display: grid; gap: 0.5rem; align-content: start }
 
-.lanes { display: flex; gap: 0.25rem; flex: 0 1 23rem }
+.lanes { display: flex; gap: 0.25rem; flex: 0 1 var(--side-width); margin-left: auto }
 .lanes button { flex: 1; flex-direction: column; gap: 0; min-width: 0; height: 2.75rem; padding: 0; line-height: 1.15 }
 .lanes [aria-pressed="true"] { border-color: var(--primary); color: var(--primary-text) }
 .lanes .stars { font-size: 0.65rem }
@@ -81,6 +80,15 @@ main {
 .stars { color: #56625b; line-height: 1 }
 .stars .earned { color: #ffd76a }
 .verdict .stars { font-size: 2rem; letter-spacing: 0.15em }
+
+.notes { display: grid; gap: 0.7rem; margin: 0.4rem 0 0; padding: 0; color: #c3cdbb; font-size: 0.875rem }
+.notes li { display: grid; grid-template-columns: 1.75rem 1fr }
+.notes svg { margin-top: 0.15rem; font-size: 1.1rem }
+.notes .shallow { color: #9df2b4 }
+.notes .steep { color: #ff8f9c }
+.notes .earned { color: #ffd76a }
+
+.help { display: grid; gap: 0.8rem }
 
 @media (max-width: 56rem) {
   .game { padding-inline: 0.5rem }

@@ -1,7 +1,10 @@
 // A puzzle about guiding toads under a lane, with fences that have to work in both directions.
+import icons { Icon }
 import widgets/tooltips { Tooltips }
 import ./board { Board }
+import ./commands
 import ./game
+import ./help { Help }
 import ./results { Results }
 import ./rules/lanes
 import ./score { StarRow }
@@ -9,9 +12,17 @@ import ./words
 import ./toolbar { Coach, Toolbar }
 
 view Page() {
-  <div class="game dark">
+  <div class="game dark" on.keydown={commands.key_down(event)}>
     <header>
       <h1>"Fences for the Toads"</h1>
+      <button
+        class="ghost icon"
+        aria-label="How to play"
+        data-tip="How to play"
+        on.click={commands.run(:help)}
+      >
+        <Icon name={icons.circle_question_mark}/>
+      </button>
       <LanePicker/>
     </header>
     <main>
@@ -31,6 +42,7 @@ view Page() {
       </section>
       <Results/>
     </main>
+    if commands.is_help_open { <Help/> }
     <Tooltips/>
   </div>
 }

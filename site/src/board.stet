@@ -18,7 +18,12 @@ pub view Board() {
   }
 
   task repaint_field {
-    restart on game.shown, game.picked, game.fence_in_hand, playback.now, playback.current is none
+    restart on game.shown,
+      game.picked,
+      game.fence_in_hand,
+      playback.now,
+      playback.current is none,
+      controls.shown_cursor
 
     await next_draw()
     paint_field(fresh_pen(document.element("canvas#field")) else return)
@@ -30,8 +35,12 @@ pub view Board() {
       id="field"
       width={canvas_width}
       height={canvas_height}
-      role="img"
+      role="application"
+      tabindex="0"
+      aria-describedby="coach"
       aria-label="Map of {game.lane.name}"
+      on.keydown={controls.key_down(event)}
+      on.blur={controls.lose_focus()}
       on.pointerdown={controls.pointer_down(event)}
       on.pointermove={controls.pointer_move(event)}
       on.pointerup={controls.pointer_up(event)}
@@ -53,4 +62,5 @@ fn paint_field(pen: Pen) {
   }
 
   if game.fence_in_hand is some(fence) { works.paint_length(pen, fence) }
+  if controls.shown_cursor is some(cursor) { works.paint_cursor(pen, cursor) }
 }

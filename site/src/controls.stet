@@ -2,15 +2,58 @@
 import ./game
 import ./rules/field
 import ./rules/geometry { Point }
+import ./rules/snapping { grid }
+
+const least_reach = 400
+const most_reach = 1500
 
 // Only the pointer that began a drag can go on with it, so a second finger does no harm.
 var pointer_id: Int? = none
 
+// The keyboard has a pointer of its own, which shows from the first key until the focus leaves.
+var cursor = Point(field.width / 2, field.lane_middle)
+var is_using_keys = false
+pub live shown_cursor = if @is_using_keys { some(@cursor) } else { none }
+
+pub fn key_down(event: KeyEvent) {
+  if event.ctrl or event.meta or event.alt { return }
+  if game.is_dragging and not @is_using_keys { return }
+  step = if event.shift { 4 * grid } else { grid }
+  match event.key {
+    "ArrowLeft" => move_cursor(-step, 0)
+    "ArrowRight" => move_cursor(step, 0)
+    "ArrowUp" => move_cursor(0, -step)
+    "ArrowDown" => move_cursor(0, step)
+    "Enter" | " " => if not event.repeat { press_or_release() }
+    else => return
+  }
+
+  event.prevent_default()
+  @is_using_keys = true
+  @pointer_id = none
+}
+
+fn move_cursor(east: Int, south: Int) {
+  @cursor =
+    Point((@cursor.x + east).clamp(0, field.width), (@cursor.y + south).clamp(0, field.height))
+  game.drag_to(@cursor)
+}
+
+fn press_or_release() {
+  if game.is_dragging { game.release() } else { game.press(@cursor, least_reach) }
+}
+
+pub fn lose_focus() {
+  if game.is_dragging { game.let_go() }
+  @is_using_keys = false
+}
+
 pub fn pointer_down(event: PointerEvent) {
   if event.button != 0 or (game.is_dragging and event.id != @pointer_id) { return }
   @pointer_id = event.id
+  @is_using_keys = false
   reach = to_millimeters(if event.touch { 20.0 } else { 11.0 }, event)
-  game.press(place_of(event), reach.clamp(400, 1500))
+  game.press(place_of(event), reach.clamp(least_reach, most_reach))
 }
 
 pub fn pointer_move(event: PointerEvent) {

@@ -1,7 +1,5 @@
 import test_tabs { open_blank_tab, open_tab }
-import ./helpers {
-  begin_drag, board, click_at, coach, drag, has_post, has_tunnel, pixels, supplies,
-}
+import ./helpers { board, click_at, coach, drag, has_post, has_tunnel, pixels, supplies }
 
 with test_tabs
 

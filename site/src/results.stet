@@ -2,6 +2,7 @@
 import icons { Icon }
 import widgets/tabs
 import ./score { Counts, Verdict }
+import ./help { FieldNotes }
 import ./playback
 import ./rules/migration { Leg }
 import ./rules/replay { Replay }
@@ -24,6 +25,8 @@ pub view Results() {
     if playback.current is some(replay) {
       <Timeline replay={replay}/>
       <Counts replay={replay}/>
+    } else {
+      <FieldNotes/>
     }
     <div role="status">
       if playback.current is some(replay) and playback.has_seen_end { <Verdict replay={replay}/> }

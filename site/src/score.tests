@@ -1,5 +1,5 @@
 import test_tabs { BrowserTab, TestColor, css, open_tab }
-import ./helpers { build_north_funnel, build_south_funnel, click_at, color, drag, run_to_end }
+import ./helpers { build_north_funnel, build_south_funnel, color, drag, run_to_end }
 
 with test_tabs
 

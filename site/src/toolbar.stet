@@ -1,5 +1,6 @@
 // What's left to build with, and the buttons that take things back.
 import icons { Icon }
+import ./controls
 import ./game
 import ./rules/plan { Layout, max_tunnels }
 import ./words
@@ -57,6 +58,9 @@ pub view Coach() {
       {refusal.reason}
     } else if game.picked is not none {
       "Press Remove to take this piece back."
+    } else if controls.shown_cursor is some(cursor) {
+      "{words.meters(cursor.x)} east, {words.meters(cursor.y)} south. "
+      if game.is_dragging { "Enter lets go, and Escape cancels." } else { "Enter takes hold here." }
     } else {
       {words.next_step(game.shown.layout)}
     }

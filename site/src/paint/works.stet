@@ -5,7 +5,7 @@ import ../rules/gesture { Piece }
 import ../rules/plan { Layout }
 import ../rules/snapping { mouth_corners }
 import ../words
-import ./brush { Pen, box, disc, label, oval, stroke }
+import ./brush { Pen, box, disc, label, oval, ring, stroke }
 
 const highlight = "rgb(255 255 255 / 0.35)"
 
@@ -64,4 +64,10 @@ pub fn paint_highlight(pen: Pen, layout: Layout, piece: Piece) {
       stroke(pen, [Point(x, lane_north + 500), Point(x, lane_south - 500)], 3200, highlight)
     }
   }
+}
+
+pub fn paint_cursor(pen: Pen, at: Point) {
+  ring(pen, at, 550, 240, "#101a18")
+  ring(pen, at, 550, 120, "white")
+  disc(pen, at, 80, "white")
 }
