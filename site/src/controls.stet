@@ -49,7 +49,8 @@ pub fn lose_focus() {
 }
 
 pub fn pointer_down(event: PointerEvent) {
-  if event.button != 0 or (game.is_dragging and event.id != @pointer_id) { return }
+  is_second_pointer = game.is_dragging and not @is_using_keys and event.id != @pointer_id
+  if event.button != 0 or is_second_pointer { return }
   @pointer_id = event.id
   @is_using_keys = false
   reach = to_millimeters(if event.touch { 20.0 } else { 11.0 }, event)

@@ -49,3 +49,11 @@ test "the help opens by its key, and closes again" {
   tab.click("Back to the toads")
   expect tab.count(role(:dialog)) == 0
 }
+
+test "the mouse takes over from a key that was pressed by mistake" {
+  tab = open_tab("/")
+  tab.press_in(board(), "space")
+  begin_drag(tab, 2, 5, 12, 5)
+  tab.pointer_up()
+  expect supplies(tab) == ["26.0 m left", "2 tunnels left"]
+}
