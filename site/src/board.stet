@@ -2,6 +2,7 @@
 import browser
 import ./controls
 import ./game
+import ./hints
 import ./paint/brush { Pen, canvas_height, canvas_width, fresh_pen }
 import ./paint/scenery
 import ./paint/scenes
@@ -23,7 +24,8 @@ pub view Board() {
       game.fence_in_hand,
       playback.now,
       playback.current is none,
-      controls.shown_cursor
+      controls.shown_cursor,
+      hints.is_chalked
 
     await next_draw()
     paint_field(fresh_pen(document.element("canvas#field")) else return)
@@ -50,6 +52,7 @@ pub view Board() {
 }
 
 fn paint_field(pen: Pen) {
+  if hints.is_chalked { works.paint_chalk(pen, game.lane.answer) }
   if game.picked is some(piece) { works.paint_highlight(pen, game.shown.layout, piece) }
   if playback.current is some(replay) {
     scenes.paint_replay(pen, replay, playback.now)

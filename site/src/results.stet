@@ -3,6 +3,7 @@ import icons { Icon }
 import widgets/tabs
 import ./score { Counts, Verdict }
 import ./help { FieldNotes }
+import ./hints { Hint }
 import ./playback
 import ./rules/migration { Leg }
 import ./rules/replay { Replay }
@@ -31,6 +32,7 @@ pub view Results() {
     <div role="status">
       if playback.current is some(replay) and playback.has_seen_end { <Verdict replay={replay}/> }
     </div>
+    <Hint/>
   </section>
 }
 

@@ -5,7 +5,7 @@ import ../rules/gesture { Piece }
 import ../rules/plan { Layout }
 import ../rules/snapping { mouth_corners }
 import ../words
-import ./brush { Pen, box, disc, label, oval, ring, stroke }
+import ./brush { Pen, box, dashes, disc, label, oval, ring, stroke }
 
 const highlight = "rgb(255 255 255 / 0.35)"
 
@@ -70,4 +70,17 @@ pub fn paint_cursor(pen: Pen, at: Point) {
   ring(pen, at, 550, 240, "#101a18")
   ring(pen, at, 550, 120, "white")
   disc(pen, at, 80, "white")
+}
+
+pub fn paint_chalk(pen: Pen, layout: Layout) {
+  chalk = "rgb(225 240 255 / 0.85)"
+  for fence in layout.fences {
+    dashes(pen, [fence.from, fence.to], 110, chalk, dash: 350)
+    disc(pen, fence.from, 180, chalk)
+  }
+
+  for x in layout.tunnels {
+    corners = mouth_corners([x], :north) + mouth_corners([x], :south).reversed()
+    dashes(pen, corners + [corners[0]], 110, chalk, dash: 350)
+  }
 }
