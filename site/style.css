@@ -13,7 +13,7 @@ h1, h2, h3, p { margin: 0 }
 
 .game {
   /* The board is as large as it can be without making the page scroll. */
-  --board-width: max(38rem, (100dvh - 11.5rem) * 1.5);
+  --board-width: max(38rem, (100dvh - 10rem) * 1.5);
   --side-width: 21rem;
   max-width: calc(var(--board-width) + var(--side-width) + 4rem);
   margin-inline: auto;
@@ -38,21 +38,21 @@ main {
 }
 
 .brief { grid-area: brief; display: grid; gap: 0.5rem }
-.table-top { grid-area: field; display: grid; gap: 0.5rem; align-content: start }
+.table-top { grid-area: field; display: grid; gap: 0.5rem; align-content: start; grid-template-columns: minmax(0, 1fr) }
 
 .lanes { display: flex; gap: 0.25rem; flex: 0 1 var(--side-width); margin-left: auto }
 .lanes button { flex: 1; flex-direction: column; gap: 0; min-width: 0; height: 2.75rem; padding: 0; line-height: 1.15 }
-.lanes [aria-pressed="true"] { border-color: var(--primary); color: var(--primary-text) }
+.lanes [aria-pressed="true"] { box-shadow: inset 0 0 0 2px var(--primary); color: var(--primary-text) }
 .lanes .stars { font-size: 0.65rem }
 .record { color: #ffd76a; font-size: 0.85rem }
 
-.board { display: grid }
-.board canvas { grid-area: 1 / 1; width: 100%; height: auto; border-radius: var(--radius) }
+.board { display: grid; grid-template-columns: minmax(0, 1fr) }
+.board canvas { grid-area: 1 / 1; width: 100%; aspect-ratio: 3 / 2; border-radius: var(--radius) }
 #field { cursor: crosshair; touch-action: none; user-select: none }
 
 .toolbar { display: flex; flex-wrap: wrap; align-items: center; gap: 0.25rem 1rem }
 .supply { display: flex; align-items: center; gap: 0.5rem; color: #ecd9a8; font-variant-numeric: tabular-nums }
-.supply progress { --primary: #ecd9a8; width: clamp(3.5rem, 10vw, 9rem) }
+.supply progress { width: clamp(3.5rem, 10vw, 9rem) }
 #fencing { min-width: 5.2em }
 #tunnels { min-width: 6.2em }
 .tools { display: flex; margin-left: auto }
@@ -66,8 +66,9 @@ main {
 #play { flex: 1 }
 .results [role="tab"] { flex: 1; justify-content: center }
 .results [role="tabpanel"] { margin: 0; padding: 0 }
-.results input { width: 100% }
+.results input { width: 100%; margin-inline: 0 }
 
+.counts { margin-inline: 0 }
 .counts :is(th, td) { padding-inline: 0.35rem; background: none }
 .counts :is(td.tunneled, td.carried, td.turned-back) { font-size: 1.25rem; font-weight: 600; line-height: 1 }
 
@@ -88,10 +89,26 @@ main {
 .notes .steep { color: #ff8f9c }
 .notes .earned { color: #ffd76a }
 
+.hint p:not(:empty) { margin-bottom: 0.4rem; color: #ecd9a8; font-style: italic }
+.hint button { margin-left: -0.6rem }
+
 .help { display: grid; gap: 0.8rem }
+
+@media (prefers-reduced-motion: no-preference) {
+  .verdict .earned { display: inline-block; animation: pop 0.45s backwards }
+  .verdict .earned:nth-child(2) { animation-delay: 0.2s }
+  .verdict .earned:nth-child(3) { animation-delay: 0.4s }
+}
+
+@keyframes pop {
+  from { scale: 0.2 }
+  60% { scale: 1.35 }
+}
 
 @media (max-width: 56rem) {
   .game { padding-inline: 0.5rem }
   main { grid-template: "brief" "field" "results" / minmax(0, 1fr) }
   .lanes { flex-grow: 1 }
+  .tools { flex-grow: 1; justify-content: space-between }
+  .tools button { padding-inline: 0.35rem }
 }

@@ -56,3 +56,17 @@ test "the game can be played when nothing can be saved" {
   tab.click("Mill Lane")
   expect supplies(tab)[0] == "30.0 m left"
 }
+
+test "the page fits a small phone, with its results showing" {
+  tab = open_tab("/")
+  tab.resize(360, 640)
+  run_to_end(tab)
+  expect not tab.overflows_horizontally(css("html"))
+}
+
+test "clicking and typing at random never breaks the page" {
+  set_time_limit(120s)
+  tab = open_tab("/")
+  tab.set_frame_rate(2)
+  tab.run_random_steps(60)
+}

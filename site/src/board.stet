@@ -3,23 +3,34 @@ import browser
 import ./controls
 import ./game
 import ./hints
-import ./paint/brush { Pen, canvas_height, canvas_width, fresh_pen }
+import ./paint/brush { Pen, fresh_pen }
 import ./paint/scenery
 import ./paint/scenes
 import ./paint/works
 import ./playback
 
 pub view Board() {
+  var pixels = 1200
+
+  // Even a plain screen gets two pixels for each of its own, which keeps thin trails smooth.
+  fn follow_size(board: HTMLElement) {
+    ResizeObserver(_ => {
+      density = max(window.device_pixel_ratio, 2.0)
+      @pixels = (board.get_bounding_client_rect().width * density).to_int_clamped(300, 3000)
+    }).observe(board)
+  }
+
   task repaint_scenery {
-    restart on game.lane_index, playback.leg
+    restart on @pixels, game.lane_index, playback.leg
 
     await next_draw()
-    pen = fresh_pen(document.element("canvas#scenery")) else return
+    pen = fresh_pen(document.element("canvas#scenery"), @pixels) else return
     scenery.paint(pen, game.lane.level, playback.leg)
   }
 
   task repaint_field {
-    restart on game.shown,
+    restart on @pixels,
+      game.shown,
       game.picked,
       game.fence_in_hand,
       playback.now,
@@ -28,15 +39,13 @@ pub view Board() {
       hints.is_chalked
 
     await next_draw()
-    paint_field(fresh_pen(document.element("canvas#field")) else return)
+    paint_field(fresh_pen(document.element("canvas#field"), @pixels) else return)
   }
 
-  <div class="board">
-    <canvas id="scenery" width={canvas_width} height={canvas_height} aria-hidden="true"></canvas>
+  <div class="board" on.mount={follow_size(element)}>
+    <canvas id="scenery" aria-hidden="true"></canvas>
     <canvas
       id="field"
-      width={canvas_width}
-      height={canvas_height}
       role="application"
       tabindex="0"
       aria-describedby="coach"

@@ -37,7 +37,7 @@ pub view Help() {
         "Click the lane to dig a tunnel, and drag across the grass to put up a fence. A fence that ends near a tunnel's mouth joins it. The same fences have to serve both trips."
       </p>
       <p>
-        "Drag a post to move it, or drag a tunnel to move it with its fences. To take a piece back, click it and press Remove."
+        "Drag a post to move it, or drag a tunnel to move it with its fences. To join two fences, draw the second one toward the first. To take a piece back, click it and press Remove."
       </p>
       <p>
         "Without a mouse, tab to the map and move with the arrows, holding Shift to go faster. Press Enter to take hold, and again to let go."

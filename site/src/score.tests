@@ -54,7 +54,7 @@ test "the count follows the clock, and watching twice counts nobody twice" {
 
 // Whether a trail of this color crosses the 40 cm that are centered on a place.
 fn has_trail(tab: BrowserTab, x: F64, y: F64, wanted: TestColor) -> Bool {
-  11.any_below(i => color(tab, x - 0.2 + 0.04 * F64(i), y) == wanted)
+  21.any_below(i => color(tab, x - 0.2 + 0.02 * F64(i), y) == wanted)
 }
 
 // The westernmost toad walks between about (17, 4) and (19.45, 28).

@@ -2,6 +2,7 @@
 import icons { Icon }
 import ./controls
 import ./game
+import ./playback
 import ./rules/plan { Layout, max_tunnels }
 import ./words
 
@@ -61,6 +62,8 @@ pub view Coach() {
     } else if controls.shown_cursor is some(cursor) {
       "{words.meters(cursor.x)} east, {words.meters(cursor.y)} south. "
       if game.is_dragging { "Enter lets go, and Escape cancels." } else { "Enter takes hold here." }
+    } else if playback.current is not none {
+      "Change anything on the map to go back to building."
     } else {
       {words.next_step(game.shown.layout)}
     }

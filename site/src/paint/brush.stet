@@ -6,16 +6,13 @@ import ../rules/geometry { Point }
 
 pub type Pen = CanvasRenderingContext2D
 
-// A canvas has about twice as many pixels as it's shown at, so that its lines are sharp.
-pub const canvas_width = 1920
-pub const canvas_height = canvas_width * field.height / field.width
-
-// Wipes a canvas, and gives its pen.
-pub fn fresh_pen(canvas: HTMLCanvasElement) -> Pen? {
+// Wipes a canvas, makes it this many pixels wide, and gives its pen.
+pub fn fresh_pen(canvas: HTMLCanvasElement, pixels: Int) -> Pen? {
+  canvas.width = pixels
+  canvas.height = (pixels * field.height).ceil_div(field.width)
   pen = try canvas.get_context("2d")
-  scale = F64(canvas_width) / F64(field.width)
-  pen.set_transform(scale, 0, 0, scale, 0, 0)
-  pen.clear_rect(0, 0, field.width, field.height)
+  scale = F64(pixels) / F64(field.width)
+  pen.scale(scale, scale)
   pen.line_cap = :round
   pen.line_join = :round
   pen
