@@ -77,3 +77,16 @@ test "in any tangle, a toad takes short steps and crosses nothing" (
     expect not fences.any(fence => crosses(step, fence))
   }
 }
+
+test "whichever side a tangle is on, no toad walks on the road" (
+  ends: List<(Column, Row, Column, Row)>,
+) {
+  fences = ends[..min(ends.size, 8)].map(((a, b, c, d)) => line(F64(a), F64(b), F64(c), F64(d)))
+  slanting = line(8, 2, 32, 30)
+  found = walk(each(slanting, slanting.reversed()), fences, [19_000, 22_000])
+  for point in found.trail {
+    is_underground = 18_000 <= point.x <= 20_000 or 21_000 <= point.x <= 23_000
+    has_balked = point == found.end() and found.outcome == :turned_back
+    expect not field.is_on_tarmac(point) or is_underground or has_balked
+  }
+}

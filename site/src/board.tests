@@ -1,0 +1,35 @@
+import test_tabs { BrowserTab, TestColor, open_tab }
+import ./helpers { color, drag, run_to_end }
+
+with test_tabs
+
+// The westernmost toad on Mill Lane passes this spot, so a fence just below it marks it.
+fn mark(tab: BrowserTab) -> List<TestColor> {
+  List.filled_by(8, i => color(tab, 17.56, 9.45 + 0.05 * F64(i)))
+}
+
+test "a steep fence gets a pink cross, and a shallow one a green arrow" {
+  pink = TestColor { r: 0xff, g: 0x8f, b: 0x9c, a: 255 }
+  green = TestColor { r: 0x9d, g: 0xf2, b: 0xb4, a: 255 }
+  tab = open_tab("/")
+  drag(tab, 14, 10, 22, 10)
+  expect mark(tab).has(pink)
+  tab.click("Clear")
+  drag(tab, 15, 7.5, 20, 12.5)
+  expect mark(tab).has(green)
+}
+
+test "trails that went wrong stay on the ground while building, but only on their own lane" {
+  tab = open_tab("/")
+  run_to_end(tab)
+  drag(tab, 2, 5, 8, 5)
+  expect mark_of_carrying(tab)
+  tab.click("Three Ponds")
+  expect not mark_of_carrying(tab)
+}
+
+// The easternmost toad was picked up at about (30, 13.6), where it left a faint amber ring.
+fn mark_of_carrying(tab: BrowserTab) -> Bool {
+  colors = List.filled_by(8, i => color(tab, 30.05 + 0.05 * F64(i), 13.6))
+  colors.any(found => found.a > 0 and found.b < 100)
+}
