@@ -91,9 +91,6 @@ proof fn ranges_overlap(a: Int, b: Int, c: Int, d: Int, s: Int, t: Int, n: Int) 
   require n > 0 and 0 <= s <= n and 0 <= t <= n
   require (n - s) * a + s * b == (n - t) * c + t * d
   claim not are_apart(a, b, c, d)
-
-  prove n * min(a, b) <= (n - s) * a + s * b <= n * max(a, b)
-  prove n * min(c, d) <= (n - t) * c + t * d <= n * max(c, d)
 }
 
 proof fn is_not_beside(a: Segment, b: Segment, s: Int, t: Int, n: Int) {

@@ -36,6 +36,8 @@ pub fn walk(route: Segment, fences: [Segment], tunnels: [Int]) -> Walk {
   var trail = List.filled(ticks_asleep(route), route.from)
   for _ in 0..night_ticks {
     invariant trail.size > 0 and trail[0] == route.from and trail[trail.size - 1] == toad.at
+
+    // Each step is clear by `Toad.advance`'s claim, and so the whole trail is.
     invariant keeps_clear(trail, fences)
     invariant stage is not :finished(_) and (stage == :approaching or not tunnels.is_empty())
 
