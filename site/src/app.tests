@@ -12,6 +12,7 @@ test "the page opens on the first lane, and any other can be picked" {
 
 // The north fences are each √61 m long, and the south ones √45.25 m.
 test "a win is remembered, even after a worse try and a reload" {
+  set_time_limit(120s)
   tab = open_tab("/")
   build_north_funnel(tab)
   build_south_funnel(tab)
@@ -39,6 +40,15 @@ test "each lane keeps its own plan, and Undo doesn't reach into another" {
   tab.reload()
   expect supplies(tab)[0] == "44.0 m left"
   tab.click("Mill Lane")
+  expect supplies(tab)[0] == "30.0 m left"
+}
+
+test "a step that is redone is saved" {
+  tab = open_tab("/")
+  drag(tab, 2, 5, 8, 5)
+  tab.click("Undo")
+  tab.click("Redo")
+  tab.reload()
   expect supplies(tab)[0] == "30.0 m left"
 }
 

@@ -1,5 +1,5 @@
-import test_tabs { BrowserTab, TestColor, open_tab }
-import ./helpers { color, drag, run_to_end }
+import test_tabs { BrowserTab, TestColor, css, open_tab }
+import ./helpers { color, drag, pixels, run_to_end }
 
 with test_tabs
 
@@ -32,4 +32,26 @@ test "trails that went wrong stay on the ground while building, but only on thei
 fn mark_of_carrying(tab: BrowserTab) -> Bool {
   colors = List.filled_by(8, i => color(tab, 30.05 + 0.05 * F64(i), 13.6))
   colors.any(found => found.a > 0 and found.b < 100)
+}
+
+// The rings and trails there are amber, which has more red in it than any toad's skin.
+test "the toads in the bucket are gone from the verge" {
+  tab = open_tab("/")
+  run_to_end(tab)
+  verge = List.filled_by(12, i => color(tab, 20.0 + 0.15 * F64(i), 18.4)).filter(it => it.a > 0)
+  expect not verge.is_empty() and verge.all(it => it.r > 250)
+}
+
+fn scenery_color(tab: BrowserTab, x: F64, y: F64) -> TestColor {
+  tab.color_at(css("#scenery"), pixels(tab, x), pixels(tab, y))
+}
+
+test "a lane's walls and pipes are painted where they stand" {
+  tab = open_tab("/")
+  tab.click("Abbey Walls")
+  (stone, road) = (scenery_color(tab, 25, 8), scenery_color(tab, 20, 15.7))
+  tab.click("Waterworks Road")
+  (grass, pipe) = (scenery_color(tab, 25, 8), scenery_color(tab, 20, 15.7))
+  expect stone.r > 100 and grass.r < 70
+  expect pipe.b > 120 and road.b < 80
 }

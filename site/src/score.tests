@@ -33,9 +33,12 @@ test "one funnel serves one trip, and two serve both" {
   build_north_funnel(tab)
   run_to_end(tab)
   expect counts(tab) == "20 0 0 4 16 0" and stars(tab) == "0 of 3 stars"
+  expect verdict(tab).starts_with("That took 16 rides in the bucket.")
   build_south_funnel(tab)
   expect tab.count(css(".counts, .verdict")) == 0
-  run_to_end(tab)
+  tab.click("Let the toads go")
+  expect counts(tab) == "0 0 0" and tab.count(css(".verdict")) == 0
+  tab.click("Skip")
   expect counts(tab) == "20 0 0 20 0 0" and stars(tab) == "3 of 3 stars"
   expect verdict(tab) == "All 20 got there and back, and the bucket stayed dry."
 }
