@@ -5,7 +5,8 @@ pub const meter = 1000
 pub const width = 48 * meter
 pub const height = 32 * meter
 
-// The lane includes a strip of verge on each side of its tarmac.
+// The lane includes a strip of verge on each side of its tarmac. A toad stays closer than that to a
+// fence that it follows, so no fence can lead it onto the road.
 pub const lane_north = 13_500
 pub const lane_south = 18_500
 pub const lane_middle = (lane_north + lane_south) / 2

@@ -60,8 +60,6 @@ fn Stage.next(self, at: Point, route: Segment, tunnels: [Int]) -> Stage {
     :approaching if field.is_in_lane(at) => reach_lane(at, tunnels)
     :in_tunnel(exit) if at == exit => :across
     :across if at == route.to => :finished(:tunneled)
-    // A fence has led the toad back to the road, and it won't cross twice.
-    :across if field.is_on_tarmac(at) => :finished(:turned_back)
     else => self
   }
 }

@@ -86,7 +86,16 @@ test "whichever side a tangle is on, no toad walks on the road" (
   found = walk(each(slanting, slanting.reversed()), fences, [19_000, 22_000])
   for point in found.trail {
     is_underground = 18_000 <= point.x <= 20_000 or 21_000 <= point.x <= 23_000
-    has_balked = point == found.end() and found.outcome == :turned_back
-    expect not field.is_on_tarmac(point) or is_underground or has_balked
+    expect not field.is_on_tarmac(point) or is_underground
   }
+}
+
+test "a fence that leads back toward the lane doesn't put a toad on the road" {
+  found = walk(line(2, 13, 46, 21), [line(16, 20.5, 22, 18.5)], [5000])
+  expect found.outcome == :tunneled
+  expect found.trail.all(point => point.x <= 6000 or not field.is_on_tarmac(point))
+}
+
+test "a toad that is still walking at dawn turns back" {
+  expect walk(line(20, 1, 20, 200), [], [20_000]).outcome == :turned_back
 }
