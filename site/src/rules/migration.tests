@@ -1,5 +1,6 @@
 import ./field { line, place }
 import ./geometry { Segment }
+import ./lanes
 import ./level { Colony, Level, Pond }
 import ./plan { Layout }
 import ./trip { Tally }
@@ -40,4 +41,55 @@ test "a funnel on each side earns three stars" {
 
 test "stars come at a half, three quarters and all" {
   expect [9, 10, 14, 15, 19, 20].map(n => stars_for(n, 20)) == [0, 1, 1, 2, 2, 3]
+}
+
+fn migrate_on(name: Str, tunnels: List<Int>, fences: List<Segment> = []) -> Migration {
+  lane = lanes.all.first_where(it => it.name == name) else panic("there's no such lane")
+  migrate(Plan.of(lane.level, Layout { fences, tunnels }))
+}
+
+test "a toad that rounds a fence's end post into a mouth goes through" {
+  fences = [
+    line(25, 9, 18, 13.5), line(24.5, 23.5, 18, 18.5), line(33, 18.5, 24, 22.5),
+    line(26, 6.5, 33, 13.5),
+  ]
+  year = migrate_on("Waterworks Road", [17_000, 34_000], fences: fences)
+  expect year.outward.tally() == Tally { tunneled: 20 }
+  expect year.homeward.tally() == Tally { tunneled: 20 }
+  expect year.stars() == 3
+}
+
+test "a long fence loses no toad at the corner of its mouth" {
+  year = migrate_on("Three Ponds", [14_500], fences: [line(3, 8, 13.5, 13.5)])
+  expect year.outward.tally() == Tally { tunneled: 7, carried: 16, turned_back: 1 }
+  expect year.homeward.tally() == Tally { carried: 24 }
+}
+
+// In the next three, a toad crosses the lane's edge at 24.44 m, in a step that ends beyond 24.5 m.
+test "a toad that reaches the lane just inside a mouth goes through" {
+  year = migrate_on("The Long Slant", [23_500])
+  expect year.outward.tally() == Tally { tunneled: 3, carried: 17 }
+  expect year.homeward.tally() == Tally { tunneled: 3, carried: 17 }
+}
+
+test "a toad that reaches the lane just outside a mouth is carried" {
+  year = migrate_on("The Long Slant", [25_500])
+  expect year.outward.tally() == Tally { tunneled: 2, carried: 18 }
+  expect year.homeward.tally() == Tally { tunneled: 3, carried: 17 }
+}
+
+test "of two tunnels side by side, a toad takes the one whose mouth it reached" {
+  year = migrate_on("The Long Slant", each([23_500, 25_500], [25_500, 23_500]))
+  expect year.outward.tally() == Tally { tunneled: 5, carried: 15 }
+  expect year.homeward.tally() == Tally { tunneled: 6, carried: 14 }
+
+  passages = year.outward.walks.map(walk => walk.trail.filter(field.is_on_tarmac))
+  expect passages.count(passage => passage.any(point => point.x < 24_500)) == 3
+  expect passages.count(passage => passage.any(point => point.x > 24_500)) == 2
+}
+
+test "a toad that reaches the lane beside a mouth on its way home is carried" {
+  year = migrate_on("Crossways", [31_000])
+  expect year.outward.tally() == Tally { tunneled: 1, carried: 27 }
+  expect year.homeward.tally() == Tally { tunneled: 1, carried: 27 }
 }
