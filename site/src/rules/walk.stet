@@ -21,6 +21,21 @@ pub spec fn keeps_clear(trail: [Point], fences: [Segment]) -> Bool {
   }
 }
 
+spec fn first_reaches_lane(trail: [Point], tick: Int) -> Bool {
+  0 < tick < trail.size
+    and field.is_in_lane(trail[tick])
+    and every earlier in 0..tick { not field.is_in_lane(trail[earlier]) }
+}
+
+// Whether a step into the lane crosses its edge within a meter of the tunnel's middle. The place is
+// seldom a whole millimeter, so each x here is multiplied by the step's depth.
+spec fn crosses_in_mouth(from: Point, to: Point, tunnel: Int) -> Bool {
+  edge = if from.y < to.y { field.lane_north } else { field.lane_south }
+  depth = (to.y - from.y).abs()
+  crossing = from.x * depth + (to.x - from.x) * (edge - from.y).abs()
+  (tunnel - field.meter) * depth <= crossing <= (tunnel + field.meter) * depth
+}
+
 type Stage = approaching | in_tunnel(exit: Point) | across | finished(Outcome)
 
 // A tunnel is given by the x of its middle.
@@ -31,6 +46,15 @@ pub fn walk(route: Segment, fences: [Segment], tunnels: [Int]) -> Walk {
   // Nobody is called safe who didn't get there, or who had no tunnel to take.
   claim if result.outcome == :tunneled { result.end() == route.to and not tunnels.is_empty() }
   claim if result.outcome == :carried { field.is_in_lane(result.end()) }
+
+  // A toad that reaches the lane is carried exactly when it gets there outside every mouth.
+  claim every tick in 1..result.trail.size {
+    if first_reaches_lane(result.trail, tick) {
+      (result.outcome == :carried) == every x in tunnels {
+        not crosses_in_mouth(result.trail[tick - 1], result.trail[tick], x)
+      }
+    }
+  }
 
   var toad = Toad(route.from), stage = Stage.approaching
   var trail = List.filled(ticks_asleep(route), route.from)

@@ -99,3 +99,37 @@ test "a fence that leads back toward the lane doesn't put a toad on the road" {
 test "a toad that is still walking at dawn turns back" {
   expect walk(line(20, 1, 20, 200), [], [20_000]).outcome == :turned_back
 }
+
+// Finds in floats where the toad crosses the lane's edge, and then tries mouths whose corners just
+// reach that place, and mouths that miss it by a millimeter. The far bank has to be free of fences.
+fn expect_crossing_to_decide(route: Segment, fences: [Segment]) {
+  approach = walk(route, fences, [])
+  if not field.is_in_lane(approach.end()) { return }
+  (from, to) = (approach.trail[approach.last_tick() - 1], approach.end())
+  edge = field.nearest_bank(route.from).edge()
+  crossing = F64(from.x) + F64((to.x - from.x) * (edge - from.y)) / F64(to.y - from.y)
+  west = (crossing - 1000.0).ceil().to_int() else panic("the step doesn't cross")
+  east = (crossing + 1000.0).floor().to_int() else panic("the step doesn't cross")
+
+  expect walk(route, fences, [west - 1, east + 1]) == Walk { ..approach, outcome: :carried }
+  for (tunnel, neighbor) in [(west, east + 1), (east, west - 1)] {
+    found = walk(route, fences, [neighbor, tunnel])
+    expect found.outcome == :tunneled
+    expect found.trail[..approach.trail.size] == approach.trail
+    expect found.trail.filter(field.is_on_tarmac).all(point => (point.x - tunnel).abs() <= 1000)
+  }
+}
+
+type Across = Int where 0 <= it <= field.width
+
+test "at any slant, a toad takes the tunnel whose mouth it crosses, or else is carried" (
+  home: Across,
+  pond: Across,
+) {
+  route = Segment(Point(home, 4000), Point(pond, 28_000))
+  expect_crossing_to_decide(each(route, route.reversed()), [])
+}
+
+test "a toad at the corner that two mouths share goes through" {
+  expect walk(due_south, [], each([19_000, 21_000], [21_000, 19_000])).outcome == :tunneled
+}
