@@ -26,6 +26,11 @@ pub fn Bank.edge(self, inset: Int = 0) -> Int {
   if self == :north { lane_north + inset } else { lane_south - inset }
 }
 
+// The stretch of the bank's edge that opens into the tunnel whose middle is at this x.
+pub fn Bank.mouth(self, tunnel: Int) -> Segment {
+  Segment(Point(tunnel - half_mouth, @edge()), Point(tunnel + half_mouth, @edge()))
+}
+
 pub fn nearest_bank(point: Point) -> Bank {
   if point.y < lane_middle { :north } else { :south }
 }

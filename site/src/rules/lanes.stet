@@ -106,7 +106,7 @@ pub const all: List<Lane> = [
       tunnels: [18_000, 31_000],
       fences: [
         line(29.5, 24, 30, 18.5), line(19.5, 22.5, 19, 18.5), line(30, 13.5, 19, 13.5),
-        line(13.5, 18.5, 17, 18.5), line(15.5, 13.5, 17, 13.5),
+        line(13.5, 18.5, 17, 18.5), line(15.5, 13.5, 17, 13.5), line(33, 18.5, 32, 18.5),
       ],
     },
   },

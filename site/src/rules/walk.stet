@@ -36,7 +36,7 @@ spec fn crosses_in_mouth(from: Point, to: Point, tunnel: Int) -> Bool {
   (tunnel - field.meter) * depth <= crossing <= (tunnel + field.meter) * depth
 }
 
-type Stage = approaching | in_tunnel(exit: Point) | across | finished(Outcome)
+type Stage = approaching | in_tunnel(middle: Int, exit: Point) | across | finished(Outcome)
 
 // A tunnel is given by the x of its middle.
 pub fn walk(route: Segment, fences: [Segment], tunnels: [Int]) -> Walk {
@@ -64,10 +64,22 @@ pub fn walk(route: Segment, fences: [Segment], tunnels: [Int]) -> Walk {
     // Each step is clear by `Toad.advance`'s claim, and so the whole trail is.
     invariant keeps_clear(trail, fences)
     invariant stage is not :finished(_) and (stage == :approaching or not tunnels.is_empty())
+    invariant if stage == :approaching {
+      every tick in 1..trail.size { not first_reaches_lane(trail, tick) }
+    } else {
+      any tick in 0..trail.size { field.is_in_lane(trail[tick]) }
+    }
 
-    toad.advance(if stage is :in_tunnel(exit) { exit } else { route.to }, fences)
+    invariant every tick in 1..trail.size {
+      if first_reaches_lane(trail, tick) {
+        any x in tunnels { crosses_in_mouth(trail[tick - 1], trail[tick], x) }
+      }
+    }
+
+    from = toad.at
+    toad.advance(stage.target(from, route), fences)
     trail.push(toad.at)
-    stage = stage.next(toad.at, route, tunnels)
+    stage = stage.next(Segment(from, toad.at), route, tunnels)
     if stage is :finished(outcome) { return Walk { trail, outcome } }
     if toad.has_given_up() { break }
   }
@@ -79,20 +91,32 @@ pub fn walk(route: Segment, fences: [Segment], tunnels: [Int]) -> Walk {
 // outcome.
 fn ticks_asleep(route: Segment) -> Size { 1 + route.from.y.floor_mod(40) }
 
-fn Stage.next(self, at: Point, route: Segment, tunnels: [Int]) -> Stage {
+fn Stage.target(self, at: Point, route: Segment) -> Point {
+  :in_tunnel(middle, exit) = self else return route.to
+
+  // A slanting step through a mouth can end just beside the tunnel. Going straight on from there
+  // would cut across the road, so the toad steps back in first.
+  if (at.x - middle).abs() > field.half_mouth { Point(middle, at.y) } else { exit }
+}
+
+fn Stage.next(self, step: Segment, route: Segment, tunnels: [Int]) -> Stage {
   match self {
-    :approaching if field.is_in_lane(at) => reach_lane(at, tunnels)
-    :in_tunnel(exit) if at == exit => :across
-    :across if at == route.to => :finished(:tunneled)
+    :approaching if field.is_in_lane(step.to) => reach_lane(step, tunnels)
+    :in_tunnel(_, exit) if step.to == exit => :across
+    :across if step.to == route.to => :finished(:tunneled)
     else => self
   }
 }
 
-fn reach_lane(at: Point, tunnels: [Int]) -> Stage {
+fn reach_lane(step: Segment, tunnels: [Int]) -> Stage {
+  claim if field.is_in_lane(step.to) and not field.is_in_lane(step.from) {
+    (result is :in_tunnel(_, _)) == any x in tunnels { crosses_in_mouth(step.from, step.to, x) }
+  }
+
+  bank = field.nearest_bank(step.from)
   tunnel =
-    tunnels.first_where(x => (x - at.x).abs() <= field.half_mouth) else return :finished(:carried)
+    tunnels.first_where(x => not step.is_clear_of(bank.mouth(x))) else return :finished(:carried)
 
   // The exit is further than a toad's nose from any fence, so none is met underground.
-  far_bank = field.nearest_bank(at).other()
-  :in_tunnel(Point(tunnel + (at.x - tunnel) / 3, far_bank.edge(inset: 500)))
+  :in_tunnel(tunnel, Point(tunnel + (step.to.x - tunnel) / 3, bank.other().edge(inset: 500)))
 }
