@@ -93,3 +93,15 @@ test "a toad that reaches the lane beside a mouth on its way home is carried" {
   expect year.outward.tally() == Tally { tunneled: 1, carried: 27 }
   expect year.homeward.tally() == Tally { tunneled: 1, carried: 27 }
 }
+
+test "a toad whose patience runs out as it steps into a mouth still goes through" {
+  year = migrate_on("The Long Slant", [15_000], fences: [line(16, 7.5, 14.5, 13.5)])
+  expect year.outward.walks[2].outcome == :tunneled
+}
+
+test "a toad doesn't follow its fence out through the side of a tunnel" {
+  year = migrate_on("Crossways", [21_500], fences: [line(13.5, 6, 22.5, 13.5)])
+  found = year.outward.walks[10]
+  expect found.outcome == :tunneled
+  expect found.trail.filter(field.is_in_lane).all(point => 20_500 <= point.x <= 22_500)
+}
