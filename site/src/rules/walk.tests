@@ -1,4 +1,4 @@
-import ./field { line, place }
+import ./field { Bank, line, place }
 
 const due_south = line(20, 1, 20, 30)
 
@@ -106,8 +106,8 @@ fn expect_crossing_to_decide(route: Segment, fences: [Segment]) {
   approach = walk(route, fences, [])
   if not field.is_in_lane(approach.end()) { return }
   (from, to) = (approach.trail[approach.last_tick() - 1], approach.end())
-  edge = field.nearest_bank(route.from).edge()
-  crossing = F64(from.x) + F64((to.x - from.x) * (edge - from.y)) / F64(to.y - from.y)
+  bank = field.nearest_bank(route.from)
+  crossing = F64(from.x) + F64((to.x - from.x) * (bank.edge() - from.y)) / F64(to.y - from.y)
   west = (crossing - 1000.0).ceil().to_int() else panic("the step doesn't cross")
   east = (crossing + 1000.0).floor().to_int() else panic("the step doesn't cross")
 
@@ -117,6 +117,13 @@ fn expect_crossing_to_decide(route: Segment, fences: [Segment]) {
     expect found.outcome == :tunneled
     expect found.trail[..approach.trail.size] == approach.trail
     expect found.trail.filter(field.is_on_tarmac).all(point => (point.x - tunnel).abs() <= 1000)
+
+    // The step through the mouth may end beside the tunnel, but no later one leads out of it.
+    for tick in approach.trail.size..found.trail.size {
+      (before, after) = (found.trail[tick - 1], found.trail[tick])
+      if field.nearest_bank(after) != bank { break }
+      expect (after.x - tunnel).abs() <= max(1000, (before.x - tunnel).abs())
+    }
   }
 }
 
@@ -128,6 +135,23 @@ test "at any slant, a toad takes the tunnel whose mouth it crosses, or else is c
 ) {
   route = Segment(Point(home, 4000), Point(pond, 28_000))
   expect_crossing_to_decide(each(route, route.reversed()), [])
+}
+
+// Each toad of the crowd meets the fence at a different place, so they reach the lane with all
+// amounts of patience, and some are still following it.
+test "whatever fence led a toad to the lane, only the place where it crosses counts" (
+  far_post: (Column, Row),
+  verge_post: Column,
+  pond: Across,
+  bank: Bank,
+) {
+  back = bank.edge(inset: -far_post.1 * field.meter)
+  fence =
+    Segment(Point(far_post.0 * field.meter, back), Point(verge_post * field.meter, bank.edge()))
+  goal = Point(pond, bank.other().edge(inset: -6000))
+  for home in 4000..=36_000 by 500 {
+    expect_crossing_to_decide(Segment(Point(home, bank.edge(inset: -13_400)), goal), [fence])
+  }
 }
 
 test "a toad at the corner that two mouths share goes through" {
