@@ -103,5 +103,6 @@ test "a toad doesn't follow its fence out through the side of a tunnel" {
   year = migrate_on("Crossways", [21_500], fences: [line(13.5, 6, 22.5, 13.5)])
   found = year.outward.walks[10]
   expect found.outcome == :tunneled
-  expect found.trail.filter(field.is_in_lane).all(point => 20_500 <= point.x <= 22_500)
+  passage = found.trail.filter(point => field.lane_north < point.y < field.lane_south - field.verge)
+  expect passage.all(point => 20_500 <= point.x <= 22_500)
 }

@@ -54,6 +54,8 @@ pub fn Toad.new(at: Point) -> Toad { Toad { at } }
 
 pub fn Toad.has_given_up(self) -> Bool { @patience <= 0 }
 
+pub fn Toad.leave_fence(edit self) { @guide = none }
+
 // Spends one tick on the way to the target.
 pub fn Toad.advance(edit self, target: Point, fences: [Segment]) {
   claim @at == old @at or every fence in fences { Segment(old @at, @at).is_clear_of(fence) }

@@ -81,7 +81,9 @@ pub fn walk(route: Segment, fences: [Segment], tunnels: [Int]) -> Walk {
     trail.push(toad.at)
     stage = stage.next(Segment(from, toad.at), route, tunnels)
     if stage is :finished(outcome) { return Walk { trail, outcome } }
-    if toad.has_given_up() { break }
+
+    // Once it's in a mouth, a toad goes through, however tired it is and wherever its fence leads.
+    if stage is :in_tunnel(_, _) { toad.leave_fence() } else if toad.has_given_up() { break }
   }
 
   Walk { trail, outcome: :turned_back }
