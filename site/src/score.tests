@@ -1,5 +1,5 @@
 import test_tabs { BrowserTab, TestColor, css, open_tab }
-import ./helpers { build_north_funnel, build_south_funnel, color, drag, run_to_end }
+import ./helpers { build_north_funnel, build_south_funnel, click_at, color, drag, run_to_end }
 
 with test_tabs
 
@@ -41,6 +41,19 @@ test "one funnel serves one trip, and two serve both" {
   tab.click("Skip")
   expect counts(tab) == "20 0 0 20 0 0" and stars(tab) == "3 of 3 stars"
   expect verdict(tab) == "All 20 got there and back, and the bucket stayed dry."
+}
+
+test "a plan that leads every toad into a mouth earns three stars" {
+  tab = open_tab("/")
+  tab.click("Waterworks Road")
+  click_at(tab, 17, 16)
+  click_at(tab, 34, 16)
+  drag(tab, 25, 9, 18, 13.5)
+  drag(tab, 24.5, 23.5, 18, 18.5)
+  drag(tab, 33, 18.5, 24, 22.5)
+  drag(tab, 26, 6.5, 33, 13.5)
+  run_to_end(tab)
+  expect counts(tab) == "20 0 0 20 0 0" and stars(tab) == "3 of 3 stars"
 }
 
 test "the count follows the clock, and watching twice counts nobody twice" {
