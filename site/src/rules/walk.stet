@@ -64,6 +64,8 @@ pub fn walk(route: Segment, fences: [Segment], tunnels: [Int]) -> Walk {
     // Each step is clear by `Toad.advance`'s claim, and so the whole trail is.
     invariant keeps_clear(trail, fences)
     invariant stage is not :finished(_) and (stage == :approaching or not tunnels.is_empty())
+
+    // A toad first reaches the lane only once, and walks on only if that was in a mouth.
     invariant if stage == :approaching {
       every tick in 1..trail.size { not first_reaches_lane(trail, tick) }
     } else {
