@@ -48,6 +48,17 @@ fn migrate_on(name: Str, tunnels: List<Int>, fences: List<Segment> = []) -> Migr
   migrate(Plan.of(lane.level, Layout { fences, tunnels }))
 }
 
+test "a wall turns the toads of both trips just as a fence in its place would" {
+  walled = lanes.all.first_where(it => it.name == "Abbey Walls")?.level else panic("it's gone")
+  open = Level { ..walled, walls: [] }
+  tunnels: List<Int> = [15_500, 31_500]
+  by_walls = migrate(Plan.of(walled, Layout { tunnels }))
+  expect by_walls == migrate(Plan.of(open, Layout { fences: walled.walls, tunnels }))
+
+  unhindered = migrate(Plan.of(open, Layout { tunnels }))
+  expect by_walls.outward != unhindered.outward and by_walls.homeward != unhindered.homeward
+}
+
 test "a toad that rounds a fence's end post into a mouth goes through" {
   fences = [
     line(25, 9, 18, 13.5), line(24.5, 23.5, 18, 18.5), line(33, 18.5, 24, 22.5),

@@ -59,6 +59,10 @@ pub fn Plan.fencing_left(self) -> Int {
 // Everything that can stop a toad.
 pub fn Plan.barriers(self) -> List<Segment> {
   claim every fence in @layout.fences { result.has(fence) }
+  claim every wall in @level.walls { result.has(wall) }
+
+  // No toad is stopped by something that the player can't see.
+  claim every barrier in result { @layout.fences.has(barrier) or @level.walls.has(barrier) }
 
   @layout.fences + @level.walls
 }
