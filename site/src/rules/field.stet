@@ -41,6 +41,13 @@ pub fn is_on_tarmac(point: Point) -> Bool { lane_north + verge < point.y < lane_
 
 pub fn is_in_field(point: Point) -> Bool { 0 <= point.x <= width and 0 <= point.y <= height }
 
+// A fence or a wall keeps to one side of the lane, and is at least half a meter long.
+pub spec fn is_sound_barrier(barrier: Segment) -> Bool {
+  (first, second) = (barrier.from.y, barrier.to.y)
+  (max(first, second) <= lane_north or min(first, second) >= lane_south)
+    and barrier.squared_length() >= 500 * 500
+}
+
 // These two take meters, which are easier to read in levels and tests.
 pub fn place(x: F64, y: F64) -> Point { Point(millimeters(x), millimeters(y)) }
 

@@ -35,8 +35,19 @@ pub Segment is Json
 
 pub fn Segment.new(from: Point, to: Point) -> Segment { Segment { from, to } }
 pub fn Segment.direction(self) -> Point { @to.minus(@from) }
-pub fn Segment.length(self) -> Int { @direction().length() }
 pub fn Segment.reversed(self) -> Segment { Segment(@to, @from) }
+
+// How far it runs to the east, and to the south.
+pub spec fn Segment.east(self) -> Int { @to.x - @from.x }
+pub spec fn Segment.south(self) -> Int { @to.y - @from.y }
+pub spec fn Segment.squared_length(self) -> Int { @east() * @east() + @south() * @south() }
+
+// The true length, rounded down.
+pub fn Segment.length(self) -> Int {
+  claim result >= 0 and result * result <= @squared_length() < (result + 1) * (result + 1)
+
+  @direction().length()
+}
 
 pub fn Segment.distance_to(self, point: Point) -> Int {
   along = point.minus(@from).dot(@direction()) / max(@length(), 1)

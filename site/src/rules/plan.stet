@@ -1,7 +1,7 @@
 // What the player has built. An editor may propose any Layout, but only a lawful one becomes a
 // Plan.
 import json { Json }
-import ./field { half_mouth, lane_north, lane_south }
+import ./field { half_mouth, meter }
 import ./geometry { Segment }
 import ./level { Level }
 
@@ -25,18 +25,30 @@ pub table Refusal  | reason: Str {
 }
 
 pub type Plan { pub readonly level: Level, pub readonly layout: Layout }
-  claim @layout.fencing() <= @level.roll
-  claim @layout.tunnels.size <= 2
-  claim every fence in @layout.fences {
-    max(fence.from.y, fence.to.y) <= lane_north or min(fence.from.y, fence.to.y) >= lane_south
-  }
-  claim every x in @layout.tunnels {
-    every pipe in @level.pipes { x + half_mouth <= pipe.west or pipe.east <= x - half_mouth }
-  }
+  claim is_lawful(@level, @layout)
+
+spec fn is_lawful(level: Level, layout: Layout) -> Bool {
+  (fences, tunnels) = (layout.fences, layout.tunnels)
+  (every fence in fences { may_stand(fence) })
+    and layout.fencing() <= level.roll
+    and (every x in tunnels { may_dig(level, x) })
+    and tunnels.size <= 2
+    and (tunnels.size < 2 or (tunnels[0] - tunnels[1]).abs() >= 2 * meter)
+}
+
+spec fn may_stand(fence: Segment) -> Bool {
+  field.is_in_field(fence.from) and field.is_in_field(fence.to) and field.is_sound_barrier(fence)
+}
+
+spec fn may_dig(level: Level, x: Int) -> Bool {
+  meter <= x <= field.width - meter
+    and every pipe in level.pipes { x + meter <= pipe.west or pipe.east <= x - meter }
+}
 
 pub fn Plan.empty(level: Level) -> Plan { Plan { level, layout: Layout {} } }
 
 pub fn Plan.of(level: Level, layout: Layout) -> Plan fails Refusal {
+  claim succeeds == is_lawful(level, layout)
   claim if succeeds { result.layout == layout and result.level == level }
 
   (fences, tunnels) = (layout.fences, layout.tunnels)
