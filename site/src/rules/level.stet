@@ -20,9 +20,17 @@ pub data Level {
 }
 
 // Each toad's straight line from its home to its place in the pond. They are the same every time.
-pub fn Level.routes(self) -> List<Segment> { @colonies.flat_map(colony => colony.routes()) }
+pub fn Level.routes(self) -> List<Segment> {
+  claim result.size == @colonies.sum(colony => colony.toads)
+
+  var routes = List<Segment>()
+  for colony in @colonies { routes.append(colony.routes()) }
+  routes
+}
 
 fn Colony.routes(self) -> List<Segment> {
+  claim result.size == @toads
+
   var rng = random.new(@wood.from.x), routes = List<Segment>()
   shallows = @pond.half_width * 7 / 10
   for i in 0..@toads {

@@ -31,6 +31,9 @@ pub fn migrate(plan: Plan) -> Migration {
 }
 
 pub fn Migration.trip(self, leg: Leg) -> read Trip {
+  claim if leg == :outward { result == @outward }
+  claim if leg == :homeward { result == @homeward }
+
   if leg == :outward { @outward } else { @homeward }
 }
 
@@ -39,11 +42,17 @@ pub type Stars = Int where 0 <= it <= 3
 // A plan is only as good as its worse trip.
 pub fn Migration.stars(self) -> Stars {
   claim (result == 3) == every leg: Leg { @trip(leg).walks.all(walk => walk.outcome == :tunneled) }
+  claim (result >= 2) == every leg: Leg { has_tunneled(@trip(leg), 75) }
+  claim (result >= 1) == every leg: Leg { has_tunneled(@trip(leg), 50) }
 
   min(
     stars_for(@outward.tally().tunneled, @outward.walks.size),
     stars_for(@homeward.tally().tunneled, @homeward.walks.size),
   )
+}
+
+spec fn has_tunneled(trip: Trip, percent: Int) -> Bool {
+  100 * trip.walks.count(walk => walk.outcome == :tunneled) >= percent * trip.walks.size
 }
 
 fn stars_for(tunneled: Size, toads: Size) -> Stars {

@@ -15,8 +15,12 @@ pub type Replay {
   outward_patrol: Patrol,
   homeward_patrol: Patrol,
 }
+  // The page draws the plan and counts the migration, so the two have to belong together.
+  claim if migrate(@plan) returns year { @migration == year }
 
 pub fn Replay.new(plan: Plan) -> Replay {
+  claim result.plan == plan
+
   year = migrate(plan)
   Replay {
     plan,
@@ -49,5 +53,10 @@ pub fn Replay.after(self, now: Playhead, seconds: F64) -> Playhead {
 }
 
 pub fn Replay.tally(self, leg: Leg, now: Playhead) -> Tally {
+  // Every toad is counted, unless its trip is still being watched.
+  claim if leg != now.leg or now.tick() >= @migration.trip(leg).last_tick() {
+    result == @migration.trip(leg).tally()
+  }
+
   if leg == now.leg { @trip(leg).tally_at(now.tick()) } else { @trip(leg).tally() }
 }

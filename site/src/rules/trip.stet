@@ -24,6 +24,9 @@ pub fn Trip.last_tick(self) -> Int {
 pub fn Trip.tally_at(self, tick: Int) -> Tally {
   claim result.tunneled + result.carried + result.turned_back
     == @walks.count(found => found.last_tick() <= tick)
+  claim result.tunneled == ended_by(@walks, :tunneled, tick)
+  claim result.carried == ended_by(@walks, :carried, tick)
+  claim result.turned_back == ended_by(@walks, :turned_back, tick)
 
   Tally {
     tunneled: @count_of(:tunneled, tick),
@@ -32,10 +35,15 @@ pub fn Trip.tally_at(self, tick: Int) -> Tally {
   }
 }
 
+spec fn ended_by(walks: [Walk], outcome: Outcome, tick: Int) -> Int {
+  walks.count(found => found.outcome == outcome and found.trail.size <= tick + 1)
+}
+
 pub fn Trip.tally(self) -> Tally {
   claim result.tunneled + result.carried + result.turned_back == @walks.size
   claim result.tunneled == @walks.count(found => found.outcome == :tunneled)
   claim result.carried == @walks.count(found => found.outcome == :carried)
+  claim result.turned_back == @walks.count(found => found.outcome == :turned_back)
 
   @tally_at(@last_tick())
 }
