@@ -41,6 +41,17 @@ pub fn is_on_tarmac(point: Point) -> Bool { lane_north + verge < point.y < lane_
 
 pub fn is_in_field(point: Point) -> Bool { 0 <= point.x <= width and 0 <= point.y <= height }
 
+pub fn is_on_one_bank(fence: Segment) -> Bool {
+  not is_in_lane(fence.from)
+    and not is_in_lane(fence.to)
+    and nearest_bank(fence.from) == nearest_bank(fence.to)
+}
+
+// A toad's route starts on one side of the lane, and ends on the other.
+pub spec fn spans_lane(route: Segment) -> Bool {
+  min(route.from.y, route.to.y) <= lane_north and max(route.from.y, route.to.y) >= lane_south
+}
+
 // A fence or a wall keeps to one side of the lane, and is at least half a meter long.
 pub spec fn is_sound_barrier(barrier: Segment) -> Bool {
   (first, second) = (barrier.from.y, barrier.to.y)

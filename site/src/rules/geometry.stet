@@ -25,9 +25,15 @@ pub fn Point.with_length(self, length: Int) -> Point {
 
 // The place that is `distance` nearer to the target, or the target itself if that is closer.
 pub fn Point.toward(self, target: Point, distance: Int) -> Point {
+  claim if distance >= 0 {
+    is_between(result.x, @x, target.x) and is_between(result.y, @y, target.y)
+  }
+
   if @distance_to(target) <= distance { return target }
   @plus(target.minus(self).with_length(distance))
 }
+
+pub spec fn is_between(n: Int, a: Int, b: Int) -> Bool { min(a, b) <= n <= max(a, b) }
 
 // A straight line that includes both of its ends.
 pub data Segment { from: Point, to: Point }

@@ -53,7 +53,7 @@ pub fn Plan.of(level: Level, layout: Layout) -> Plan fails Refusal {
 
   (fences, tunnels) = (layout.fences, layout.tunnels)
   if not is_in_field(layout) { fail Refusal.outside_field }
-  if not fences.all(is_on_one_bank) { fail Refusal.fence_in_lane }
+  if not fences.all(field.is_on_one_bank) { fail Refusal.fence_in_lane }
   if fences.any(fence => fence.length() < shortest_fence) { fail Refusal.fence_too_short }
   if layout.fencing() > level.roll { fail Refusal.roll_used_up }
   if tunnels.size > max_tunnels { fail Refusal.too_many_tunnels }
@@ -82,10 +82,4 @@ pub fn Plan.barriers(self) -> List<Segment> {
 fn is_in_field(layout: Layout) -> Bool {
   layout.fences.all(fence => field.is_in_field(fence.from) and field.is_in_field(fence.to))
     and layout.tunnels.all(x => half_mouth <= x <= field.width - half_mouth)
-}
-
-fn is_on_one_bank(fence: Segment) -> Bool {
-  not field.is_in_lane(fence.from)
-    and not field.is_in_lane(fence.to)
-    and field.nearest_bank(fence.from) == field.nearest_bank(fence.to)
 }
