@@ -29,6 +29,8 @@ pub fn Point.toward(self, target: Point, distance: Int) -> Point {
     is_between(result.x, @x, target.x) and is_between(result.y, @y, target.y)
   }
 
+  claim if distance >= 0 { Segment(self, result).heads_for(target, distance) }
+
   if @distance_to(target) <= distance { return target }
   @plus(target.minus(self).with_length(distance))
 }
@@ -46,13 +48,34 @@ pub fn Segment.reversed(self) -> Segment { Segment(@to, @from) }
 // How far it runs to the east, and to the south.
 pub spec fn Segment.east(self) -> Int { @to.x - @from.x }
 pub spec fn Segment.south(self) -> Int { @to.y - @from.y }
-pub spec fn Segment.squared_length(self) -> Int { @east() * @east() + @south() * @south() }
+pub spec fn Segment.squared_length(self) -> Int { @dot(self) }
+
+pub spec fn Segment.dot(self, other: Segment) -> Int {
+  @east() * other.east() + @south() * other.south()
+}
 
 // The true length, rounded down.
 pub fn Segment.length(self) -> Int {
   claim result >= 0 and result * result <= @squared_length() < (result + 1) * (result + 1)
 
   @direction().length()
+}
+
+pub spec fn Segment.whole_length(self) -> Int { @squared_length().isqrt() }
+
+// Whether this step goes the distance in the same direction as `way`. It may be off by `slack` to
+// the east or west, and by as much to the north or south.
+pub spec fn Segment.goes_along(self, way: Segment, distance: Int, slack: Int) -> Bool {
+  length = way.whole_length()
+  if length == 0 { return @to == @from }
+  (@east() * length - way.east() * distance).abs() <= slack * length
+    and (@south() * length - way.south() * distance).abs() <= slack * length
+}
+
+// Whether this step goes the distance straight toward the target, or stops there if that's nearer.
+pub spec fn Segment.heads_for(self, target: Point, distance: Int) -> Bool {
+  way = Segment(@from, target)
+  if way.whole_length() <= distance { @to == target } else { @goes_along(way, distance, 1) }
 }
 
 pub fn Segment.distance_to(self, point: Point) -> Int {

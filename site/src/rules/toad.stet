@@ -24,6 +24,13 @@ pub fn meet(fence: Segment, heading: Point) -> Guide {
   claim progress(result.fence.from, result.fence.to, heading)
     >= progress(result.fence.to, result.fence.from, heading)
 
+  spec gain = progress(result.fence.from, result.fence.to, heading)
+  claim if gain == 0 {
+    result.fence.east() > 0 or (result.fence.east() == 0 and result.fence.south() >= 0)
+  }
+
+  claim result.is_shallow == (2 * gain >= fence.whole_length() * heading.length())
+
   way = fence.direction()
   is_forward = (way.dot(heading), way.x, way.y) >= (0, 0, 0)
   Guide {
@@ -56,6 +63,64 @@ pub fn Toad.has_given_up(self) -> Bool { @patience <= 0 }
 
 pub fn Toad.leave_fence(edit self) { @guide = none }
 
+// The whole rule for one tick. A toad either walks on, or turns at a fence that's in its way.
+pub spec fn is_tick(before: Toad, after: Toad, target: Point, fences: [Segment]) -> Bool {
+  has_turned = any fence in fences {
+    is_in_the_way(fence, before, target) and turns_at(fence, before, after, target)
+  }
+
+  (walks_on(before, after, target) or has_turned) and tires(before, after)
+}
+
+// It goes 20 cm along the fence that it has turned to, or with none, straight for its target.
+spec fn walks_on(before: Toad, after: Toad, target: Point) -> Bool {
+  after.guide == before.kept_guide()
+    and is_ahead(Segment(before.at, after.at), after.guide, target, 200)
+}
+
+// It keeps to a fence until it's past the end.
+spec fn Toad.kept_guide(self) -> Guide? {
+  guide = @guide else return none
+  if Segment(guide.fence.to, @at).dot(guide.fence) > 0 { none } else { @guide }
+}
+
+spec fn is_ahead(step: Segment, guide: Guide?, target: Point, distance: Int) -> Bool {
+  match guide {
+    some(followed) => step.goes_along(followed.fence, distance, 2)
+    none => step.heads_for(target, distance)
+  }
+}
+
+// Its next step would touch the fence, or else the next 45 cm would.
+spec fn is_in_the_way(fence: Segment, toad: Toad, target: Point) -> Bool {
+  any path: Segment {
+    path.from == toad.at
+      and not path.is_clear_of(fence)
+      and (is_ahead(path, toad.kept_guide(), target, 200)
+        or is_ahead(path, toad.kept_guide(), target, 450))
+  }
+}
+
+// It stays where it is, and faces whichever way along the fence is closer to its heading.
+spec fn turns_at(fence: Segment, before: Toad, after: Toad, target: Point) -> Bool {
+  guide = after.guide else return false
+  heading = Segment(before.at, target)
+  after.at == before.at
+    and (guide.fence == fence or guide.fence == fence.reversed())
+    and guide.fence.dot(heading) >= 0
+    and guide.is_shallow
+      == (2 * guide.fence.dot(heading) >= fence.whole_length() * heading.whole_length())
+}
+
+// Its patience lasts for 12 m of a shallow fence or a tenth of that of a steep one, and comes back
+// in the open.
+spec fn tires(before: Toad, after: Toad) -> Bool {
+  after.patience == match after.guide {
+    some(guide) => before.patience - if guide.is_shallow { 200 } else { 2000 }
+    none => min(before.patience + 200, 12_000)
+  }
+}
+
 // Spends one tick on the way to the target.
 pub fn Toad.advance(edit self, target: Point, fences: [Segment]) {
   claim @at == old @at or every fence in fences { Segment(old @at, @at).is_clear_of(fence) }
@@ -65,13 +130,23 @@ pub fn Toad.advance(edit self, target: Point, fences: [Segment]) {
     progress(turned.fence.from, turned.fence.to, target.minus(@at)) >= 0
   }
 
+  claim is_tick(old self, self, target, fences)
+
   if @guide is some(guide) and guide.is_behind(@at) { @guide = none }
+  prove @guide == (old self).kept_guide()
   step = Segment(@at, @ahead(target, stride))
   glance = Segment(@at, @ahead(target, nose))
   in_the_way = fences.filter(fence => not (step.is_clear_of(fence) and glance.is_clear_of(fence)))
   match in_the_way.min_by(fence => fence.distance_to(step.from)) {
-    some(fence) => @guide = meet(fence, target.minus(@at))
-    none => @at = step.to
+    some(fence) => {
+      prove fences.has(fence) and is_in_the_way(fence, old self, target)
+      @guide = meet(fence, target.minus(@at))
+      prove turns_at(fence, old self, self, target)
+    }
+    none => {
+      @at = step.to
+      prove walks_on(old self, self, target)
+    }
   }
 
   @patience = match @guide {
@@ -81,6 +156,9 @@ pub fn Toad.advance(edit self, target: Point, fences: [Segment]) {
 }
 
 fn Toad.ahead(self, target: Point, distance: Int) -> Point {
+  require distance >= 0
+  claim is_ahead(Segment(@at, result), @guide, target, distance)
+
   guide = @guide else return @at.toward(target, distance)
   way = guide.fence.direction()
 
