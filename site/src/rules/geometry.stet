@@ -139,3 +139,45 @@ proof fn is_not_beside(a: Segment, b: Segment, s: Int, t: Int, n: Int) {
 
   prove (n - s) * b.side_of(a.from) + s * b.side_of(a.to) == 0
 }
+
+// The other half: a check that called every fence a hit would stop toads at thin air.
+pub proof fn segments_that_are_not_clear_meet(a: Segment, b: Segment) {
+  require not a.is_clear_of(b)
+  claim share_a_point(a, b) or share_a_point(b, a)
+
+  n = (b.side_of(a.from) - b.side_of(a.to)).abs()
+  prove b.side_of(a.from) - b.side_of(a.to) == a.side_of(b.to) - a.side_of(b.from)
+  if n > 0 {
+    prove meet_at(a, b, b.side_of(a.from).abs(), a.side_of(b.from).abs(), n)
+  } else {
+    // They lie along one line, so an end of one is on the other.
+    end_on_segment(a, b, 0)
+    end_on_segment(a, b, 1)
+    end_on_segment(b, a, 0)
+  }
+}
+
+spec fn share_a_point(a: Segment, b: Segment) -> Bool {
+  any n: Int {
+    any s: Int {
+      any t: Int { meet_at(a, b, s, t, n) }
+    }
+  }
+}
+
+proof fn end_on_segment(a: Segment, b: Segment, which: Int) {
+  require 0 <= which <= 1
+
+  spec end = if which == 0 { b.from } else { b.to }
+  spec is_within =
+    is_between(end.x, a.from.x, a.to.x) and (a.east() != 0 or is_between(end.y, a.from.y, a.to.y))
+  claim if a.side_of(end) == 0 and is_within { share_a_point(a, b) }
+
+  (s, n) = if a.east() != 0 {
+    ((end.x - a.from.x).abs(), a.east().abs())
+  } else {
+    ((end.y - a.from.y).abs(), max(a.south().abs(), 1))
+  }
+
+  prove if a.side_of(end) == 0 and is_within { meet_at(a, b, s, which * n, n) }
+}
