@@ -2,6 +2,8 @@
 import ./field { meter }
 import ./geometry { Point, Segment }
 
+part proofs/toad
+
 // A toad takes one step, or makes one turn, in each tick.
 pub const stride = 200
 
@@ -121,6 +123,28 @@ spec fn tires(before: Toad, after: Toad) -> Bool {
   }
 }
 
+// A toad stays close to the fence that it follows, though rounding lets it drift as it tires.
+pub spec fn Toad.hugs_fence(self) -> Bool {
+  gap = 455 + 3 * ((full_patience - @patience) / stride)
+  @patience <= full_patience
+    and if @guide is some(guide) {
+      field.is_sound_barrier(guide.fence) and is_alongside(guide.fence, @at, gap)
+    }
+}
+
+// The point is within the gap of the fence's line, and no further than that to the north or south
+// behind its first post.
+spec fn is_alongside(fence: Segment, point: Point, gap: Int) -> Bool {
+  fence.side_of(point).abs() <= gap * fence.whole_length()
+    and (fence.south() < 0 or point.y >= fence.from.y - gap)
+    and (fence.south() > 0 or point.y <= fence.from.y + gap)
+}
+
+spec fn is_within_a_verge(fence: Segment, point: Point) -> Bool {
+  (first, second) = (fence.from.y, fence.to.y)
+  min(first, second) - field.verge <= point.y <= max(first, second) + field.verge
+}
+
 // Spends one tick on the way to the target.
 pub fn Toad.advance(edit self, target: Point, fences: [Segment]) {
   claim @at == old @at or every fence in fences { Segment(old @at, @at).is_clear_of(fence) }
@@ -131,6 +155,16 @@ pub fn Toad.advance(edit self, target: Point, fences: [Segment]) {
   }
 
   claim is_tick(old self, self, target, fences)
+
+  // This is why no fence can lead a toad onto the road.
+  claim if (old self).hugs_fence() and every fence in fences { field.is_sound_barrier(fence) } {
+    @hugs_fence()
+      and if @guide is some(guide) and not (old self).has_given_up() {
+        is_within_a_verge(guide.fence, @at)
+      }
+  } by {
+    stays_by_its_fence(old self, self, target, fences)
+  }
 
   if @guide is some(guide) and guide.is_behind(@at) { @guide = none }
   prove @guide == (old self).kept_guide()

@@ -1,0 +1,149 @@
+// Why a fence can't lead a toad further than a verge's width to its north or south. The toad meets
+// it within a nose, drifts by at most 3 mm with each step, and overshoots its end by a stride.
+part of toad
+
+proof fn stays_by_its_fence(before: Toad, after: Toad, target: Point, fences: [Segment]) {
+  require is_tick(before, after, target, fences) and before.hugs_fence()
+  require every fence in fences { field.is_sound_barrier(fence) }
+  claim after.hugs_fence()
+  claim if after.guide is some(guide) and not before.has_given_up() {
+    is_within_a_verge(guide.fence, after.at)
+  }
+
+  guide = after.guide else return
+  gap = 455 + 3 * ((full_patience - before.patience) / stride)
+  next_gap = 455 + 3 * ((full_patience - after.patience) / stride)
+  if walks_on(before, after, target) {
+    step = Segment(before.at, after.at)
+    drifts_slowly(guide.fence, step, gap)
+    mul_monotonic(gap + 3, next_gap, guide.fence.whole_length())
+    if not before.has_given_up() {
+      mul_monotonic(gap, 635, guide.fence.whole_length())
+      overshoots_little(guide.fence, step)
+    }
+  } else {
+    prove every fence in fences {
+      every path: Segment {
+        every distance in [stride, nose] {
+          if is_ahead(path, before.kept_guide(), target, distance) and not path.is_clear_of(fence) {
+            is_alongside(fence, path.from, 455) and is_alongside(fence.reversed(), path.from, 455)
+          }
+        }
+      }
+    } by {
+      meets_within_a_nose(fence, path, before.kept_guide(), target, distance)
+    }
+
+    prove is_alongside(guide.fence, after.at, 455)
+      and is_alongside(guide.fence.reversed(), after.at, 455)
+    mul_monotonic(455, next_gap, guide.fence.whole_length())
+  }
+}
+
+proof fn meets_within_a_nose(
+  fence: Segment,
+  path: Segment,
+  guide: Guide?,
+  target: Point,
+  distance: Int,
+) {
+  require 0 <= distance <= nose and is_ahead(path, guide, target, distance)
+  require if guide is some(followed) { followed.fence.whole_length() >= 500 }
+  require fence.whole_length() >= 500
+  claim if not path.is_clear_of(fence) {
+    is_alongside(fence, path.from, 455) and is_alongside(fence.reversed(), path.from, 455)
+  }
+
+  way = if guide is some(followed) { followed.fence } else { Segment(path.from, target) }
+  if way.whole_length() > distance { rounding_adds_little(path, way, distance) }
+  prove path.squared_length() <= 454 * 454
+  prove path.south().abs() <= 454
+  length = fence.whole_length()
+  product_is_bounded(fence.east(), -fence.south(), length + 1, path.south(), path.east(), 454)
+  prove (fence.side_of(path.to) - fence.side_of(path.from)).abs() <= 455 * length
+  prove fence.reversed().whole_length() == length
+  prove fence.reversed().side_of(path.from) == -fence.side_of(path.from)
+}
+
+proof fn rounding_adds_little(step: Segment, way: Segment, distance: Int) {
+  require 0 <= distance < way.whole_length() and step.goes_along(way, distance, 2)
+  claim step.squared_length() <= (distance + 4) * (distance + 4)
+
+  length = way.whole_length()
+  east = step.east() * length - way.east() * distance
+  south = step.south() * length - way.south() * distance
+  squares_keep_order(east, 2 * length)
+  squares_keep_order(south, 2 * length)
+  product_is_bounded(way.east(), way.south(), length + 1, east, south, 3 * length)
+  mul_monotonic(way.squared_length(), (length + 1) * (length + 1), distance * distance)
+  mul_monotonic(way.east() * east + way.south() * south, (length + 1) * 3 * length, distance)
+  reach = distance * (length + 1) + 3 * length
+  prove step.squared_length() * length * length <= reach * reach
+  prove reach * reach <= (distance + 4) * (distance + 4) * length * length
+}
+
+proof fn drifts_slowly(fence: Segment, step: Segment, gap: Int) {
+  require fence.whole_length() >= 500 and step.goes_along(fence, stride, 2)
+  require is_alongside(fence, step.from, gap)
+  claim is_alongside(fence, step.to, gap + 3)
+
+  length = fence.whole_length()
+  east = step.east() * length - fence.east() * stride
+  south = step.south() * length - fence.south() * stride
+  drift = fence.side_of(step.to) - fence.side_of(step.from)
+  squares_keep_order(east, 2 * length)
+  squares_keep_order(south, 2 * length)
+  product_is_bounded(fence.east(), -fence.south(), length + 1, south, east, 3 * length - 3)
+  prove drift * length == fence.east() * south - fence.south() * east
+  prove drift.abs() <= 3 * length
+  prove fence.side_of(step.to).abs() <= (gap + 3) * length
+  prove fence.south() < 0 or step.south() >= -2
+  prove fence.south() > 0 or step.south() <= 2
+}
+
+proof fn overshoots_little(fence: Segment, step: Segment) {
+  require fence.whole_length() >= 500 and step.goes_along(fence, stride, 2)
+  require is_alongside(fence, step.from, 635) and Segment(fence.to, step.from).dot(fence) <= 0
+  claim is_within_a_verge(fence, step.to)
+
+  length = fence.whole_length()
+  beyond = Segment(fence.to, step.from)
+  (east, south) = (fence.east().abs(), fence.south().abs())
+  ahead = if fence.south() < 0 { -beyond.south() } else { beyond.south() }
+  side = fence.side_of(step.from)
+  prove beyond.south() * fence.squared_length()
+    == beyond.dot(fence) * fence.south() + side * fence.east()
+  prove (side * fence.east()).abs() <= 635 * length * east
+  prove ahead * fence.squared_length() <= 635 * length * east
+  prove ahead * length * length <= 635 * length * east
+  prove ahead * length <= 635 * east
+  product_is_bounded(east, south, length + 1, 635, stride, 666)
+  rise = if fence.south() < 0 { -step.south() } else { step.south() }
+  prove (ahead + rise) * length <= 670 * length
+  prove ahead + rise <= 670 and rise >= -2
+}
+
+// The Cauchy–Schwarz inequality: (a, b) is no longer than m, and (c, d) no longer than n.
+proof fn product_is_bounded(a: Int, b: Int, m: Int, c: Int, d: Int, n: Int) {
+  require m >= 0 and a * a + b * b <= m * m
+  require n >= 0 and c * c + d * d <= n * n
+  claim (a * c + b * d).abs() <= m * n
+
+  (dot, cross) = (a * c + b * d, a * d - b * c)
+  prove cross * cross >= 0
+  mul_monotonic(a * a + b * b, m * m, c * c + d * d)
+  mul_monotonic(c * c + d * d, n * n, m * m)
+  prove dot * dot <= (m * n) * (m * n)
+  squares_keep_order(dot, m * n)
+}
+
+proof fn squares_keep_order(n: Int, limit: Int) {
+  require limit >= 0
+  claim (n.abs() <= limit) == (n * n <= limit * limit)
+
+  if n.abs() <= limit {
+    mul_nonnegative(limit - n, limit + n)
+  } else {
+    mul_nonnegative(n.abs() - limit - 1, n.abs() + limit)
+  }
+}
