@@ -25,17 +25,18 @@ pub fn Point.with_length(self, length: Int) -> Point {
 
 // The place that is `distance` nearer to the target, or the target itself if that is closer.
 pub fn Point.toward(self, target: Point, distance: Int) -> Point {
-  claim if distance >= 0 {
-    is_between(result.x, @x, target.x) and is_between(result.y, @y, target.y)
-  }
-
+  claim if distance >= 0 { result.is_between(self, target) }
   claim if distance >= 0 { Segment(self, result).heads_for(target, distance) }
 
   if @distance_to(target) <= distance { return target }
   @plus(target.minus(self).with_length(distance))
 }
 
-pub spec fn is_between(n: Int, a: Int, b: Int) -> Bool { min(a, b) <= n <= max(a, b) }
+pub spec fn Point.is_between(self, a: Point, b: Point) -> Bool {
+  is_between(@x, a.x, b.x) and is_between(@y, a.y, b.y)
+}
+
+spec fn is_between(n: Int, a: Int, b: Int) -> Bool { min(a, b) <= n <= max(a, b) }
 
 // A straight line that includes both of its ends.
 pub data Segment { from: Point, to: Point }

@@ -56,7 +56,7 @@ pub proof fn either_end_may_come_first(fence: Segment, heading: Point) {
 pub type Toad {
   pub readonly at: Point,
   pub readonly guide: Guide? = none,
-  patience: Int = full_patience,
+  pub readonly patience: Int = full_patience,
 }
 
 pub fn Toad.new(at: Point) -> Toad { Toad { at } }
@@ -156,6 +156,19 @@ pub fn Toad.advance(edit self, target: Point, fences: [Segment]) {
 
   claim is_tick(old self, self, target, fences)
 
+  // It never leaps, and it meets no fence that is wholly north or south of its way.
+  claim (@at.x - old @at.x).abs() <= 202 and (@at.y - old @at.y).abs() <= 202 by {
+    never_leaps(old self, self, target, fences)
+  }
+
+  claim if @guide is none { @at.is_between(old @at, target) }
+  claim if old @guide is none and every fence in fences {
+    max(fence.from.y, fence.to.y) < min(old @at.y, target.y)
+      or min(fence.from.y, fence.to.y) > max(old @at.y, target.y)
+  } {
+    @guide is none
+  }
+
   // This is why no fence can lead a toad onto the road.
   claim if (old self).hugs_fence() and every fence in fences { field.is_sound_barrier(fence) } {
     @hugs_fence()
@@ -192,6 +205,7 @@ pub fn Toad.advance(edit self, target: Point, fences: [Segment]) {
 fn Toad.ahead(self, target: Point, distance: Int) -> Point {
   require distance >= 0
   claim is_ahead(Segment(@at, result), @guide, target, distance)
+  claim if @guide is none { result.is_between(@at, target) }
 
   guide = @guide else return @at.toward(target, distance)
   way = guide.fence.direction()

@@ -3,6 +3,8 @@ import ./field
 import ./geometry { Point, Segment }
 import ./toad { Toad }
 
+part proofs/walk
+
 // A toad that is still walking after this many ticks is caught by the dawn, and turns back.
 pub const night_ticks = 900
 
@@ -36,6 +38,41 @@ spec fn crosses_in_mouth(from: Point, to: Point, tunnel: Int) -> Bool {
   (tunnel - field.meter) * depth <= crossing <= (tunnel + field.meter) * depth
 }
 
+// Every trip over a Plan is like this.
+pub spec fn is_lane_crossing(route: Segment, fences: [Segment]) -> Bool {
+  field.spans_lane(route) and every fence in fences { field.is_sound_barrier(fence) }
+}
+
+// No toad walks across the road. It's only ever under it, in the tunnel whose mouth it entered.
+spec fn keeps_off_road(found: Walk, tunnels: [Int]) -> Bool {
+  (any x in tunnels { takes_tunnel(found.trail, x) })
+    or (found.outcome != :tunneled and stays_on_one_side(found.trail))
+}
+
+spec fn takes_tunnel(trail: [Point], x: Int) -> Bool {
+  has_entered = any tick in 1..trail.size {
+    first_reaches_lane(trail, tick) and crosses_in_mouth(trail[tick - 1], trail[tick], x)
+  }
+
+  has_entered and every i in 1..trail.size {
+    is_beside_road(trail[i - 1], trail[i]) or is_in_tunnel(trail[i - 1], trail[i], x)
+  }
+}
+
+spec fn stays_on_one_side(trail: [Point]) -> Bool {
+  every i in 1..trail.size { is_beside_road(trail[i - 1], trail[i]) }
+}
+
+// These two are about the whole of a step, so that no toad can hop over the road or cut a corner.
+spec fn is_beside_road(from: Point, to: Point) -> Bool {
+  max(from.y, to.y) <= field.lane_north + field.verge
+    or min(from.y, to.y) >= field.lane_south - field.verge
+}
+
+spec fn is_in_tunnel(from: Point, to: Point, x: Int) -> Bool {
+  (from.x - x).abs() <= field.meter and (to.x - x).abs() <= field.meter
+}
+
 type Stage = approaching | in_tunnel(middle: Int, exit: Point) | across | finished(Outcome)
 
 // A tunnel is given by the x of its middle.
@@ -55,6 +92,9 @@ pub fn walk(route: Segment, fences: [Segment], tunnels: [Int]) -> Walk {
       }
     }
   }
+
+  spec is_crossing = is_lane_crossing(route, fences)
+  claim if is_crossing { keeps_off_road(result, tunnels) }
 
   var toad = Toad(route.from), stage = Stage.approaching
   var trail = List.filled(ticks_asleep(route), route.from)
@@ -78,10 +118,20 @@ pub fn walk(route: Segment, fences: [Segment], tunnels: [Int]) -> Walk {
       }
     }
 
+    invariant if is_crossing { stage.fits_toad(toad, route) }
+    invariant if is_crossing { stage.fits_trail(trail, tunnels) }
+
+    spec earlier = stage
+    spec trodden = trail
     from = toad.at
     toad.advance(stage.target(from, route), fences)
+    prove if is_crossing { earlier.allows_step(from, toad.at) }
     trail.push(toad.at)
     stage = stage.next(Segment(from, toad.at), route, tunnels)
+    prove if is_crossing { stage.fits_trail(trail, tunnels) } by {
+      extend_trail(earlier, stage, trodden, toad.at, tunnels)
+    }
+
     if stage is :finished(outcome) { return Walk { trail, outcome } }
 
     // Once it's in a mouth, a toad goes through, however tired it is and wherever its fence leads.
@@ -104,6 +154,10 @@ fn Stage.target(self, at: Point, route: Segment) -> Point {
 }
 
 fn Stage.next(self, step: Segment, route: Segment, tunnels: [Int]) -> Stage {
+  claim if self != :approaching or not field.is_in_lane(step.from) {
+    @may_become(result, step, tunnels)
+  }
+
   match self {
     :approaching if field.is_in_lane(step.to) => reach_lane(step, tunnels)
     :in_tunnel(_, exit) if step.to == exit => :across

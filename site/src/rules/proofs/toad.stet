@@ -147,3 +147,19 @@ proof fn squares_keep_order(n: Int, limit: Int) {
     mul_nonnegative(n.abs() - limit - 1, n.abs() + limit)
   }
 }
+
+proof fn never_leaps(before: Toad, after: Toad, target: Point, fences: [Segment]) {
+  require is_tick(before, after, target, fences)
+  claim (after.at.x - before.at.x).abs() <= 202 and (after.at.y - before.at.y).abs() <= 202
+
+  way = if after.guide is some(guide) { guide.fence } else { Segment(before.at, target) }
+  squares_keep_order(way.whole_length() + 1, way.east().abs())
+  squares_keep_order(way.whole_length() + 1, way.south().abs())
+  prove way.east().abs() <= way.whole_length() and way.south().abs() <= way.whole_length()
+  step = Segment(before.at, after.at)
+  if step.east().abs() > 202 { mul_monotonic(203, step.east().abs(), way.whole_length()) }
+  if step.south().abs() > 202 { mul_monotonic(203, step.south().abs(), way.whole_length()) }
+  prove if step.goes_along(way, stride, 2) {
+    step.east().abs() <= 202 and step.south().abs() <= 202
+  }
+}
