@@ -36,6 +36,11 @@ pub spec fn Point.is_between(self, a: Point, b: Point) -> Bool {
   is_between(@x, a.x, b.x) and is_between(@y, a.y, b.y)
 }
 
+// The distance going east or west and then north or south, as in a city's blocks.
+pub spec fn Point.blocks_to(self, other: Point) -> Int {
+  (other.x - @x).abs() + (other.y - @y).abs()
+}
+
 spec fn is_between(n: Int, a: Int, b: Int) -> Bool { min(a, b) <= n <= max(a, b) }
 
 // A straight line that includes both of its ends.

@@ -116,7 +116,7 @@ spec fn turns_at(fence: Segment, before: Toad, after: Toad, target: Point) -> Bo
 
 // Its patience lasts for 12 m of a shallow fence or a tenth of that of a steep one, and comes back
 // in the open.
-spec fn tires(before: Toad, after: Toad) -> Bool {
+pub spec fn tires(before: Toad, after: Toad) -> Bool {
   after.patience == match after.guide {
     some(guide) => before.patience - if guide.is_shallow { 200 } else { 2000 }
     none => min(before.patience + 200, 12_000)
@@ -162,6 +162,12 @@ pub fn Toad.advance(edit self, target: Point, fences: [Segment]) {
   }
 
   claim if @guide is none { @at.is_between(old @at, target) }
+  claim if @guide is none and @at != target {
+    @at.blocks_to(target) <= (old @at).blocks_to(target) - 198
+  } by {
+    gains_ground(Segment(old @at, @at), target)
+  }
+
   claim if old @guide is none and every fence in fences {
     max(fence.from.y, fence.to.y) < min(old @at.y, target.y)
       or min(fence.from.y, fence.to.y) > max(old @at.y, target.y)

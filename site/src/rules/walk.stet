@@ -1,7 +1,7 @@
 // One toad's whole trip, from where it starts to how it's counted.
 import ./field
 import ./geometry { Point, Segment }
-import ./toad { Toad }
+import ./toad { Toad, is_tick, tires }
 
 part proofs/walk
 
@@ -73,6 +73,65 @@ spec fn is_in_tunnel(from: Point, to: Point, x: Int) -> Bool {
   (from.x - x).abs() <= field.meter and (to.x - x).abs() <= field.meter
 }
 
+// The whole walk is accounted for, tick by tick, and so is its being turned back.
+spec fn behaves(found: Walk, route: Segment, fences: [Segment]) -> Bool {
+  any moments: List<Toad> {
+    retraces(moments, found.trail)
+      and follows_rules(moments, route, fences)
+      and if found.outcome == :turned_back { has_cause_to_turn_back(moments, route) }
+  }
+}
+
+// `moments` has the toad as it was at each tick, from when it woke.
+spec fn retraces(moments: [Toad], trail: [Point]) -> Bool {
+  asleep = trail.size - moments.size
+  moments.size > 0
+    and 0 <= asleep < 40
+    and every i, point in trail { point == moments[max(i - asleep, 0)].at }
+}
+
+spec fn follows_rules(moments: [Toad], route: Segment, fences: [Segment]) -> Bool {
+  0 < moments.size <= 901
+    and moments[0].guide is none
+    and moments[0].patience == 12_000
+    and every i in 1..moments.size { may_follow(moments[i - 1], moments[i], route, fences) }
+}
+
+// Above ground, a toad heads for its goal for as long as its patience lasts. In a tunnel, it lets
+// go of its fence, and never goes backward.
+spec fn may_follow(before: Toad, after: Toad, route: Segment, fences: [Segment]) -> Bool {
+  (before.patience > 0 and is_tick(before, after, route.to, fences))
+    or walks_underground(before, after, route)
+}
+
+spec fn walks_underground(before: Toad, after: Toad, route: Segment) -> Bool {
+  0 < depth_of(before.at, route) <= depth_of(after.at, route) <= 4500
+    and after.at != before.at
+    and after.guide is none
+    and tires(before, after)
+}
+
+// It has run out of patience at a fence, outside any tunnel, or else it has walked all night. In
+// the field, neither can happen to a toad that has met no fence.
+spec fn has_cause_to_turn_back(moments: [Toad], route: Segment) -> Bool {
+  last = moments.last() else return false
+  has_given_up =
+    last.guide is not none and last.patience <= 0 and not 0 < depth_of(last.at, route) < 4300
+  (has_given_up or moments.size == 901) and not is_easy_walk(moments, route)
+}
+
+spec fn is_easy_walk(moments: [Toad], route: Segment) -> Bool {
+  field.is_in_field(route.from)
+    and field.is_in_field(route.to)
+    and every moment in moments { moment.guide is none }
+}
+
+// How far a point is beyond the lane's near edge. The road is from 700 to 4300, and the far edge is
+// at 5000.
+spec fn depth_of(point: Point, route: Segment) -> Int {
+  if route.from.y < route.to.y { point.y - field.lane_north } else { field.lane_south - point.y }
+}
+
 type Stage = approaching | in_tunnel(middle: Int, exit: Point) | across | finished(Outcome)
 
 // A tunnel is given by the x of its middle.
@@ -95,10 +154,13 @@ pub fn walk(route: Segment, fences: [Segment], tunnels: [Int]) -> Walk {
 
   spec is_crossing = is_lane_crossing(route, fences)
   claim if is_crossing { keeps_off_road(result, tunnels) }
+  claim if is_crossing { behaves(result, route, fences) }
+  claim if is_crossing { (result.outcome == :tunneled) == result.trail.has(route.to) }
 
   var toad = Toad(route.from), stage = Stage.approaching
   var trail = List.filled(ticks_asleep(route), route.from)
-  for _ in 0..night_ticks {
+  spec var moments: List<Toad> = [toad]
+  for ticks in 0..night_ticks {
     invariant trail.size > 0 and trail[0] == route.from and trail[trail.size - 1] == toad.at
 
     // Each step is clear by `Toad.advance`'s claim, and so the whole trail is.
@@ -118,20 +180,25 @@ pub fn walk(route: Segment, fences: [Segment], tunnels: [Int]) -> Walk {
       }
     }
 
-    invariant if is_crossing { stage.fits_toad(toad, route) }
-    invariant if is_crossing { stage.fits_trail(trail, tunnels) }
-
-    spec earlier = stage
-    spec trodden = trail
-    from = toad.at
-    toad.advance(stage.target(from, route), fences)
-    prove if is_crossing { earlier.allows_step(from, toad.at) }
-    trail.push(toad.at)
-    stage = stage.next(Segment(from, toad.at), route, tunnels)
-    prove if is_crossing { stage.fits_trail(trail, tunnels) } by {
-      extend_trail(earlier, stage, trodden, toad.at, tunnels)
+    invariant moments.size == ticks + 1 and retraces(moments, trail)
+    invariant if is_crossing {
+      stage.may_go_on(toad, route)
+        and stage.fits_trail(trail, tunnels)
+        and stage.fits_moments(toad, moments, route, fences)
+        and not trail.has(route.to)
     }
 
+    spec earlier = stage
+    stage = stage.spend_tick(edit toad, route, fences, tunnels)
+    prove if is_crossing { stage.fits_trail(trail + [toad.at], tunnels) } by {
+      extend_trail(earlier, stage, trail, toad.at, tunnels)
+    }
+
+    trail.push(toad.at)
+    spec moments = moments + [toad]
+    prove retraces(moments, trail)
+    prove if is_crossing { may_follow(moments[ticks], toad, route, fences) }
+    prove if is_crossing { follows_rules(moments, route, fences) }
     if stage is :finished(outcome) { return Walk { trail, outcome } }
 
     // Once it's in a mouth, a toad goes through, however tired it is and wherever its fence leads.
@@ -144,6 +211,28 @@ pub fn walk(route: Segment, fences: [Segment], tunnels: [Int]) -> Walk {
 // Toads set off at slightly different times. They never meet each other, so that changes no
 // outcome.
 fn ticks_asleep(route: Segment) -> Size { 1 + route.from.y.floor_mod(40) }
+
+// Moves the toad on, and returns the stage that it has come to.
+fn Stage.spend_tick(
+  self,
+  edit toad: Toad,
+  route: Segment,
+  fences: [Segment],
+  tunnels: [Int],
+) -> Stage {
+  spec is_on_course = is_lane_crossing(route, fences) and @may_go_on(old toad, route)
+  claim if is_on_course { toad.hugs_fence() and result.fits_toad(toad, route) }
+  claim if is_on_course { @allows_step(old toad.at, toad.at) }
+  claim if is_on_course { @allows_tick(old toad, toad, route, fences) }
+  claim if is_on_course { @may_become(result, Segment(old toad.at, toad.at), tunnels) }
+  claim if is_on_course and toad.guide is none and result is not :finished(_) {
+    result.way_left(toad.at, route) <= @way_left(old toad.at, route) - 198
+  }
+
+  from = toad.at
+  toad.advance(@target(from, route), fences)
+  @next(Segment(from, toad.at), route, tunnels)
+}
 
 fn Stage.target(self, at: Point, route: Segment) -> Point {
   :in_tunnel(middle, exit) = self else return route.to

@@ -163,3 +163,17 @@ proof fn never_leaps(before: Toad, after: Toad, target: Point, fences: [Segment]
     step.east().abs() <= 202 and step.south().abs() <= 202
   }
 }
+
+proof fn gains_ground(step: Segment, target: Point) {
+  require step.heads_for(target, stride) and step.to != target
+  claim step.from.blocks_to(step.to) >= 198
+
+  way = Segment(step.from, target)
+  length = way.whole_length()
+  mul_nonnegative(way.east().abs(), way.south().abs())
+  squares_keep_order(length, step.from.blocks_to(target))
+  prove step.from.blocks_to(target) >= length
+  prove step.east().abs() * length >= way.east().abs() * stride - length
+  prove step.south().abs() * length >= way.south().abs() * stride - length
+  prove (step.east().abs() + step.south().abs()) * length >= 198 * length
+}

@@ -1,32 +1,53 @@
 // What's true of a toad and its trail at each stage of a walk across the lane.
 part of walk
 
-// How far a point is beyond the lane's near edge. The road is from 700 to 4300, and the far edge is
-// at 5000.
-spec fn depth_of(point: Point, route: Segment) -> Int {
-  if route.from.y < route.to.y { point.y - field.lane_north } else { field.lane_south - point.y }
-}
-
 spec fn Stage.fits_toad(self, toad: Toad, route: Segment) -> Bool {
   depth = depth_of(toad.at, route)
-  toad.hugs_fence() and match self {
-    :approaching => depth <= 0 and toad.patience > 0
-    :in_tunnel(middle, exit) => toad.guide is none
-      and 0 < depth <= 4500
-      and depth_of(exit, route) == 4500
-      and (exit.x - middle).abs() <= field.meter
-      and ((toad.at.x - middle).abs() <= field.meter or depth <= field.verge)
-      // However tired it was, it's rested by the time that it comes out.
-      and toad.patience > min(depth * 9 / 10 - 3000, 0)
-    :across => depth >= 4300 and toad.patience > 0
-    :finished(_) => false
+  is_tired_only_at_a_fence = toad.patience > 0 or toad.guide is not none
+  match self {
+    :approaching => depth <= 0 and is_tired_only_at_a_fence
+    :in_tunnel(middle, exit) => is_on_its_way_through(toad, middle, exit, route)
+    :across => depth >= 4300 and toad.at != route.to and is_tired_only_at_a_fence
+    :finished(outcome) => (outcome == :tunneled) == (toad.at == route.to)
   }
+}
+
+spec fn is_on_its_way_through(toad: Toad, middle: Int, exit: Point, route: Segment) -> Bool {
+  depth = depth_of(toad.at, route)
+
+  // However tired it went in, it's rested by the time that it comes out.
+  is_resting = toad.patience > min(depth * 9 / 10 - 3000, 0)
+  0 < depth <= 4500
+    and depth_of(exit, route) == 4500
+    and toad.at != exit
+    and (exit.x - middle).abs() <= 500
+    and ((toad.at.x - middle).abs() <= field.meter or depth <= field.verge)
+    and is_resting
+}
+
+// Whether the toad is ready for another tick.
+spec fn Stage.may_go_on(self, toad: Toad, route: Segment) -> Bool {
+  is_ready = if self is :in_tunnel(_, _) { toad.guide is none } else { toad.patience > 0 }
+  is_ready and toad.hugs_fence() and @fits_toad(toad, route) and self is not :finished(_)
 }
 
 spec fn Stage.allows_step(self, from: Point, to: Point) -> Bool {
   match self {
     :in_tunnel(middle, _) => is_beside_road(from, to) or is_in_tunnel(from, to, middle)
     else => is_beside_road(from, to)
+  }
+}
+
+spec fn Stage.allows_tick(
+  self,
+  before: Toad,
+  after: Toad,
+  route: Segment,
+  fences: [Segment],
+) -> Bool {
+  match self {
+    :in_tunnel(_, _) => walks_underground(before, after, route)
+    else => is_tick(before, after, route.to, fences)
   }
 }
 
@@ -65,5 +86,31 @@ proof fn extend_trail(stage: Stage, next: Stage, trail: [Point], to: Point, tunn
     if takes_tunnel(trail, x) and (is_beside_road(from, to) or is_in_tunnel(from, to, x)) {
       takes_tunnel(trail + [to], x)
     }
+  }
+}
+
+spec fn Stage.fits_moments(
+  self,
+  toad: Toad,
+  moments: [Toad],
+  route: Segment,
+  fences: [Segment],
+) -> Bool {
+  last = moments.last() else return false
+  follows_rules(moments, route, fences)
+    and (last == toad
+      or (self is :in_tunnel(_, _) and last.at == toad.at and last.patience == toad.patience))
+    // Each step in the open gains 198 mm, so the way runs out long before the night does.
+    and if is_easy_walk(moments, route) {
+      198 * moments.size + @way_left(toad.at, route) <= 100_000
+    }
+}
+
+// This allows for the detour through a tunnel, and for a short step at its exit.
+spec fn Stage.way_left(self, at: Point, route: Segment) -> Int {
+  match self {
+    :approaching => at.blocks_to(route.to) + 15_000
+    :in_tunnel(_, exit) => at.blocks_to(exit) + exit.blocks_to(route.to) + 198
+    else => at.blocks_to(route.to)
   }
 }
