@@ -1,7 +1,7 @@
 // A year's two trips over one plan, and the stars that they earn.
+import ./conduct { is_true_walk, keeps_clear }
 import ./plan { Plan }
 import ./trip { Trip }
-import ./walk { keeps_clear }
 
 pub table Leg | title: Str {
   outward     | "To the pond"
@@ -20,6 +20,15 @@ pub fn migrate(plan: Plan) -> Migration {
   claim result.outward.walks.size == toads.size and result.homeward.walks.size == toads.size
   claim every leg: Leg {
     every walk in result.trip(leg).walks { keeps_clear(walk.trail, barriers) }
+  }
+
+  // So every rule about one walk holds for each toad, both ways, on any plan.
+  claim every i, route in toads {
+    is_true_walk(result.outward.walks[i], route, barriers, plan.layout.tunnels)
+  }
+
+  claim every i, route in toads {
+    is_true_walk(result.homeward.walks[i], route.reversed(), barriers, plan.layout.tunnels)
   }
 
   routes = plan.level.routes()

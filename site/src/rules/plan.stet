@@ -75,6 +75,7 @@ pub fn Plan.barriers(self) -> List<Segment> {
 
   // No toad is stopped by something that the player can't see.
   claim every barrier in result { @layout.fences.has(barrier) or @level.walls.has(barrier) }
+  claim every barrier in result { field.is_sound_barrier(barrier) }
 
   @layout.fences + @level.walls
 }

@@ -1,6 +1,7 @@
 // All the toads' walks in one direction, and how they are counted.
+import ./conduct { is_lane_crossing, is_true_walk, keeps_clear }
 import ./geometry { Segment }
-import ./walk { Outcome, Walk, keeps_clear }
+import ./walk { Outcome, Walk }
 
 pub data Tally { tunneled: Size = 0, carried: Size = 0, turned_back: Size = 0 }
 
@@ -10,6 +11,9 @@ pub fn Trip.new(routes: [Segment], fences: [Segment], tunnels: [Int]) -> Trip {
   claim result.walks.size == routes.size
   claim every i, route in routes { result.walks[i].trail[0] == route.from }
   claim every found in result.walks { keeps_clear(found.trail, fences) }
+  claim every i, route in routes {
+    if is_lane_crossing(route, fences) { is_true_walk(result.walks[i], route, fences, tunnels) }
+  }
 
   Trip { walks: routes.map(route => walk.walk(route, fences, tunnels)) }
 }
