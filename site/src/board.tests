@@ -19,6 +19,13 @@ test "a steep fence gets a pink cross, and a shallow one a green arrow" {
   expect mark(tab).has(green)
 }
 
+test "a wall that is too steep gets pink crosses, as a fence does" {
+  pink = TestColor { r: 0xff, g: 0x8f, b: 0x9c, a: 255 }
+  tab = open_tab("/")
+  tab.click("Abbey Walls")
+  expect 40.any_below(i => color(tab, 24.0 + 0.05 * F64(i), 7.65) == pink)
+}
+
 test "trails that went wrong stay on the ground while building, but only on their own lane" {
   tab = open_tab("/")
   run_to_end(tab)

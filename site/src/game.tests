@@ -41,6 +41,19 @@ test "removing and clearing give things back, and can be undone" {
   expect supplies(tab) == ["26.0 m left", "1 tunnel left"]
 }
 
+test "Remove takes the piece that was picked, and not the first of its kind" {
+  tab = open_tab("/")
+  for x in [4.0, 8.0] { click_at(tab, x, 16) }
+  drag(tab, 2, 5, 8, 5)
+  drag(tab, 2, 9, 12, 9)
+  click_at(tab, 6, 9)
+  tab.click("Remove")
+  expect has_post(tab, 2, 5) and not has_post(tab, 2, 9)
+  click_at(tab, 8, 16)
+  tab.click("Remove")
+  expect has_tunnel(tab, 4) and not has_tunnel(tab, 8)
+}
+
 test "undoing a fence that is picked unpicks it" {
   tab = open_tab("/")
   drag(tab, 2, 5, 8, 5)

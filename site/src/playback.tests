@@ -1,5 +1,5 @@
 import test_tabs { BrowserTab, css, open_tab, wait }
-import ./helpers { drag }
+import ./helpers { click_at, drag }
 
 with test_tabs
 
@@ -49,4 +49,20 @@ test "someone who has asked for less motion goes straight to the end" {
   tab.set_reduced_motion(true)
   tab.click("Let the toads go")
   expect tab.is_visible("Watch again")
+}
+
+test "digging or moving a tunnel ends the replay too" {
+  tab = start_replay()
+  click_at(tab, 24, 16)
+  expect open_trip(tab).is_empty()
+  tab.click("Let the toads go")
+  tab.click(css("[role=tab]", text: "Back home"))
+  drag(tab, 24, 16, 28, 16)
+  expect open_trip(tab).is_empty()
+}
+
+test "a replay isn't shown on another lane that has the same layout" {
+  tab = start_replay()
+  tab.click("Two Copses")
+  expect open_trip(tab).is_empty()
 }

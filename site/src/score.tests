@@ -1,5 +1,6 @@
 import test_tabs { BrowserTab, TestColor, css, open_tab }
 import ./helpers { build_north_funnel, build_south_funnel, click_at, color, drag, run_to_end }
+import ./rules/lanes
 
 with test_tabs
 
@@ -10,6 +11,8 @@ fn counts(tab: BrowserTab) -> Text {
 fn verdict(tab: BrowserTab) -> Text { tab.texts(css(".verdict p"))[0] }
 
 fn stars(tab: BrowserTab) -> Text { tab.name_of(css(".verdict .stars")) }
+
+fn meters(millimeters: Int) -> F64 { F64(millimeters) / 1000.0 }
 
 test "with nothing built, all twenty are carried both ways" {
   tab = open_tab("/")
@@ -56,6 +59,44 @@ test "a plan that leads every toad into a mouth earns three stars" {
   expect counts(tab) == "20 0 0 20 0 0" and stars(tab) == "3 of 3 stars"
 }
 
+// Coming home, four toads fit the mouth, and the eight to their west meet the first fence. The
+// second is too short to catch more than five of the other eight.
+test "half of the toads earn one star and three quarters earn two, which are saved" {
+  tab = open_tab("/")
+  build_north_funnel(tab)
+  run_to_end(tab)
+  expect not tab.is_visible("Next lane")
+  drag(tab, 18, 23, 23, 18.5)
+  run_to_end(tab)
+  expect counts(tab) == "20 0 0 12 8 0" and tab.count(css(".verdict .earned")) == 1
+  expect verdict(tab).ends_with("15 have to tunnel on each trip.") and tab.is_visible("Next lane")
+  drag(tab, 28, 21.5, 25, 18.5)
+  run_to_end(tab)
+  expect counts(tab) == "20 0 0 17 3 0" and tab.count(css(".verdict .earned")) == 2
+  tab.reload()
+  expect tab.count(css(".lanes .earned")) == 2 and tab.count(css(".record")) == 0
+}
+
+test "winning the last lane offers no next one" {
+  last = lanes.all[lanes.all.size - 1]
+  tab = open_tab("/")
+  tab.click(last.name)
+  for x in last.answer.tunnels { click_at(tab, meters(x), 16) }
+  for fence in last.answer.fences {
+    drag(tab, meters(fence.to.x), meters(fence.to.y), meters(fence.from.x), meters(fence.from.y))
+  }
+
+  run_to_end(tab)
+  expect stars(tab) == "3 of 3 stars" and not tab.is_visible("Next lane")
+}
+
+test "the way out keeps its whole count while the way home is watched" {
+  tab = open_tab("/")
+  run_to_end(tab)
+  tab.type("Time of night", "10")
+  expect counts(tab) == "0 20 0 0 0 0"
+}
+
 test "the count follows the clock, and watching twice counts nobody twice" {
   tab = open_tab("/")
   tab.click("Let the toads go")
@@ -83,4 +124,16 @@ test "each trip shows its own trails, in the colors of their endings" {
   expect has_trail(tab, 18.75, 21, amber) and not has_trail(tab, 17.3, 7, mint)
   tab.click(css("[role=tab]", text: "To the pond"))
   expect has_trail(tab, 17.3, 7, mint) and not has_trail(tab, 18.75, 21, amber)
+}
+
+test "every toad leaves a trail, which is pink if it turned back" {
+  pink = TestColor { r: 0xff, g: 0x8f, b: 0x9c, a: 255 }
+  tab = open_tab("/")
+  drag(tab, 8, 12, 40, 12)
+  run_to_end(tab)
+  tab.click(css("[role=tab]", text: "To the pond"))
+  for route in lanes.all[0].level.routes() {
+    passed = route.from.toward(route.to, 2000)
+    expect has_trail(tab, meters(passed.x), meters(passed.y), pink)
+  }
 }
