@@ -1,4 +1,6 @@
 import ./field
+import ./geometry { Point }
+import ./gesture { Gesture }
 import ./lanes
 import ./plan { Layout }
 
@@ -26,4 +28,33 @@ test "a replay runs out, then home, and then stops" {
   expect replay.after(Playhead {}, 0.5) == Playhead { time: 13.0 }
   expect replay.after(replay.end_of(:outward), 0.01) == Playhead { leg: :homeward }
   expect replay.after(Playhead { leg: :homeward }, 999.0) == replay.end_of(:homeward)
+}
+
+type Column = Int where -4 <= it <= 100
+type Row = Int where -4 <= it <= 68
+type Drags = List<(Column, Row, Column, Row)> where it.size <= 10
+
+// The proofs are about calls that return, so this looks for a plan on which one doesn't. The drags
+// are in half meters, and may leave the field.
+test "whatever is drawn on any lane, its replay ends with every toad accounted for" (
+  lane_number: u8,
+  drags: Drags,
+) {
+  set_time_limit(120s)
+  lane = lanes.all[Int(lane_number) % lanes.all.size]
+  var drawn = Plan.of(lane.level, Layout { tunnels: lane.answer.tunnels })
+  for (x1, y1, x2, y2) in drags {
+    var drag = Gesture(drawn, Point(500 * x1, 500 * y1), 600)
+    drag.move_to(Point(500 * x2, 500 * y2))
+    drawn = drag.draft
+  }
+
+  replay = Replay(drawn)
+  toads = lane.level.colonies.sum(colony => colony.toads)
+  for leg in Leg.all {
+    end = replay.end_of(leg)
+    tally = replay.tally(leg, end)
+    expect tally.tunneled + tally.carried + tally.turned_back == toads
+    expect replay.patrol(leg).bucket_at(end.tick()) == tally.carried
+  }
 }

@@ -1,4 +1,4 @@
-import ./field { line }
+import ./field { line, place }
 
 const south = Point(0, 1000)
 
@@ -16,4 +16,20 @@ test "a toad that is exactly square on goes east, or else south" {
 test "59° is shallow and 61° is steep" {
   expect meet(line(0, 0, 8.572, 5.150), south).is_shallow
   expect not meet(line(0, 0, 8.746, 4.848), south).is_shallow
+}
+
+fn first_guide(fences: [Segment]) -> Segment? {
+  var toad = Toad(place(5, 5))
+  toad.advance(place(5, 30), fences)
+  toad.guide?.fence
+}
+
+test "a toad notices a fence 45 cm ahead, and no further" {
+  expect first_guide([line(1, 5.45, 9, 5.45)]) is not none
+  expect first_guide([line(1, 5.451, 9, 5.451)]) is none
+}
+
+test "of two fences in its way, a toad turns at the nearer" {
+  (near, far) = (line(1, 5.1, 9, 5.1), line(1, 5.4, 9, 5.4))
+  expect first_guide(each([near, far], [far, near])) == near
 }
