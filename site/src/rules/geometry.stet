@@ -152,7 +152,6 @@ pub proof fn segments_that_are_not_clear_meet(a: Segment, b: Segment) {
   claim share_a_point(a, b) or share_a_point(b, a)
 
   n = (b.side_of(a.from) - b.side_of(a.to)).abs()
-  prove b.side_of(a.from) - b.side_of(a.to) == a.side_of(b.to) - a.side_of(b.from)
   if n > 0 {
     prove meet_at(a, b, b.side_of(a.from).abs(), a.side_of(b.from).abs(), n)
   } else {

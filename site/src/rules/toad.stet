@@ -196,10 +196,7 @@ pub fn Toad.advance(edit self, target: Point, fences: [Segment]) {
       @guide = meet(fence, target.minus(@at))
       prove turns_at(fence, old self, self, target)
     }
-    none => {
-      @at = step.to
-      prove walks_on(old self, self, target)
-    }
+    none => @at = step.to
   }
 
   @patience = match @guide {

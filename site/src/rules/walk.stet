@@ -61,6 +61,7 @@ pub fn walk(route: Segment, fences: [Segment], tunnels: [Int]) -> Walk {
       }
     }
 
+    // The rest is what each stage means for the toad, for its trail, and for its night so far.
     invariant moments.size == ticks + 1 and retraces(moments, trail)
     invariant if is_crossing {
       stage.may_go_on(toad, route)
@@ -78,8 +79,6 @@ pub fn walk(route: Segment, fences: [Segment], tunnels: [Int]) -> Walk {
     trail.push(toad.at)
     spec moments = moments + [toad]
     prove retraces(moments, trail)
-    prove if is_crossing { may_follow(moments[ticks], toad, route, fences) }
-    prove if is_crossing { follows_rules(moments, route, fences) }
     if stage is :finished(outcome) { return Walk { trail, outcome } }
 
     // Once it's in a mouth, a toad goes through, however tired it is and wherever its fence leads.

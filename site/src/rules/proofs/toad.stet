@@ -60,9 +60,9 @@ proof fn meets_within_a_nose(
   prove path.south().abs() <= 454
   length = fence.whole_length()
   product_is_bounded(fence.east(), -fence.south(), length + 1, path.south(), path.east(), 454)
+
+  // A path that meets the fence has its ends on either side, so neither is further off than this.
   prove (fence.side_of(path.to) - fence.side_of(path.from)).abs() <= 455 * length
-  prove fence.reversed().whole_length() == length
-  prove fence.reversed().side_of(path.from) == -fence.side_of(path.from)
 }
 
 proof fn rounding_adds_little(step: Segment, way: Segment, distance: Int) {
@@ -76,10 +76,8 @@ proof fn rounding_adds_little(step: Segment, way: Segment, distance: Int) {
   squares_keep_order(south, 2 * length)
   product_is_bounded(way.east(), way.south(), length + 1, east, south, 3 * length)
   mul_monotonic(way.squared_length(), (length + 1) * (length + 1), distance * distance)
-  mul_monotonic(way.east() * east + way.south() * south, (length + 1) * 3 * length, distance)
   reach = distance * (length + 1) + 3 * length
   prove step.squared_length() * length * length <= reach * reach
-  prove reach * reach <= (distance + 4) * (distance + 4) * length * length
 }
 
 proof fn drifts_slowly(fence: Segment, step: Segment, gap: Int) {
@@ -96,11 +94,13 @@ proof fn drifts_slowly(fence: Segment, step: Segment, gap: Int) {
   product_is_bounded(fence.east(), -fence.south(), length + 1, south, east, 3 * length - 3)
   prove drift * length == fence.east() * south - fence.south() * east
   prove drift.abs() <= 3 * length
-  prove fence.side_of(step.to).abs() <= (gap + 3) * length
-  prove fence.south() < 0 or step.south() >= -2
-  prove fence.south() > 0 or step.south() <= 2
+
+  // Only rounding can take it back toward the first post.
+  prove (fence.south() < 0 or step.south() >= -2) and (fence.south() > 0 or step.south() <= 2)
 }
 
+// Patience lasts for 60 steps, by when the gap is 635 mm. A stride at right angles to that ends 666
+// mm from the post.
 proof fn overshoots_little(fence: Segment, step: Segment) {
   require fence.whole_length() >= 500 and step.goes_along(fence, stride, 2)
   require is_alongside(fence, step.from, 635) and Segment(fence.to, step.from).dot(fence) <= 0
@@ -116,7 +116,6 @@ proof fn overshoots_little(fence: Segment, step: Segment) {
   prove (side * fence.east()).abs() <= 635 * length * east
   prove ahead * fence.squared_length() <= 635 * length * east
   prove ahead * length * length <= 635 * length * east
-  prove ahead * length <= 635 * east
   product_is_bounded(east, south, length + 1, 635, stride, 666)
   rise = if fence.south() < 0 { -step.south() } else { step.south() }
   prove (ahead + rise) * length <= 670 * length
@@ -132,20 +131,12 @@ proof fn product_is_bounded(a: Int, b: Int, m: Int, c: Int, d: Int, n: Int) {
   (dot, cross) = (a * c + b * d, a * d - b * c)
   prove cross * cross >= 0
   mul_monotonic(a * a + b * b, m * m, c * c + d * d)
-  mul_monotonic(c * c + d * d, n * n, m * m)
-  prove dot * dot <= (m * n) * (m * n)
   squares_keep_order(dot, m * n)
 }
 
 proof fn squares_keep_order(n: Int, limit: Int) {
   require limit >= 0
   claim (n.abs() <= limit) == (n * n <= limit * limit)
-
-  if n.abs() <= limit {
-    mul_nonnegative(limit - n, limit + n)
-  } else {
-    mul_nonnegative(n.abs() - limit - 1, n.abs() + limit)
-  }
 }
 
 proof fn never_leaps(before: Toad, after: Toad, target: Point, fences: [Segment]) {
@@ -157,8 +148,6 @@ proof fn never_leaps(before: Toad, after: Toad, target: Point, fences: [Segment]
   squares_keep_order(way.whole_length() + 1, way.south().abs())
   prove way.east().abs() <= way.whole_length() and way.south().abs() <= way.whole_length()
   step = Segment(before.at, after.at)
-  if step.east().abs() > 202 { mul_monotonic(203, step.east().abs(), way.whole_length()) }
-  if step.south().abs() > 202 { mul_monotonic(203, step.south().abs(), way.whole_length()) }
   prove if step.goes_along(way, stride, 2) {
     step.east().abs() <= 202 and step.south().abs() <= 202
   }
@@ -170,10 +159,6 @@ proof fn gains_ground(step: Segment, target: Point) {
 
   way = Segment(step.from, target)
   length = way.whole_length()
-  mul_nonnegative(way.east().abs(), way.south().abs())
   squares_keep_order(length, step.from.blocks_to(target))
-  prove step.from.blocks_to(target) >= length
-  prove step.east().abs() * length >= way.east().abs() * stride - length
-  prove step.south().abs() * length >= way.south().abs() * stride - length
   prove (step.east().abs() + step.south().abs()) * length >= 198 * length
 }

@@ -76,17 +76,6 @@ proof fn extend_trail(stage: Stage, next: Stage, trail: [Point], to: Point, tunn
   require stage.allows_step(trail[trail.size - 1], to)
   require stage.may_become(next, Segment(trail[trail.size - 1], to), tunnels)
   claim next.fits_trail(trail + [to], tunnels)
-
-  if stage == :approaching and field.is_in_lane(to) {
-    prove first_reaches_lane(trail + [to], trail.size)
-  }
-
-  from = trail[trail.size - 1]
-  prove every x in tunnels {
-    if takes_tunnel(trail, x) and (is_beside_road(from, to) or is_in_tunnel(from, to, x)) {
-      takes_tunnel(trail + [to], x)
-    }
-  }
 }
 
 spec fn Stage.fits_moments(
