@@ -131,12 +131,14 @@ pub spec fn walks_underground(before: Toad, after: Toad, route: Segment) -> Bool
     and tires(before, after)
 }
 
-// It has run out of patience at a fence, outside any tunnel, or else it has walked all night. In
-// the field, neither can happen to a toad that has met no fence.
+// It has run out of patience at a fence, before it reached the lane or after it came out of its
+// tunnel, or else it has walked all night. In the field, neither can happen to a toad that has met
+// no fence.
 spec fn has_cause_to_turn_back(moments: [Toad], route: Segment) -> Bool {
   last = moments.last() else return false
-  has_given_up =
-    last.guide is not none and last.patience <= 0 and not 0 < depth_of(last.at, route) < 4300
+  is_outside_tunnel = depth_of(last.at, route) >= 4300
+    or every moment in moments { depth_of(moment.at, route) <= 0 }
+  has_given_up = last.guide is not none and last.patience <= 0 and is_outside_tunnel
   (has_given_up or moments.size == 901) and not is_easy_walk(moments, route)
 }
 

@@ -87,6 +87,7 @@ spec fn Stage.fits_moments(
 ) -> Bool {
   last = moments.last() else return false
   follows_rules(moments, route, fences)
+    and (self != :approaching or every moment in moments { depth_of(moment.at, route) <= 0 })
     and (last == toad
       or (self is :in_tunnel(_, _) and last.at == toad.at and last.patience == toad.patience))
     // Each step in the open gains 198 mm, so the way runs out long before the night does.
