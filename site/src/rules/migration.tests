@@ -117,3 +117,19 @@ test "a toad doesn't follow its fence out through the side of a tunnel" {
   passage = found.trail.filter(point => field.lane_north < point.y < field.lane_south - field.verge)
   expect passage.all(point => 20_500 <= point.x <= 22_500)
 }
+
+// Three toads enter this tunnel, and their pond is far to the east of it.
+test "a fence along the far verge doesn't stop a toad that is coming out of the mouth beside it" {
+  unfenced = migrate_on("The Long Slant", [15_000])
+  fenced = migrate_on("The Long Slant", [15_000], fences: [line(16, 18.5, 30, 18.5)])
+  expect unfenced.outward.tally() == Tally { tunneled: 3, carried: 17 }
+  expect fenced.outward.tally() == Tally { tunneled: 3, carried: 17 }
+}
+
+test "a toad leaves a tunnel by its mouth, however far to one side its goal is" {
+  verges: List<Segment> = [line(19, 13.5, 30, 13.5), line(19, 18.5, 30, 18.5)]
+  year = migrate_on("Crossways", [18_000, 31_000], fences: verges)
+  for found in year.trip(each(Leg.outward, Leg.homeward)).walks {
+    expect not found.trail.any(point => field.is_in_lane(point) and 19_200 < point.x < 29_800)
+  }
+}
