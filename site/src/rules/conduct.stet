@@ -11,7 +11,7 @@ pub spec fn is_true_walk(found: Walk, route: Segment, fences: [Segment], tunnels
     and keeps_clear(found.trail, fences)
     and behaves(found, route, fences)
     and is_judged_at_the_edge(found, tunnels)
-    and keeps_off_road(found, tunnels)
+    and keeps_off_road(found, route, tunnels)
     and ends_in_its_place(found, route)
 }
 
@@ -64,19 +64,33 @@ pub spec fn is_lane_crossing(route: Segment, fences: [Segment]) -> Bool {
 }
 
 // No toad walks across the road. It's only ever under it, in the tunnel whose mouth it entered.
-pub spec fn keeps_off_road(found: Walk, tunnels: [Int]) -> Bool {
-  (any x in tunnels { takes_tunnel(found.trail, x) })
+pub spec fn keeps_off_road(found: Walk, route: Segment, tunnels: [Int]) -> Bool {
+  (any x in tunnels { takes_tunnel(found.trail, route, x) })
     or (found.outcome != :tunneled and stays_on_one_side(found.trail))
 }
 
-pub spec fn takes_tunnel(trail: [Point], x: Int) -> Bool {
+pub spec fn takes_tunnel(trail: [Point], route: Segment, x: Int) -> Bool {
   has_entered = any tick in 1..trail.size {
     first_reaches_lane(trail, tick) and crosses_in_mouth(trail[tick - 1], trail[tick], x)
   }
 
-  has_entered and every i in 1..trail.size {
+  has_entered and stays_between_walls(trail, route, x) and every i in 1..trail.size {
     is_beside_road(trail[i - 1], trail[i]) or is_in_tunnel(trail[i - 1], trail[i], x)
   }
+}
+
+// Once it's under the road, a toad's only way out is the far mouth.
+spec fn stays_between_walls(trail: [Point], route: Segment, x: Int) -> Bool {
+  every i, point in trail {
+    depth_of(point, route) <= field.verge
+      or (point.x - x).abs() <= field.meter
+      or any earlier in 0..i { has_reached_far_mouth(trail[earlier], route) }
+  }
+}
+
+// A fence may stand on the lane's very edge, so the mouth takes in the last millimeter before it.
+pub spec fn has_reached_far_mouth(point: Point, route: Segment) -> Bool {
+  depth_of(point, route) >= 4999
 }
 
 pub spec fn stays_on_one_side(trail: [Point]) -> Bool {
@@ -125,7 +139,7 @@ pub spec fn may_follow(before: Toad, after: Toad, route: Segment, fences: [Segme
 }
 
 pub spec fn walks_underground(before: Toad, after: Toad, route: Segment) -> Bool {
-  0 < depth_of(before.at, route) <= depth_of(after.at, route) <= 4500
+  0 < depth_of(before.at, route) <= depth_of(after.at, route) < 5000
     and after.at != before.at
     and after.guide is none
     and tires(before, after)
@@ -136,8 +150,9 @@ pub spec fn walks_underground(before: Toad, after: Toad, route: Segment) -> Bool
 // no fence.
 spec fn has_cause_to_turn_back(moments: [Toad], route: Segment) -> Bool {
   last = moments.last() else return false
-  is_outside_tunnel = depth_of(last.at, route) >= 4300
-    or every moment in moments { depth_of(moment.at, route) <= 0 }
+  has_come_out = depth_of(last.at, route) >= 4300
+    and any moment in moments { has_reached_far_mouth(moment.at, route) }
+  is_outside_tunnel = has_come_out or every moment in moments { depth_of(moment.at, route) <= 0 }
   has_given_up = last.guide is not none and last.patience <= 0 and is_outside_tunnel
   (has_given_up or moments.size == 901) and not is_easy_walk(moments, route)
 }

@@ -1,8 +1,9 @@
 // One toad's whole trip, from where it starts to how it's counted.
 import ./conduct {
   behaves, crosses_in_mouth, depth_of, ends_in_its_place, first_reaches_lane, follows_rules,
-  is_beside_road, is_easy_walk, is_in_tunnel, is_judged_at_the_edge, is_lane_crossing, keeps_clear,
-  keeps_off_road, may_follow, retraces, stays_on_one_side, takes_tunnel, walks_underground,
+  has_reached_far_mouth, is_beside_road, is_easy_walk, is_in_tunnel, is_judged_at_the_edge,
+  is_lane_crossing, keeps_clear, keeps_off_road, may_follow, retraces, stays_on_one_side,
+  takes_tunnel, walks_underground,
 }
 import ./field
 import ./geometry { Point, Segment }
@@ -34,7 +35,7 @@ pub fn walk(route: Segment, fences: [Segment], tunnels: [Int]) -> Walk {
   claim is_judged_at_the_edge(result, tunnels)
 
   spec is_crossing = is_lane_crossing(route, fences)
-  claim if is_crossing { keeps_off_road(result, tunnels) }
+  claim if is_crossing { keeps_off_road(result, route, tunnels) }
   claim if is_crossing { behaves(result, route, fences) }
   claim if is_crossing { ends_in_its_place(result, route) }
 
@@ -65,15 +66,16 @@ pub fn walk(route: Segment, fences: [Segment], tunnels: [Int]) -> Walk {
     invariant moments.size == ticks + 1 and retraces(moments, trail)
     invariant if is_crossing {
       stage.may_go_on(toad, route)
-        and stage.fits_trail(trail, tunnels)
+        and stage.fits_trail(trail, route, tunnels)
         and stage.fits_moments(toad, moments, route, fences)
         and not trail.has(route.to)
     }
 
     spec earlier = stage
+    spec before = toad
     stage = stage.spend_tick(edit toad, route, fences, tunnels)
-    prove if is_crossing { stage.fits_trail(trail + [toad.at], tunnels) } by {
-      extend_trail(earlier, stage, trail, toad.at, tunnels)
+    prove if is_crossing { stage.fits_trail(trail + [toad.at], route, tunnels) } by {
+      extend_trail(earlier, stage, trail, before, toad, route, tunnels)
     }
 
     trail.push(toad.at)

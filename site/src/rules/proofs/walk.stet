@@ -17,8 +17,8 @@ spec fn is_on_its_way_through(toad: Toad, middle: Int, exit: Point, route: Segme
 
   // However tired it went in, it's rested by the time that it comes out.
   is_resting = toad.patience > min(depth * 9 / 10 - 3000, 0)
-  0 < depth <= 4500
-    and depth_of(exit, route) == 4500
+  0 < depth < 5000
+    and depth_of(exit, route) == 4999
     and toad.at != exit
     and (exit.x - middle).abs() <= 500
     and ((toad.at.x - middle).abs() <= field.meter or depth <= field.verge)
@@ -55,27 +55,37 @@ spec fn Stage.may_become(self, next: Stage, step: Segment, tunnels: [Int]) -> Bo
   match self {
     :approaching if field.is_in_lane(step.to) => next == :finished(:carried)
       or (next is :in_tunnel(x, _) and tunnels.has(x) and crosses_in_mouth(step.from, step.to, x))
-    :in_tunnel(_, _) => next == self or next == :across
+    :in_tunnel(_, exit) => next == self or (next == :across and step.to == exit)
     :across => next == self or next == :finished(:tunneled)
     else => next == self
   }
 }
 
-spec fn Stage.fits_trail(self, trail: [Point], tunnels: [Int]) -> Bool {
+spec fn Stage.fits_trail(self, trail: [Point], route: Segment, tunnels: [Int]) -> Bool {
   match self {
     :approaching => stays_on_one_side(trail)
-      and every point in trail { not field.is_in_lane(point) }
+      and every point in trail { depth_of(point, route) <= 0 }
     :finished(:carried) => stays_on_one_side(trail)
-    :in_tunnel(middle, _) => tunnels.has(middle) and takes_tunnel(trail, middle)
-    else => any x in tunnels { takes_tunnel(trail, x) }
+    :in_tunnel(middle, _) => tunnels.has(middle) and takes_tunnel(trail, route, middle)
+    else => (any x in tunnels { takes_tunnel(trail, route, x) })
+      and any point in trail { has_reached_far_mouth(point, route) }
   }
 }
 
-proof fn extend_trail(stage: Stage, next: Stage, trail: [Point], to: Point, tunnels: [Int]) {
-  require trail.size > 0 and stage.fits_trail(trail, tunnels)
-  require stage.allows_step(trail[trail.size - 1], to)
-  require stage.may_become(next, Segment(trail[trail.size - 1], to), tunnels)
-  claim next.fits_trail(trail + [to], tunnels)
+proof fn extend_trail(
+  stage: Stage,
+  next: Stage,
+  trail: [Point],
+  before: Toad,
+  after: Toad,
+  route: Segment,
+  tunnels: [Int],
+) {
+  require trail.last() == before.at and stage.fits_trail(trail, route, tunnels)
+  require stage.fits_toad(before, route) and next.fits_toad(after, route)
+  require stage.allows_step(before.at, after.at)
+  require stage.may_become(next, Segment(before.at, after.at), tunnels)
+  claim next.fits_trail(trail + [after.at], route, tunnels)
 }
 
 spec fn Stage.fits_moments(
@@ -88,6 +98,7 @@ spec fn Stage.fits_moments(
   last = moments.last() else return false
   follows_rules(moments, route, fences)
     and (self != :approaching or every moment in moments { depth_of(moment.at, route) <= 0 })
+    and (self != :across or any moment in moments { has_reached_far_mouth(moment.at, route) })
     and (last == toad
       or (self is :in_tunnel(_, _) and last.at == toad.at and last.patience == toad.patience))
     // Each step in the open gains 198 mm, so the way runs out long before the night does.
