@@ -146,6 +146,7 @@ fn reach_lane(step: Segment, tunnels: [Int]) -> Stage {
   tunnel =
     tunnels.first_where(x => not step.is_clear_of(bank.mouth(x))) else return :finished(:carried)
 
-  // The exit is further than a toad's nose from any fence, so none is met underground.
-  :in_tunnel(tunnel, Point(tunnel + (step.to.x - tunnel) / 3, bank.other().edge(inset: 500)))
+  // The exit is a millimeter short of the far bank, where no fence can stand. A toad looks no
+  // further than its target, so it meets none underground.
+  :in_tunnel(tunnel, Point(tunnel + (step.to.x - tunnel) / 3, bank.other().edge(inset: 1)))
 }
