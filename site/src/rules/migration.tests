@@ -133,3 +133,18 @@ test "a toad leaves a tunnel by its mouth, however far to one side its goal is" 
     expect not found.trail.any(point => field.is_in_lane(point) and 19_200 < point.x < 29_800)
   }
 }
+
+test "a wedge counts the same whichever of its arms was drawn first" {
+  (long, short) = (line(31, 7, 21, 13.5), line(31, 7, 27, 9))
+  expect migrate_on("The Big Night", [20_000, 29_000], fences: [long, short]).outward.tally()
+    == migrate_on("The Big Night", [20_000, 29_000], fences: [short, long]).outward.tally()
+}
+
+test "two fences that share a post count the same whichever ends were drawn first" {
+  fences: List<Segment> = [
+    line(18, 10.5, 23, 13.5), line(20.5, 12, 18, 10.5), line(31, 10, 25, 13.5),
+  ]
+  turned = fences.map(fence => fence.reversed())
+  expect migrate_on("Mill Lane", [24_000], fences: fences).outward.tally()
+    == migrate_on("Mill Lane", [24_000], fences: turned).outward.tally()
+}
