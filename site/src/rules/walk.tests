@@ -157,3 +157,23 @@ test "whatever fence led a toad to the lane, only the place where it crosses cou
 test "a toad at the corner that two mouths share goes through" {
   expect walk(due_south, [], each([19_000, 21_000], [21_000, 19_000])).outcome == :tunneled
 }
+
+type Offset = Int where -6 <= it <= 6
+type Arms = List<(Offset, Offset)> where it.size <= 4
+
+// Fences that share a post are often equally near to a toad, and the crowd passes on both sides of
+// it. The middle toad heads for the corner that the two mouths share.
+test "no walk depends on the order in which a plan was drawn" (arms: Arms) {
+  post = place(20, 9)
+  fences = arms
+    .filter(arm => arm != (0, 0))
+    .map(((x, y)) => Segment(post, post.plus(Point(500 * x, 500 * y))))
+  (reordered, turned) = (fences.reversed(), fences.map(fence => fence.reversed()))
+  for home in 19_500..=20_500 by 50 {
+    route = Segment(Point(home, 4000), due_south.to)
+    found = walk(route, fences, [19_000, 21_000])
+    expect walk(route, reordered, [19_000, 21_000]) == found
+    expect walk(route, turned, [19_000, 21_000]) == found
+    expect walk(route, fences, [21_000, 19_000]) == found
+  }
+}
