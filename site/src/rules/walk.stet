@@ -143,8 +143,15 @@ fn reach_lane(step: Segment, tunnels: [Int]) -> Stage {
   }
 
   bank = field.nearest_bank(step.from)
-  tunnel =
-    tunnels.first_where(x => not step.is_clear_of(bank.mouth(x))) else return :finished(:carried)
+  entered = tunnels.filter(x => not step.is_clear_of(bank.mouth(x)))
+  prove if field.is_in_lane(step.to) and not field.is_in_lane(step.from) {
+    every x in tunnels {
+      crosses_in_mouth(step.from, step.to, x) == not step.is_clear_of(bank.mouth(x))
+    }
+  }
+
+  // On a corner that two mouths share, it takes the western one, whichever was dug first.
+  tunnel = entered.min() else return :finished(:carried)
 
   // The exit is a millimeter short of the far bank, where no fence can stand. A toad looks no
   // further than its target, so it meets none underground.
