@@ -148,3 +148,10 @@ test "two fences that share a post count the same whichever ends were drawn firs
   expect migrate_on("Mill Lane", [24_000], fences: fences).outward.tally()
     == migrate_on("Mill Lane", [24_000], fences: turned).outward.tally()
 }
+
+// The first fence happens to send the first toad exactly along the line of the second.
+test "a toad that meets a fence end on follows it" {
+  fences = [line(22.5, 24.5, 28.5, 25.5), line(30, 26.5, 32, 28)]
+  year = migrate_on("The Long Slant", [10_000, 13_500], fences: fences)
+  expect year.outward.walks[0].outcome == :tunneled
+}
