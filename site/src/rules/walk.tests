@@ -177,3 +177,18 @@ test "no walk depends on the order in which a plan was drawn" (arms: Arms) {
     expect walk(route, fences, [21_000, 19_000]) == found
   }
 }
+
+type Forward = Int where 1 <= it <= 6
+
+// The toad walks straight at the fence's first post, or passes a millimeter to one side of it.
+test "a short fence by itself never stops a toad that meets it at a shallow angle" (
+  east: Offset,
+  south: Forward,
+  bend: Offset,
+) {
+  post = place(20, 8)
+  fence = Segment(post, post.plus(Point(500 * east + 100 * bend, 500 * south)))
+  home = post.minus(Point(500 * east + each(0, -1, 1), 500 * south))
+  route = Segment(home, home.plus(Point(20_000 * east, 20_000 * south)))
+  expect walk(route, [fence], []).outcome == :carried
+}
