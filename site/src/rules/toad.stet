@@ -222,7 +222,8 @@ fn Toad.ahead(self, target: Point, distance: Int) -> Point {
   way = guide.fence.direction()
 
   // Rounding could edge the toad into the fence, so it leans a millimeter away with each step.
-  side = guide.fence.side_of(@at).sign()
+  // One that meets the fence end on is on neither side, and passes to the right.
+  side = if guide.fence.side_of(@at) < 0 { -1 } else { 1 }
   lean = Point(-way.y.sign() * side, way.x.sign() * side)
   @at.plus(way.with_length(distance)).plus(lean)
 }
