@@ -32,6 +32,12 @@ test "a fence to the middle of a mouth joins the corner on its own side" {
   expect drag(plan, line(9.6, 13.2, 15, 9)).fence_in_hand() == line(11, 13.5, 15, 9)
 }
 
+test "a fence joins the corner that it's drawn to, though another tunnel's is half a meter off" {
+  plan = built(tunnels: [10_000, 12_500])
+  expect drag(plan, line(12, 9, 11, 13.5)).fence_in_hand() == line(12, 9, 11, 13.5)
+  expect drag(plan, line(11.5, 18.5, 10, 23)).fence_in_hand() == line(11.5, 18.5, 10, 23)
+}
+
 test "a finger at a free corner starts a fence, though the other corner's post is in reach" {
   plan = built(fences: [line(5, 9, 9, 13.5)], tunnels: [10_000])
   expect drag(plan, line(10.3, 13.5, 15, 9), reach: 1500).draft.layout.fences.size == 2
