@@ -14,6 +14,10 @@ pub fn mouth_corners(tunnels: [Int], bank: Bank) -> List<Point> {
 
 // A post stays on its bank, and joins a tunnel's mouth if it's close to one.
 pub fn post_at(point: Point, other_end: Point, bank: Bank, tunnels: [Int]) -> Point {
+  // Snapping never takes a post off a corner that the player has pointed at.
+  spec is_on_map = field.is_in_field(point) and point.x % grid == 0
+  claim if is_on_map and mouth_corners(tunnels, bank).has(point) { result == point }
+
   (top, bottom) = if bank == :north { (0, bank.edge()) } else { (bank.edge(), field.height) }
   post = Point(to_grid(point.x).clamp(0, field.width), to_grid(point.y).clamp(top, bottom))
   if (post.y - bank.edge()).abs() > grid { return post }
