@@ -20,7 +20,7 @@ pub fn post_at(point: Point, other_end: Point, bank: Bank, tunnels: [Int]) -> Po
 
   (top, bottom) = if bank == :north { (0, bank.edge()) } else { (bank.edge(), field.height) }
   post = Point(to_grid(point.x).clamp(0, field.width), to_grid(point.y).clamp(top, bottom))
-  if (post.y - bank.edge()).abs() > grid { return post }
+  if (post.y - bank.edge()).abs() > grid or mouth_corners(tunnels, bank).has(post) { return post }
 
   // A fence that ends in the middle of a mouth takes the corner on its own side, or it would bar
   // it.
