@@ -103,13 +103,15 @@ spec fn is_in_the_way(fence: Segment, toad: Toad, target: Point) -> Bool {
   }
 }
 
-// It stays where it is, and faces whichever way along the fence is closer to its heading.
+// It stays where it is, and faces whichever way along the fence is closer to its heading. If
+// neither is, it faces east, or else south.
 spec fn turns_at(fence: Segment, before: Toad, after: Toad, target: Point) -> Bool {
   guide = after.guide else return false
   heading = Segment(before.at, target)
   after.at == before.at
     and (guide.fence == fence or guide.fence == fence.reversed())
     and guide.fence.dot(heading) >= 0
+    and (guide.fence.dot(heading) > 0 or (guide.fence.east(), guide.fence.south()) >= (0, 0))
     and guide.is_shallow
       == (2 * guide.fence.dot(heading) >= fence.whole_length() * heading.whole_length())
 }
