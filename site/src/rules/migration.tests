@@ -1,5 +1,5 @@
 import ./field { line, place }
-import ./geometry { Segment }
+import ./geometry { Point, Segment }
 import ./lanes
 import ./level { Colony, Level, Pond }
 import ./plan { Layout }
@@ -154,4 +154,34 @@ test "a toad that meets a fence end on follows it" {
   fences = [line(22.5, 24.5, 28.5, 25.5), line(30, 26.5, 32, 28)]
   year = migrate_on("The Long Slant", [10_000, 13_500], fences: fences)
   expect year.outward.walks[0].outcome == :tunneled
+}
+
+// Where the trails end of the toads that were turned back.
+fn stops(trip: Trip) -> List<Point> {
+  trip.walks.filter(walk => walk.outcome == :turned_back).map(walk => walk.end())
+}
+
+test "a fence across the far mouth turns toads back inside their tunnel" {
+  year = migrate_on("The Long Slant", [15_000], fences: [line(12, 18.5, 22, 18.5)])
+  expect year.outward.tally() == Tally { carried: 17, turned_back: 3 }
+  expect stops(year.outward).all(end => 14_000 <= end.x <= 16_000 and field.is_in_lane(end))
+  expect year.homeward.tally() == Tally { carried: 20 }
+}
+
+test "toads get round a fence that ends inside the far mouth" {
+  year = migrate_on("The Long Slant", [15_000], fences: [line(12, 18.5, 15.5, 18.5)])
+  expect year.outward.tally() == Tally { tunneled: 3, carried: 17 }
+}
+
+test "a fence over half of the far mouth turns back the toads that it leads to the wall" {
+  year = migrate_on("The Long Slant", [15_000], fences: [line(14.5, 18.5, 22, 18.5)])
+  expect year.outward.tally() == Tally { carried: 17, turned_back: 3 }
+  expect stops(year.outward).all(end => 15_800 <= end.x <= 16_000 and field.is_in_lane(end))
+  expect year.homeward.tally() == Tally { tunneled: 4, carried: 16 }
+}
+
+test "a fence from corner to corner shuts a mouth from both sides" {
+  year = migrate_on("Mill Lane", [24_000], fences: [line(23, 13.5, 25, 13.5)])
+  expect year.outward.tally() == Tally { carried: 16, turned_back: 4 }
+  expect year.homeward.tally() == Tally { carried: 16, turned_back: 4 }
 }
