@@ -79,13 +79,18 @@ pub spec fn takes_tunnel(trail: [Point], route: Segment, x: Int) -> Bool {
   }
 }
 
-// Once it's under the road, a toad's only way out is the far mouth.
+// Once it's under the road, a toad's only way out is across the far edge, within the mouth.
 spec fn stays_between_walls(trail: [Point], route: Segment, x: Int) -> Bool {
   every i, point in trail {
     depth_of(point, route) <= field.verge
-      or (point.x - x).abs() <= field.meter
-      or any earlier in 0..i { has_reached_far_mouth(trail[earlier], route) }
+      or (depth_of(point, route) < 5000 and (point.x - x).abs() <= field.meter)
+      or any tick in 1..=i { comes_out(trail[tick - 1], trail[tick], route, x) }
   }
+}
+
+// A step out of a mouth is a step into it, taken backward.
+pub spec fn comes_out(from: Point, to: Point, route: Segment, x: Int) -> Bool {
+  depth_of(from, route) < 5000 <= depth_of(to, route) and crosses_in_mouth(to, from, x)
 }
 
 // A fence may stand on the lane's very edge, so the mouth takes in the last millimeter before it.
