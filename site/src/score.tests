@@ -30,6 +30,15 @@ test "a fence straight across their way turns them all back, and doesn't help th
   expect counts(tab) == "0 0 20 0 20 0"
 }
 
+test "a tunnel that is fenced shut lets nobody through" {
+  tab = open_tab("/")
+  tab.click("The Long Slant")
+  click_at(tab, 15, 16)
+  drag(tab, 12, 18.5, 22, 18.5)
+  run_to_end(tab)
+  expect counts(tab) == "0 17 3 0 20 0"
+}
+
 // Coming home, the toads reach the lane 0.58 m apart, so four of them fit a mouth of 2 m.
 test "one funnel serves one trip, and two serve both" {
   tab = open_tab("/")

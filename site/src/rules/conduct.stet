@@ -9,7 +9,7 @@ import ./walk { Walk }
 pub spec fn is_true_walk(found: Walk, route: Segment, fences: [Segment], tunnels: [Int]) -> Bool {
   found.trail[0] == route.from
     and keeps_clear(found.trail, fences)
-    and behaves(found, route, fences)
+    and behaves(found, route, fences, tunnels)
     and is_judged_at_the_edge(found, tunnels)
     and keeps_off_road(found, route, tunnels)
     and ends_in_its_place(found, route)
@@ -88,12 +88,21 @@ spec fn stays_between_walls(trail: [Point], route: Segment, x: Int) -> Bool {
   }
 }
 
+pub spec fn has_come_out(trail: [Point], route: Segment, x: Int) -> Bool {
+  any tick in 1..trail.size { comes_out(trail[tick - 1], trail[tick], route, x) }
+}
+
 // A step out of a mouth is a step into it, taken backward.
 pub spec fn comes_out(from: Point, to: Point, route: Segment, x: Int) -> Bool {
   depth_of(from, route) < 5000 <= depth_of(to, route) and crosses_in_mouth(to, from, x)
 }
 
-// A fence may stand on the lane's very edge, so the mouth takes in the last millimeter before it.
+// A step from inside a tunnel ends beyond its wall, and doesn't get there by way of the far mouth.
+pub spec fn goes_through_wall(from: Point, to: Point, route: Segment, x: Int) -> Bool {
+  (to.x - x).abs() > field.meter and not comes_out(from, to, route, x)
+}
+
+// A fence may stand on the lane's very edge, so a toad meets it from a millimeter before that.
 pub spec fn has_reached_far_mouth(point: Point, route: Segment) -> Bool {
   depth_of(point, route) >= 4999
 }
@@ -113,11 +122,13 @@ pub spec fn is_in_tunnel(from: Point, to: Point, x: Int) -> Bool {
 }
 
 // The whole walk is accounted for, tick by tick, and so is its being turned back.
-pub spec fn behaves(found: Walk, route: Segment, fences: [Segment]) -> Bool {
+pub spec fn behaves(found: Walk, route: Segment, fences: [Segment], tunnels: [Int]) -> Bool {
   any moments: List<Toad> {
     retraces(moments, found.trail)
       and follows_rules(moments, route, fences)
-      and if found.outcome == :turned_back { has_cause_to_turn_back(moments, route) }
+      and if found.outcome == :turned_back {
+        has_cause_to_turn_back(moments, found.trail, route, fences, tunnels)
+      }
   }
 }
 
@@ -150,21 +161,45 @@ pub spec fn walks_underground(before: Toad, after: Toad, route: Segment) -> Bool
     and tires(before, after)
 }
 
-// It has run out of patience at a fence, before it reached the lane or after it came out of its
-// tunnel, or else it has walked all night. In the field, neither can happen to a toad that has met
-// no fence.
-spec fn has_cause_to_turn_back(moments: [Toad], route: Segment) -> Bool {
+// It has run out of patience at a fence, before it reached the lane or after it reached the far
+// mouth, or a wall has stopped it at that mouth, or else it has walked all night. In the field,
+// none of those can happen to a toad that has met no fence.
+spec fn has_cause_to_turn_back(
+  moments: [Toad],
+  trail: [Point],
+  route: Segment,
+  fences: [Segment],
+  tunnels: [Int],
+) -> Bool {
   last = moments.last() else return false
-  has_come_out = depth_of(last.at, route) >= 4300
+  is_past_road = depth_of(last.at, route) >= 4300
     and any moment in moments { has_reached_far_mouth(moment.at, route) }
-  is_outside_tunnel = has_come_out or every moment in moments { depth_of(moment.at, route) <= 0 }
-  has_given_up = last.guide is not none and last.patience <= 0 and is_outside_tunnel
-  (has_given_up or moments.size == 901) and not is_easy_walk(moments, route)
+  may_give_up = is_past_road or every moment in moments { depth_of(moment.at, route) <= 0 }
+  has_given_up = last.guide is not none and last.patience <= 0 and may_give_up
+  is_walled_in = is_past_road
+    and any x in tunnels { is_stopped_by_wall(last, trail, route, fences, x) }
+  (has_given_up or is_walled_in or moments.size == 901) and not is_easy_walk(moments, route)
+}
+
+// It's still in the tunnel that it took, and the step that it would take next goes through a wall.
+pub spec fn is_stopped_by_wall(
+  toad: Toad,
+  trail: [Point],
+  route: Segment,
+  fences: [Segment],
+  x: Int,
+) -> Bool {
+  takes_tunnel(trail, route, x) and not has_come_out(trail, route, x) and any next: Toad {
+    is_tick(toad, next, route.to, fences)
+      and keeps_clear([toad.at, next.at], fences)
+      and goes_through_wall(toad.at, next.at, route, x)
+  }
 }
 
 pub spec fn is_easy_walk(moments: [Toad], route: Segment) -> Bool {
   field.is_in_field(route.from)
     and field.is_in_field(route.to)
+    and field.is_set_back(route.to)
     and every moment in moments { moment.guide is none }
 }
 

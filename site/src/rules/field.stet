@@ -52,6 +52,13 @@ pub spec fn spans_lane(route: Segment) -> Bool {
   min(route.from.y, route.to.y) <= lane_north and max(route.from.y, route.to.y) >= lane_south
 }
 
+// A toad whose goal was any nearer could head for it along the lane, and into its tunnel's wall.
+pub const setback = 500
+
+pub spec fn is_set_back(goal: Point) -> Bool {
+  goal.y <= lane_north - setback or goal.y >= lane_south + setback
+}
+
 // A fence or a wall keeps to one side of the lane, and is at least half a meter long.
 pub spec fn is_sound_barrier(barrier: Segment) -> Bool {
   (first, second) = (barrier.from.y, barrier.to.y)

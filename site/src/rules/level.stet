@@ -13,8 +13,8 @@ pub data Pond { middle: Point, half_width: Int }
 // The toads of one wood, whose homes are spread along its edge.
 pub data Colony { wood: Segment, pond: Pond, toads: Int }
   where toads >= 2,
-    max(wood.from.y, wood.to.y) + home_scatter <= field.lane_north,
-    pond.middle.y - pond_scatter >= field.lane_south
+    max(wood.from.y, wood.to.y) + home_scatter <= field.lane_north - field.setback,
+    pond.middle.y - pond_scatter >= field.lane_south + field.setback
 
 // A stretch of the lane with a water main under it, where no tunnel can be dug.
 pub data Pipe { west: Int, east: Int }
@@ -31,6 +31,9 @@ pub data Level {
 pub fn Level.routes(self) -> List<Segment> {
   claim result.size == @colonies.sum(colony => colony.toads)
   claim every route in result { field.spans_lane(route) }
+  claim every route in result {
+    field.is_set_back(route.from) and field.is_set_back(route.to)
+  }
 
   var routes = List<Segment>()
   for colony in @colonies { routes.append(colony.routes()) }
@@ -40,6 +43,9 @@ pub fn Level.routes(self) -> List<Segment> {
 fn Colony.routes(self) -> List<Segment> {
   claim result.size == @toads
   claim every route in result { field.spans_lane(route) }
+  claim every route in result {
+    field.is_set_back(route.from) and field.is_set_back(route.to)
+  }
 
   var rng = random.new(@wood.from.x), routes = List<Segment>()
   shallows = @pond.half_width * 7 / 10

@@ -1,9 +1,10 @@
 // One toad's whole trip, from where it starts to how it's counted.
 import ./conduct {
-  behaves, crosses_in_mouth, depth_of, ends_in_its_place, first_reaches_lane, follows_rules,
-  has_reached_far_mouth, is_beside_road, is_easy_walk, is_in_tunnel, is_judged_at_the_edge,
-  is_lane_crossing, keeps_clear, keeps_off_road, may_follow, retraces, stays_on_one_side,
-  takes_tunnel, walks_underground,
+  behaves, comes_out, crosses_in_mouth, depth_of, ends_in_its_place, first_reaches_lane,
+  follows_rules, goes_through_wall, has_come_out, has_reached_far_mouth, is_beside_road,
+  is_easy_walk, is_in_tunnel, is_judged_at_the_edge, is_lane_crossing, is_stopped_by_wall,
+  keeps_clear, keeps_off_road, may_follow, retraces, stays_on_one_side, takes_tunnel,
+  walks_underground,
 }
 import ./field
 import ./geometry { Point, Segment }
@@ -22,7 +23,14 @@ pub data Walk { trail: List<Point>, outcome: Outcome } where trail.size > 0
 pub fn Walk.last_tick(self) -> Int { @trail.size - 1 }
 pub fn Walk.end(self) -> Point { @trail[@last_tick()] }
 
-type Stage = approaching | in_tunnel(middle: Int, exit: Point) | across | finished(Outcome)
+type Stage =
+  | approaching
+  | in_tunnel(middle: Int, exit: Point)
+  // It heads for its goal again and can meet a fence, but it's still between the walls.
+  | at_far_mouth(middle: Int)
+  | stopped_by_wall
+  | across
+  | finished(Outcome)
 
 // A tunnel is given by the x of its middle.
 pub fn walk(route: Segment, fences: [Segment], tunnels: [Int]) -> Walk {
@@ -36,7 +44,7 @@ pub fn walk(route: Segment, fences: [Segment], tunnels: [Int]) -> Walk {
 
   spec is_crossing = is_lane_crossing(route, fences)
   claim if is_crossing { keeps_off_road(result, route, tunnels) }
-  claim if is_crossing { behaves(result, route, fences) }
+  claim if is_crossing { behaves(result, route, fences, tunnels) }
   claim if is_crossing { ends_in_its_place(result, route) }
 
   var toad = Toad(route.from), stage = Stage.approaching
@@ -47,7 +55,8 @@ pub fn walk(route: Segment, fences: [Segment], tunnels: [Int]) -> Walk {
 
     // Each step is clear by `Toad.advance`'s claim, and so the whole trail is.
     invariant keeps_clear(trail, fences)
-    invariant stage is not :finished(_) and (stage == :approaching or not tunnels.is_empty())
+    invariant stage is not (:finished(_) | :stopped_by_wall)
+    invariant stage == :approaching or not tunnels.is_empty()
 
     // A toad first reaches the lane only once, and walks on only if that was in a mouth.
     invariant if stage == :approaching {
@@ -74,6 +83,18 @@ pub fn walk(route: Segment, fences: [Segment], tunnels: [Int]) -> Walk {
     spec earlier = stage
     spec before = toad
     stage = stage.spend_tick(edit toad, route, fences, tunnels)
+
+    // That step would go through the wall, so it's left out of the trail.
+    if stage == :stopped_by_wall {
+      prove if is_crossing {
+        earlier is :at_far_mouth(middle)
+          and is_stopped_by_wall(before, trail, route, fences, middle)
+      }
+
+      prove if is_crossing { not is_easy_walk(moments, route) }
+      break
+    }
+
     prove if is_crossing { stage.fits_trail(trail + [toad.at], route, tunnels) } by {
       extend_trail(earlier, stage, trail, before, toad, route, tunnels)
     }
@@ -106,13 +127,27 @@ fn Stage.spend_tick(
   claim if is_on_course { toad.hugs_fence() and result.fits_toad(toad, route) }
   claim if is_on_course { @allows_step(old toad.at, toad.at) }
   claim if is_on_course { @allows_tick(old toad, toad, route, fences) }
-  claim if is_on_course { @may_become(result, Segment(old toad.at, toad.at), tunnels) }
-  claim if is_on_course and toad.guide is none and result is not :finished(_) {
+  claim if is_on_course {
+    @may_become(result, Segment(old toad.at, toad.at), route, tunnels)
+  }
+
+  claim if is_on_course and toad.guide is none and result is not (:finished(_) | :stopped_by_wall) {
     result.way_left(toad.at, route) <= @way_left(old toad.at, route) - 198
+  }
+
+  // Only a fence can lead a toad to a wall.
+  claim if is_on_course and result == :stopped_by_wall and (old toad).guide is none {
+    toad.guide is none
+  }
+
+  spec is_easy = field.is_set_back(route.to) and @way_left(old toad.at, route) <= 100_000
+  claim if is_on_course and is_easy and toad.guide is none and @has_room(old toad.at, route) {
+    result != :stopped_by_wall and result.has_room(toad.at, route)
   }
 
   from = toad.at
   toad.advance(@target(from, route), fences)
+  proof gains_depth(Segment(from, toad.at), route)
   @next(Segment(from, toad.at), route, tunnels)
 }
 
@@ -125,14 +160,16 @@ fn Stage.target(self, at: Point, route: Segment) -> Point {
 }
 
 fn Stage.next(self, step: Segment, route: Segment, tunnels: [Int]) -> Stage {
-  claim if self != :approaching or not field.is_in_lane(step.from) {
-    @may_become(result, step, tunnels)
-  }
+  claim if @may_start(step, route) { @may_become(result, step, route, tunnels) }
 
+  far_bank = field.nearest_bank(route.to)
   match self {
     :approaching if field.is_in_lane(step.to) => reach_lane(step, tunnels)
-    :in_tunnel(_, exit) if step.to == exit => :across
-    :across if step.to == route.to => :finished(:tunneled)
+    :in_tunnel(middle, exit) if step.to == exit => :at_far_mouth(middle)
+    :at_far_mouth(middle) if step.is_clear_of(far_bank.mouth(middle)) => {
+      if (step.to.x - middle).abs() > field.half_mouth { :stopped_by_wall } else { self }
+    }
+    :at_far_mouth(_) | :across => if step.to == route.to { :finished(:tunneled) } else { :across }
     else => self
   }
 }
