@@ -88,3 +88,31 @@ test "cutting a fence to fit the roll never overshoots" (x: Across, y: Down) {
   expect drag(built(fences: [line(0, 30, 17.3, 30)]), Segment(place(24, 7), Point(x, y))).refusal
     != :roll_used_up
 }
+
+fn lane_named(name: Str) -> Level {
+  lanes.all.first_where(it => it.name == name)?.level else panic("there's no such lane")
+}
+
+// One toad lives at (17, 4.28) on Mill Lane, and one is bound for (35.5, 28.076) on Crossways.
+test "a fence can't be drawn over a toad's home or its place in the pond, but can be beside them" {
+  (mill, crossways) = (Plan.empty(lane_named("Mill Lane")), Plan.empty(lane_named("Crossways")))
+  expect drag(mill, line(17, 2, 17, 6)).draft == mill
+  expect drag(crossways, line(35.5, 26, 35.5, 30)).draft == crossways
+  for fence in [line(17.5, 2, 17.5, 6), line(17, 5, 17, 8)] {
+    expect drag(mill, fence).draft.layout.fences == [fence]
+  }
+}
+
+test "a post that would put its fence on a toad stays where it last fitted" {
+  plan = Plan.of(lane_named("Mill Lane"), Layout { fences: [line(17, 2, 15, 6)] })
+  var gesture = drag(plan, line(15, 6, 16.5, 6))
+  gesture.move_to(place(17, 6))
+  expect gesture.draft.layout.fences == [line(17, 2, 16.5, 6)]
+}
+
+test "a tunnel that would carry its fence onto a toad stays where it last fitted" {
+  layout = Layout { fences: [line(14, 2, 14, 13.5)], tunnels: [15_000] }
+  var gesture = drag(Plan.of(lane_named("Mill Lane"), layout), line(15, 16, 17.5, 16))
+  gesture.move_to(place(18, 16))
+  expect gesture.draft.layout == Layout { fences: [line(16.5, 2, 16.5, 13.5)], tunnels: [17_500] }
+}
