@@ -51,6 +51,11 @@ pub fn Segment.new(from: Point, to: Point) -> Segment { Segment { from, to } }
 pub fn Segment.direction(self) -> Point { @to.minus(@from) }
 pub fn Segment.reversed(self) -> Segment { Segment(@to, @from) }
 
+// Its ends count too.
+pub spec fn Segment.passes_through(self, point: Point) -> Bool {
+  point.is_between(@from, @to) and (point.x - @from.x) * @south() == (point.y - @from.y) * @east()
+}
+
 // How far it runs to the east, and to the south.
 pub spec fn Segment.east(self) -> Int { @to.x - @from.x }
 pub spec fn Segment.south(self) -> Int { @to.y - @from.y }

@@ -28,6 +28,17 @@ pub type Plan { pub readonly level: Level, pub readonly layout: Layout }
   claim is_lawful(@level, @layout)
 
 spec fn is_lawful(level: Level, layout: Layout) -> Bool {
+  fits(level, layout) and every fence in layout.fences { not pins_a_toad(level, fence) }
+}
+
+// No step may touch a fence, so a toad could neither leave nor reach a place that has one on it.
+spec fn pins_a_toad(level: Level, fence: Segment) -> Bool {
+  any route in level.routes() {
+    fence.passes_through(route.from) or fence.passes_through(route.to)
+  }
+}
+
+spec fn fits(level: Level, layout: Layout) -> Bool {
   (fences, tunnels) = (layout.fences, layout.tunnels)
   (every fence in fences { may_stand(fence) })
     and layout.fencing() <= level.roll
