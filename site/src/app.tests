@@ -1,5 +1,8 @@
 import test_tabs { css, open_tab }
-import ./helpers { build_north_funnel, build_south_funnel, drag, run_to_end, supplies }
+import ./helpers {
+  build_north_funnel, build_south_funnel, drag, has_post, has_tunnel, run_to_end, store_mill_lane,
+  supplies,
+}
 
 with test_tabs
 
@@ -41,6 +44,18 @@ test "each lane keeps its own plan, and Undo doesn't reach into another" {
   expect supplies(tab)[0] == "44.0 m left"
   tab.click("Mill Lane")
   expect supplies(tab)[0] == "30.0 m left"
+}
+
+test "a plan that was saved with a fence on a toad opens without it, and loses nothing else" {
+  tab = open_tab("/")
+  on_toad = `{"from":{"x":17000,"y":2000},"to":{"x":17000,"y":6000}}`
+  other = `{"from":{"x":17000,"y":8500},"to":{"x":23000,"y":13500}}`
+  layout = "\{\"fences\":[{on_toad},{other}],\"tunnels\":[24000]}"
+  store_mill_lane(tab, "\"layout\":{layout},\"stars\":3,\"shortest\":29072")
+  expect supplies(tab) == ["28.2 m left", "1 tunnel left"] and has_tunnel(tab, 24)
+  expect has_post(tab, 17, 8.5) and not has_post(tab, 17, 2)
+  expect tab.count(css(".lanes .earned")) == 3
+  expect tab.texts(css(".record")) == ["Your best is 29.1 m of fence. The warden's is 29.1 m."]
 }
 
 test "a step that is redone is saved" {

@@ -24,6 +24,16 @@ test "a third tunnel and a fence past the end of the roll are refused, with the 
   expect supplies(tab) == ["0.0 m left", "0 tunnels left"] and has_post(tab, 37, 9)
 }
 
+test "a fence over a toad is refused, with the reason" {
+  reason = "A fence can't stand on a toad's home or its place in the pond."
+  tab = open_tab("/")
+  drag(tab, 17, 2, 17, 6)
+  expect coach(tab) == reason and supplies(tab)[0] == "36.0 m left" and tab.is_disabled("Undo")
+  tab.click("Crossways")
+  drag(tab, 35.5, 26, 35.5, 30)
+  expect coach(tab) == reason and supplies(tab)[0] == "33.0 m left"
+}
+
 test "removing and clearing give things back, and can be undone" {
   tab = open_tab("/")
   click_at(tab, 8, 16)

@@ -57,3 +57,9 @@ pub fn run_to_end(tab: BrowserTab) {
   tab.click("Let the toads go")
   tab.click("Skip")
 }
+
+// Opens the page on a save that has these members of JSON in its record for Mill Lane.
+pub fn store_mill_lane(tab: BrowserTab, members: Str) {
+  tab.store(:local, "progress", `{"records":{"Mill Lane":{` + members + "}}}")
+  tab.reload()
+}

@@ -107,6 +107,12 @@ pub fn Segment.is_clear_of(self, other: Segment) -> Bool {
     or other.is_beside(self)
 }
 
+pub fn Segment.touches(self, point: Point) -> Bool {
+  claim result == @passes_through(point)
+
+  not @is_clear_of(Segment(point, point))
+}
+
 // Whether the numbers from a to b and those from c to d have none in common.
 fn are_apart(a: Int, b: Int, c: Int, d: Int) -> Bool {
   max(a, b) < min(c, d) or max(c, d) < min(a, b)

@@ -107,7 +107,7 @@ test "a post that would put its fence on a toad stays where it last fitted" {
   plan = Plan.of(lane_named("Mill Lane"), Layout { fences: [line(17, 2, 15, 6)] })
   var gesture = drag(plan, line(15, 6, 16.5, 6))
   gesture.move_to(place(17, 6))
-  expect gesture.draft.layout.fences == [line(17, 2, 16.5, 6)]
+  expect gesture.draft.layout.fences == [line(17, 2, 16.5, 6)] and gesture.refusal == :fence_on_toad
 }
 
 test "a tunnel that would carry its fence onto a toad stays where it last fitted" {
@@ -115,4 +115,5 @@ test "a tunnel that would carry its fence onto a toad stays where it last fitted
   var gesture = drag(Plan.of(lane_named("Mill Lane"), layout), line(15, 16, 17.5, 16))
   gesture.move_to(place(18, 16))
   expect gesture.draft.layout == Layout { fences: [line(16.5, 2, 16.5, 13.5)], tunnels: [17_500] }
+  expect gesture.refusal == :fence_on_toad
 }

@@ -12,7 +12,11 @@ pub const shortest_fence = 500
 pub data Layout { fences: List<Segment> = [], tunnels: List<Int> = [] }
 pub Layout is Json
 
-pub fn Layout.fencing(self) -> Int { @fences.sum(fence => fence.length()) }
+pub fn Layout.fencing(self) -> Int {
+  claim result == @fences.sum(fence => fence.whole_length())
+
+  @fences.sum(fence => fence.length())
+}
 
 pub table Refusal  | reason: Str {
   outside_field    | "That's outside the field."
@@ -22,6 +26,7 @@ pub table Refusal  | reason: Str {
   too_many_tunnels | "You have only two tunnels. Drag one to move it."
   tunnels_overlap  | "That's too close to the other tunnel."
   tunnel_on_pipe   | "You can't dig there, because of the water main."
+  fence_on_toad    | "A fence can't stand on a toad's home or its place in the pond."
 }
 
 pub type Plan { pub readonly level: Level, pub readonly layout: Layout }
@@ -41,7 +46,7 @@ spec fn pins_a_toad(level: Level, fence: Segment) -> Bool {
 spec fn fits(level: Level, layout: Layout) -> Bool {
   (fences, tunnels) = (layout.fences, layout.tunnels)
   (every fence in fences { may_stand(fence) })
-    and layout.fencing() <= level.roll
+    and fences.sum(fence => fence.whole_length()) <= level.roll
     and (every x in tunnels { may_dig(level, x) })
     and tunnels.size <= 2
     and (tunnels.size < 2 or (tunnels[0] - tunnels[1]).abs() >= 2 * meter)
@@ -70,7 +75,23 @@ pub fn Plan.of(level: Level, layout: Layout) -> Plan fails Refusal {
   if tunnels.size > max_tunnels { fail Refusal.too_many_tunnels }
   if tunnels is [a, b] and (a - b).abs() < 2 * half_mouth { fail Refusal.tunnels_overlap }
   if tunnels.any(x => level.pipes.any(pipe => pipe.is_under(x))) { fail Refusal.tunnel_on_pipe }
+  routes = level.routes()
+  if fences.any(fence => is_on_a_toad(fence, routes)) { fail Refusal.fence_on_toad }
   Plan { level, layout }
+}
+
+// A saved layout may have been edited by hand, so it's checked like any other. But a fence on a
+// toad used to be allowed, so that costs only the fence.
+pub fn Plan.of_saved(level: Level, saved: Layout) -> Plan {
+  claim result.level == level
+  claim if fits(level, saved) {
+    result.layout.tunnels == saved.tunnels
+      and result.layout.fences == saved.fences.filter(fence => not pins_a_toad(level, fence))
+  }
+
+  routes = level.routes()
+  fences = saved.fences.filter(fence => not is_on_a_toad(fence, routes))
+  Plan.of(level, Layout { ..saved, fences }) catch _ { Plan.empty(level) }
 }
 
 pub fn Plan.fencing_left(self) -> Int {
@@ -89,6 +110,10 @@ pub fn Plan.barriers(self) -> List<Segment> {
   claim every barrier in result { field.is_sound_barrier(barrier) }
 
   @layout.fences + @level.walls
+}
+
+fn is_on_a_toad(fence: Segment, routes: [Segment]) -> Bool {
+  routes.any(route => fence.touches(route.from) or fence.touches(route.to))
 }
 
 fn is_in_field(layout: Layout) -> Bool {

@@ -1,4 +1,5 @@
 import ./field { line }
+import ./lanes
 import ./level { Pipe }
 
 const site = Level { roll: 10_000, colonies: [], pipes: [Pipe { west: 20_000, east: 24_000 }] }
@@ -32,4 +33,14 @@ test "there are two tunnels, which keep clear of each other, the pipes and the e
   expect refusal(tunnels: [2999, 1000]) == :tunnels_overlap
   expect refusal(tunnels: [19_001]) == :tunnel_on_pipe
   expect refusal(tunnels: [47_001]) == :outside_field
+}
+
+test "a post can't stand on a toad either, but can a millimeter from it" {
+  mill_lane = lanes.all[0].level
+  expect Plan.of(mill_lane, Layout { fences: [line(15, 2, 17, 4.28)] }) fails Refusal.fence_on_toad
+  expect Plan.of(mill_lane, Layout {
+    fences: [line(19.45, 28.503, 15, 30)],
+  }) fails Refusal.fence_on_toad
+
+  expect Plan.of(mill_lane, Layout { fences: [line(17, 2, 17, 4.279)] }) succeeds
 }

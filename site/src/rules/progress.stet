@@ -13,10 +13,7 @@ pub Progress is Json
 
 pub fn Progress.record(self, lane: Lane) -> Record { @records.get(lane.name) else Record {} }
 
-// A saved layout may have been edited by hand, so it's checked like any other.
-pub fn Progress.plan(self, lane: Lane) -> Plan {
-  Plan.of(lane.level, @record(lane).layout) catch _ { Plan.empty(lane.level) }
-}
+pub fn Progress.plan(self, lane: Lane) -> Plan { Plan.of_saved(lane.level, @record(lane).layout) }
 
 pub fn Progress.keep_layout(edit self, lane: Lane, layout: Layout) {
   claim @record(lane).stars == (old self).record(lane).stars
