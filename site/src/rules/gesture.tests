@@ -64,6 +64,37 @@ test "a tunnel takes its fences along, and stops short of a pipe" {
     == Layout { fences: [line(15, 9, 19, 13.5), line(1, 1, 4, 1)], tunnels: [20_000] }
 }
 
+test "a fence that joins both tunnels stretches when one is moved, until the roll runs out" {
+  (joining, other) = (line(19, 13.5, 30, 13.5), line(2, 25, 23, 25))
+  (level, tunnels) = (lane_named("Crossways"), [18_000, 31_000])
+  moved = drag(Plan.of(level, Layout { fences: [joining], tunnels }), line(31, 16, 33, 16)).draft
+  expect moved.layout == Layout { fences: [line(19, 13.5, 32, 13.5)], tunnels: [18_000, 33_000] }
+  expect moved.fencing_left() == 20_000
+
+  var gesture =
+    Gesture(Plan.of(level, Layout { fences: [joining, other], tunnels }), place(31, 16), 600)
+  for x in 31_500..=35_000 by 500 { gesture.move_to(Point(x, 16_000)) }
+  expect gesture.draft.layout
+    == Layout { fences: [line(19, 13.5, 31, 13.5), other], tunnels: [18_000, 32_000] }
+  expect gesture.draft.fencing_left() == 0 and gesture.refusal == :roll_used_up
+}
+
+test "a fence between the tunnels shrinks, but no further than half a meter" {
+  plan = built(fences: [line(19, 18.5, 11, 18.5)], tunnels: [10_000, 20_000])
+  var gesture = drag(plan, line(10, 16, 17.5, 16))
+  gesture.move_to(place(18, 16))
+  expect gesture.draft.layout.fences == [line(19, 18.5, 18.5, 18.5)]
+  expect gesture.draft.fencing_left() == 19_500 and gesture.refusal == :fence_too_short
+}
+
+test "a post on the corner that two tunnels share goes with the one that's moved" {
+  plan = built(fences: [line(11, 9, 11, 13.5), line(11, 18.5, 13, 18.5)], tunnels: [10_000, 12_000])
+  expect drag(plan, line(10, 16, 8, 16)).draft.layout.fences
+    == [line(9, 9, 9, 13.5), line(9, 18.5, 13, 18.5)]
+  expect drag(plan, line(12, 16, 14, 16)).draft.layout.fences
+    == [line(13, 9, 13, 13.5), line(13, 18.5, 15, 18.5)]
+}
+
 test "a click picks a piece and changes nothing" {
   plan = built(fences: [line(1, 1, 4, 1), line(5, 9, 9, 9)], tunnels: [10_000])
   click = drag(plan, line(7, 9.2, 7.1, 9.3))
