@@ -134,6 +134,16 @@ fn unroll(anchor: Point, pointer: Point, tunnels: [Int], fencing: Int) -> Segmen
 
 // The fences that are joined to a tunnel go with it.
 fn slide_tunnel(edit layout: Layout, index: Int, distance: Int) {
+  spec before = old layout.tunnels
+  claim layout.tunnels.size == before.size and layout.fences.size == old layout.fences.size
+  claim every i, x in before { i == index or layout.tunnels[i] == x }
+
+  // No move opens a gap between a fence and a mouth, unless two mouths shared that corner.
+  claim every i, fence in old layout.fences {
+    keeps_its_corner(fence.from, layout.fences[i].from, before, layout.tunnels, index)
+      and keeps_its_corner(fence.to, layout.fences[i].to, before, layout.tunnels, index)
+  }
+
   from = layout.tunnels[index]
   shift = Point(tunnel_at(from + distance) - from, 0)
   corners = Bank.all.flat_map(bank => mouth_corners([from], bank))
@@ -143,4 +153,17 @@ fn slide_tunnel(edit layout: Layout, index: Int, distance: Int) {
       fence = Segment(fence.from.plus(shift), fence.to.plus(shift))
     }
   }
+}
+
+spec fn keeps_its_corner(was: Point, now: Point, before: [Int], after: [Int], moved: Int) -> Bool {
+  every i, x in before {
+    if is_on_corner(was, x) and (i == moved or not is_on_corner(was, before[moved])) {
+      now.y == was.y and now.x - after[i] == was.x - x
+    }
+  }
+}
+
+spec fn is_on_corner(post: Point, tunnel: Int) -> Bool {
+  (post.x - tunnel).abs() == field.meter
+    and (post.y == field.lane_north or post.y == field.lane_south)
 }
