@@ -1,5 +1,7 @@
 import test_tabs { open_blank_tab, open_tab }
-import ./helpers { board, click_at, coach, drag, has_post, has_tunnel, pixels, supplies }
+import ./helpers {
+  begin_drag, board, click_at, coach, drag, has_post, has_tunnel, pixels, point, supplies,
+}
 
 with test_tabs
 
@@ -32,6 +34,24 @@ test "a fence over a toad is refused, with the reason" {
   tab.click("Crossways")
   drag(tab, 35.5, 26, 35.5, 30)
   expect coach(tab) == reason and supplies(tab)[0] == "33.0 m left"
+}
+
+test "the roll pays for a fence that stretches between the tunnels, until it runs out" {
+  tab = open_tab("/")
+  tab.click("Crossways")
+  for x in [18.0, 31.0] { click_at(tab, x, 16) }
+  drag(tab, 19, 13.5, 30, 13.5)
+  expect supplies(tab)[0] == "22.0 m left"
+  drag(tab, 31, 16, 33, 16)
+  expect supplies(tab)[0] == "20.0 m left" and has_post(tab, 19, 13.5) and has_post(tab, 32, 13.5)
+  tab.click("Undo")
+  drag(tab, 2, 25, 23, 25)
+  expect supplies(tab)[0] == "1.0 m left"
+  begin_drag(tab, 31, 16, 31.5, 16)
+  for halves in 64..=70 { point(tab, F64(halves) / 2.0, 16) }
+  tab.pointer_up()
+  expect supplies(tab)[0] == "0.0 m left" and has_tunnel(tab, 32) and has_post(tab, 19, 13.5)
+  expect coach(tab) == "The roll has run out. Shorten or remove a fence."
 }
 
 test "removing and clearing give things back, and can be undone" {

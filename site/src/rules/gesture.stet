@@ -132,7 +132,7 @@ fn unroll(anchor: Point, pointer: Point, tunnels: [Int], fencing: Int) -> Segmen
   Segment(anchor, anchor.toward(post, fencing))
 }
 
-// The fences that are joined to a tunnel go with it.
+// The fences that are joined to a tunnel go with it, but for a post that the other tunnel holds.
 fn slide_tunnel(edit layout: Layout, index: Int, distance: Int) {
   spec before = old layout.tunnels
   claim layout.tunnels.size == before.size and layout.fences.size == old layout.fences.size
@@ -144,15 +144,36 @@ fn slide_tunnel(edit layout: Layout, index: Int, distance: Int) {
       and keeps_its_corner(fence.to, layout.fences[i].to, before, layout.tunnels, index)
   }
 
-  from = layout.tunnels[index]
-  shift = Point(tunnel_at(from + distance) - from, 0)
-  corners = Bank.all.flat_map(bank => mouth_corners([from], bank))
-  layout.tunnels[index] += shift.x
-  for edit fence in layout.fences {
-    if corners.has(fence.from) or corners.has(fence.to) {
-      fence = Segment(fence.from.plus(shift), fence.to.plus(shift))
+  // A fence that isn't joined to it stays, and one that's joined to it alone goes along whole.
+  claim every i, fence in old layout.fences {
+    if not is_joined(fence, before[index]) { layout.fences[i] == fence }
+  }
+
+  claim every i, fence in old layout.fences {
+    if every other, x in before { other == index or not is_joined(fence, x) } {
+      layout.fences[i].east() == fence.east() and layout.fences[i].south() == fence.south()
     }
   }
+
+  from = layout.tunnels[index]
+  shift = Point(tunnel_at(from + distance) - from, 0)
+  moving = corners_of([from])
+  staying = corners_of(layout.tunnels).filter(corner => not moving.has(corner))
+  layout.tunnels[index] += shift.x
+  for edit fence in layout.fences {
+    if moving.has(fence.from) or moving.has(fence.to) {
+      if not staying.has(fence.from) { fence.from = fence.from.plus(shift) }
+      if not staying.has(fence.to) { fence.to = fence.to.plus(shift) }
+    }
+  }
+}
+
+fn corners_of(tunnels: [Int]) -> List<Point> {
+  claim every post: Point {
+    result.has(post) == any x in tunnels { is_on_corner(post, x) }
+  }
+
+  Bank.all.flat_map(bank => mouth_corners(tunnels, bank))
 }
 
 spec fn keeps_its_corner(was: Point, now: Point, before: [Int], after: [Int], moved: Int) -> Bool {
@@ -161,6 +182,10 @@ spec fn keeps_its_corner(was: Point, now: Point, before: [Int], after: [Int], mo
       now.y == was.y and now.x - after[i] == was.x - x
     }
   }
+}
+
+spec fn is_joined(fence: Segment, tunnel: Int) -> Bool {
+  is_on_corner(fence.from, tunnel) or is_on_corner(fence.to, tunnel)
 }
 
 spec fn is_on_corner(post: Point, tunnel: Int) -> Bool {
