@@ -1,12 +1,12 @@
 // The lane that is being played, and the plan that is being built on it.
 import storage
 import extra/undo { History }
-import ./rules/migration { Stars }
 import ./rules/progress { Progress }
 import ./rules/geometry { Point }
 import ./rules/gesture { Gesture, Piece, without }
 import ./rules/lanes
 import ./rules/plan { Plan, Refusal }
+import ./rules/replay { Replay }
 
 live slot = storage.slot("progress", Progress {}, on.outside_change: load_plan())
 pub live saved = @slot.value
@@ -49,9 +49,9 @@ fn save_plan() {
   @slot.change(it => it.keep_layout(played, layout))
 }
 
-pub fn save_score(stars: Stars, fencing: Int) {
+pub fn save_score(replay: Replay) {
   played = @lane
-  @slot.change(it => it.keep_score(played, stars, fencing))
+  @slot.change(it => it.keep_score(played, replay))
 }
 
 pub fn press(point: Point, reach: Int) {

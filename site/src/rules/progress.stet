@@ -1,12 +1,32 @@
 // What is kept between visits.
 import json { Json }
 import ./lanes { Lane }
-import ./migration { Stars }
+import ./level { Level }
+import ./migration { Stars, migrate }
 import ./plan { Layout, Plan }
+import ./replay { Replay }
 
-// `shortest` is the least fencing that has earned three stars.
-pub data Record { layout: Layout = Layout {}, stars: Stars = 0, shortest: Int? = none }
+pub data Record {
+  layout: Layout = Layout {},
+  stars: Stars = 0,
+  // The least fencing that has earned three stars.
+  shortest: Int? = none,
+  // The Layout that did so. It's read apart from the rest, so that damage to it loses nothing else.
+  best: json.RawJson? = none,
+}
+
 pub Record is Json
+
+// An old record has no plan, and a damaged plan is one that can't be what set the record.
+pub fn Record.best_plan(self, level: Level) -> Plan? {
+  claim if result is some(found) {
+    found.level == level and @shortest == found.layout.fencing() and migrate(found).stars() == 3
+  }
+
+  layout = try json.try_decode<Layout>((try @best).text())
+  found = Plan.of(level, layout) catch _ { return none }
+  if @shortest == layout.fencing() and migrate(found).stars() == 3 { found } else { none }
+}
 
 pub data Progress { last_lane: Text = "", records: Map<Text, Record> = Map() }
 pub Progress is Json
@@ -18,27 +38,56 @@ pub fn Progress.plan(self, lane: Lane) -> Plan { Plan.of_saved(lane.level, @reco
 pub fn Progress.keep_layout(edit self, lane: Lane, layout: Layout) {
   claim @record(lane).stars == (old self).record(lane).stars
   claim @record(lane).shortest == (old self).record(lane).shortest
+  claim @record(lane).best == (old self).record(lane).best
   claim @record(lane).layout == layout
   claim keeps_other_lanes(old self, self, lane)
 
   @records[lane.name] = Record { ..@record(lane), layout }
 }
 
-pub fn Progress.keep_score(edit self, lane: Lane, stars: Stars, fencing: Int) {
+pub fn Progress.keep_score(edit self, lane: Lane, replay: Replay) {
+  require replay.plan.level == lane.level
+
   // Trying something worse never loses a star.
-  claim @record(lane).stars == max(stars, (old self).record(lane).stars)
+  spec before = (old self).record(lane)
+  claim @record(lane).stars == max(replay.migration.stars(), before.stars)
 
   // Only a win with less fence takes the record.
-  spec record = (old self).record(lane).shortest
-  spec is_beaten = stars == 3 and not (record is some(least) and least <= fencing)
-  claim @record(lane).shortest == if is_beaten { some(fencing) } else { record }
-  claim @record(lane).layout == (old self).record(lane).layout
+  spec is_win = replay.migration.stars() == 3
+  spec length = replay.plan.layout.fencing()
+  spec is_beaten = is_win and not (before.shortest is some(least) and least <= length)
+  claim @record(lane).shortest == if is_beaten { some(length) } else { before.shortest }
+
+  // That win's plan is the one that comes back. A record with no plan takes that of an equal win.
+  spec is_first = is_win and before.shortest == length and before.best_plan(lane.level) is none
+  claim if is_beaten or is_first {
+    if @record(lane).best_plan(lane.level) returns found { found == replay.plan }
+  } else {
+    @record(lane).best == before.best
+  }
+
+  // Nothing but a shorter win ever costs the player a plan that they could bring back.
+  claim if before.best_plan(lane.level) is some(kept) {
+    @record(lane).best_plan(lane.level) == kept or (is_win and length < kept.layout.fencing())
+  }
+
+  claim @record(lane).layout == before.layout
   claim keeps_other_lanes(old self, self, lane)
 
-  var best = @record(lane)
-  best.stars = max(best.stars, stars)
-  if stars == 3 { best.shortest = min(fencing, best.shortest else fencing) }
-  @records[lane.name] = best
+  (stars, layout) = (replay.migration.stars(), replay.plan.layout)
+  var record = @record(lane)
+  record.stars = max(record.stars, stars)
+  if stars == 3 and record.gives_way_to(layout.fencing(), lane.level) {
+    record.shortest = layout.fencing()
+    record.best = json.encode_raw(layout)
+  }
+
+  @records[lane.name] = record
+}
+
+fn Record.gives_way_to(self, fencing: Int, level: Level) -> Bool {
+  least = @shortest else return true
+  fencing < least or (fencing == least and @best_plan(level) is none)
 }
 
 spec fn keeps_other_lanes(before: Progress, after: Progress, lane: Lane) -> Bool {

@@ -1,14 +1,82 @@
 import ./field { line }
+import ./geometry { Segment }
+
+const mill_lane = lanes.all[0]
+
+// The warden's plan for Mill Lane, which is 29,072 mm, with some fences that are in no toad's way.
+fn win(spare: List<Segment> = []) -> Replay {
+  Replay(Plan.of(mill_lane.level, Layout {
+    ..mill_lane.answer,
+    fences: mill_lane.answer.fences + spare,
+  }))
+}
+
+fn best_of(progress: Progress) -> Plan? { progress.record(mill_lane).best_plan(mill_lane.level) }
+
+fn reloaded(progress: Progress) -> Progress { json.decode<Progress>(json.encode(progress)) }
 
 test "only a three-star plan can set the record for the least fencing" {
-  lane = lanes.all[0]
+  shortest = win(spare: [line(2, 5, 3, 5)])
+  funnels = mill_lane.answer.fences[..3] + [line(28, 21.5, 25, 18.5)]
+  two_stars = Replay(Plan.of(mill_lane.level, Layout { fences: funnels, tunnels: [24_000] }))
+  expect two_stars.migration.stars() == 2
+
   var progress = Progress {}
-  progress.keep_score(lane, 3, 30_000)
-  progress.keep_score(lane, 3, 28_000)
-  progress.keep_score(lane, 3, 29_000)
-  progress.keep_score(lane, 2, 9000)
-  expect progress.record(lane) == Record { stars: 3, shortest: 28_000 }
+  progress.keep_score(mill_lane, win(spare: [line(2, 5, 5, 5)]))
+  progress.keep_score(mill_lane, shortest)
+  progress.keep_score(mill_lane, win(spare: [line(2, 5, 4, 5)]))
+  progress.keep_score(mill_lane, two_stars)
+  expect Record { ..progress.record(mill_lane), best: none }
+    == Record { stars: 3, shortest: 30_072 }
+  expect best_of(reloaded(progress)) == shortest.plan
   expect progress.record(lanes.all[1]) == Record {}
+}
+
+test "another win of the same length doesn't replace the best plan" {
+  first = win(spare: [line(2, 5, 3, 5)])
+  var progress = Progress {}
+  progress.keep_score(mill_lane, first)
+  progress.keep_score(mill_lane, win(spare: [line(2, 9, 3, 9)]))
+  expect best_of(progress) == first.plan
+}
+
+test "an old record has no plan until a win equals or beats it" {
+  least = each(29_072, 29_073)
+  var progress = Progress {}
+  progress.records[mill_lane.name] = Record { stars: 3, shortest: least }
+  progress.keep_score(mill_lane, win(spare: [line(2, 5, 4, 5)]))
+  expect progress.record(mill_lane) == Record { stars: 3, shortest: least }
+  expect best_of(progress) is none
+  progress.keep_score(mill_lane, win())
+  expect best_of(progress) == win().plan and progress.record(mill_lane).shortest == 29_072
+}
+
+test "a damaged best plan loses nothing else, and an equal win replaces it" {
+  var sound = Progress { last_lane: "Crossways" }
+  sound.keep_score(mill_lane, win())
+  sound.keep_layout(mill_lane, Layout { tunnels: [8000] })
+  sound.keep_layout(lanes.all[1], Layout { tunnels: [9000] })
+  best = json.encode(mill_lane.answer)
+  damaged = each(
+    "null",
+    "7",
+    `"fences"`,
+    "[]",
+    "\{}",
+    `{"fences":3}`,
+    // It's far off the map, or in the lane, or wins with another length, or has the length but
+    // loses.
+    best.replace("17000", "99999999999"),
+    best.replace("13500", "14000"),
+    best.replace("17000", "16500"),
+    best.replace("[24000]", "[14000]"),
+  )
+
+  var progress = json.decode<Progress>(json.encode(sound).replace(best, damaged))
+  expect best_of(progress) is none
+  expect progress.record(mill_lane).stars == 3 and progress.record(mill_lane).shortest == 29_072
+  progress.keep_score(mill_lane, win())
+  expect progress == sound
 }
 
 test "a saved layout that breaks the rules is dropped" {
