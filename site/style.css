@@ -45,6 +45,7 @@ main {
 .lanes [aria-pressed="true"] { box-shadow: inset 0 0 0 2px var(--primary); color: var(--primary-text) }
 .lanes .stars { font-size: 0.65rem }
 .record { color: #ffd76a; font-size: 0.85rem }
+#best { justify-self: start }
 
 .board { display: grid; grid-template-columns: minmax(0, 1fr) }
 .board canvas { grid-area: 1 / 1; width: 100%; aspect-ratio: 3 / 2; border-radius: var(--radius) }

@@ -34,6 +34,16 @@ view Page() {
             "Your best is {words.meters(shortest)} of fence. The warden's is {words.meters(game.lane.answer.fencing())}."
           </p>
         }
+        if game.best is not none {
+          <button
+            id="best"
+            class="small"
+            disabled={game.is_best_shown}
+            on.click={game.bring_back_best()}
+          >
+            <Icon name={icons.trophy}/>"Bring back my best"
+          </button>
+        }
       </section>
       <section class="table-top" aria-label="The field">
         <Toolbar/>

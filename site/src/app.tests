@@ -1,7 +1,7 @@
-import test_tabs { css, open_tab }
+import test_tabs { BrowserTab, css, open_tab }
 import ./helpers {
-  build_north_funnel, build_south_funnel, drag, has_post, has_tunnel, run_to_end, store_mill_lane,
-  supplies,
+  build_north_funnel, build_south_funnel, click_at, drag, has_post, has_tunnel, run_to_end,
+  store_mill_lane, supplies,
 }
 
 with test_tabs
@@ -30,6 +30,86 @@ test "a win is remembered, even after a worse try and a reload" {
   expect tab.count(css(".lanes .earned")) == 3
     and tab.count(css(".lanes > :first-child .earned")) == 3
   expect tab.texts(css(".record")) == ["Your best is 31.1 m of fence. The warden's is 29.1 m."]
+}
+
+const bring_back = "Bring back my best"
+
+fn best_line(tab: BrowserTab) -> Text { tab.texts(css(".record")).join("") }
+
+fn win_mill_lane(tab: BrowserTab) {
+  build_north_funnel(tab)
+  build_south_funnel(tab)
+  run_to_end(tab)
+}
+
+test "the best plan outlasts a longer win, Clear, another lane and a reload, and comes back as one step" {
+  set_time_limit(120s)
+  tab = open_tab("/")
+  expect not tab.is_visible(bring_back)
+  win_mill_lane(tab)
+  expect tab.is_disabled(bring_back)
+  drag(tab, 2, 5, 4, 5)
+  run_to_end(tab)
+  expect tab.count(css(".verdict .earned")) == 3 and not tab.is_disabled(bring_back)
+  tab.click("Clear")
+  tab.click("Two Copses")
+  expect not tab.is_visible(bring_back)
+  tab.click("Mill Lane")
+  tab.reload()
+  expect best_line(tab).starts_with("Your best is 29.1 m")
+  tab.click(bring_back)
+  expect supplies(tab) == ["6.9 m left", "1 tunnel left"] and tab.is_disabled(bring_back)
+  expect has_tunnel(tab, 24) and not has_post(tab, 2, 5)
+  expect has_post(tab, 17, 8.5)
+    and has_post(tab, 31, 8.5)
+    and has_post(tab, 18, 23)
+    and has_post(tab, 30, 23)
+  tab.press("ctrl+z")
+  expect supplies(tab) == ["36.0 m left", "2 tunnels left"] and tab.is_disabled("Undo")
+  tab.click(bring_back)
+  tab.reload()
+  expect supplies(tab)[0] == "6.9 m left" and tab.is_disabled(bring_back)
+}
+
+// Moving a fence's first post swaps its ends.
+test "the best plan is already there once a post has been moved away and back" {
+  tab = open_tab("/")
+  win_mill_lane(tab)
+  drag(tab, 17, 8.5, 15, 8.5)
+  expect not tab.is_disabled(bring_back)
+  drag(tab, 15, 8.5, 17, 8.5)
+  expect tab.is_disabled(bring_back)
+}
+
+test "a record whose plan is missing or damaged has no button until a win equals it" {
+  set_time_limit(120s)
+  tab = open_tab("/")
+  best = each("", `,"best":{"fences":[{"from":"here"}]}`)
+  store_mill_lane(
+    tab,
+    `"layout":{"fences":[{"from":{"x":2000,"y":5000},"to":{"x":4000,"y":5000}}]},"stars":3,"shortest":29072`
+      + best,
+  )
+  expect best_line(tab).starts_with("Your best is 29.1 m") and not tab.is_visible(bring_back)
+  expect supplies(tab)[0] == "34.0 m left" and tab.count(css(".lanes .earned")) == 3
+  win_mill_lane(tab)
+  expect tab.count(css(".verdict .earned")) == 3
+  expect best_line(tab).starts_with("Your best is 29.1 m") and not tab.is_visible(bring_back)
+  click_at(tab, 3, 5)
+  tab.click("Remove")
+  run_to_end(tab)
+  expect best_line(tab).starts_with("Your best is 29.1 m") and tab.is_disabled(bring_back)
+}
+
+test "a best plan from one tab can be brought back in another, whose longer win doesn't replace it" {
+  set_time_limit(120s)
+  (first, second) = (open_tab("/"), open_tab("/"))
+  win_mill_lane(first)
+  drag(second, 2, 5, 4, 5)
+  run_to_end(second)
+  first.click("Clear")
+  second.click(bring_back)
+  expect supplies(first)[0] == "6.9 m left" and first.is_disabled(bring_back)
 }
 
 test "each lane keeps its own plan, and Undo doesn't reach into another" {

@@ -1,11 +1,11 @@
 // The lane that is being played, and the plan that is being built on it.
 import storage
 import extra/undo { History }
-import ./rules/progress { Progress }
+import ./rules/progress { Progress, Record }
 import ./rules/geometry { Point }
 import ./rules/gesture { Gesture, Piece, without }
 import ./rules/lanes
-import ./rules/plan { Plan, Refusal }
+import ./rules/plan { Layout, Plan, Refusal }
 import ./rules/replay { Replay }
 
 live slot = storage.slot("progress", Progress {}, on.outside_change: load_plan())
@@ -27,6 +27,11 @@ pub live fence_in_hand = @in_progress?.fence_in_hand()
 pub live is_dragging = @in_progress is not none
 pub live can_undo = @history.can_undo()
 pub live can_redo = @history.can_redo()
+
+// Checking the best plan walks both trips, so it doesn't follow the layout, which each edit saves.
+live score = Record { ..@saved.record(@lane), layout: Layout {} }
+pub live best = @score.best_plan(@lane.level)
+pub live is_best_shown = @best is some(kept) and kept.layout.looks_like(@shown.layout)
 
 pub fn open_lane(index: Int) {
   if index == @lane_index { return }
@@ -88,6 +93,8 @@ pub fn remove_picked() {
 }
 
 pub fn clear() { build(Plan.empty(@built.level)) }
+
+pub fn bring_back_best() { build(@best else return) }
 
 pub fn undo_step() {
   let_go()

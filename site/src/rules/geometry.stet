@@ -51,6 +51,11 @@ pub fn Segment.new(from: Point, to: Point) -> Segment { Segment { from, to } }
 pub fn Segment.direction(self) -> Point { @to.minus(@from) }
 pub fn Segment.reversed(self) -> Segment { Segment(@to, @from) }
 
+// The same line, whichever end was given first. One that runs north to south starts in the north.
+pub fn Segment.west_first(self) -> Segment {
+  if (@from.x, @from.y) <= (@to.x, @to.y) { self } else { @reversed() }
+}
+
 // Its ends count too.
 pub spec fn Segment.passes_through(self, point: Point) -> Bool {
   point.is_between(@from, @to) and (point.x - @from.x) * @south() == (point.y - @from.y) * @east()

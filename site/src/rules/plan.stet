@@ -18,6 +18,16 @@ pub fn Layout.fencing(self) -> Int {
   @fences.sum(fence => fence.length())
 }
 
+// A player can't see which piece was built first, or which end of a fence.
+pub fn Layout.looks_like(self, other: Layout) -> Bool {
+  @tunnels.sorted() == other.tunnels.sorted() and @sorted_fences() == other.sorted_fences()
+}
+
+fn Layout.sorted_fences(self) -> List<Segment> {
+  lines = @fences.map(fence => fence.west_first())
+  lines.sorted_by(line => (line.from.x, line.from.y, line.to.x, line.to.y))
+}
+
 pub table Refusal  | reason: Str {
   outside_field    | "That's outside the field."
   fence_in_lane    | "A fence can't stand in the lane."

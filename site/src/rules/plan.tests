@@ -44,3 +44,16 @@ test "a post can't stand on a toad either, but can a millimeter from it" {
 
   expect Plan.of(mill_lane, Layout { fences: [line(17, 2, 17, 4.279)] }) succeeds
 }
+
+test "two layouts look alike if they have the same pieces, however they were drawn" {
+  (slanting, upright) = (line(1, 1, 4, 5), line(8, 1, 8, 5))
+  layout = Layout { fences: [slanting, upright], tunnels: [4000, 8000] }
+  expect layout.looks_like(Layout {
+    fences: [upright.reversed(), slanting.reversed()],
+    tunnels: [8000, 4000],
+  })
+
+  expect not layout.looks_like(Layout { ..layout, tunnels: [4000, 8500] })
+  expect not layout.looks_like(Layout { ..layout, fences: [line(1, 5, 4, 1), upright] })
+  expect not layout.looks_like(Layout { ..layout, fences: [slanting, upright, upright] })
+}

@@ -210,8 +210,7 @@ pub fn Toad.advance(edit self, target: Point, fences: [Segment]) {
 // The nearest fence comes first. Two that share a post are often equally near, and then it goes by
 // where they stand, since a player can't see which fence or which end was drawn first.
 fn nearness(fence: Segment, toad: Point) -> (Int, Int, Int, Int, Int) {
-  is_west_first = (fence.from.x, fence.from.y) <= (fence.to.x, fence.to.y)
-  line = if is_west_first { fence } else { fence.reversed() }
+  line = fence.west_first()
   (line.distance_to(toad), line.from.x, line.from.y, line.to.x, line.to.y)
 }
 
