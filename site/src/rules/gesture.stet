@@ -144,13 +144,13 @@ fn slide_tunnel(edit layout: Layout, index: Int, distance: Int) {
       and keeps_its_corner(fence.to, layout.fences[i].to, before, layout.tunnels, index)
   }
 
-  // A fence that isn't joined to it stays, and one that's joined to it alone goes along whole.
+  // A fence that isn't joined to it stays, and only the other tunnel can make one change its shape.
   claim every i, fence in old layout.fences {
     if not is_joined(fence, before[index]) { layout.fences[i] == fence }
   }
 
   claim every i, fence in old layout.fences {
-    if every other, x in before { other == index or not is_joined(fence, x) } {
+    if not (is_held(fence.from, before, index) or is_held(fence.to, before, index)) {
       layout.fences[i].east() == fence.east() and layout.fences[i].south() == fence.south()
     }
   }
@@ -182,6 +182,10 @@ spec fn keeps_its_corner(was: Point, now: Point, before: [Int], after: [Int], mo
       now.y == was.y and now.x - after[i] == was.x - x
     }
   }
+}
+
+spec fn is_held(post: Point, tunnels: [Int], moved: Int) -> Bool {
+  not is_on_corner(post, tunnels[moved]) and any x in tunnels { is_on_corner(post, x) }
 }
 
 spec fn is_joined(fence: Segment, tunnel: Int) -> Bool {
