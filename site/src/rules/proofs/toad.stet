@@ -144,6 +144,8 @@ proof fn never_leaps(before: Toad, after: Toad, target: Point, fences: [Segment]
   claim (after.at.x - before.at.x).abs() <= 202 and (after.at.y - before.at.y).abs() <= 202
 
   way = if after.guide is some(guide) { guide.fence } else { Segment(before.at, target) }
+
+  // Neither side of the way is longer than the way itself.
   squares_keep_order(way.whole_length() + 1, way.east().abs())
   squares_keep_order(way.whole_length() + 1, way.south().abs())
   prove way.east().abs() <= way.whole_length() and way.south().abs() <= way.whole_length()
