@@ -1,4 +1,5 @@
 // What a level gives the player: toads, their woods and ponds, a roll of fencing, and obstacles.
+import json { Json }
 import random
 import ./field
 import ./geometry { Point, Segment }
@@ -18,6 +19,7 @@ pub data Colony { wood: Segment, pond: Pond, toads: Int }
 
 // A stretch of the lane with a water main under it, where no tunnel can be dug.
 pub data Pipe { west: Int, east: Int }
+pub Pipe is Json
 
 pub data Level {
   roll: Size,

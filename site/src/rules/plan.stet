@@ -20,11 +20,11 @@ pub fn Layout.fencing(self) -> Int {
 
 // A player can't see which piece was built first, or which end of a fence.
 pub fn Layout.looks_like(self, other: Layout) -> Bool {
-  @tunnels.sorted() == other.tunnels.sorted() and @sorted_fences() == other.sorted_fences()
+  @tunnels.sorted() == other.tunnels.sorted() and in_order(@fences) == in_order(other.fences)
 }
 
-fn Layout.sorted_fences(self) -> List<Segment> {
-  lines = @fences.map(fence => fence.west_first())
+pub fn in_order(barriers: [Segment]) -> List<Segment> {
+  lines = barriers.map(barrier => barrier.west_first())
   lines.sorted_by(line => (line.from.x, line.from.y, line.to.x, line.to.y))
 }
 
@@ -47,7 +47,7 @@ spec fn is_lawful(level: Level, layout: Layout) -> Bool {
 }
 
 // No step may touch a fence, so a toad could neither leave nor reach a place that has one on it.
-spec fn pins_a_toad(level: Level, fence: Segment) -> Bool {
+pub spec fn pins_a_toad(level: Level, fence: Segment) -> Bool {
   any route in level.routes() {
     fence.passes_through(route.from) or fence.passes_through(route.to)
   }
@@ -62,7 +62,7 @@ spec fn fits(level: Level, layout: Layout) -> Bool {
     and (tunnels.size < 2 or (tunnels[0] - tunnels[1]).abs() >= 2 * meter)
 }
 
-spec fn may_stand(fence: Segment) -> Bool {
+pub spec fn may_stand(fence: Segment) -> Bool {
   field.is_in_field(fence.from) and field.is_in_field(fence.to) and field.is_sound_barrier(fence)
 }
 
@@ -122,7 +122,7 @@ pub fn Plan.barriers(self) -> List<Segment> {
   @layout.fences + @level.walls
 }
 
-fn is_on_a_toad(fence: Segment, routes: [Segment]) -> Bool {
+pub fn is_on_a_toad(fence: Segment, routes: [Segment]) -> Bool {
   routes.any(route => fence.touches(route.from) or fence.touches(route.to))
 }
 
