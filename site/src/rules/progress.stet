@@ -28,6 +28,47 @@ pub fn Record.best_plan(self, level: Level) -> Plan? {
   if @shortest == layout.fencing() and migrate(found).stars() == 3 { found } else { none }
 }
 
+pub fn Record.with_score(self, replay: Replay) -> Record {
+  // Trying something worse never loses a star.
+  claim result.stars == max(replay.migration.stars(), @stars)
+
+  // Only a win with less fence takes the record.
+  spec is_win = replay.migration.stars() == 3
+  spec length = replay.plan.layout.fencing()
+  spec is_beaten = is_win and not (@shortest is some(least) and least <= length)
+  claim result.shortest == if is_beaten { some(length) } else { @shortest }
+
+  // That win's plan is the one that comes back. A record with no plan takes that of an equal win.
+  spec played = replay.plan.level
+  spec is_first = is_win and @shortest == length and @best_plan(played) is none
+  claim if is_beaten or is_first {
+    if result.best_plan(played) returns found { found == replay.plan }
+  } else {
+    result.best == @best
+  }
+
+  // Nothing but a shorter win ever costs the player a plan that they could bring back.
+  claim if @best_plan(played) is some(kept) {
+    result.best_plan(played) == kept or (is_win and length < kept.layout.fencing())
+  }
+
+  claim result.layout == @layout
+
+  (stars, layout) = (replay.migration.stars(), replay.plan.layout)
+  var record = Record { ..self, stars: max(@stars, stars) }
+  if stars == 3 and @gives_way_to(layout.fencing(), replay.plan.level) {
+    record.shortest = layout.fencing()
+    record.best = json.encode_raw(layout)
+  }
+
+  record
+}
+
+fn Record.gives_way_to(self, fencing: Int, level: Level) -> Bool {
+  least = @shortest else return true
+  fencing < least or (fencing == least and @best_plan(level) is none)
+}
+
 pub data Progress { last_lane: Text = "", records: Map<Text, Record> = Map() }
 pub Progress is Json
 
@@ -47,47 +88,10 @@ pub fn Progress.keep_layout(edit self, lane: Lane, layout: Layout) {
 
 pub fn Progress.keep_score(edit self, lane: Lane, replay: Replay) {
   require replay.plan.level == lane.level
-
-  // Trying something worse never loses a star.
-  spec before = (old self).record(lane)
-  claim @record(lane).stars == max(replay.migration.stars(), before.stars)
-
-  // Only a win with less fence takes the record.
-  spec is_win = replay.migration.stars() == 3
-  spec length = replay.plan.layout.fencing()
-  spec is_beaten = is_win and not (before.shortest is some(least) and least <= length)
-  claim @record(lane).shortest == if is_beaten { some(length) } else { before.shortest }
-
-  // That win's plan is the one that comes back. A record with no plan takes that of an equal win.
-  spec is_first = is_win and before.shortest == length and before.best_plan(lane.level) is none
-  claim if is_beaten or is_first {
-    if @record(lane).best_plan(lane.level) returns found { found == replay.plan }
-  } else {
-    @record(lane).best == before.best
-  }
-
-  // Nothing but a shorter win ever costs the player a plan that they could bring back.
-  claim if before.best_plan(lane.level) is some(kept) {
-    @record(lane).best_plan(lane.level) == kept or (is_win and length < kept.layout.fencing())
-  }
-
-  claim @record(lane).layout == before.layout
+  claim @record(lane) == (old self).record(lane).with_score(replay)
   claim keeps_other_lanes(old self, self, lane)
 
-  (stars, layout) = (replay.migration.stars(), replay.plan.layout)
-  var record = @record(lane)
-  record.stars = max(record.stars, stars)
-  if stars == 3 and record.gives_way_to(layout.fencing(), lane.level) {
-    record.shortest = layout.fencing()
-    record.best = json.encode_raw(layout)
-  }
-
-  @records[lane.name] = record
-}
-
-fn Record.gives_way_to(self, fencing: Int, level: Level) -> Bool {
-  least = @shortest else return true
-  fencing < least or (fencing == least and @best_plan(level) is none)
+  @records[lane.name] = @record(lane).with_score(replay)
 }
 
 spec fn keeps_other_lanes(before: Progress, after: Progress, lane: Lane) -> Bool {
