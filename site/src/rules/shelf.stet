@@ -1,0 +1,115 @@
+// The player's own lanes. Each is saved with its record, so that the two can't come apart.
+import json { Json }
+import ./design { Design, Ground }
+import ./plan { Plan }
+import ./progress { Record }
+import ./replay { Replay }
+
+const max_lanes = 12
+
+pub data OwnLane { name: Text, ground: Ground, record: Record = Record {} }
+pub OwnLane is Json
+
+// A saved lane may have been edited by hand, and is damaged if it has no design.
+pub fn OwnLane.design(self) -> Design? {
+  Design.of(@name, @ground) catch _ { none }
+}
+
+// The lanes are in the order that they were added. A name needn't be unique, so each has a random
+// id, which is never used again.
+pub data Shelf { lanes: Map<Text, OwnLane> = Map() }
+pub Shelf is Json
+
+pub data Full {}
+
+pub fn Shelf.add(edit self, id: Text, design: Design) fails Full {
+  require not @lanes.has(id)
+  claim succeeds == (old @lanes.size < 12)
+  claim if fails {
+    identical(self, old self)
+  } else {
+    @lanes.get(id) == OwnLane { name: design.name, ground: design.ground }
+      and @lanes.keys() == old @lanes.keys() + [id]
+  }
+
+  claim keeps_other_lanes(old self, self, id)
+
+  if @lanes.size >= max_lanes { fail Full {} }
+  @lanes[id] = OwnLane { name: design.name, ground: design.ground }
+}
+
+pub fn Shelf.delete(edit self, id: Text) {
+  claim not @lanes.has(id)
+  claim keeps_other_lanes(old self, self, id)
+
+  @lanes.retain((other, _) => other != id)
+}
+
+// Another tab may have deleted the lane or changed its ground since a plan was made for it.
+fn Shelf.is_for(self, id: Text, plan: Plan) -> Bool {
+  @lanes.get(id) is some(lane) and lane.design()?.level == plan.level
+}
+
+pub fn Shelf.keep_layout(edit self, id: Text, plan: Plan) {
+  claim if (old @lanes).get(id) is some(lane) and lane.design()?.level == plan.level {
+    @lanes.get(id) == OwnLane { ..lane, record: Record { ..lane.record, layout: plan.layout } }
+  } else {
+    identical(self, old self)
+  }
+
+  claim keeps_other_lanes(old self, self, id)
+
+  if @is_for(id, plan) and edit @lanes.get(id) is some(lane) { lane.record.layout = plan.layout }
+}
+
+pub fn Shelf.keep_score(edit self, id: Text, replay: Replay) {
+  // A score counts only on the ground that it was won on.
+  claim if (old @lanes).get(id) is some(lane) and lane.design()?.level == replay.plan.level {
+    @lanes.get(id) == OwnLane { ..lane, record: lane.record.with_score(replay) }
+  } else {
+    identical(self, old self)
+  }
+
+  claim keeps_other_lanes(old self, self, id)
+
+  if @is_for(id, replay.plan) and edit @lanes.get(id) is some(lane) {
+    lane.record = lane.record.with_score(replay)
+  }
+}
+
+spec fn keeps_other_lanes(before: Shelf, after: Shelf, id: Text) -> Bool {
+  every other: Text {
+    other == id or after.lanes.get(other) == before.lanes.get(other)
+  }
+}
+
+// This is the shelf's JSON, with each lane on a line of its own.
+pub fn write(shelf: Shelf) -> Text {
+  lines = shelf.lanes.map((id, lane) => "{json.quote(id)}:{json.encode(lane)}")
+  "\{\"lanes\":\{\n{lines.join(",\n")}\n}}"
+}
+
+data Unread is Json { lanes: Map<Text, json.RawJson> }
+
+// Each lane is read apart from the rest. If the damage is so bad that the text is no longer JSON,
+// the other lanes are still whole on their lines.
+pub fn read(text: Str) -> Shelf? {
+  parts = match json.try_decode<Unread>(text) {
+    some(whole) => [whole.lanes]
+    none => text.lines().filter_map(read_line)
+  }
+
+  var shelf = Shelf {}
+  for part in parts {
+    for id, raw in part {
+      lane = json.try_decode<OwnLane>(raw.text()) else continue
+      if lane.design() is not none { shelf.lanes[id] = lane }
+    }
+  }
+
+  if parts.is_empty() { none } else { shelf }
+}
+
+fn read_line(line: Str) -> Map<Text, json.RawJson>? {
+  json.try_decode<Map<Text, json.RawJson>>("\{{line.strip_suffix(",") else line}}")
+}
