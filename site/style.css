@@ -40,12 +40,14 @@ main {
 .brief { grid-area: brief; display: grid; gap: 0.5rem }
 .table-top { grid-area: field; display: grid; gap: 0.5rem; align-content: start; grid-template-columns: minmax(0, 1fr) }
 
-.lanes { display: flex; gap: 0.25rem; flex: 0 1 var(--side-width); margin-left: auto }
-.lanes button { flex: 1; flex-direction: column; gap: 0; min-width: 0; height: 2.75rem; padding: 0; line-height: 1.15 }
+.lanes { display: flex; flex-wrap: wrap; gap: 0.25rem; margin-left: auto }
+.lanes button { width: 2.4rem; flex-direction: column; gap: 0; min-width: 0; height: 2.75rem; padding: 0; line-height: 1.15 }
 .lanes [aria-pressed="true"] { box-shadow: inset 0 0 0 2px var(--primary); color: var(--primary-text) }
 .lanes .stars { font-size: 0.65rem }
 .record { color: #ffd76a; font-size: 0.85rem }
 #best { justify-self: start }
+#lane-name { white-space: pre-wrap; overflow-wrap: anywhere }
+.lane-actions { display: flex; flex-wrap: wrap; gap: 0.4rem }
 
 .board { display: grid; grid-template-columns: minmax(0, 1fr) }
 .board canvas { grid-area: 1 / 1; width: 100%; aspect-ratio: 3 / 2; border-radius: var(--radius) }
@@ -109,7 +111,8 @@ main {
 @media (max-width: 56rem) {
   .game { padding-inline: 0.5rem }
   main { grid-template: "brief" "field" "results" / minmax(0, 1fr) }
-  .lanes { flex-grow: 1 }
+  .lanes { display: grid; grid-template-columns: repeat(8, 1fr); flex: 1 1 var(--side-width) }
+  .lanes button { width: auto }
   .tools { flex-grow: 1; justify-content: space-between }
   .tools button { padding-inline: 0.35rem }
 }

@@ -1,12 +1,14 @@
 // A puzzle about guiding toads under a lane, with fences that have to work in both directions.
 import icons { Icon }
+import widgets/dialog { ConfirmDialog }
+import widgets/toasts { ToastList }
 import widgets/tooltips { Tooltips }
 import ./board { Board }
 import ./commands
 import ./game
 import ./help { Help }
+import ./own_lanes { LaneActions }
 import ./results { Results }
-import ./rules/lanes
 import ./score { StarRow }
 import ./words
 import ./toolbar { Coach, Toolbar }
@@ -29,9 +31,10 @@ view Page() {
       <section class="brief">
         <h2 id="lane-name" tabindex="-1">{game.lane.name}</h2>
         <p>{game.lane.brief}</p>
-        if game.saved.record(game.lane).shortest is some(shortest) {
+        if game.lane.record.shortest is some(shortest) {
           <p class="record">
-            "Your best is {words.meters(shortest)} of fence. The warden's is {words.meters(game.lane.answer.fencing())}."
+            "Your best is {words.meters(shortest)} of fence."
+            if game.warden is some(layout) { " The warden's is {words.meters(layout.fencing())}." }
           </p>
         }
         if game.best is not none {
@@ -44,6 +47,7 @@ view Page() {
             <Icon name={icons.trophy}/>"Bring back my best"
           </button>
         }
+        <LaneActions/>
       </section>
       <section class="table-top" aria-label="The field">
         <Toolbar/>
@@ -53,21 +57,23 @@ view Page() {
       <Results/>
     </main>
     if commands.is_help_open { <Help/> }
+    <ConfirmDialog/>
+    <ToastList/>
     <Tooltips/>
   </div>
 }
 
 view LanePicker() {
   <nav class="lanes" aria-label="Lanes">
-    for index, lane in lanes.all key index {
+    for index, lane in game.entries {
       <button
         aria-label={lane.name}
-        data-tip="{lane.name}, {game.saved.record(lane).stars} of 3 stars"
+        data-tip="{lane.name}, {lane.record.stars} of 3 stars"
         aria-pressed={index == game.lane_index}
-        on.click={game.open_lane(index)}
+        on.click={game.open_lane(lane.key)}
       >
         "{index + 1}"
-        <StarRow stars={game.saved.record(lane).stars}/>
+        <StarRow stars={lane.record.stars}/>
       </button>
     }
   </nav>

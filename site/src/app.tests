@@ -1,7 +1,7 @@
-import test_tabs { BrowserTab, css, open_tab }
+import test_tabs { css, open_tab }
 import ./helpers {
-  build_north_funnel, build_south_funnel, click_at, drag, has_post, has_tunnel, run_to_end,
-  store_mill_lane, supplies,
+  best_line, build_north_funnel, build_south_funnel, click_at, drag, has_post, has_tunnel,
+  run_to_end, store_mill_lane, supplies, win_mill_lane,
 }
 
 with test_tabs
@@ -33,14 +33,6 @@ test "a win is remembered, even after a worse try and a reload" {
 }
 
 const bring_back = "Bring back my best"
-
-fn best_line(tab: BrowserTab) -> Text { tab.texts(css(".record")).join("") }
-
-fn win_mill_lane(tab: BrowserTab) {
-  build_north_funnel(tab)
-  build_south_funnel(tab)
-  run_to_end(tab)
-}
 
 test "the best plan outlasts a longer win, Clear, another lane and a reload, and comes back as one step" {
   set_time_limit(120s)

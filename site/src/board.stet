@@ -21,22 +21,23 @@ pub view Board() {
   }
 
   task repaint_scenery {
-    restart on @pixels, game.lane_index, playback.leg
+    restart on @pixels, game.level, playback.leg
 
     await next_draw()
     pen = fresh_pen(document.element("canvas#scenery"), @pixels) else return
-    scenery.paint(pen, game.lane.level, playback.leg)
+    scenery.paint(pen, game.level, playback.leg)
   }
 
   task repaint_field {
     restart on @pixels,
+      game.lane.key,
       game.shown,
       game.picked,
       game.fence_in_hand,
       playback.now,
       playback.current is none,
       controls.shown_cursor,
-      hints.is_chalked
+      hints.chalk
 
     await next_draw()
     paint_field(fresh_pen(document.element("canvas#field"), @pixels) else return)
@@ -61,12 +62,12 @@ pub view Board() {
 }
 
 fn paint_field(pen: Pen) {
-  if hints.is_chalked { works.paint_chalk(pen, game.lane.answer) }
+  if hints.chalk is some(layout) { works.paint_chalk(pen, layout) }
   if game.picked is some(piece) { works.paint_highlight(pen, game.shown.layout, piece) }
   if playback.current is some(replay) {
     scenes.paint_replay(pen, replay, playback.now)
   } else {
-    if playback.latest is some(earlier) and earlier.plan.level == game.lane.level {
+    if playback.latest is some(earlier) and earlier.plan.level == game.level {
       scenes.paint_old_mishaps(pen, earlier)
     }
 

@@ -1,20 +1,36 @@
 // The lane that is being played, and the plan that is being built on it.
+import page
 import storage
 import extra/undo { History }
+import ./rules/design { Design }
 import ./rules/progress { Progress, Record }
 import ./rules/geometry { Point }
 import ./rules/gesture { Gesture, Piece, without }
-import ./rules/lanes
+import ./rules/listing { own_key }
 import ./rules/plan { Layout, Plan, Refusal }
 import ./rules/replay { Replay }
+import ./rules/shelf { Shelf }
 
 live slot = storage.slot("progress", Progress {}, on.outside_change: load_plan())
-pub live saved = @slot.value
 
-pub var lane_index: Int = lanes.all.find_where(it => it.name == @saved.last_lane) else 0
-pub live lane = lanes.all[@lane_index]
+live own_slot = storage.slot(
+  "lanes",
+  Shelf {},
+  from_text: shelf.read,
+  to_text: shelf.write,
+  on.outside_change: load_plan(),
+)
 
-var built = @saved.plan(@lane)
+pub live entries = listing.entries(@slot.value, @own_slot.value)
+
+// If the chosen lane is deleted, here or in another tab, the first one opens.
+var chosen = @slot.value.last_lane
+pub live lane_index: Int = @entries.find_where(it => it.key == @chosen) else 0
+pub live lane = @entries[@lane_index]
+pub live level = @lane.level
+
+var built = saved_plan()
+var built_on = @lane.key
 var history = History<Plan>.new()
 var in_progress: Gesture? = none
 var last_refusal: Refusal? = none
@@ -29,34 +45,59 @@ pub live can_undo = @history.can_undo()
 pub live can_redo = @history.can_redo()
 
 // Checking the best plan walks both trips, so it doesn't follow the layout, which each edit saves.
-live score = Record { ..@saved.record(@lane), layout: Layout {} }
-pub live best = @score.best_plan(@lane.level)
+live score = Record { ..@lane.record, layout: Layout {} }
+pub live best = @score.best_plan(@level)
 pub live is_best_shown = @best is some(kept) and kept.layout.looks_like(@shown.layout)
 
-pub fn open_lane(index: Int) {
-  if index == @lane_index { return }
-  @lane_index = index
-  @slot.change(it => it.last_lane = lanes.all[index].name)
+pub live warden = match @lane.source {
+  :given(given) => some(given.answer)
+  :own(_, _) => none
+}
+
+pub fn open_lane(key: Text) {
+  if key == @lane.key { return }
+  @chosen = key
+  @slot.change(it => it.last_lane = key)
   load_plan()
 }
 
+pub fn add_lane(design: Design) {
+  id = page.uuid()
+  @own_slot.change(it => it.add(id, design))
+  open_lane(own_key(id))
+}
+
+pub fn delete_lane(id: Text) {
+  @own_slot.change(it => it.delete(id))
+  load_plan()
+}
+
+fn saved_plan() -> Plan { Plan.of_saved(@level, @lane.record.layout) }
+
 // This also follows another tab's changes, and forgets the history so that Undo can't erase them.
 fn load_plan() {
-  loaded = @saved.plan(@lane)
-  if loaded == @built { return }
+  loaded = saved_plan()
+  if loaded == @built and @built_on == @lane.key { return }
   let_go()
   @built = loaded
+  @built_on = @lane.key
   @history.clear()
 }
 
 fn save_plan() {
-  (played, layout) = (@lane, @built.layout)
-  @slot.change(it => it.keep_layout(played, layout))
+  (source, kept) = (@lane.source, @built)
+  match source {
+    :given(given) => @slot.change(it => it.keep_layout(given, kept.layout))
+    :own(id, _) => @own_slot.change(it => it.keep_layout(id, kept))
+  }
 }
 
 pub fn save_score(replay: Replay) {
-  played = @lane
-  @slot.change(it => it.keep_score(played, replay))
+  source = @lane.source
+  match source {
+    :given(given) => @slot.change(it => it.keep_score(given, replay))
+    :own(id, _) => @own_slot.change(it => it.keep_score(id, replay))
+  }
 }
 
 pub fn press(point: Point, reach: Int) {

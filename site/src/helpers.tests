@@ -1,5 +1,5 @@
 // Steps for the page tests. Places are in meters.
-import test_tabs { BrowserTab, TestColor, css }
+import test_tabs { BrowserTab, TestColor, css, open_tab }
 
 pub fn board() -> Text { css("#field") }
 
@@ -56,6 +56,47 @@ pub fn build_south_funnel(tab: BrowserTab) {
 pub fn run_to_end(tab: BrowserTab) {
   tab.click("Let the toads go")
   tab.click("Skip")
+}
+
+pub fn win_mill_lane(tab: BrowserTab) {
+  build_north_funnel(tab)
+  build_south_funnel(tab)
+  run_to_end(tab)
+}
+
+pub fn counts(tab: BrowserTab) -> Text {
+  tab.texts(css("td.tunneled, td.carried, td.turned-back")).join(" ").trim()
+}
+
+pub fn best_line(tab: BrowserTab) -> Text { tab.texts(css(".record")).join("") }
+
+// Lanes are numbered from 1, as on the page.
+pub fn lane_button(number: Int) -> Text { css(".lanes > :nth-child({number})") }
+
+pub fn lane_count(tab: BrowserTab) -> Int { tab.count(css(".lanes button")) }
+
+pub fn stars_of(tab: BrowserTab, number: Int) -> Int {
+  tab.count(css(".lanes > :nth-child({number}) .earned"))
+}
+
+// The open lane's number and name.
+pub fn open_lane(tab: BrowserTab) -> Text {
+  number = tab.texts(css(".lanes [aria-pressed=true]"))[0].replace("★", "").trim()
+  "{number} {tab.texts(css("#lane-name"))[0]}"
+}
+
+pub fn toast(tab: BrowserTab) -> Text { tab.texts(css(".toast")).join("") }
+
+pub fn delete_lane(tab: BrowserTab) {
+  tab.click("Delete")
+  tab.click("Delete the lane")
+}
+
+// Opens the page on a copy of Mill Lane.
+pub fn open_copy() -> BrowserTab {
+  tab = open_tab("/")
+  tab.click("Make a lane")
+  tab
 }
 
 // Opens the page on a save that has these members of JSON in its record for Mill Lane.

@@ -5,18 +5,18 @@ import ./game
 type Shown = nothing | sentence | chalk
 
 var shown = Shown.nothing
-pub live is_chalked = @shown == :chalk
+pub live chalk = if @shown == :chalk { game.warden } else { none }
 
 task hide_for_new_lane {
-  restart on game.lane_index
+  restart on game.lane.key
 
   @shown = :nothing
 }
 
-pub view Hint() {
+pub view Hint(sentence: Str) {
   <div class="hint">
     <p role="status">
-      if @shown != :nothing { {game.lane.hint} }
+      if @shown != :nothing { {sentence} }
     </p>
     <button
       class="ghost small"

@@ -3,7 +3,15 @@ import ./game
 import ./rules/migration { Leg }
 import ./rules/replay { Playhead, Replay }
 
-pub var latest: Replay? = none
+// Two lanes can have the same ground and plan, so a replay is kept with its lane's key.
+var played: (Text, Replay)? = none
+
+pub live latest = if @played is some((key, replay)) and key == game.lane.key {
+  some(replay)
+} else {
+  none
+}
+
 pub var now = Playhead {}
 pub var is_playing = false
 pub var has_seen_end = false
@@ -16,7 +24,7 @@ pub live leg = if @current is none { Leg.outward } else { @now.leg }
 
 pub fn release_toads() {
   game.let_go()
-  @latest = Replay(game.shown)
+  @played = (game.lane.key, Replay(game.shown))
   @now = Playhead {}
   @has_seen_end = false
   @is_playing = true

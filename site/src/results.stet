@@ -1,6 +1,7 @@
 // The button that lets the toads go, and the replay's controls.
 import icons { Icon }
 import widgets/tabs
+import ./game
 import ./score { Counts, Verdict }
 import ./help { FieldNotes }
 import ./hints { Hint }
@@ -32,7 +33,7 @@ pub view Results() {
     <div role="status">
       if playback.current is some(replay) and playback.has_seen_end { <Verdict replay={replay}/> }
     </div>
-    <Hint/>
+    if game.lane.source is :given(lane) { <Hint sentence={lane.hint}/> }
   </section>
 }
 

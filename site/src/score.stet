@@ -3,7 +3,6 @@ import fields
 import extra/data_table
 import ./game
 import ./playback
-import ./rules/lanes
 import ./rules/migration { Leg, Stars }
 import ./rules/replay { Replay }
 import ./words
@@ -52,11 +51,11 @@ pub view Verdict(replay: Replay) {
   <div class="verdict">
     <StarRow stars={replay.migration.stars()}/>
     <p>{words.verdict(replay.migration)}</p>
-    if replay.migration.stars() > 0 and game.lane_index + 1 < lanes.all.size {
+    if replay.migration.stars() > 0 and game.entries.get(game.lane_index + 1) is some(next) {
       <button
         class.primary={replay.migration.stars() == 3}
         on.click={
-          game.open_lane(game.lane_index + 1)
+          game.open_lane(next.key)
           Window.focus("lane-name")
         }
       >

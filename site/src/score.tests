@@ -1,12 +1,10 @@
 import test_tabs { BrowserTab, TestColor, css, open_tab }
-import ./helpers { build_north_funnel, build_south_funnel, click_at, color, drag, run_to_end }
+import ./helpers {
+  build_north_funnel, build_south_funnel, click_at, color, counts, drag, run_to_end,
+}
 import ./rules/lanes
 
 with test_tabs
-
-fn counts(tab: BrowserTab) -> Text {
-  tab.texts(css("td.tunneled, td.carried, td.turned-back")).join(" ").trim()
-}
 
 fn verdict(tab: BrowserTab) -> Text { tab.texts(css(".verdict p"))[0] }
 

@@ -13,7 +13,7 @@ pub view Toolbar() {
   <div class="toolbar">
     <p class="supply">
       <Icon name={icons.fence}/>
-      <progress aria-label="Fencing left" max={game.lane.level.roll} value={@fencing}></progress>
+      <progress aria-label="Fencing left" max={game.level.roll} value={@fencing}></progress>
       <span id="fencing">"{words.meters(@fencing)} left"</span>
     </p>
     <p class="supply">
