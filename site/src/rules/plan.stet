@@ -104,6 +104,29 @@ pub fn Plan.of_saved(level: Level, saved: Layout) -> Plan {
   Plan.of(level, Layout { ..saved, fences }) catch _ { Plan.empty(level) }
 }
 
+// What's left of a plan when its lane's ground changes. The fences are in the order they were
+// drawn.
+pub fn Plan.carried_to(self, level: Level) -> Plan {
+  spec standing = @layout.fences.filter(fence => not pins_a_toad(level, fence))
+  spec kept = result.layout.fences.size
+  claim result.level == level
+  claim result.layout.tunnels == @layout.tunnels.filter(x => may_dig(level, x))
+  claim kept <= standing.size and result.layout.fences == standing[..kept]
+
+  // No fence is lost that the roll could still pay for in its turn.
+  claim kept == standing.size
+    or standing[..kept + 1].sum(fence => fence.whole_length()) > level.roll
+
+  routes = level.routes()
+  var layout = Layout {
+    fences: @layout.fences.filter(fence => not is_on_a_toad(fence, routes)),
+    tunnels: @layout.tunnels.filter(x => not level.pipes.any(pipe => pipe.is_under(x))),
+  }
+
+  while layout.fencing() > level.roll { _ = layout.fences.pop() }
+  Plan.of(level, layout) catch _ { panic("taking pieces away broke a rule") }
+}
+
 pub fn Plan.fencing_left(self) -> Int {
   claim result >= 0
 

@@ -1,6 +1,6 @@
 import ./field { line }
 import ./lanes
-import ./level { Pipe }
+import ./level { Colony, Pipe }
 
 const site = Level { roll: 10_000, colonies: [], pipes: [Pipe { west: 20_000, east: 24_000 }] }
 
@@ -56,4 +56,31 @@ test "two layouts look alike if they have the same pieces, however they were dra
   expect not layout.looks_like(Layout { ..layout, tunnels: [4000, 8500] })
   expect not layout.looks_like(Layout { ..layout, fences: [line(1, 5, 4, 1), upright] })
   expect not layout.looks_like(Layout { ..layout, fences: [slanting, upright, upright] })
+}
+
+const mill = lanes.all[0]
+
+fn carried(level: Level, layout: Layout = mill.answer) -> Layout {
+  Plan.of(mill.level, layout).carried_to(level).layout
+}
+
+test "a shorter roll costs the newest fences, even one that would fit without an older one" {
+  northern = Layout { ..mill.answer, fences: mill.answer.fences[..2] }
+  expect carried(Level { ..mill.level, roll: 29_072 }) == mill.answer
+  expect carried(Level { ..mill.level, roll: 20_000 }) == northern
+  longer = Layout { ..mill.answer, fences: mill.answer.fences + [line(2, 5, 3, 5)] }
+  expect carried(Level { ..mill.level, roll: 20_000 }, layout: longer) == northern
+}
+
+test "a main costs only the tunnel that's on it" {
+  expect carried(Level { ..mill.level, pipes: [Pipe { west: 25_000, east: 30_000 }] })
+    == mill.answer
+  expect carried(Level { ..mill.level, pipes: [Pipe { west: 24_500, east: 30_000 }] })
+    == Layout { ..mill.answer, tunnels: [] }
+}
+
+test "a fence on a toad goes first, which leaves its share of the roll to the newer ones" {
+  colonies = mill.level.colonies.map(colony => Colony { ..colony, wood: line(17.5, 4, 31, 4) })
+  longer = Layout { ..mill.answer, fences: [line(17.5, 2, 17.5, 6)] + mill.answer.fences }
+  expect carried(Level { roll: 30_000, colonies }, layout: longer) == mill.answer
 }

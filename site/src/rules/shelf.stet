@@ -45,6 +45,33 @@ pub fn Shelf.delete(edit self, id: Text) {
   @lanes.retain((other, _) => other != id)
 }
 
+pub fn Shelf.redesign(edit self, id: Text, design: Design) {
+  claim if (old @lanes).get(id) is some(lane) and lane.design() is some(before) {
+    @lanes.get(id)
+      == if before.level == design.level {
+        OwnLane { ..lane, name: design.name, ground: design.ground }
+      } else {
+        // Nothing that was won on other ground is kept.
+        left = Plan.of_saved(before.level, lane.record.layout).carried_to(design.level)
+        OwnLane { name: design.name, ground: design.ground, record: Record { layout: left.layout } }
+      }
+  } else {
+    identical(self, old self)
+  }
+
+  claim keeps_other_lanes(old self, self, id)
+
+  edit lane = @lanes.get(id) else return
+  before = lane.design() else return
+  if before.level != design.level {
+    left = Plan.of_saved(before.level, lane.record.layout).carried_to(design.level)
+    lane.record = Record { layout: left.layout }
+  }
+
+  lane.name = design.name
+  lane.ground = design.ground
+}
+
 // Another tab may have deleted the lane or changed its ground since a plan was made for it.
 fn Shelf.is_for(self, id: Text, plan: Plan) -> Bool {
   @lanes.get(id) is some(lane) and lane.design()?.level == plan.level

@@ -72,3 +72,21 @@ test "a shelf is saved as JSON, and is read from that without its lines too" {
   expect read(write(shelf)) == shelf and read(json.encode(shelf)) == shelf
   expect read("nonsense") is none
 }
+
+test "a new name loses nothing, and new ground loses all but what's left of the plan" {
+  var shelf = twelve()
+  shelf.keep_layout("id1", win(roll_meters: 41).plan)
+  record = shelf.lanes.get("id1")?.record
+  shelf.redesign("id1", design(name: "Mill Lane", roll_meters: 41))
+  expect shelf.lanes.get("id1")?.name == "Mill Lane" and shelf.lanes.get("id1")?.record == record
+  shelf.redesign("id1", design(roll_meters: 20))
+  layout = Layout { fences: lanes.all[0].answer.fences[..2], tunnels: [24_000] }
+  expect shelf.lanes.get("id1")?.record == Record { layout }
+  expect shelf.lanes.keys() == twelve().lanes.keys()
+}
+
+test "editing a lane that has gone doesn't bring it back" {
+  var shelf = twelve()
+  shelf.redesign("gone", design())
+  expect shelf == twelve()
+}
