@@ -66,10 +66,14 @@ main {
 .results { grid-area: results; display: grid; gap: 0.6rem; align-content: start; grid-template-columns: minmax(0, 1fr) }
 .transport { display: flex; gap: 0.5rem }
 .transport button { height: 2.75rem }
-#play { flex: 1 }
+#play, #done { flex: 1 }
 .results [role="tab"] { flex: 1; justify-content: center }
 .results [role="tabpanel"] { margin: 0; padding: 0 }
 .results input { width: 100%; margin-inline: 0 }
+
+.editor label { grid-template-columns: 8.5rem minmax(0, 1fr); align-items: center; margin: 0 }
+#losses { color: #c3cdbb }
+#losses.warned { color: #ffb199 }
 
 .counts { margin-inline: 0 }
 .counts :is(th, td) { padding-inline: 0.35rem; background: none }

@@ -5,6 +5,8 @@ import widgets/toasts { ToastList }
 import widgets/tooltips { Tooltips }
 import ./board { Board }
 import ./commands
+import ./editor
+import ./editor_panel { EditorCoach, EditorPanel, EditorToolbar }
 import ./game
 import ./help { Help }
 import ./own_lanes { LaneActions }
@@ -30,37 +32,36 @@ view Page() {
     <main>
       <section class="brief">
         <h2 id="lane-name" tabindex="-1">{game.lane.name}</h2>
-        <p>{game.lane.brief}</p>
-        if game.lane.record.shortest is some(shortest) {
-          <p class="record">
-            "Your best is {words.meters(shortest)} of fence."
-            if game.warden is some(layout) { " The warden's is {words.meters(layout.fencing())}." }
-          </p>
-        }
-        if game.best is not none {
-          <button
-            id="best"
-            class="small"
-            disabled={game.is_best_shown}
-            on.click={game.bring_back_best()}
-          >
-            <Icon name={icons.trophy}/>"Bring back my best"
-          </button>
-        }
-        <LaneActions/>
+        if not editor.is_open { <Brief/> }
       </section>
       <section class="table-top" aria-label="The field">
-        <Toolbar/>
+        if editor.is_open { <EditorToolbar/> } else { <Toolbar/> }
         <Board/>
-        <Coach/>
+        if editor.is_open { <EditorCoach/> } else { <Coach/> }
       </section>
-      <Results/>
+      if editor.shown is some(design) { <EditorPanel design={design}/> } else { <Results/> }
     </main>
     if commands.is_help_open { <Help/> }
     <ConfirmDialog/>
     <ToastList/>
     <Tooltips/>
   </div>
+}
+
+view Brief() {
+  <p>{game.lane.brief}</p>
+  if game.lane.record.shortest is some(shortest) {
+    <p class="record">
+      "Your best is {words.meters(shortest)} of fence."
+      if game.warden is some(layout) { " The warden's is {words.meters(layout.fencing())}." }
+    </p>
+  }
+  if game.best is not none {
+    <button id="best" class="small" disabled={game.is_best_shown} on.click={game.bring_back_best()}>
+      <Icon name={icons.trophy}/>"Bring back my best"
+    </button>
+  }
+  <LaneActions/>
 }
 
 view LanePicker() {

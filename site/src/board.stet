@@ -1,6 +1,7 @@
 // The picture of the field. The scenery seldom changes, so it has a canvas of its own underneath.
 import browser
 import ./controls
+import ./editor
 import ./game
 import ./hints
 import ./paint/brush { Pen, fresh_pen }
@@ -8,9 +9,11 @@ import ./paint/scenery
 import ./paint/scenes
 import ./paint/works
 import ./playback
+import ./rules/migration { Leg }
 
 pub view Board() {
   var pixels = 1200
+  live season = if editor.is_open { Leg.outward } else { playback.leg }
 
   // Even a plain screen gets two pixels for each of its own, which keeps thin trails smooth.
   fn follow_size(board: HTMLElement) {
@@ -21,11 +24,11 @@ pub view Board() {
   }
 
   task repaint_scenery {
-    restart on @pixels, game.level, playback.leg
+    restart on @pixels, editor.level, @season
 
     await next_draw()
     pen = fresh_pen(document.element("canvas#scenery"), @pixels) else return
-    scenery.paint(pen, game.level, playback.leg)
+    scenery.paint(pen, editor.level, @season)
   }
 
   task repaint_field {
@@ -37,10 +40,13 @@ pub view Board() {
       playback.now,
       playback.current is none,
       controls.shown_cursor,
-      hints.chalk
+      hints.chalk,
+      editor.shown
 
     await next_draw()
-    paint_field(fresh_pen(document.element("canvas#field"), @pixels) else return)
+    pen = fresh_pen(document.element("canvas#field"), @pixels) else return
+    if editor.is_open { scenes.paint_editing(pen, editor.plan_left) } else { paint_field(pen) }
+    if controls.shown_cursor is some(cursor) { works.paint_cursor(pen, cursor) }
   }
 
   <div class="board" on.mount={follow_size(element)}>
@@ -75,5 +81,4 @@ fn paint_field(pen: Pen) {
   }
 
   if game.fence_in_hand is some(fence) { works.paint_length(pen, fence) }
-  if controls.shown_cursor is some(cursor) { works.paint_cursor(pen, cursor) }
 }

@@ -1,5 +1,6 @@
 // The keyboard shortcuts that work anywhere on the page.
 import widgets/shortcuts { Command, Listener }
+import ./editor
 import ./game
 import ./playback
 
@@ -28,11 +29,11 @@ pub fn key_down(event: KeyEvent) {
 
 pub fn run(chosen: Action) {
   match chosen {
-    :play => playback.play_or_pause()
-    :undo => game.undo_step()
-    :redo => game.redo_step()
+    :play => if not editor.is_open { playback.play_or_pause() }
+    :undo => if editor.is_open { editor.undo_step() } else { game.undo_step() }
+    :redo => if editor.is_open { editor.redo_step() } else { game.redo_step() }
     :remove => game.remove_picked()
-    :cancel => game.let_go()
+    :cancel => if editor.is_open { editor.let_go() } else { game.let_go() }
     :help => @is_help_open = true
   }
 }

@@ -1,4 +1,5 @@
 // Turns the board's events into presses, drags and releases on the field.
+import ./editor
 import ./game
 import ./rules/field
 import ./rules/geometry { Point }
@@ -16,7 +17,7 @@ var is_using_keys = false
 pub live shown_cursor = if @is_using_keys { some(@cursor) } else { none }
 
 pub fn key_down(event: KeyEvent) {
-  if event.ctrl or event.meta or event.alt { return }
+  if editor.is_open or event.ctrl or event.meta or event.alt { return }
   if game.is_dragging and not @is_using_keys { return }
   step = if event.shift { 4 * grid } else { grid }
   match event.key {
@@ -50,7 +51,7 @@ pub fn lose_focus() {
 
 pub fn pointer_down(event: PointerEvent) {
   is_second_pointer = game.is_dragging and not @is_using_keys and event.id != @pointer_id
-  if event.button != 0 or is_second_pointer { return }
+  if editor.is_open or event.button != 0 or is_second_pointer { return }
   @pointer_id = event.id
   @is_using_keys = false
   reach = to_millimeters(if event.touch { 20.0 } else { 11.0 }, event)

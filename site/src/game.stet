@@ -67,6 +67,13 @@ pub fn add_lane(design: Design) {
   open_lane(own_key(id))
 }
 
+pub fn redesign(design: Design) {
+  :own(id, _) = @lane.source else panic("only the player's own lanes can be edited")
+  edited = copy id
+  @own_slot.change(it => it.redesign(edited, design))
+  load_plan()
+}
+
 pub fn delete_lane(id: Text) {
   @own_slot.change(it => it.delete(id))
   load_plan()

@@ -92,6 +92,20 @@ pub fn delete_lane(tab: BrowserTab) {
   tab.click("Delete the lane")
 }
 
+pub fn losses(tab: BrowserTab) -> Text { tab.texts(css("#losses")).join("") }
+
+pub fn enter(tab: BrowserTab, label: Str, text: Str) {
+  tab.type(label, text)
+  tab.press("enter")
+}
+
+// Changes one setting of the open lane, as an edit of its own.
+pub fn change_lane(tab: BrowserTab, label: Str, text: Str) {
+  tab.click("Edit the lane")
+  tab.type(label, text)
+  tab.click("Done")
+}
+
 // Opens the page on a copy of Mill Lane.
 pub fn open_copy() -> BrowserTab {
   tab = open_tab("/")

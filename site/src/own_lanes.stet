@@ -1,7 +1,8 @@
-// The buttons that make and delete the player's own lanes.
+// The buttons that make, edit and delete the player's own lanes.
 import icons { Icon }
 import widgets/dialog
 import widgets/toasts
+import ./editor
 import ./game
 import ./rules/design { Design, Ground }
 
@@ -34,7 +35,10 @@ action delete_lane(id: Text) {
 pub view LaneActions() {
   <div class="lane-actions">
     <button class="small" on.click={make_lane()}><Icon name={icons.plus}/>"Make a lane"</button>
-    if game.lane.source is :own(id, _) {
+    if game.lane.source is :own(id, design) {
+      <button id="edit" class="small" on.click={editor.open(design); Window.focus("field")}>
+        <Icon name={icons.pencil}/>"Edit the lane"
+      </button>
       <button class="small" on.click={delete_lane(id)}><Icon name={icons.trash}/>"Delete"</button>
     }
   </div>

@@ -22,6 +22,15 @@ pub live current = if @latest?.plan == game.shown { @latest } else { none }
 pub live is_at_end = @current?.end_of(:homeward) == @now
 pub live leg = if @current is none { Leg.outward } else { @now.leg }
 
+// It doesn't come back even if the ground is changed back.
+task forget_on_new_ground {
+  restart on game.lane.key, game.level
+
+  if @latest is some(replay) and replay.plan.level != game.level { @played = none }
+}
+
+pub fn pause() { @is_playing = false }
+
 pub fn release_toads() {
   game.let_go()
   @played = (game.lane.key, Replay(game.shown))

@@ -49,7 +49,7 @@ pub view Toolbar() {
   </div>
 }
 
-view Tool(name: Str, icon: icons.Drawing, ...button) {
+pub view Tool(name: Str, icon: icons.Drawing, ...button) {
   <button class="ghost small" ...><Icon name={icon}/>{name}</button>
 }
 

@@ -9,6 +9,13 @@ pub fn meters(millimeters: Int) -> Text {
 
 expect meters(0) == "0.0 m" and meters(8649) == "8.6 m" and meters(9950) == "10.0 m"
 
+pub fn listed(things: [Text]) -> Text {
+  if things.size < 2 { return things.join("") }
+  "{things[..things.size - 1].join(", ")} and {things[things.size - 1]}"
+}
+
+expect listed(["a"]) == "a" and listed(["a", "b", "c"]) == "a, b and c"
+
 // What a new player should try next.
 pub fn next_step(layout: Layout) -> Str {
   if layout.tunnels.is_empty() { return "Click or tap the lane to dig a tunnel." }

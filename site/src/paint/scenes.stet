@@ -1,4 +1,4 @@
-// Puts the layers of the picture in order, for building and for a replay.
+// Puts the layers of the picture in order, for building, for editing and for a replay.
 import browser
 import ../rules/forecast
 import ../rules/plan { Plan }
@@ -17,6 +17,16 @@ pub fn paint_building(pen: Pen, plan: Plan) {
   })
 
   for turn in forecast.first_turns(routes, plan.barriers()) { toads.paint_turn(pen, turn) }
+}
+
+// The plan can't be changed here, so it's faint.
+pub fn paint_editing(pen: Pen, plan: Plan) {
+  pen.global_alpha = 0.35
+  works.paint_layout(pen, plan.layout, () => {})
+  pen.global_alpha = 1
+  routes = plan.level.routes()
+  for route in routes { toads.paint_route(pen, route) }
+  for number, route in routes { toads.paint_toad(pen, number, route.from, route.direction()) }
 }
 
 // While the player mends a plan, the trails that went wrong last time stay faintly on the ground.
