@@ -4,7 +4,7 @@ import math { tau }
 import random { Rng }
 import ../rules/field { height, lane_middle, lane_north, lane_south, verge, width }
 import ../rules/geometry { Point, Segment }
-import ../rules/level { Level, Pipe, Pond }
+import ../rules/level { Level, Pipe, Pond, pond_half_height }
 import ../rules/migration { Leg }
 import ./brush { Pen, box, dashes, disc, label, oval, stroke }
 
@@ -12,8 +12,6 @@ table Season | grass: Str | tuft: Str | flower: Str | shade: Str | leaf: Str | s
   spring     | "#2c4d3b"  | "#43694b" | "#dfe8b8"   | "#17352a"  | "#27573c" | "#41784c"
   autumn     | "#44482f"  | "#63613b" | "#c9853f"   | "#40281a"  | "#80471f" | "#b3702c"
 }
-
-const pond_half_height = 2500
 
 pub fn paint(pen: Pen, level: Level, leg: Leg) {
   season = if leg == :outward { Season.spring } else { Season.autumn }

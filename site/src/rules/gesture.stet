@@ -18,7 +18,7 @@ pub fn piece_at(layout: Layout, point: Point, reach: Int) -> Piece? {
   :fence(try nearest(layout.fences.map(fence => fence.distance_to(point)), reach))
 }
 
-fn nearest(distances: [Int], reach: Int) -> Int? {
+pub fn nearest(distances: [Int], reach: Int) -> Int? {
   least = try distances.min()
   if least <= reach { try distances.find(least) } else { none }
 }

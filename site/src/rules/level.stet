@@ -9,6 +9,8 @@ import ./geometry { Point, Segment }
 const home_scatter = 700
 const pond_scatter = 900
 
+pub const pond_half_height = 2500
+
 pub data Pond { middle: Point, half_width: Int }
 
 // The toads of one wood, whose homes are spread along its edge.
