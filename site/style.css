@@ -71,7 +71,9 @@ main {
 .results [role="tabpanel"] { margin: 0; padding: 0 }
 .results input { width: 100%; margin-inline: 0 }
 
-.editor label { grid-template-columns: 8.5rem minmax(0, 1fr); align-items: center; margin: 0 }
+.editor label { display: flex; align-items: center; justify-content: space-between }
+.editor input { width: 60% }
+.editor > button { justify-self: start }
 #losses { color: #c3cdbb }
 #losses.warned { color: #ffb199 }
 

@@ -35,9 +35,13 @@ view Page() {
         if not editor.is_open { <Brief/> }
       </section>
       <section class="table-top" aria-label="The field">
-        if editor.is_open { <EditorToolbar/> } else { <Toolbar/> }
+        if editor.shown is some(design) {
+          <EditorToolbar ground={design.ground}/>
+        } else {
+          <Toolbar/>
+        }
         <Board/>
-        if editor.is_open { <EditorCoach/> } else { <Coach/> }
+        if editor.shown is some(design) { <EditorCoach ground={design.ground}/> } else { <Coach/> }
       </section>
       if editor.shown is some(design) { <EditorPanel design={design}/> } else { <Results/> }
     </main>

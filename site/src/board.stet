@@ -5,10 +5,12 @@ import ./editor
 import ./game
 import ./hints
 import ./paint/brush { Pen, fresh_pen }
+import ./paint/handles
 import ./paint/scenery
 import ./paint/scenes
 import ./paint/works
 import ./playback
+import ./rules/design { Ground }
 import ./rules/migration { Leg }
 
 pub view Board() {
@@ -41,11 +43,13 @@ pub view Board() {
       playback.current is none,
       controls.shown_cursor,
       hints.chalk,
-      editor.shown
+      editor.shown,
+      editor.picked,
+      editor.in_progress
 
     await next_draw()
     pen = fresh_pen(document.element("canvas#field"), @pixels) else return
-    if editor.is_open { scenes.paint_editing(pen, editor.plan_left) } else { paint_field(pen) }
+    if editor.shown is some(design) { paint_edit(pen, design.ground) } else { paint_field(pen) }
     if controls.shown_cursor is some(cursor) { works.paint_cursor(pen, cursor) }
   }
 
@@ -65,6 +69,15 @@ pub view Board() {
       on.pointercancel={controls.pointer_cancel(event)}
     ></canvas>
   </div>
+}
+
+fn paint_edit(pen: Pen, ground: Ground) {
+  if editor.picked is some(feature) { handles.paint_picked(pen, feature.bar(ground)) }
+  scenes.paint_editing(pen, editor.plan_left)
+  handles.paint_all(pen, ground)
+  if editor.flaw is not none and editor.in_progress?.bar is some(bar) {
+    handles.paint_refused(pen, bar)
+  }
 }
 
 fn paint_field(pen: Pen) {

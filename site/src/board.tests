@@ -1,5 +1,5 @@
-import test_tabs { BrowserTab, TestColor, css, open_tab }
-import ./helpers { color, drag, pixels, run_to_end }
+import test_tabs { BrowserTab, TestColor, open_tab }
+import ./helpers { color, drag, run_to_end, scenery_color }
 
 with test_tabs
 
@@ -47,10 +47,6 @@ test "the toads in the bucket are gone from the verge" {
   run_to_end(tab)
   verge = List.filled_by(12, i => color(tab, 20.0 + 0.15 * F64(i), 18.4)).filter(it => it.a > 0)
   expect not verge.is_empty() and verge.all(it => it.r > 250)
-}
-
-fn scenery_color(tab: BrowserTab, x: F64, y: F64) -> TestColor {
-  tab.color_at(css("#scenery"), pixels(tab, x), pixels(tab, y))
 }
 
 test "a lane's walls and pipes are painted where they stand" {

@@ -1,5 +1,6 @@
 // The keyboard shortcuts that work anywhere on the page.
 import widgets/shortcuts { Command, Listener }
+import ./controls
 import ./editor
 import ./game
 import ./playback
@@ -32,8 +33,8 @@ pub fn run(chosen: Action) {
     :play => if not editor.is_open { playback.play_or_pause() }
     :undo => if editor.is_open { editor.undo_step() } else { game.undo_step() }
     :redo => if editor.is_open { editor.redo_step() } else { game.redo_step() }
-    :remove => game.remove_picked()
-    :cancel => if editor.is_open { editor.let_go() } else { game.let_go() }
+    :remove => if editor.is_open { editor.remove_picked() } else { game.remove_picked() }
+    :cancel => controls.let_go()
     :help => @is_help_open = true
   }
 }

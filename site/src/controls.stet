@@ -16,9 +16,28 @@ var cursor = Point(field.width / 2, field.lane_middle)
 var is_using_keys = false
 pub live shown_cursor = if @is_using_keys { some(@cursor) } else { none }
 
+// A press goes to the lane's ground while it's being edited, and otherwise to the plan.
+live is_dragging = game.is_dragging or editor.is_dragging
+
+fn press(point: Point, reach: Int) {
+  if editor.is_open { editor.press(point, reach) } else { game.press(point, reach) }
+}
+
+fn drag_to(point: Point) {
+  if editor.is_open { editor.drag_to(point) } else { game.drag_to(point) }
+}
+
+fn release() {
+  if editor.is_open { editor.release() } else { game.release() }
+}
+
+pub fn let_go() {
+  if editor.is_open { editor.let_go() } else { game.let_go() }
+}
+
 pub fn key_down(event: KeyEvent) {
-  if editor.is_open or event.ctrl or event.meta or event.alt { return }
-  if game.is_dragging and not @is_using_keys { return }
+  if event.ctrl or event.meta or event.alt { return }
+  if @is_dragging and not @is_using_keys { return }
   step = if event.shift { 4 * grid } else { grid }
   match event.key {
     "ArrowLeft" => move_cursor(-step, 0)
@@ -37,37 +56,37 @@ pub fn key_down(event: KeyEvent) {
 fn move_cursor(east: Int, south: Int) {
   @cursor =
     Point((@cursor.x + east).clamp(0, field.width), (@cursor.y + south).clamp(0, field.height))
-  game.drag_to(@cursor)
+  drag_to(@cursor)
 }
 
 fn press_or_release() {
-  if game.is_dragging { game.release() } else { game.press(@cursor, least_reach) }
+  if @is_dragging { release() } else { press(@cursor, least_reach) }
 }
 
 pub fn lose_focus() {
-  if game.is_dragging { game.let_go() }
+  if @is_dragging { let_go() }
   @is_using_keys = false
 }
 
 pub fn pointer_down(event: PointerEvent) {
-  is_second_pointer = game.is_dragging and not @is_using_keys and event.id != @pointer_id
-  if editor.is_open or event.button != 0 or is_second_pointer { return }
+  is_second_pointer = @is_dragging and not @is_using_keys and event.id != @pointer_id
+  if event.button != 0 or is_second_pointer { return }
   @pointer_id = event.id
   @is_using_keys = false
   reach = to_millimeters(if event.touch { 20.0 } else { 11.0 }, event)
-  game.press(place_of(event), reach.clamp(least_reach, most_reach))
+  press(place_of(event), reach.clamp(least_reach, most_reach))
 }
 
 pub fn pointer_move(event: PointerEvent) {
-  if event.id == @pointer_id { game.drag_to(place_of(event)) }
+  if event.id == @pointer_id { drag_to(place_of(event)) }
 }
 
 pub fn pointer_up(event: PointerEvent) {
-  if event.id == @pointer_id { game.release() }
+  if event.id == @pointer_id { release() }
 }
 
 pub fn pointer_cancel(event: PointerEvent) {
-  if event.id == @pointer_id { game.let_go() }
+  if event.id == @pointer_id { let_go() }
 }
 
 fn place_of(event: PointerEvent) -> Point {

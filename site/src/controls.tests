@@ -1,11 +1,7 @@
-import test_tabs { BrowserTab, open_tab, role }
-import ./helpers { begin_drag, board, coach, has_post, has_tunnel, supplies }
+import test_tabs { open_tab, role }
+import ./helpers { begin_drag, board, coach, has_post, has_tunnel, press_keys, supplies }
 
 with test_tabs
-
-fn press_keys(tab: BrowserTab, keys: Str) {
-  for key in keys.split(' ') { tab.press(key) }
-}
 
 test "a tunnel and a fence can be built and removed with the keyboard alone" {
   tab = open_tab("/")

@@ -3,19 +3,24 @@ import extra/undo { History }
 import ./game
 import ./playback
 import ./rules/design { Design, Flaw }
+import ./rules/geometry { Point }
+import ./rules/landscaping { Drag, Feature, with_new_family }
 import ./rules/settings { Setting }
 
 var draft: Design? = none
 var history = History<Design>.new()
 
-// What's being typed is tried out beside the draft, and becomes one step when it's finished. So a
-// refused 25 doesn't leave the 2 that it began with.
+// What's being typed or dragged is tried out beside the draft, and becomes one step when it's
+// finished. So a refused 25 doesn't leave the 2 that it began with.
+pub var in_progress: Drag? = none
 pub var typing: (Setting, Text)? = none
 var trial: Design? = none
 pub var flaw: Flaw? = none
+pub var picked: Feature? = none
 
 pub live shown = if @trial is none { @draft } else { @trial }
 pub live is_open = @draft is not none
+pub live is_dragging = @in_progress is not none
 pub live can_undo = @history.can_undo() or @shown != @draft
 pub live can_redo = @history.can_redo()
 
@@ -53,14 +58,55 @@ pub fn type_in(setting: Setting, text: Str) {
   design = @draft else return
   let_go()
   @typing = (setting, text)
-  @trial = setting.typed_into(design, text) catch found {
-    @flaw = found
-    none
-  }
+  try_out(() => setting.typed_into(design, text))
 }
 
 pub fn finish_typing() {
   if @typing.take() is not none { keep_trial() }
+}
+
+pub fn press(point: Point, reach: Int) {
+  begin_step()
+  @in_progress = Drag(@draft else return, point, reach)
+}
+
+pub fn drag_to(point: Point) {
+  if edit @in_progress is some(held) { held.move_to(point) }
+  moved = @in_progress else return
+  try_out(() => moved.outcome())
+}
+
+pub fn release() {
+  finished = @in_progress.take() else return
+  keep_trial()
+  @picked = finished.clicked()
+}
+
+pub fn remove_picked() {
+  (some(design), some(feature)) = (@shown, @picked) else return
+  begin_step()
+  try_out(() => feature.removed_from(design))
+  keep_trial()
+}
+
+pub fn add_family() {
+  begin_step()
+  design = @draft else return
+  try_out(() => with_new_family(design))
+  keep_trial()
+}
+
+fn begin_step() {
+  finish_typing()
+  let_go()
+}
+
+fn try_out(change: fn() -> Design fails Flaw) {
+  @flaw = none
+  @trial = change() catch found {
+    @flaw = found
+    none
+  }
 }
 
 fn keep_trial() {
@@ -70,20 +116,21 @@ fn keep_trial() {
   @draft = next
 }
 
+// A drag and a picked feature both refer to the draft, so this comes before it changes.
 pub fn let_go() {
+  @in_progress = none
+  @picked = none
   @typing = none
   @trial = none
   @flaw = none
 }
 
 pub fn undo_step() {
-  finish_typing()
-  let_go()
+  begin_step()
   if edit @draft is some(design) { @history.undo(edit design) }
 }
 
 pub fn redo_step() {
-  finish_typing()
-  let_go()
+  begin_step()
   if edit @draft is some(design) { @history.redo(edit design) }
 }

@@ -1,7 +1,8 @@
-import test_tabs { BrowserTab, css, open_tab, wait }
+import test_tabs { BrowserTab, css, open_blank_tab, open_tab, wait }
 import ./helpers {
-  best_line, change_lane, coach, counts, delete_lane, drag, enter, has_post, has_tunnel,
-  lane_button, losses, open_copy, open_lane, run_to_end, stars_of, supplies, win_mill_lane,
+  begin_drag, best_line, board, click_at, color, pixels, point, press_keys, scenery_color,
+  change_lane, coach, counts, delete_lane, drag, enter, has_post, has_tunnel, lane_button, losses,
+  open_copy, open_lane, run_to_end, stars_of, supplies, win_mill_lane,
 }
 
 with test_tabs
@@ -135,4 +136,173 @@ test "one tab's edit ends another's replay, and an edit goes with a lane that's 
   first.click("Edit the lane")
   delete_lane(second)
   expect open_lane(first) == "1 Mill Lane" and not first.is_visible("Done")
+}
+
+// Changes the open lane by one drag, as an edit of its own.
+fn drag_and_finish(tab: BrowserTab, x1: F64, y1: F64, x2: F64, y2: F64) {
+  tab.click("Edit the lane")
+  drag(tab, x1, y1, x2, y2)
+  tab.click("Done")
+}
+
+// What the page says of the feature at this place.
+fn feature_at(tab: BrowserTab, x: F64, y: F64) -> Text {
+  click_at(tab, x, y)
+  coach(tab).cut_text(" Press Remove").0
+}
+
+test "walls lead toads as fences do, and cost no roll" {
+  set_time_limit(120s)
+  tab = won_copy()
+  change_lane(tab, roll, "20")
+  drag_and_finish(tab, 18, 23, 23, 18.5)
+  drag_and_finish(tab, 30, 23, 25, 18.5)
+  run_to_end(tab)
+  expect supplies(tab)[0] == "4.4 m left" and counts(tab) == "20 0 0 20 0 0"
+  expect best_line(tab) == "Your best is 15.6 m of fence."
+}
+
+test "a main beside the tunnel costs the stars until I've played again, and one under it the tunnel" {
+  set_time_limit(120s)
+  tab = won_copy()
+  drag_and_finish(tab, 25, 16, 30, 16)
+  expect supplies(tab) == ["6.9 m left", "1 tunnel left"] and stars_of(tab, 9) == 0
+  run_to_end(tab)
+  expect stars_of(tab, 9) == 3
+  tab.click("Edit the lane")
+  drag(tab, 25, 16, 24.5, 16)
+  expect losses(tab).starts_with("If you press Done, 1 tunnel, the stars,")
+  tab.click("Done")
+  expect supplies(tab) == ["6.9 m left", "2 tunnels left"]
+}
+
+test "ground that's taken up and laid again in another order loses nothing" {
+  set_time_limit(120s)
+  tab = open_copy()
+  drag_and_finish(tab, 2, 5, 6, 5)
+  drag_and_finish(tab, 2, 9, 6, 9)
+  win_mill_lane(tab)
+  tab.click("Edit the lane")
+  click_at(tab, 3, 5)
+  tab.click("Remove")
+  expect losses(tab).contains("the stars")
+  drag(tab, 6, 5, 2, 5)
+  expect losses(tab) == "Nothing will be lost."
+  tab.click("Done")
+  expect has_lost_nothing(tab)
+}
+
+const on_toad = "That would put a toad's home or its place in the pond on a wall."
+
+test "a drag or a removal that breaks a limit is refused with its reason, and changes nothing" {
+  set_time_limit(120s)
+  tab = open_copy()
+  tab.click("Edit the lane")
+  drag(tab, 17, 2, 17, 6)
+  expect coach(tab) == on_toad
+  begin_drag(tab, 5, 10, 5, 12)
+  expect supplies(tab) == ["7 walls left", "2 mains left"]
+  point(tab, 5, 22)
+  tab.pointer_up()
+  expect coach(tab) == "A wall can't stand in the lane, or cross it."
+  click_at(tab, 20, 4)
+  tab.click("Remove")
+  expect coach(tab) == "A lane needs at least one family."
+  begin_drag(tab, 24, 28, 6.5, 28)
+  point(tab, 6, 28)
+  tab.pointer_up()
+  expect coach(tab) == "Everything has to be wholly on the map."
+  expect tab.is_disabled("Undo") and supplies(tab) == ["8 walls left", "2 mains left"]
+
+  drag(tab, 24, 28, 6.5, 28)
+  expect feature_at(tab, 5, 28) == "Family 1's pond, 13.0 m wide at 6.5 m."
+  drag(tab, 17.5, 2, 17.5, 6)
+  expect feature_at(tab, 17.5, 2) == "A wall, from (17.5 m, 2.0 m) to (17.5 m, 6.0 m)."
+  drag(tab, 17, 4, 17.5, 4)
+  expect coach(tab) == on_toad
+  expect feature_at(tab, 20, 4) == "Family 1's wood, from 17.0 m to 31.0 m."
+}
+
+test "a wood may move onto a fence, which Done takes away" {
+  tab = open_copy()
+  drag(tab, 17.5, 2, 17.5, 6)
+  tab.click("Edit the lane")
+  drag(tab, 17, 4, 17.5, 4)
+  expect losses(tab) == "If you press Done, 1 fence and the plan's Undo history will go."
+  tab.click("Done")
+  expect supplies(tab)[0] == "36.0 m left"
+}
+
+// A toad is opaque and a wood's bar isn't. A home is up to 70 cm north or south of that bar.
+fn is_opaque_near(tab: BrowserTab, x: F64, y: F64) -> Bool {
+  5.any_below(i => color(tab, x, y - 0.6 + 0.3 * F64(i)).a == 255)
+}
+
+fn has_route_near(tab: BrowserTab, x: F64, y: F64) -> Bool {
+  30.any_below(i => color(tab, x + 0.05 * F64(i), y + 0.02 * F64(i)).a > 0)
+}
+
+test "the pond, the toads and their routes move during a drag, and Escape puts them back" {
+  tab = open_copy()
+  tab.click("Edit the lane")
+  expect not is_opaque_near(tab, 3.2, 4) and not has_route_near(tab, 7.5, 10)
+  expect scenery_color(tab, 8, 29.5).b < 80
+  drag(tab, 24, 28, 8, 28)
+  expect scenery_color(tab, 8, 29.5).b > 100
+  begin_drag(tab, 24, 4, 8, 4)
+  expect is_opaque_near(tab, 3.2, 4) and has_route_near(tab, 7.5, 10)
+  tab.press("escape")
+  tab.pointer_up()
+  expect feature_at(tab, 20, 4) == "Family 1's wood, from 17.0 m to 31.0 m."
+}
+
+test "a family is added, and removed by its pond, and a fourth is refused" {
+  tab = open_copy()
+  tab.click("Edit the lane")
+  for _ in 0..3 { tab.click("Add a family") }
+  expect coach(tab) == "A lane can have only three families."
+  enter(tab, "Toads in family 3", "5")
+  click_at(tab, 24, 28)
+  tab.click("Remove")
+  expect tab.value(toads) == "8" and tab.value("Toads in family 2") == "5"
+  expect not tab.is_visible("Toads in family 3")
+}
+
+test "a lane can be edited with the keyboard alone" {
+  tab = open_copy()
+  tab.press_in("Edit the lane", "enter")
+  press_keys(tab, "enter shift+right enter shift+up shift+up enter shift+up enter")
+  expect supplies(tab) == ["7 walls left", "1 main left"]
+  press_keys(tab, "enter left")
+  expect coach(tab) == "A wall, from (26.0 m, 12.0 m) to (25.5 m, 10.0 m)."
+  press_keys(tab, "enter enter enter delete")
+  expect supplies(tab) == ["8 walls left", "1 main left"]
+  tab.press("ctrl+z")
+  expect supplies(tab)[0] == "7 walls left"
+  tab.press_in("Done", "enter")
+  expect tab.is_focused("Edit the lane")
+}
+
+test "a lane can be edited by touch on a small phone, even with a setting half typed" {
+  tab = open_blank_tab()
+  tab.add_touch_screen()
+  tab.visit("/")
+  tab.resize(360, 640)
+  tab.tap("Make a lane")
+  tab.tap("Edit the lane")
+  tab.type(roll, "50")
+  tab.finger_down(board(), pixels(tab, 4), pixels(tab, 9))
+  tab.finger_move(board(), pixels(tab, 12), pixels(tab, 9))
+  tab.finger_up()
+  expect supplies(tab)[0] == "7 walls left" and not tab.overflows_horizontally(css("html"))
+  tab.tap("Done")
+  expect supplies(tab)[0] == "50.0 m left"
+}
+
+test "clicking and typing at random never breaks the editor" {
+  set_time_limit(120s)
+  tab = open_copy()
+  tab.set_frame_rate(2)
+  tab.click("Edit the lane")
+  tab.run_random_steps(40)
 }

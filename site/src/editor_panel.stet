@@ -1,25 +1,61 @@
 // What takes the place of the toolbar, the coach and the results while a lane is being edited.
 import icons { Icon }
+import ./controls
 import ./editor
 import ./game
 import ./playback
-import ./rules/design { Design }
+import ./rules/design { Design, Ground, max_mains, max_walls }
 import ./rules/settings { Setting }
 import ./toolbar { Tool }
 import ./words
 
-pub view EditorToolbar() {
+pub view EditorToolbar(ground: Ground) {
   <div class="toolbar">
+    <p class="supply">
+      <Icon name={icons.brick_wall}/>
+      <span>"{(max_walls - ground.walls.size).with_noun("wall")} left"</span>
+    </p>
+    <p class="supply">
+      <Icon name={icons.droplets}/>
+      <span>"{(max_mains - ground.mains.size).with_noun("main")} left"</span>
+    </p>
     <div class="tools">
-      <Tool name="Undo" icon={icons.undo_2} disabled={not editor.can_undo} on.click={editor.undo_step()}/>
-      <Tool name="Redo" icon={icons.redo_2} disabled={not editor.can_redo} on.click={editor.redo_step()}/>
+      <Tool
+        name="Undo"
+        icon={icons.undo_2}
+        disabled={not editor.can_undo}
+        on.click={editor.undo_step()}
+      />
+      <Tool
+        name="Redo"
+        icon={icons.redo_2}
+        disabled={not editor.can_redo}
+        on.click={editor.redo_step()}
+      />
+      <Tool
+        name="Remove"
+        icon={icons.eraser}
+        disabled={editor.picked is none}
+        on.click={editor.remove_picked()}
+      />
     </div>
   </div>
 }
 
-pub view EditorCoach() {
+pub view EditorCoach(ground: Ground) {
   <p id="coach" role="status" class.refused={editor.flaw is not none}>
-    if editor.flaw is some(flaw) { {flaw.reason} }
+    if editor.flaw is some(flaw) {
+      {flaw.reason}
+    } else if editor.picked is some(feature) {
+      "{words.feature_at(feature, feature.bar(ground))} Press Remove to take "
+      if feature is :wood(_) | :pond(_) { "the family away." } else { "it away." }
+    } else if editor.in_progress is some(held) and held.bar is some(bar) {
+      {words.feature_at(held.feature, bar)}
+    } else if controls.shown_cursor is some(cursor) {
+      {words.at_cursor(cursor, editor.is_dragging)}
+    } else {
+      "Drag on the grass for a wall, or on the road for a main. Drag a piece or its end to change it."
+    }
   </p>
 }
 
@@ -28,8 +64,16 @@ pub view EditorPanel(design: Design) {
     <SettingField label="Name" setting={:name} design={design}/>
     <SettingField label="Roll, in meters" setting={:roll} design={design} inputmode="numeric"/>
     for family in 0..design.ground.families.size {
-      <SettingField label="Toads in family {family + 1}" setting={:toads(family)} design={design} inputmode="numeric"/>
+      <SettingField
+        label="Toads in family {family + 1}"
+        setting={:toads(family)}
+        design={design}
+        inputmode="numeric"
+      />
     }
+    <button class="small" on.click={editor.add_family()}>
+      <Icon name={icons.trees}/>"Add a family"
+    </button>
     <p id="losses" role="status" class.warned={not @losses.is_empty()}>
       if @losses.is_empty() {
         "Nothing will be lost."
@@ -38,16 +82,34 @@ pub view EditorPanel(design: Design) {
       }
     </p>
     <div class="transport">
-      <button id="done" class="primary" on.click={editor.done(); Window.focus("edit")}>
+      <button
+        id="done"
+        class="primary"
+        on.click={
+          editor.done()
+          Window.focus("edit")
+        }
+      >
         <Icon name={icons.check}/>"Done"
       </button>
-      <button on.click={editor.close(); Window.focus("edit")}>"Cancel"</button>
+      <button
+        on.click={
+          editor.close()
+          Window.focus("edit")
+        }
+      >
+        "Cancel"
+      </button>
     </div>
   </section>
 }
 
 view SettingField(label: Str, setting: Setting, design: Design, ...input) {
-  live typed = if editor.typing is some((which, text)) and which == setting { some(text) } else { none }
+  live typed = if editor.typing is some((which, text)) and which == setting {
+    some(text)
+  } else {
+    none
+  }
 
   <label>
     {label}

@@ -40,6 +40,9 @@ pub view Help() {
         "Drag a post to move it, or drag a tunnel to move it with its fences. To join two fences, draw the second one toward the first. To take a piece back, click it and press Remove."
       </p>
       <p>
+        "On a lane of your own, press Edit the lane. Then drag across the grass for a wall, or along the road for a water main. Drag a piece to move it, or its end to resize it."
+      </p>
+      <p>
         "Without a mouse, tab to the map and move with the arrows, holding Shift to go faster. Press Enter to take hold, and again to let go."
       </p>
       <shortcuts.Sheet commands={commands.listed}/>

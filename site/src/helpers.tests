@@ -24,12 +24,20 @@ pub fn drag(tab: BrowserTab, x1: F64, y1: F64, x2: F64, y2: F64) {
 
 pub fn click_at(tab: BrowserTab, x: F64, y: F64) { drag(tab, x, y, x, y) }
 
+pub fn press_keys(tab: BrowserTab, keys: Str) {
+  for key in keys.split(' ') { tab.press(key) }
+}
+
 pub fn supplies(tab: BrowserTab) -> List<Text> { tab.texts(css(".supply span")) }
 
 pub fn coach(tab: BrowserTab) -> Text { tab.texts(css("#coach")).join("") }
 
 pub fn color(tab: BrowserTab, x: F64, y: F64) -> TestColor {
   tab.color_at(board(), pixels(tab, x), pixels(tab, y))
+}
+
+pub fn scenery_color(tab: BrowserTab, x: F64, y: F64) -> TestColor {
+  tab.color_at(css("#scenery"), pixels(tab, x), pixels(tab, y))
 }
 
 pub fn has_post(tab: BrowserTab, x: F64, y: F64) -> Bool {

@@ -36,7 +36,14 @@ pub view LaneActions() {
   <div class="lane-actions">
     <button class="small" on.click={make_lane()}><Icon name={icons.plus}/>"Make a lane"</button>
     if game.lane.source is :own(id, design) {
-      <button id="edit" class="small" on.click={editor.open(design); Window.focus("field")}>
+      <button
+        id="edit"
+        class="small"
+        on.click={
+          editor.open(design)
+          Window.focus("field")
+        }
+      >
         <Icon name={icons.pencil}/>"Edit the lane"
       </button>
       <button class="small" on.click={delete_lane(id)}><Icon name={icons.trash}/>"Delete"</button>

@@ -9,7 +9,9 @@ with test_tabs
 test "a copy is ninth, and plays and is saved apart from the lane that it came from" {
   set_time_limit(120s)
   tab = open_tab("/")
-  expect not tab.is_visible("Delete") and not tab.is_visible("Edit the lane") and tab.screen().contains("warden")
+  expect not tab.is_visible("Delete")
+    and not tab.is_visible("Edit the lane")
+    and tab.screen().contains("warden")
   tab.click("Make a lane")
   expect open_lane(tab) == "9 My lane" and supplies(tab)[0] == "36.0 m left"
   expect stars_of(tab, 9) == 0 and not tab.screen().contains("warden")

@@ -60,8 +60,7 @@ pub view Coach() {
     } else if game.picked is not none {
       "Press Remove to take this piece back."
     } else if controls.shown_cursor is some(cursor) {
-      "{words.meters(cursor.x)} east, {words.meters(cursor.y)} south. "
-      if game.is_dragging { "Enter lets go, and Escape cancels." } else { "Enter takes hold here." }
+      {words.at_cursor(cursor, game.is_dragging)}
     } else if playback.current is not none {
       "Change anything on the map to go back to building."
     } else {

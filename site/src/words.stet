@@ -1,4 +1,6 @@
 // The sentences and figures that the page works out.
+import ./rules/geometry { Point, Segment }
+import ./rules/landscaping { Feature, middle_of }
 import ./rules/migration { Migration, tunneled_for }
 import ./rules/plan { Layout }
 
@@ -15,6 +17,23 @@ pub fn listed(things: [Text]) -> Text {
 }
 
 expect listed(["a"]) == "a" and listed(["a", "b", "c"]) == "a, b and c"
+
+pub fn at_cursor(cursor: Point, is_dragging: Bool) -> Text {
+  keys = if is_dragging { "Enter lets go, and Escape cancels." } else { "Enter takes hold here." }
+  "{meters(cursor.x)} east, {meters(cursor.y)} south. {keys}"
+}
+
+pub fn feature_at(feature: Feature, bar: Segment) -> Text {
+  stretch = "from {meters(bar.from.x)} to {meters(bar.to.x)}"
+  match feature {
+    :wood(i) => "Family {i + 1}'s wood, {stretch}."
+    :pond(i) => "Family {i + 1}'s pond, {meters(bar.length())} wide at {meters(middle_of(bar).x)}."
+    :main(_) => "A water main, {stretch}."
+    :wall(_) => "A wall, from {place(bar.from)} to {place(bar.to)}."
+  }
+}
+
+fn place(point: Point) -> Text { "({meters(point.x)}, {meters(point.y)})" }
 
 // What a new player should try next.
 pub fn next_step(layout: Layout) -> Str {

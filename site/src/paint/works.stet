@@ -7,7 +7,7 @@ import ../rules/snapping { mouth_corners }
 import ../words
 import ./brush { Pen, box, dashes, disc, label, oval, ring, stroke }
 
-const highlight = "rgb(255 255 255 / 0.35)"
+pub const highlight = "rgb(255 255 255 / 0.35)"
 
 // The toads are painted above the tunnels' floors, and below their roofs and the fences.
 pub fn paint_layout(pen: Pen, layout: Layout, paint_toads: fn()) {
