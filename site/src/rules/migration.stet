@@ -1,6 +1,7 @@
 // A year's two trips over one plan, and the stars that they earn.
 import ./conduct { is_true_walk, keeps_clear }
-import ./plan { Plan }
+import ./level { Level }
+import ./plan { Layout, Plan, is_lawful }
 import ./trip { Trip }
 
 pub table Leg | title: Str {
@@ -37,6 +38,17 @@ pub fn migrate(plan: Plan) -> Migration {
     outward: Trip(routes, fences, tunnels),
     homeward: Trip(routes.map(route => route.reversed()), fences, tunnels),
   }
+}
+
+pub fn winning_plan(level: Level, layout: Layout) -> Plan? {
+  claim if result is some(found) {
+    found.level == level and found.layout == layout and migrate(found).stars() == 3
+  } else {
+    not is_lawful(level, layout) or migrate(Plan.of(level, layout)).stars() < 3
+  }
+
+  found = Plan.of(level, layout) catch _ { return none }
+  if migrate(found).stars() == 3 { found } else { none }
 }
 
 pub fn Migration.trip(self, leg: Leg) -> read Trip {

@@ -1,8 +1,7 @@
 import ./field { line, place }
 import ./geometry { Point, Segment }
 import ./lanes
-import ./level { Colony, Level, Pond }
-import ./plan { Layout }
+import ./level { Colony, Pond }
 import ./trip { Tally }
 
 // Three toads walk due south, at 16.5, 20 and 23.5 m. The tunnel is in the middle one's way.

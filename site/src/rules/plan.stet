@@ -42,7 +42,7 @@ pub table Refusal  | reason: Str {
 pub type Plan { pub readonly level: Level, pub readonly layout: Layout }
   claim is_lawful(@level, @layout)
 
-spec fn is_lawful(level: Level, layout: Layout) -> Bool {
+pub spec fn is_lawful(level: Level, layout: Layout) -> Bool {
   fits(level, layout) and every fence in layout.fences { not pins_a_toad(level, fence) }
 }
 

@@ -55,7 +55,7 @@ pub fn Record.with_score(self, replay: Replay) -> Record {
   claim result.layout == @layout
 
   (stars, layout) = (replay.migration.stars(), replay.plan.layout)
-  var record = Record { ..self, stars: max(@stars, stars) }
+  var record = Record { ..copy self, stars: max(@stars, stars) }
   if stars == 3 and @gives_way_to(layout.fencing(), replay.plan.level) {
     record.shortest = layout.fencing()
     record.best = json.encode_raw(layout)

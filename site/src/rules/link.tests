@@ -1,0 +1,80 @@
+import ./design { Family }
+import ./field { line }
+import ./geometry { Segment }
+import ./level { Pipe }
+import ./trip { Tally }
+
+const church_corner = Ground {
+  roll_meters: 32,
+  families: [
+    Family { west: 6000, east: 14_000, pond: 16_000, pond_meters: 8, toads: 10 },
+    Family { west: 35_000, east: 42_000, pond: 30_000, pond_meters: 6, toads: 6 },
+  ],
+  walls: [line(42, 8, 36, 13.5)],
+  mains: [Pipe { west: 20_000, east: 26_000 }],
+}
+
+const answer = Layout {
+  tunnels: [13_000, 35_000],
+  fences: [
+    line(7, 9.5, 12, 13.5), line(16.5, 10, 14, 13.5), line(32, 11, 34, 13.5),
+    line(10.5, 21.5, 12, 18.5), line(18, 23, 14, 18.5), line(29, 22, 34, 18.5),
+  ],
+}
+
+// This checks nothing, as someone who made a link by hand wouldn't.
+fn forged(
+  name: Str = "Church Corner",
+  ground: Ground = church_corner,
+  layout: Layout = answer,
+) -> Text {
+  codec.base64_url(json.encode(Sent { name, ground, plan: layout }))
+}
+
+fn tallies(ground: Ground, layout: Layout) -> (Tally, Tally) {
+  year = migrate(Plan.of(Design.of("A", ground).level, layout))
+  (year.outward.tally(), year.homeward.tally())
+}
+
+test "a link gives back its name, ground and plan, to the millimeter" {
+  name = `<b>Toad & "Hall"</b> é🐸`
+  layout = Layout { ..answer, fences: answer.fences + [line(1, 1, 1.707, 1.707)] }
+  sent = Challenge.of(Design.of(name, church_corner), layout) else panic("that plan wins")
+  expect read(write(sent)) == sent and write(sent) == forged(name: name, layout: layout)
+}
+
+test "a link that's cut off anywhere is refused" {
+  whole = forged()
+  expect read(whole) is not none
+  for size in 0..whole.size { expect read(whole.first_bytes(size)) is none }
+}
+
+test "a link whose plan earns under three stars is refused" {
+  (short, open) =
+    (Layout { ..answer, fences: answer.fences[..5] }, Ground { ..church_corner, walls: [] })
+  expect tallies(church_corner, short).1 == Tally { tunneled: 12, carried: 4 }
+  expect tallies(open, answer).0 == Tally { tunneled: 14, carried: 2 }
+  expect read(forged(layout: short)) is none and read(forged(ground: open)) is none
+}
+
+test "a link whose plan is unlawful, or that breaks a limit, is refused" {
+  crowd = Family { ..church_corner.families[0], toads: 1_000_000 }
+  expect read(
+    each(
+      forged(ground: Ground { ..church_corner, roll_meters: 29 }),
+      forged(ground: Ground { ..church_corner, families: [crowd] }),
+      // With no toads, any plan would win.
+      forged(ground: Ground { ..church_corner, families: [] }),
+      forged(name: " "),
+      forged(layout: Layout { ..answer, tunnels: [13_000, 35_000, 5000] }),
+      forged(layout: Layout { ..answer, tunnels: [Int.min_value(), Int.max_value()] }),
+      forged(layout: Layout { ..answer, fences: List.filled(10_000, line(1, 1, 1, 1)) }),
+    )
+  ) is none
+}
+
+test "no link makes its reader panic" (text: Text, ground: Ground, layout: Layout) {
+  expect read(text) is none
+  _ = read(forged(ground: ground))
+  _ = read(forged(layout: layout))
+}
