@@ -1,18 +1,34 @@
 // The player's own lanes. Each is saved with its record, so that the two can't come apart.
 import json { Json }
 import ./design { Design, Ground }
-import ./plan { Plan }
+import ./level { Level }
+import ./link { Challenge }
+import ./migration { migrate, winning_plan }
+import ./plan { Layout, Plan }
 import ./progress { Record }
 import ./replay { Replay }
 
 const max_lanes = 12
 
-pub data OwnLane { name: Text, ground: Ground, record: Record = Record {} }
+pub data OwnLane {
+  name: Text,
+  ground: Ground,
+  record: Record = Record {},
+  // The Layout that came with a link. Like a best plan, it's read apart from the rest.
+  warden: json.RawJson? = none,
+}
+
 pub OwnLane is Json
 
 // A saved lane may have been edited by hand, and is damaged if it has no design.
 pub fn OwnLane.design(self) -> Design? {
   Design.of(@name, @ground) catch _ { none }
+}
+
+pub fn warden_plan(saved: json.RawJson?, level: Level) -> Plan? {
+  claim if result is some(found) { found.level == level and migrate(found).stars() == 3 }
+
+  winning_plan(level, try json.try_decode<Layout>((try saved).text()))
 }
 
 // The lanes are in the order that they were added. A name needn't be unique, so each has a random
@@ -36,6 +52,52 @@ pub fn Shelf.add(edit self, id: Text, design: Design) fails Full {
 
   if @lanes.size >= max_lanes { fail Full {} }
   @lanes[id] = OwnLane { name: design.name, ground: design.ground }
+}
+
+// Takes in a link's lane, and gives the id of the lane to open.
+pub fn Shelf.receive(edit self, new_id: Text, challenge: Challenge) -> Text fails Full {
+  require not @lanes.has(new_id)
+  spec made = challenge.design
+  spec sent = challenge.plan
+  spec first = (old @lanes).keys().first_where(id => (old self).has_copy(id, made))
+  claim succeeds == (first is not none or old @lanes.size < 12)
+  claim if fails {
+    identical(self, old self)
+  } else {
+    result == (first else new_id) and keeps_other_lanes(old self, self, result)
+  }
+
+  // Only the warden's plan changes, of a lane that was there or of one with nothing built or won.
+  spec before = (old @lanes).get(first else new_id)
+    else OwnLane { name: made.name, ground: made.ground }
+  claim if succeeds {
+    @lanes.get(result) is some(lane)
+      and lane == OwnLane { ..before, warden: lane.warden }
+      and lane.name == made.name
+      and lane.design()?.level == sent.level
+      and if warden_plan(before.warden, sent.level) is some(kept)
+          and kept.layout.fencing() <= sent.layout.fencing() {
+            lane.warden == before.warden
+          } else {
+            warden_plan(lane.warden, sent.level) == sent
+          }
+  }
+
+  (design, layout) = (challenge.design, challenge.plan.layout)
+  found = @lanes.keys().first_where(id => @has_copy(id, design))
+  if found is none { @add(new_id, design) }
+  id = found else new_id
+  edit lane = @lanes.get(id) else panic("the lane was just found or added")
+  least = warden_plan(lane.warden, design.level)?.layout.fencing()
+  if not (least is some(length) and length <= layout.fencing()) {
+    lane.warden = json.encode_raw(layout)
+  }
+
+  id
+}
+
+fn Shelf.has_copy(self, id: Text, design: Design) -> Bool {
+  @lanes.get(id) is some(lane) and lane.name == design.name and lane.design()?.level == design.level
 }
 
 pub fn Shelf.delete(edit self, id: Text) {
@@ -66,6 +128,7 @@ pub fn Shelf.redesign(edit self, id: Text, design: Design) {
   if before.level != design.level {
     left = Plan.of_saved(before.level, lane.record.layout).carried_to(design.level)
     lane.record = Record { layout: left.layout }
+    lane.warden = none
   }
 
   lane.name = design.name

@@ -1,5 +1,6 @@
+import ./field { line }
+import ./geometry { Segment }
 import ./lanes
-import ./plan { Layout }
 
 const mill_lane = Ground.of(lanes.all[0].level)
 
@@ -89,4 +90,66 @@ test "editing a lane that has gone doesn't bring it back" {
   var shelf = twelve()
   shelf.redesign("gone", design())
   expect shelf == twelve()
+}
+
+// The warden's plan for Mill Lane, with some fences that are in no toad's way.
+fn challenge(made: Design, spare: List<Segment> = []) -> Challenge {
+  answer = lanes.all[0].answer
+  Challenge.of(made, Layout { ..answer, fences: answer.fences + spare })
+    else panic("that plan wins")
+}
+
+fn warden_of(shelf: Shelf, id: Text) -> Plan? {
+  lane = try shelf.lanes.get(id)
+  warden_plan(lane.warden, try lane.design()?.level)
+}
+
+test "a link adds its lane, whose warden's plan only a shorter one replaces" {
+  first = challenge(design(), spare: [line(2, 5, 4, 5)])
+  var shelf = Shelf {}
+  expect shelf.receive("a", first) == "a" and shelf.lanes.get("a")?.record == Record {}
+  _ = shelf.receive("b", challenge(design(), spare: [line(2, 9, each(4.0, 5.0), 9)]))
+  expect warden_of(shelf, "a") == first.plan
+  _ = shelf.receive("c", challenge(design()))
+  expect warden_of(shelf, "a") == win().plan and shelf.lanes.keys() == ["a"]
+}
+
+test "a link opens the first lane with its name and ground, in whatever order that was laid" {
+  walls: List<Segment> = [line(1, 1, 4, 1), line(1, 2, 4, 2)]
+  mine = Ground { ..mill_lane, walls }
+  theirs = Ground { ..mill_lane, walls: [walls[1].reversed(), walls[0]] }
+  var shelf = Shelf {}
+  shelf.add("other name", Design.of("my lane", mine))
+  shelf.add("other ground", design())
+  for id in ["first", "second"] { shelf.add(id, Design.of("My lane", mine)) }
+  expect shelf.receive("new", challenge(Design.of("My lane", theirs))) == "first"
+  expect shelf.lanes.keys().filter(id => warden_of(shelf, id) is not none) == ["first"]
+  expect shelf.lanes.get("first")?.ground == mine
+}
+
+test "with twelve lanes, a link to a new one is refused, and one to an old one keeps its record" {
+  var shelf = twelve()
+  expect shelf.receive("new", challenge(design())) fails Full {}
+  expect shelf == twelve()
+  expect shelf.receive("new", challenge(design(roll_meters: 41))) == "id1"
+  expect shelf.lanes.values().map(lane => OwnLane { ..lane, warden: none })
+    == twelve().lanes.values()
+}
+
+test "the warden's plan outlasts a new name, but not new ground" {
+  var shelf = Shelf {}
+  id = shelf.receive("a", challenge(design()))
+  shelf.redesign(id, design(name: "Ours"))
+  expect warden_of(shelf, id) == win().plan
+  shelf.redesign(id, design(roll_meters: 40))
+  expect warden_of(shelf, id) is none
+}
+
+test "a damaged warden's plan loses nothing else, and any link replaces it" {
+  var shelf = Shelf {}
+  id = shelf.receive("a", challenge(design()))
+  shelf = read(write(shelf).replace("[24000]", each("[14000]", "7"))) else panic("it's still JSON")
+  expect shelf.lanes.has(id) and warden_of(shelf, id) is none
+  longer = challenge(design(), spare: [line(2, 5, 4, 5)])
+  expect shelf.receive("b", longer) == id and warden_of(shelf, id) == longer.plan
 }
