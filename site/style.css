@@ -48,6 +48,7 @@ main {
 #best { justify-self: start }
 #lane-name { white-space: pre-wrap; overflow-wrap: anywhere }
 .lane-actions { display: flex; flex-wrap: wrap; gap: 0.4rem }
+#unshared { flex-basis: 100% }
 
 .board { display: grid; grid-template-columns: minmax(0, 1fr) }
 .board canvas { grid-area: 1 / 1; width: 100%; aspect-ratio: 3 / 2; border-radius: var(--radius) }

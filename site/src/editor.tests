@@ -61,7 +61,7 @@ test "a shorter roll costs the newest fences, and all that was won" {
   expect supplies(tab) == ["4.4 m left", "1 tunnel left"] and has_tunnel(tab, 24)
   expect has_post(tab, 17, 8.5) and has_post(tab, 31, 8.5)
   expect stars_of(tab, 9) == 0 and best_line(tab) == "" and not tab.is_visible("Bring back my best")
-  expect tab.is_disabled("Undo") and counts(tab) == ""
+  expect tab.is_disabled("Share") and tab.is_disabled("Undo") and counts(tab) == ""
   tab.reload()
   run_to_end(tab)
   expect counts(tab) == "20 0 0 4 16 0"

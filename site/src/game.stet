@@ -6,6 +6,7 @@ import ./rules/design { Design }
 import ./rules/progress { Progress, Record }
 import ./rules/geometry { Point }
 import ./rules/gesture { Gesture, Piece, without }
+import ./rules/link { Challenge }
 import ./rules/listing { own_key }
 import ./rules/plan { Layout, Plan, Refusal }
 import ./rules/replay { Replay }
@@ -49,10 +50,10 @@ live score = Record { ..@lane.record, layout: Layout {} }
 pub live best = @score.best_plan(@level)
 pub live is_best_shown = @best is some(kept) and kept.layout.looks_like(@shown.layout)
 
-pub live warden = match @lane.source {
-  :given(given) => some(given.answer)
-  :own(_, _) => none
-}
+// The same goes for checking a warden's plan that came with a link.
+live sent_plan = if @lane.source is :own(id, _) { @own_slot.value.lanes.get(id)?.warden } else { none }
+live sent_layout = shelf.warden_plan(@sent_plan, @level)?.layout
+pub live warden = if @lane.source is :given(given) { some(given.answer) } else { @sent_layout }
 
 pub fn open_lane(key: Text) {
   if key == @lane.key { return }
@@ -65,6 +66,11 @@ pub fn add_lane(design: Design) {
   id = page.uuid()
   @own_slot.change(it => it.add(id, design))
   open_lane(own_key(id))
+}
+
+pub fn receive(challenge: Challenge) {
+  new_id = page.uuid()
+  open_lane(own_key(@own_slot.change(it => it.receive(new_id, challenge))))
 }
 
 pub fn redesign(design: Design) {

@@ -7,27 +7,36 @@ type Shown = nothing | sentence | chalk
 var shown = Shown.nothing
 pub live chalk = if @shown == :chalk { game.warden } else { none }
 
+// Only the eight lanes have a hint in words.
+live sentence = if game.lane.source is :given(lane) { some(lane.hint) } else { none }
+
 task hide_for_new_lane {
-  restart on game.lane.key
+  restart on game.lane.key, game.level
 
   @shown = :nothing
 }
 
-pub view Hint(sentence: Str) {
-  <div class="hint">
-    <p role="status">
-      if @shown != :nothing { {sentence} }
-    </p>
-    <button
-      class="ghost small"
-      on.click={@shown = if @shown == :sentence { :chalk } else { :sentence }}
-    >
-      <Icon name={icons.lightbulb}/>
-      match @shown {
-        :nothing => "Ask the toad warden for a hint"
-        :sentence => "Chalk out the warden's plan"
-        :chalk => "Rub out the chalk"
-      }
-    </button>
-  </div>
+pub view Hint() {
+  live is_chalk_next = @shown == :sentence or (@shown == :nothing and @sentence is none)
+
+  if game.warden is not none {
+    <div class="hint">
+      <p role="status">
+        if @shown != :nothing and @sentence is some(hint) { {hint} }
+      </p>
+      <button
+        class="ghost small"
+        on.click={@shown = if @is_chalk_next { :chalk } else { :sentence }}
+      >
+        <Icon name={icons.lightbulb}/>
+        if @is_chalk_next {
+          "Chalk out the warden's plan"
+        } else if @shown == :chalk {
+          "Rub out the chalk"
+        } else {
+          "Ask the toad warden for a hint"
+        }
+      </button>
+    </div>
+  }
 }

@@ -1,12 +1,13 @@
-// The buttons that make, edit and delete the player's own lanes.
+// The buttons that make, edit, delete and share the player's own lanes.
 import icons { Icon }
 import widgets/dialog
 import widgets/toasts
 import ./editor
 import ./game
 import ./rules/design { Design, Ground }
+import ./sharing { ShareButton }
 
-const full_reason = "You have twelve lanes of your own already. Delete one to make room."
+pub const full_reason = "You have twelve lanes of your own already. Delete one to make room."
 
 fn make_lane() {
   copied = Design.of("My lane", Ground.of(game.lane.level)) catch _ {
@@ -47,6 +48,7 @@ pub view LaneActions() {
         <Icon name={icons.pencil}/>"Edit the lane"
       </button>
       <button class="small" on.click={delete_lane(id)}><Icon name={icons.trash}/>"Delete"</button>
+      <ShareButton key={id} design={design}/>
     }
   </div>
 }

@@ -12,11 +12,15 @@ test "a copy is ninth, and plays and is saved apart from the lane that it came f
   expect not tab.is_visible("Delete")
     and not tab.is_visible("Edit the lane")
     and tab.screen().contains("warden")
+  expect not tab.is_visible("Share")
   tab.click("Make a lane")
+  expect tab.is_disabled("Share")
+    and tab.is_visible("To share this lane, first win it with three stars.")
   expect open_lane(tab) == "9 My lane" and supplies(tab)[0] == "36.0 m left"
   expect stars_of(tab, 9) == 0 and not tab.screen().contains("warden")
   win_mill_lane(tab)
   expect counts(tab) == "20 0 0 20 0 0" and not tab.screen().contains("warden")
+  expect not tab.is_disabled("Share")
   tab.reload()
   expect open_lane(tab) == "9 My lane" and supplies(tab)[0] == "6.9 m left"
   expect best_line(tab) == "Your best is 29.1 m of fence." and tab.is_disabled("Bring back my best")

@@ -1,7 +1,6 @@
 // The button that lets the toads go, and the replay's controls.
 import icons { Icon }
 import widgets/tabs
-import ./game
 import ./score { Counts, Verdict }
 import ./help { FieldNotes }
 import ./hints { Hint }
@@ -33,7 +32,7 @@ pub view Results() {
     <div role="status">
       if playback.current is some(replay) and playback.has_seen_end { <Verdict replay={replay}/> }
     </div>
-    if game.lane.source is :given(lane) { <Hint sentence={lane.hint}/> }
+    <Hint/>
   </section>
 }
 

@@ -39,7 +39,7 @@ fn own_entry(id: Text, lane: OwnLane) -> Entry {
   Entry {
     key: own_key(id),
     name: lane.name,
-    brief: "A lane of your own. Get every toad there and back, and then you can send it to a friend.",
+    brief: "A lane of your own. Get every toad there and back, with as little fence as you can.",
     level: design.level,
     record: lane.record,
     source: :own(id, design),
