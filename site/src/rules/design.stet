@@ -52,19 +52,31 @@ pub fn Ground.of(level: Level) -> Ground {
 // The pieces are put in order, so that the same ground makes the same Level however it was laid.
 fn Ground.level(self) -> Level {
   claim result.roll == @roll_meters * 1000
-  claim is_permutation(result.colonies, @families.map(family => family.colony()))
+  claim result.colonies.size == @families.size
+  claim every i, family in @families_in_order() { is_laid_out(family, result.colonies[i]) }
   claim is_permutation(result.walls, @walls.map(wall => wall.west_first()))
   claim is_permutation(result.pipes, @mains)
 
-  colonies = @families.map(family => family.colony())
   Level {
     roll: @roll_meters * meter,
-    colonies: colonies.sorted_by(
-      it => (it.wood.from.x, it.wood.to.x, it.pond.middle.x, it.pond.half_width, it.toads)
-    ),
+    colonies: @families_in_order().map(family => family.colony()),
     walls: in_order(@walls),
     pipes: @mains.sorted_by(pipe => (pipe.west, pipe.east)),
   }
+}
+
+fn Ground.families_in_order(self) -> List<Family> {
+  claim is_permutation(result, @families)
+
+  @families.sorted_by(it => (it.west, it.east, it.pond, it.pond_meters, it.toads))
+}
+
+spec fn is_laid_out(family: Family, colony: Colony) -> Bool {
+  (wood, pond) = (colony.wood, colony.pond)
+  (wood.from.x, wood.from.y, wood.to.x, wood.to.y) == (family.west, 4000, family.east, 4000)
+    and (pond.middle.x, pond.middle.y, pond.half_width)
+      == (family.pond, 28_000, family.pond_meters * 500)
+    and colony.toads == family.toads
 }
 
 pub table Flaw      | reason: Str {

@@ -99,9 +99,15 @@ pub fn Plan.of_saved(level: Level, saved: Layout) -> Plan {
       and result.layout.fences == saved.fences.filter(fence => not pins_a_toad(level, fence))
   }
 
-  routes = level.routes()
-  fences = saved.fences.filter(fence => not is_on_a_toad(fence, routes))
+  fences = off_the_toads(saved.fences, level)
   Plan.of(level, Layout { ..saved, fences }) catch _ { Plan.empty(level) }
+}
+
+fn off_the_toads(fences: [Segment], level: Level) -> List<Segment> {
+  claim result == fences.filter(fence => not pins_a_toad(level, fence))
+
+  routes = level.routes()
+  fences.filter(fence => not is_on_a_toad(fence, routes))
 }
 
 // What's left of a plan when its lane's ground changes. The fences are in the order they were
@@ -117,13 +123,21 @@ pub fn Plan.carried_to(self, level: Level) -> Plan {
   claim kept == standing.size
     or standing[..kept + 1].sum(fence => fence.whole_length()) > level.roll
 
-  routes = level.routes()
   var layout = Layout {
-    fences: @layout.fences.filter(fence => not is_on_a_toad(fence, routes)),
+    fences: off_the_toads(@layout.fences, level),
     tunnels: @layout.tunnels.filter(x => not level.pipes.any(pipe => pipe.is_under(x))),
   }
 
-  while layout.fencing() > level.roll { _ = layout.fences.pop() }
+  while layout.fencing() > level.roll {
+    invariant layout.tunnels == @layout.tunnels.filter(x => may_dig(level, x))
+    invariant layout.fences.size <= standing.size
+      and layout.fences == standing[..layout.fences.size]
+    invariant layout.fences.size == standing.size
+      or standing[..layout.fences.size + 1].sum(fence => fence.whole_length()) > level.roll
+
+    _ = layout.fences.pop()
+  }
+
   Plan.of(level, layout) catch _ { panic("taking pieces away broke a rule") }
 }
 

@@ -1,6 +1,6 @@
 // The player's own lanes. Each is saved with its record, so that the two can't come apart.
 import json { Json }
-import ./design { Design, Ground }
+import ./design { Design, Ground, is_lawful }
 import ./level { Level }
 import ./link { Challenge }
 import ./migration { migrate, winning_plan }
@@ -22,6 +22,9 @@ pub OwnLane is Json
 
 // A saved lane may have been edited by hand, and is damaged if it has no design.
 pub fn OwnLane.design(self) -> Design? {
+  claim (result is not none) == is_lawful(@name, @ground)
+  claim if result is some(found) { found.name == @name and found.ground == @ground }
+
   Design.of(@name, @ground) catch _ { none }
 }
 
@@ -74,13 +77,18 @@ pub fn Shelf.receive(edit self, new_id: Text, challenge: Challenge) -> Text fail
     @lanes.get(result) is some(lane)
       and lane == OwnLane { ..before, warden: lane.warden }
       and lane.name == made.name
-      and lane.design()?.level == sent.level
-      and if warden_plan(before.warden, sent.level) is some(kept)
-          and kept.layout.fencing() <= sent.layout.fencing() {
-            lane.warden == before.warden
-          } else {
-            warden_plan(lane.warden, sent.level) == sent
-          }
+      and if lane.design() returns found { found?.level == sent.level }
+  }
+
+  // The link's plan becomes the warden's, unless the warden has one that's at least as short.
+  spec is_matched = warden_plan(before.warden, sent.level) is some(kept)
+    and kept.layout.fencing() <= sent.layout.fencing()
+  claim if succeeds and @lanes.get(result) is some(lane) {
+    if is_matched {
+      lane.warden == before.warden
+    } else {
+      if warden_plan(lane.warden, sent.level) returns found { found == sent }
+    }
   }
 
   (design, layout) = (challenge.design, challenge.plan.layout)
@@ -184,6 +192,10 @@ data Unread is Json { lanes: Map<Text, json.RawJson> }
 // Each lane is read apart from the rest. If the damage is so bad that the text is no longer JSON,
 // the other lanes are still whole on their lines.
 pub fn read(text: Str) -> Shelf? {
+  claim if result is some(found) {
+    every _, lane in found.lanes { is_lawful(lane.name, lane.ground) }
+  }
+
   parts = match json.try_decode<Unread>(text) {
     some(whole) => [whole.lanes]
     none => text.lines().filter_map(read_line)
