@@ -4,6 +4,9 @@ import ./helpers {
   lane_count, losses, open_copy, open_lane, run_to_end, stars_of, supplies, toast,
 }
 import ./rules/design { Family, Ground }
+import ./rules/field { line }
+import ./rules/lanes
+import ./rules/level { Pipe }
 import ./rules/plan { Layout }
 import ./rules/samples { answer, church_corner, forged }
 
@@ -179,4 +182,29 @@ test "new ground costs the warden's plan and its chalk, as the page says it will
   expect losses(tab) == "If you press Done, the warden's plan will go."
   tab.click("Done")
   expect not tab.screen().contains("warden") and color(tab, 29, 22).a < 100
+}
+
+// It has 72 toads, eight walls, two mains and 145 fences.
+fn largest_link() -> Text {
+  mill_lane = lanes.all[0]
+  family = Family { ..Ground.of(mill_lane.level).families[0], toads: 24 }
+  ground = Ground {
+    roll_meters: 100,
+    families: List.filled(3, family),
+    walls: List.filled_by(8, i => line(40, F64(i), 48, F64(i))),
+    mains: [Pipe { west: 0, east: 20_000 }, Pipe { west: 28_000, east: 48_000 }],
+  }
+
+  spare = List.filled_by(141, i => line(F64(i % 12), F64(i / 12), F64(i % 12) + 0.5, F64(i / 12)))
+  layout = Layout { ..mill_lane.answer, fences: mill_lane.answer.fences + spare }
+  "/#{forged(name: "🐸".repeat(30), ground: ground, layout: layout)}"
+}
+
+test "the largest lane opens from its link, and fits a small phone" {
+  set_time_limit(120s)
+  tab = open_tab(largest_link())
+  tab.resize(360, 640)
+  tab.click(chalk_out)
+  run_to_end(tab)
+  expect counts(tab) == "0 72 0 0 72 0" and not tab.overflows_horizontally(css("html"))
 }

@@ -2,6 +2,7 @@ import ./field { line }
 import ./lanes
 import ./migration { migrate }
 import ./plan { Layout, Plan }
+import ./replay { Replay }
 
 const mill_lane = Ground.of(lanes.all[0].level)
 const millers = mill_lane.families[0]
@@ -114,4 +115,52 @@ test "no numbers at all make the check panic" (
 ) {
   _ = flaw(ground, name: name)
   expect family_flaw(family) != :roll_length and mains_flaw([pipe]) != :roll_length
+}
+
+// Places in half meters.
+type Column = Int where 0 <= it <= 96
+type Row = Int where 0 <= it <= 27
+type Toads = Int where 2 <= it <= 24
+
+fn family_at(wood: Column, pond: Column, toads: Toads) -> Family {
+  west = min(wood * 500, 46_000)
+  Family { west, east: west + 2000, pond: (pond * 500).clamp(2000, 46_000), pond_meters: 4, toads }
+}
+
+test "on any lane, toads start and end on the map, and none turns back where nothing stands" (
+  wood: Column,
+  pond: Column,
+  toads: Toads,
+) {
+  level = Design.of("A", Ground { ..mill_lane, families: [family_at(wood, pond, toads)] }).level
+  routes = level.routes()
+  expect routes.all(route => field.is_in_field(route.from) and field.is_in_field(route.to))
+
+  // This is about where the first toad reaches the lane.
+  tunnel = (routes[0].from.x * 3 + routes[0].to.x * 2) / 5
+  year = migrate(Plan.of(level, Layout { tunnels: [tunnel.clamp(1000, 47_000)] }))
+  expect year.outward.tally().turned_back == 0 and year.homeward.tally().turned_back == 0
+}
+
+test "any plan can be carried to new ground, and played there among any walls" (
+  wood: Column,
+  pond: Column,
+  ends: List<(Column, Row, Column, Row, Bool)>,
+) {
+  var ground = Ground { ..mill_lane, roll_meters: 10, families: [family_at(wood, pond, 3)] }
+  var built = Plan.of(lanes.all[0].level, Layout { tunnels: [24_000] })
+  for i, (a, b, c, d, is_south) in ends {
+    top = if is_south { field.lane_south } else { 0 }
+    barrier = Segment(Point(a * 500, top + b * 500), Point(c * 500, top + d * 500))
+    if i % 2 == 0 {
+      ground.walls.push(barrier)
+      if flaw(ground) is not none { _ = ground.walls.pop() }
+    } else {
+      more = Layout { ..built.layout, fences: built.layout.fences + [barrier] }
+      built = Plan.of(built.level, more) catch _ { continue }
+    }
+  }
+
+  left = built.carried_to(Design.of("A", ground).level)
+  expect left.layout.fencing() <= 10_000 and Replay(left).trip(:homeward).walks.size == 3
 }
