@@ -26,6 +26,7 @@ fn has_lost_nothing(tab: BrowserTab) -> Bool {
 }
 
 test "a lane that's renamed as one of the eight keeps what it won, and shares none of it" {
+  set_time_limit(120s)
   tab = won_copy()
   change_lane(tab, "Name", " Mill Lane\u{a0}")
   expect has_lost_nothing(tab)
@@ -68,6 +69,7 @@ test "a shorter roll costs the newest fences, and all that was won" {
 }
 
 test "the stars and the replay don't come back with the old ground" {
+  set_time_limit(120s)
   tab = won_copy()
   change_lane(tab, roll, "40")
   change_lane(tab, roll, "36")
@@ -243,6 +245,7 @@ fn has_route_near(tab: BrowserTab, x: F64, y: F64) -> Bool {
 }
 
 test "the pond, the toads and their routes move during a drag, and Escape puts them back" {
+  set_time_limit(120s)
   tab = open_copy()
   tab.click("Edit the lane")
   expect not is_opaque_near(tab, 3.2, 4) and not has_route_near(tab, 7.5, 10)

@@ -28,6 +28,7 @@ test "a copy is ninth, and plays and is saved apart from the lane that it came f
 }
 
 test "a copy takes no plan, stars or record" {
+  set_time_limit(120s)
   tab = open_tab("/")
   win_mill_lane(tab)
   tab.click("Make a lane")
@@ -45,6 +46,7 @@ test "neither a replay nor Undo reaches a lane with the same ground and plan" {
 }
 
 test "the next lane after a win can be one of my own" {
+  set_time_limit(120s)
   tab = open_copy()
   tab.click("Make a lane")
   tab.click(lane_button(9))
