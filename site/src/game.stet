@@ -129,7 +129,9 @@ pub fn drag_to(point: Point) {
 
 pub fn release() {
   finished = @in_progress.take() else return
-  build(finished.draft)
+
+  // A post that's dragged away and back may have swapped its fence's ends, which is no change.
+  if not finished.draft.layout.looks_like(@built.layout) { build(finished.draft) }
   @picked = finished.clicked()
   @last_refusal = finished.refusal
 }

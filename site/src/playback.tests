@@ -1,5 +1,5 @@
 import test_tabs { BrowserTab, css, open_tab, wait }
-import ./helpers { click_at, drag }
+import ./helpers { begin_drag, click_at, counts, drag, point, run_to_end, supplies }
 
 with test_tabs
 
@@ -65,4 +65,19 @@ test "a replay isn't shown on another lane that has the same layout" {
   tab = start_replay()
   tab.click("Two Copses")
   expect open_trip(tab).is_empty()
+}
+
+// Moving a fence's first post swaps its ends, which the player can't see.
+test "dragging a post away and back leaves the replay as it was, and is no step to undo" {
+  tab = open_tab("/")
+  drag(tab, 2, 22, 8, 22)
+  run_to_end(tab)
+  x = each(2.0, 8.0)
+  begin_drag(tab, x, 22, x, 25)
+  expect counts(tab) == ""
+  point(tab, x, 22)
+  tab.pointer_up()
+  expect counts(tab) == "0 20 0 0 20 0" and tab.count(css(".verdict")) == 1
+  tab.click("Undo")
+  expect supplies(tab)[0] == "36.0 m left"
 }
