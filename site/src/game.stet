@@ -2,6 +2,7 @@
 import page
 import storage
 import extra/undo { History }
+import ./playback
 import ./rules/design { Design }
 import ./rules/progress { Progress, Record }
 import ./rules/geometry { Point }
@@ -159,18 +160,26 @@ pub fn bring_back_best() { build(@best else return) }
 
 pub fn undo_step() {
   let_go()
-  if @history.undo(edit @built) { save_plan() }
+  var earlier = copy @built
+  if @history.undo(edit earlier) { change_to(earlier) }
 }
 
 pub fn redo_step() {
   let_go()
-  if @history.redo(edit @built) { save_plan() }
+  var later = copy @built
+  if @history.redo(edit later) { change_to(later) }
 }
 
 fn build(next: Plan) {
   let_go()
   if next == @built { return }
   @history.record(@built)
+  change_to(next)
+}
+
+// Every change that the player makes to the plan in this tab comes through here.
+fn change_to(next: Plan) {
+  playback.dismiss()
   @built = next
   save_plan()
 }

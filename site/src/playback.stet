@@ -16,9 +16,12 @@ pub var now = Playhead {}
 pub var is_playing = false
 pub var has_seen_end = false
 
+// A replay that's dismissed doesn't come back, but is kept for the trails that went wrong.
+var is_dismissed = false
+
 // A replay is shown only over the plan that it was made from. So no change to the fences can come
 // between its two trips, and its counts are never taken for those of another plan.
-pub live current = if @latest?.plan == game.shown { @latest } else { none }
+pub live current = if not @is_dismissed and @latest?.plan == game.shown { @latest } else { none }
 pub live is_at_end = @current?.end_of(:homeward) == @now
 pub live leg = if @current is none { Leg.outward } else { @now.leg }
 
@@ -31,11 +34,17 @@ task forget_on_new_ground {
 
 pub fn pause() { @is_playing = false }
 
+// Building on one lane leaves another's replay alone.
+pub fn dismiss() {
+  if @latest is not none { @is_dismissed = true }
+}
+
 pub fn release_toads() {
   game.let_go()
   @played = (game.lane.key, Replay(game.shown))
   @now = Playhead {}
   @has_seen_end = false
+  @is_dismissed = false
   @is_playing = true
   if Window.matches_media("(prefers-reduced-motion: reduce)") { show_end_of(:homeward) }
 }

@@ -1,5 +1,7 @@
 import test_tabs { BrowserTab, css, open_tab, wait }
-import ./helpers { begin_drag, click_at, counts, drag, point, run_to_end, supplies }
+import ./helpers {
+  begin_drag, best_line, click_at, counts, drag, point, run_to_end, supplies, win_mill_lane,
+}
 
 with test_tabs
 
@@ -80,4 +82,37 @@ test "dragging a post away and back leaves the replay as it was, and is no step 
   expect counts(tab) == "0 20 0 0 20 0" and tab.count(css(".verdict")) == 1
   tab.click("Undo")
   expect supplies(tab)[0] == "36.0 m left"
+}
+
+fn is_building(tab: BrowserTab) -> Bool { counts(tab) == "" and tab.is_visible("Let the toads go") }
+
+test "a change at the end of the way home ends the replay, and taking it back doesn't undo that" {
+  set_time_limit(120s)
+  tab = open_tab("/")
+  win_mill_lane(tab)
+  drag(tab, 30, 23, 29.5, 22.5)
+  expect is_building(tab) and best_line(tab).starts_with("Your best is 29.1 m")
+  tab.click(each("Undo", "Bring back my best"))
+  expect supplies(tab)[0] == "6.9 m left" and is_building(tab)
+}
+
+test "Clear ends a replay that's playing, and Undo doesn't bring it back" {
+  tab = open_tab("/")
+  click_at(tab, 24, 16)
+  tab.click("Let the toads go")
+  tab.click("Clear")
+  expect is_building(tab)
+  tab.click("Undo")
+  expect supplies(tab)[1] == "1 tunnel left" and is_building(tab)
+}
+
+test "a replay is still there after building on another lane" {
+  tab = start_replay()
+  tab.type("Time of night", "10")
+  tab.click("Two Copses")
+  click_at(tab, 24, 16)
+  expect is_building(tab)
+  tab.click("Clear")
+  tab.click("Mill Lane")
+  expect tab.value("Time of night") == "10" and tab.is_visible("Play")
 }
