@@ -22,7 +22,7 @@ var is_dismissed = false
 // A replay is shown only over the plan that it was made from. So no change to the fences can come
 // between its two trips, and its counts are never taken for those of another plan.
 pub live current = if not @is_dismissed and @latest?.plan == game.shown { @latest } else { none }
-pub live is_at_end = @current?.end_of(:homeward) == @now
+pub live is_at_end = @current is some(replay) and replay.has_ended(@now)
 pub live leg = if @current is none { Leg.outward } else { @now.leg }
 
 // It doesn't come back even if the ground is changed back.

@@ -14,6 +14,8 @@ pub type Replay {
   pub readonly migration: Migration,
   outward_patrol: Patrol,
   homeward_patrol: Patrol,
+  // This trip lasts beyond this tick, even if all of its toads have finished.
+  held: (Leg, Int)? = none,
 }
   // The page draws the plan and counts the migration, so the two have to belong together.
   claim if migrate(@plan) returns year { @migration == year }
@@ -41,8 +43,39 @@ pub data Playhead { leg: Leg = :outward, time: F64 = 0.0 }
 // The time is in ticks, and its fraction places the toads between two steps.
 pub fn Playhead.tick(self) -> Int { @time.floor().to_int() else panic("the time isn't a number") }
 
-pub fn Replay.end_of(self, leg: Leg) -> Playhead {
-  Playhead { leg, time: F64(max(@trip(leg).last_tick(), @patrol(leg).trail.size) + resting_ticks) }
+fn Replay.last_tick(self, leg: Leg) -> Int {
+  // No trip ends before all of its toads have been counted.
+  claim result >= @migration.trip(leg).last_tick()
+
+  rested = max(@trip(leg).last_tick(), @patrol(leg).trail.size) + resting_ticks
+  if @held is some((held_leg, tick)) and held_leg == leg { max(rested, tick + 1) } else { rested }
+}
+
+pub fn Replay.end_of(self, leg: Leg) -> Playhead { Playhead { leg, time: F64(@last_tick(leg)) } }
+
+pub fn Replay.has_ended(self, now: Playhead) -> Bool {
+  now.leg == :homeward and now.tick() >= @last_tick(:homeward)
+}
+
+// The replay of a mended plan, to go on with from `now`. Both of its trips are walked afresh.
+pub fn Replay.resumed(plan: Plan, now: Playhead) -> Replay {
+  claim result.plan == plan
+  claim now.tick() < result.last_tick(now.leg)
+
+  // If a mend could end the replay, the next one would send the player back to the start.
+  claim not result.has_ended(now)
+
+  var replay = Replay(plan)
+  replay.hold_past(now)
+  replay
+}
+
+// A mended trip may be over by `now`, and its last picture is then held until just afterward.
+pub fn Replay.hold_past(edit self, now: Playhead) {
+  claim @plan == old @plan and @migration == old @migration
+  claim now.tick() < @last_tick(now.leg)
+
+  @held = (now.leg, now.tick())
 }
 
 // The way home follows the way out, and then the replay stays at its end.

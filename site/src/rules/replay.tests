@@ -30,6 +30,22 @@ test "a replay runs out, then home, and then stops" {
   expect replay.after(Playhead { leg: :homeward }, 999.0) == replay.end_of(:homeward)
 }
 
+test "a resumed replay lasts beyond the present time, and is otherwise that of its plan" {
+  won = Plan.of(lanes.all[0].level, lanes.all[0].answer)
+  fresh = Replay(won)
+  (leg, other) = each((Leg.outward, Leg.homeward), (Leg.homeward, Leg.outward))
+  end = fresh.end_of(leg).time
+  (time, wanted) = each((0.0, end), (end - 0.5, end), (end, end + 1.0), (end + 300.5, end + 301.0))
+
+  now = Playhead { leg, time }
+  var replay = Replay.resumed(won, now)
+  expect replay.end_of(leg).time == wanted and replay.end_of(other) == fresh.end_of(other)
+  expect not replay.has_ended(now) and not replay.has_ended(replay.end_of(:outward))
+  expect replay.has_ended(replay.after(replay.after(now, 999.0), 999.0))
+  replay.hold_past(Playhead {})
+  expect replay.end_of(leg).time == end
+}
+
 type Column = Int where -4 <= it <= 100
 type Row = Int where -4 <= it <= 68
 type Drags = List<(Column, Row, Column, Row)> where it.size <= 10
