@@ -31,7 +31,7 @@ pub live lane_index: Int = @entries.find_where(it => it.key == @chosen) else 0
 pub live lane = @entries[@lane_index]
 pub live level = @lane.level
 
-var built = saved_plan()
+pub var built = saved_plan()
 var built_on = @lane.key
 var history = History<Plan>.new()
 var in_progress: Gesture? = none
@@ -154,7 +154,10 @@ pub fn remove_picked() {
   build(rest)
 }
 
-pub fn clear() { build(Plan.empty(@built.level)) }
+pub fn clear() {
+  playback.dismiss()
+  build(Plan.empty(@built.level))
+}
 
 pub fn bring_back_best() { build(@best else return) }
 
@@ -179,7 +182,7 @@ fn build(next: Plan) {
 
 // Every change that the player makes to the plan in this tab comes through here.
 fn change_to(next: Plan) {
-  playback.dismiss()
+  playback.follow_change(next)
   @built = next
   save_plan()
 }

@@ -76,6 +76,12 @@ pub fn counts(tab: BrowserTab) -> Text {
   tab.texts(css("td.tunneled, td.carried, td.turned-back")).join(" ").trim()
 }
 
+pub fn is_building(tab: BrowserTab) -> Bool {
+  counts(tab) == "" and tab.is_visible("Let the toads go")
+}
+
+pub fn open_trip(tab: BrowserTab) -> List<Text> { tab.texts(css("[role=tab][aria-selected=true]")) }
+
 pub fn best_line(tab: BrowserTab) -> Text { tab.texts(css(".record")).join("") }
 
 // Lanes are numbered from 1, as on the page.

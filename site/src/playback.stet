@@ -1,6 +1,7 @@
 // The latest replay, and the controls that play it.
 import ./game
 import ./rules/migration { Leg }
+import ./rules/plan { Plan }
 import ./rules/replay { Playhead, Replay }
 
 // Two lanes can have the same ground and plan, so a replay is kept with its lane's key.
@@ -19,9 +20,11 @@ pub var has_seen_end = false
 // A replay that's dismissed doesn't come back, but is kept for the trails that went wrong.
 var is_dismissed = false
 
-// A replay is shown only over the plan that it was made from. So no change to the fences can come
-// between its two trips, and its counts are never taken for those of another plan.
-pub live current = if not @is_dismissed and @latest?.plan == game.shown { @latest } else { none }
+// A replay is shown only over the plan that it was made from, and a mend makes a whole new one. So
+// no change to the fences can come between its two trips.
+live standing = if not @is_dismissed and @latest?.plan == game.built { @latest } else { none }
+pub live is_under_way = @standing is some(replay) and not replay.has_ended(@now)
+pub live current = if @standing?.plan == game.shown { @standing } else { none }
 pub live is_at_end = @current is some(replay) and replay.has_ended(@now)
 pub live leg = if @current is none { Leg.outward } else { @now.leg }
 
@@ -39,6 +42,13 @@ pub fn dismiss() {
   if @latest is not none { @is_dismissed = true }
 }
 
+// This comes just before the player's plan changes to `next`.
+pub fn follow_change(next: Plan) {
+  if not @is_under_way { return dismiss() }
+  @played = (game.lane.key, Replay.resumed(next, @now))
+  @has_seen_end = false
+}
+
 pub fn release_toads() {
   game.let_go()
   @played = (game.lane.key, Replay(game.shown))
@@ -53,6 +63,9 @@ pub fn play_or_pause() {
   if @current is none { return release_toads() }
   if @is_at_end { @now = Playhead {} }
   @is_playing = not @is_playing
+
+  // Once it's wound back, there's no need to wait for the time of an earlier mend.
+  if @is_playing and edit @played is some((_, replay)) { replay.hold_past(@now) }
 }
 
 pub fn show_end_of(chosen: Leg) {

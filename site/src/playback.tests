@@ -1,11 +1,10 @@
 import test_tabs { BrowserTab, css, open_tab, wait }
 import ./helpers {
-  begin_drag, best_line, click_at, counts, drag, point, run_to_end, supplies, win_mill_lane,
+  begin_drag, best_line, click_at, counts, drag, is_building, open_trip, point, run_to_end,
+  supplies, win_mill_lane,
 }
 
 with test_tabs
-
-fn open_trip(tab: BrowserTab) -> List<Text> { tab.texts(css("[role=tab][aria-selected=true]")) }
 
 fn start_replay() -> BrowserTab {
   tab = open_tab("/")
@@ -37,7 +36,7 @@ test "pausing and scrubbing both stop the clock" {
   expect tab.value("Time of night") == "70"
 }
 
-test "changing a fence between the trips ends the replay, and the next one starts over" {
+test "changing a fence after both trips ends the replay, and the next one starts over" {
   tab = start_replay()
   tab.click(css("[role=tab]", text: "Back home"))
   drag(tab, 2, 22, 8, 22)
@@ -53,8 +52,9 @@ test "someone who has asked for less motion goes straight to the end" {
   expect tab.is_visible("Watch again")
 }
 
-test "digging or moving a tunnel ends the replay too" {
+test "digging or moving a tunnel at the end of the way home ends the replay too" {
   tab = start_replay()
+  tab.click("Skip")
   click_at(tab, 24, 16)
   expect open_trip(tab).is_empty()
   tab.click("Let the toads go")
@@ -83,8 +83,6 @@ test "dragging a post away and back leaves the replay as it was, and is no step 
   tab.click("Undo")
   expect supplies(tab)[0] == "36.0 m left"
 }
-
-fn is_building(tab: BrowserTab) -> Bool { counts(tab) == "" and tab.is_visible("Let the toads go") }
 
 test "a change at the end of the way home ends the replay, and taking it back doesn't undo that" {
   set_time_limit(120s)

@@ -61,6 +61,8 @@ pub view Coach() {
       "Press Remove to take this piece back."
     } else if controls.shown_cursor is some(cursor) {
       {words.at_cursor(cursor, game.is_dragging)}
+    } else if playback.is_under_way {
+      "You can change the fences as you watch."
     } else if playback.current is not none {
       "Change anything on the map to go back to building."
     } else {

@@ -1,0 +1,189 @@
+// Changing the plan while a replay is under way. All of these are on Mill Lane, or a copy of it.
+import test_tabs { BrowserTab, becomes_true, css, open_tab, wait }
+import ./helpers {
+  best_line, build_north_funnel, build_south_funnel, click_at, coach, counts, drag, has_post,
+  is_building, open_copy, open_trip, run_to_end, stars_of, supplies,
+}
+
+with test_tabs
+
+const clock = "Time of night"
+
+// Where the replay stands, as in "Back home at 20, paused".
+fn moment(tab: BrowserTab) -> Text {
+  state = match tab.texts(css("#play"))[0] {
+    "Play" => "paused"
+    "Pause" => "playing"
+    else => "over"
+  }
+
+  "{open_trip(tab).join("")} at {tab.value(clock)}, {state}"
+}
+
+fn has_verdict(tab: BrowserTab) -> Bool { tab.count(css(".verdict")) == 1 }
+
+fn verdict_stars(tab: BrowserTab) -> Int { tab.count(css(".verdict .earned")) }
+
+fn mend_the_way_home(tab: BrowserTab) {
+  build_north_funnel(tab)
+  run_to_end(tab)
+  expect counts(tab) == "20 0 0 4 16 0"
+  tab.type(clock, "20")
+  expect has_verdict(tab)
+  build_south_funnel(tab)
+}
+
+fn play_to_end(tab: BrowserTab) {
+  tab.set_frame_rate(4)
+  tab.click("Play")
+  expect becomes_true(20s, () => tab.is_visible("Watch again"))
+}
+
+fn won_by_mending() -> BrowserTab {
+  tab = open_tab("/")
+  mend_the_way_home(tab)
+  play_to_end(tab)
+  tab
+}
+
+test "a mended replay waits where it was, and earns its stars when it ends" {
+  set_time_limit(120s)
+  tab = open_tab("/")
+  mend_the_way_home(tab)
+  expect moment(tab) == "Back home at 20, paused" and supplies(tab)[0] == "6.9 m left"
+  expect not has_verdict(tab) and stars_of(tab, 1) == 0
+  expect coach(tab) == "You can change the fences as you watch."
+  play_to_end(tab)
+  expect counts(tab) == "20 0 0 20 0 0" and verdict_stars(tab) == 3 and stars_of(tab, 1) == 3
+  expect best_line(tab).starts_with("Your best is 29.1 m")
+  expect coach(tab) == "Change anything on the map to go back to building."
+}
+
+test "a lane of my own is mended alike, and can be shared once the replay has ended" {
+  set_time_limit(120s)
+  tab = open_copy()
+  mend_the_way_home(tab)
+  expect moment(tab) == "Back home at 20, paused" and supplies(tab)[0] == "6.9 m left"
+  expect not has_verdict(tab) and stars_of(tab, 9) == 0 and tab.is_disabled("Share")
+  expect coach(tab) == "You can change the fences as you watch."
+  play_to_end(tab)
+  expect counts(tab) == "20 0 0 20 0 0" and best_line(tab) == "Your best is 29.1 m of fence."
+  expect stars_of(tab, 9) == 3 and stars_of(tab, 1) == 0 and not tab.is_disabled("Share")
+}
+
+test "Undo and Redo are mends" {
+  set_time_limit(120s)
+  tab = open_tab("/")
+  mend_the_way_home(tab)
+  for step in ["Undo", "Redo", "Undo"] {
+    tab.click(step)
+    expect moment(tab) == "Back home at 20, paused" and has_post(tab, 30, 23) == (step == "Redo")
+  }
+
+  tab.click("Skip")
+  expect counts(tab) == "20 0 0 12 8 0" and stars_of(tab, 1) == 1
+}
+
+test "a mend on the way out doesn't give away the way home" {
+  set_time_limit(120s)
+  tab = open_tab("/")
+  click_at(tab, 20, 16)
+  tab.click("Let the toads go")
+  tab.type(clock, "10")
+  drag(tab, 20, 16, 24, 16)
+  drag(tab, 17, 8.5, 23, 13.5)
+  drag(tab, 31, 8.5, 25, 13.5)
+  expect moment(tab) == "To the pond at 10, paused" and counts(tab) == "0 0 0"
+  tab.click("Skip")
+  expect counts(tab) == "20 0 0 4 16 0"
+}
+
+test "a mend on the way home is walked on the way out too, even one that removes the last piece" {
+  tab = open_tab("/")
+  drag(tab, 8, 10, 40, 10)
+  run_to_end(tab)
+  tab.type(clock, "20")
+  click_at(tab, 12, 10)
+  expect coach(tab) == "Press Remove to take this piece back."
+  expect counts(tab) == "0 0 20 0 0 0" and has_verdict(tab)
+  tab.click("Remove")
+  expect moment(tab) == "Back home at 20, paused"
+  expect counts(tab) == "0 20 0 0 0 0" and not has_verdict(tab)
+}
+
+test "a worse mend costs nothing that was won, and a better one sets the record" {
+  set_time_limit(120s)
+  tab = won_by_mending()
+  tab.type(clock, "20")
+  drag(tab, 30, 23, 29, 22.5)
+  tab.click("Skip")
+  expect counts(tab) == "20 0 0 19 1 0" and verdict_stars(tab) == 2
+  expect stars_of(tab, 1) == 3 and best_line(tab).starts_with("Your best is 29.1 m")
+  tab.type(clock, "20")
+  tab.click("Bring back my best")
+  expect moment(tab) == "Back home at 20, paused" and supplies(tab)[0] == "6.9 m left"
+  expect not has_verdict(tab)
+  drag(tab, 30, 23, 29.5, 22.5)
+  tab.click("Skip")
+  expect counts(tab) == "20 0 0 20 0 0" and best_line(tab).starts_with("Your best is 28.4 m")
+}
+
+test "a refused fence leaves the replay and its verdict, and Clear ends it" {
+  set_time_limit(120s)
+  tab = won_by_mending()
+  tab.type(clock, "20")
+  drag(tab, 17, 2, 17, 6)
+  expect coach(tab) == "A fence can't stand on a toad's home or its place in the pond."
+  expect moment(tab) == "Back home at 20, paused" and verdict_stars(tab) == 3
+  tab.click("Clear")
+  expect is_building(tab)
+  click_at(tab, 24, 16)
+  expect supplies(tab)[1] == "1 tunnel left" and is_building(tab)
+}
+
+test "a change ends a mended replay that's at its end" {
+  set_time_limit(120s)
+  tab = won_by_mending()
+  drag(tab, 30, 23, 29.5, 22.5)
+  expect is_building(tab) and best_line(tab).starts_with("Your best is 29.1 m")
+}
+
+test "a change from another tab is no mend, and nor is the next one here" {
+  (first, second) = (open_tab("/"), open_tab("/"))
+  run_to_end(first)
+  first.type(clock, "20")
+  click_at(second, 24, 16)
+  expect is_building(first)
+  first.click("Clear")
+  expect is_building(first)
+}
+
+// With nothing built, the way home lasts until 152. With this fence, it's over at 90.
+fn cut_the_way_home_short(time: Str) -> BrowserTab {
+  tab = open_tab("/")
+  run_to_end(tab)
+  tab.type(clock, time)
+  drag(tab, 8, 22, 40, 22)
+  tab
+}
+
+test "a mend that cuts the trip short neither moves the clock nor ends the replay" {
+  set_time_limit(120s)
+  time = each("90", "120")
+  tab = cut_the_way_home_short(time)
+  expect moment(tab) == "Back home at {time}, paused"
+  expect counts(tab) == "0 20 0 0 0 20" and not has_verdict(tab)
+  click_at(tab, 4, 16)
+  expect moment(tab) == "Back home at {time}, paused" and supplies(tab)[1] == "1 tunnel left"
+  play_to_end(tab)
+  expect counts(tab) == "0 20 0 0 0 20" and has_verdict(tab)
+}
+
+test "a trip that was cut short has its own length when it's played again" {
+  tab = cut_the_way_home_short("120")
+  tab.click("Skip")
+  expect moment(tab) == "Back home at 121, over"
+  tab.click("Watch again")
+  tab.click("Skip")
+  expect moment(tab) == "Back home at 90, over"
+}
