@@ -15,7 +15,11 @@ import ./rules/migration { Leg }
 
 pub view Board() {
   var pixels = 1200
-  live season = if editor.is_open { Leg.outward } else { playback.leg }
+  live season = if editor.is_open or playback.on_map is none {
+    Leg.outward
+  } else {
+    playback.now.leg
+  }
 
   // Even a plain screen gets two pixels for each of its own, which keeps thin trails smooth.
   fn follow_size(board: HTMLElement) {
@@ -40,7 +44,7 @@ pub view Board() {
       game.picked,
       game.fence_in_hand,
       playback.now,
-      playback.current is none,
+      playback.on_map is none,
       controls.shown_cursor,
       hints.chalk,
       editor.shown,
@@ -83,7 +87,7 @@ fn paint_edit(pen: Pen, ground: Ground) {
 fn paint_field(pen: Pen) {
   if hints.chalk is some(layout) { works.paint_chalk(pen, layout) }
   if game.picked is some(piece) { works.paint_highlight(pen, game.shown.layout, piece) }
-  if playback.current is some(replay) {
+  if playback.on_map is some(replay) {
     scenes.paint_replay(pen, replay, playback.now)
   } else {
     if playback.latest is some(earlier) and earlier.plan.level == game.level {

@@ -1,8 +1,8 @@
 // Changing the plan while a replay is under way. All of these are on Mill Lane, or a copy of it.
-import test_tabs { BrowserTab, becomes_true, css, open_tab, wait }
+import test_tabs { BrowserTab, TestColor, becomes_true, css, open_tab, wait }
 import ./helpers {
-  best_line, build_north_funnel, build_south_funnel, click_at, coach, counts, drag, has_post,
-  is_building, open_copy, open_trip, run_to_end, stars_of, supplies,
+  begin_drag, best_line, board, color, press_keys, build_north_funnel, build_south_funnel, click_at,
+  coach, counts, drag, has_post, is_building, open_copy, open_trip, run_to_end, stars_of, supplies,
 }
 
 with test_tabs
@@ -186,4 +186,75 @@ test "a trip that was cut short has its own length when it's played again" {
   tab.click("Watch again")
   tab.click("Skip")
   expect moment(tab) == "Back home at 90, over"
+}
+
+fn watch_for_a_second() -> BrowserTab {
+  tab = open_tab("/")
+  tab.set_frame_rate(4)
+  build_north_funnel(tab)
+  tab.click("Let the toads go")
+  wait(1s)
+  expect time_of(tab) > 0
+  tab
+}
+
+fn time_of(tab: BrowserTab) -> Int { tab.value(clock).to_int() else panic("the clock is blank") }
+
+test "the clock waits during a drag, and then plays on by itself" {
+  set_time_limit(120s)
+  tab = watch_for_a_second()
+  began = time_of(tab)
+  begin_drag(tab, 2, 22, 6, 22)
+  wait(2s)
+  expect moment(tab) == "To the pond at {began}, playing"
+  tab.pointer_up()
+  expect moment(tab) == "To the pond at {began}, playing" and supplies(tab)[0] == "16.4 m left"
+
+  // A second is 26 ticks.
+  wait(1s)
+  expect began < time_of(tab) <= began + 26
+  expect becomes_true(20s, () => tab.is_visible("Watch again"))
+  expect counts(tab) == "20 0 0 4 16 0"
+}
+
+test "the clock waits for a drag that changes nothing, or is made with the keys" {
+  set_time_limit(120s)
+  tab = watch_for_a_second()
+  began = time_of(tab)
+  begin_drag(tab, 17, 2, 17, 6)
+  wait(2s)
+  tab.pointer_up()
+  tab.focus(board())
+  press_keys(tab, "shift+down shift+down shift+down enter shift+left")
+  wait(2s)
+  tab.press("escape")
+  expect moment(tab) == "To the pond at {began}, playing" and supplies(tab)[0] == "20.4 m left"
+  wait(1s)
+  expect time_of(tab) > began
+}
+
+test "the key that pauses calls a drag off, and doesn't start the replay again" {
+  tab = watch_for_a_second()
+  began = time_of(tab)
+  begin_drag(tab, 2, 22, 6, 22)
+  tab.press("g")
+  tab.pointer_up()
+  expect moment(tab) == "To the pond at {began}, paused" and supplies(tab)[0] == "20.4 m left"
+}
+
+// The westernmost toad meets the fence here on its way out.
+fn has_arrow(tab: BrowserTab) -> Bool {
+  green = TestColor { r: 0x9d, g: 0xf2, b: 0xb4, a: 255 }
+  8.any_below(i => color(tab, 17.56, 9.45 + 0.05 * F64(i)) == green)
+}
+
+test "a drag shows the arrows, and counts as a change only when it's let go" {
+  tab = open_tab("/")
+  run_to_end(tab)
+  tab.type(clock, "20")
+  begin_drag(tab, 15, 7.5, 20, 12.5)
+  expect has_arrow(tab) and has_post(tab, 20, 12.5) and has_verdict(tab)
+  expect moment(tab) == "Back home at 20, paused" and counts(tab) == "0 20 0 0 0 0"
+  tab.pointer_up()
+  expect not has_arrow(tab) and has_post(tab, 20, 12.5) and not has_verdict(tab)
 }

@@ -24,9 +24,12 @@ var is_dismissed = false
 // no change to the fences can come between its two trips.
 live standing = if not @is_dismissed and @latest?.plan == game.built { @latest } else { none }
 pub live is_under_way = @standing is some(replay) and not replay.has_ended(@now)
-pub live current = if @standing?.plan == game.shown { @standing } else { none }
+
+// While a drag tries out another plan, a replay that's under way is off the map, but keeps its
+// controls and counts.
+pub live on_map = if @standing?.plan == game.shown { @standing } else { none }
+pub live current = if @is_under_way { @standing } else { @on_map }
 pub live is_at_end = @current is some(replay) and replay.has_ended(@now)
-pub live leg = if @current is none { Leg.outward } else { @now.leg }
 
 // It doesn't come back even if the ground is changed back.
 task forget_on_new_ground {
@@ -61,6 +64,7 @@ pub fn release_toads() {
 
 pub fn play_or_pause() {
   if @current is none { return release_toads() }
+  if game.is_dragging { game.let_go() }
   if @is_at_end { @now = Playhead {} }
   @is_playing = not @is_playing
 
@@ -90,7 +94,7 @@ fn go_to(moment: Playhead) {
 }
 
 task play {
-  run while @is_playing and @current is not none
+  run while @is_playing and @current is not none and not game.is_dragging
 
   var last_frame = await Window.next_frame()
   loop {

@@ -55,7 +55,7 @@ view Timeline(replay: Replay) {
     id="trip"
     aria-label="Trip"
     items={Leg.all}
-    selected={playback.leg}
+    selected={playback.now.leg}
     on.select={playback.show_end_of(value)}
   >
     view label(leg) { {leg.title} }
@@ -64,8 +64,8 @@ view Timeline(replay: Replay) {
     <input
       type="range"
       aria-label="Time of night"
-      key={playback.leg.name}
-      max={replay.end_of(playback.leg).tick()}
+      key={playback.now.leg.name}
+      max={replay.end_of(playback.now.leg).tick()}
       value={playback.now.tick()}
       on.input={playback.scrub(value)}
     />
