@@ -1,8 +1,8 @@
 // Changing the plan while a replay is under way. All of these are on Mill Lane, or a copy of it.
 import test_tabs { BrowserTab, TestColor, becomes_true, css, open_tab, wait }
 import ./helpers {
-  begin_drag, best_line, board, color, press_keys, build_north_funnel, build_south_funnel, click_at,
-  coach, counts, drag, has_post, is_building, open_copy, open_trip, run_to_end, stars_of, supplies,
+  begin_drag, best_line, board, build_north_funnel, build_south_funnel, click_at, coach, color,
+  counts, drag, has_post, is_building, open_copy, open_trip, press_keys, run_to_end, stars_of, supplies,
 }
 
 with test_tabs

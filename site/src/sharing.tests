@@ -1,3 +1,4 @@
+import json
 import test_tabs { BrowserTab, TestColor, css, open_tab }
 import ./helpers {
   best_line, change_lane, click_at, color, counts, delete_lane, drag, enter, lane_button,
@@ -195,9 +196,13 @@ fn largest_link() -> Text {
     mains: [Pipe { west: 0, east: 20_000 }, Pipe { west: 28_000, east: 48_000 }],
   }
 
+  "/#{forged(name: "🐸".repeat(30), ground: ground, layout: largest_layout())}"
+}
+
+fn largest_layout() -> Layout {
+  won = lanes.all[0].answer
   spare = List.filled_by(141, i => line(F64(i % 12), F64(i / 12), F64(i % 12) + 0.5, F64(i / 12)))
-  layout = Layout { ..mill_lane.answer, fences: mill_lane.answer.fences + spare }
-  "/#{forged(name: "🐸".repeat(30), ground: ground, layout: layout)}"
+  Layout { ..won, fences: won.fences + spare }
 }
 
 test "the largest lane opens from its link, and fits a small phone" {
@@ -207,4 +212,26 @@ test "the largest lane opens from its link, and fits a small phone" {
   tab.click(chalk_out)
   run_to_end(tab)
   expect counts(tab) == "0 72 0 0 72 0" and not tab.overflows_horizontally(css("html"))
+}
+
+test "the largest plan on the largest lane can be mended during its replay" {
+  set_time_limit(120s)
+  tab = open_tab(largest_link())
+  saved = tab.stored(:local, "lanes") else panic("the lane wasn't saved")
+  tab.store(
+    :local,
+    "lanes",
+    saved.replace(
+      `"layout":{"fences":[],"tunnels":[]}`,
+      `"layout":` + json.encode(largest_layout()),
+    ),
+  )
+  run_to_end(tab)
+  expect counts(tab) == "72 0 0 72 0 0"
+  tab.type("Time of night", "20")
+  click_at(tab, 27.5, 20.75)
+  tab.click("Remove")
+  expect tab.value("Time of night") == "20" and counts(tab) == "72 0 0 0 0 0"
+  tab.click("Skip")
+  expect tab.count(css(".verdict .earned")) == 1 and stars_of(tab, 9) == 3
 }
