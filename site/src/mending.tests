@@ -2,7 +2,8 @@
 import test_tabs { BrowserTab, TestColor, becomes_true, css, open_tab, wait }
 import ./helpers {
   begin_drag, best_line, board, build_north_funnel, build_south_funnel, click_at, coach, color,
-  counts, drag, has_post, is_building, open_copy, open_trip, press_keys, run_to_end, stars_of, supplies,
+  counts, drag, has_post, is_building, open_copy, open_trip, press_keys, run_to_end, stars_of,
+  supplies,
 }
 
 with test_tabs
@@ -229,6 +230,15 @@ test "the clock waits for a drag that changes nothing, or is made with the keys"
   wait(2s)
   tab.press("escape")
   expect moment(tab) == "To the pond at {began}, playing" and supplies(tab)[0] == "20.4 m left"
+  wait(1s)
+  expect time_of(tab) > began
+}
+
+test "a replay plays on through Undo" {
+  tab = watch_for_a_second()
+  began = time_of(tab)
+  tab.press("ctrl+z")
+  expect moment(tab) == "To the pond at {began}, playing" and supplies(tab)[0] == "28.2 m left"
   wait(1s)
   expect time_of(tab) > began
 }
