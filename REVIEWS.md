@@ -48,3 +48,35 @@ Places are in meters. "The winning plan" is Mill Lane's: a tunnel at 24, and fen
 - Shortcuts from the slider, a disabled button and a dialog; letting go outside the map; and full storage, which is announced.
 - Links that were cut, opened twice, or had emoji, quotes and markup in the name.
 - Twelve lanes, each with 72 toads, eight walls and 200 fences. A whole drag and its mend took half a second.
+
+## 2027-01-08, second review, of c5530ba
+
+I looked where the review above didn't: at what the picture tells a player, at phones held sideways, at the editor, and at walks on lanes of one's own. I found two more bugs, and saw both on the built page in Chromium. The code hasn't changed since that review, so I didn't try its four again.
+
+### Bugs, worst first
+
+**5. Toads walk through a joint that's drawn shut, and it costs a star.**
+
+- Input: on Mill Lane, dig a tunnel at 24. Draw (17, 5.5)-(21, 12), and then (23, 13.5)-(20, 10), which ends on the first fence. Add the winning plan's other three: (31, 8.5)-(25, 13.5), (18, 23)-(23, 18.5) and (30, 23)-(25, 18.5). Let the toads go.
+- Right: either the joint holds, or the map shows a gap. The post at (20, 10) is drawn on top of the first fence, with no grass between them, even at twice the size. Help says "To join two fences, draw the second one toward the first", and SPEC.md says that a toad never passes through.
+- Seen: the four westernmost toads follow the first fence, go straight through that post, and come out behind the second fence. They're carried, so the way out is 16, 4, 0, for two stars. With the post at (19.5, 10), where the fences cross, it's 20, 0, 0 and three stars.
+- Walls do it too. On Abbey Walls, dig at 27.5 and draw (28.5, 13.5)-(32.5, 9), whose post stands on the eastern wall's stones. Two toads go between them, and the way out is 6, 16, 2. With the post on the wall's end, at (32, 10), it's 8, 14, 2.
+- The claim still holds, since it's about lines of no width, and in the first case those are 20 cm apart. But a toad is drawn 58 cm wide. I tried 2,942 such funnels on Mill Lane, each with a post drawn over the other fence's middle line but not crossing it. Toads went through 627 of them, and through a gap as small as 5 cm.
+
+**6. On a phone held sideways, the map can fill the screen, and then the page can't be scrolled.**
+
+- Input: open the page on an 844 × 390 touch screen, and flick gently up from above the map, to see the rest of it. The page comes to rest 289 px down. Swipe up to reach "Let the toads go", or down to get back.
+- Right: the player can always get to the buttons, and trying to doesn't change the plan.
+- Seen: the map is 828 × 552, so there's nothing else on the screen. Each swipe draws a fence and scrolls nothing, even in the 8 px margins. Three swipes used 18 m of the 36 m roll, and were saved. Undo is off the screen too. Two fingers don't scroll either, and a reload comes back to the same place.
+- That's so anywhere from 231 to 393 px down, and it happens at 667 × 375 too. At 915 × 412 and 932 × 430, the map fits. These were Chromium's emulated phones, and not real ones.
+
+### Tried, with no fault found
+
+- The proved rules on lanes of one's own: 780,572 walks in JavaScript, over 15,047 random lanes and plans, many with woods and ponds at the map's edges. A separate checker found no fence or wall crossed, no toad on the road, no wrong mouth or star, and none turned back on open ground.
+- The editor: 919 random steps in 224 edits, by mouse, touch and keyboard, with shortcuts in the middle of drags. Done saved the settings that were shown, and took just the pieces, stars and best plan that it had named. Cancel changed nothing, and nothing panicked.
+- The page's counts after those edits matched the rules' in 117 replays. In one more, a tap on "Let the toads go" did nothing. That didn't happen again with the same steps, or in 40 more taps after a drag, so I don't count it.
+- Typed settings such as "+50", "5e1", full-width digits and 23 nines, and names with invisible, right-to-left and broken characters.
+- Going Back to a cached page, and waking a frozen tab, after newer work elsewhere. Storage that fills up and then has room again.
+- A lane's own link, opened during its edit and after it, and then Back.
+- Mending with reduced motion, and keys on the slider while one trip gives way to the next.
+- Whether the toolbar wraps and moves the map as pieces are added, at widths from 320 to 1,100 px.
