@@ -1,6 +1,6 @@
 import test_tabs { css, open_tab }
 import ./helpers {
-  best_line, build_north_funnel, build_south_funnel, click_at, drag, has_post, has_tunnel,
+  best_line, build_north_funnel, build_south_funnel, click_at, counts, drag, has_post, has_tunnel,
   run_to_end, store_mill_lane, supplies, win_mill_lane,
 }
 
@@ -128,6 +128,21 @@ test "a plan that was saved with a fence on a toad opens without it, and loses n
   expect has_post(tab, 17, 8.5) and not has_post(tab, 17, 2)
   expect tab.count(css(".lanes .earned")) == 3
   expect tab.texts(css(".record")) == ["Your best is 29.1 m of fence. The warden's is 29.1 m."]
+}
+
+test "a fence that's ended on another holds the toads, and still does after a reload" {
+  set_time_limit(120s)
+  tab = open_tab("/")
+  click_at(tab, 24, 16)
+  drag(tab, 17, 5.5, 21, 12)
+  drag(tab, 23, 13.5, 20, 10)
+  drag(tab, 31, 8.5, 25, 13.5)
+  build_south_funnel(tab)
+  run_to_end(tab)
+  expect counts(tab) == "20 0 0 20 0 0" and tab.count(css(".verdict .earned")) == 3
+  tab.reload()
+  run_to_end(tab)
+  expect counts(tab) == "20 0 0 20 0 0"
 }
 
 test "a step that is redone is saved" {

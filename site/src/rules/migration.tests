@@ -184,3 +184,29 @@ test "a fence from corner to corner shuts a mouth from both sides" {
   expect year.outward.tally() == Tally { carried: 16, turned_back: 4 }
   expect year.homeward.tally() == Tally { carried: 16, turned_back: 4 }
 }
+
+// Each trip's counts, as the page's table has them.
+fn counts(year: Migration) -> Text {
+  tallies = Leg.all.map(leg => year.trip(leg).tally())
+  tallies.map(it => "{it.tunneled} {it.carried} {it.turned_back}").join(", ")
+}
+
+// The second fence takes the place of the western one in Mill Lane's winning plan.
+fn funnel_with_post_at(x: F64, is_drawn_first: Bool) -> Migration {
+  pair: List<Segment> = [line(17, 5.5, 21, 12), line(23, 13.5, x, 10)]
+  drawn = if is_drawn_first { pair.reversed() } else { pair }
+  migrate_on("Mill Lane", [24_000], fences: drawn + lanes.all[0].answer.fences[1..])
+}
+
+test "a post that's drawn on another fence shuts the way, whichever was drawn first" {
+  expect counts(funnel_with_post_at(20, each(false, true))) == "20 0 0, 20 0 0"
+}
+
+test "toads go through a plain gap beside a post" {
+  expect counts(funnel_with_post_at(21, each(false, true))) == "14 6 0, 20 0 0"
+}
+
+test "a post that stands on a wall's stones shuts the way" {
+  year = migrate_on("Abbey Walls", [27_500], fences: [line(28.5, 13.5, 32.5, 9)])
+  expect year.outward.tally() == Tally { tunneled: 8, carried: 14, turned_back: 2 }
+}
