@@ -1,0 +1,81 @@
+import random { Rng }
+import ./field { line }
+import ./geometry { Point, Segment }
+import ./lanes
+import ./level { Level }
+import ./migration { Leg, migrate }
+import ./plan { Layout, Plan }
+
+const mill_lane = lanes.all[0].level
+
+// How far a post and a wall's stones are painted from their middles.
+table Kind | radius: Int {
+  fence    | 230
+  wall     | 340
+}
+
+fn plan_of(pieces: [(Kind, Segment)]) -> Plan? {
+  walls = pieces.filter(it => it.0 == :wall).map(it => it.1)
+  fences = pieces.filter(it => it.0 == :fence).map(it => it.1)
+  if walls.any(wall => wall.length() < 500) { return none }
+  level = Level { ..mill_lane, roll: 100_000, walls }
+  Plan.of(level, Layout { fences, tunnels: [24_000] }) catch _ { none }
+}
+
+// A place near this one in the northern crowd's way, and clear of their homes. Most are on the
+// grid, but a fence that the roll cut short can end anywhere.
+fn place_near(middle: Point, spread: Int, edit rng: Rng) -> Point {
+  grain = if rng.below(4) == 0 { 1 } else { 500 }
+  x = middle.x + rng.between(-spread, spread) + grain / 2
+  y = middle.y + rng.between(-spread, spread) + grain / 2
+  Point(x.round_down(grain), y.round_down(grain).clamp(6000, field.lane_north))
+}
+
+// The second piece ends close to some part of the first.
+fn close_pair(edit rng: Rng) -> (Segment, Segment) {
+  start = place_near(Point(24_000, 10_000), 4000, edit rng)
+  first = Segment(start, place_near(start, rng.between(500, 7000), edit rng))
+  spot = start.toward(first.to, rng.between(-500, first.length() + 500).clamp(0, first.length()))
+  end = place_near(spot, 500, edit rng)
+  (first, Segment(place_near(end, rng.between(500, 7000), edit rng), end))
+}
+
+// This works in floats, so it shares nothing with the rules. It's the shortest way from the point
+// to the piece, as its length and the place where it ends.
+fn way_to(piece: Segment, point: Point) -> (F64, F64, F64) {
+  (way, start) = (piece.direction(), piece.from.minus(point))
+  share = (-F64(start.dot(way)) / F64(way.dot(way))).clamp(0.0, 1.0)
+  (x, y) = (F64(start.x) + share * F64(way.x), F64(start.y) + share * F64(way.y))
+  ((x * x + y * y).sqrt(), x, y)
+}
+
+// How often a trail goes between a point and the place that's this far east and south of it.
+fn passes(trail: [Point], point: Point, east: F64, south: F64) -> Int {
+  places = trail
+    .map(it => it.minus(point))
+    .map(it => (F64(it.x) * east + F64(it.y) * south, F64(it.y) * east - F64(it.x) * south))
+
+  var count = 0
+  for i in 1..places.size {
+    ((along, side), (next_along, next_side)) = (places[i - 1], places[i])
+    if (side < 0.0) == (next_side < 0.0) { continue }
+    crossing = along + (next_along - along) * side / (side - next_side)
+    if 0.0 <= crossing <= east * east + south * south { count += 1 }
+  }
+
+  count
+}
+
+// A toad may walk into the corner behind a post, but then it has to come out again or give up.
+test "no toad gets between an end and a piece that it's drawn touching" (seed: Int) {
+  var rng = random.new(seed)
+  (first, second) = close_pair(edit rng)
+  (one, other) = (Kind.all[rng.below(2)], Kind.all[rng.below(2)])
+  plan = plan_of([(one, first), (other, second)]) else return
+  (distance, east, south) = way_to(first, second.to)
+  if distance >= F64(one.radius + other.radius) or not first.is_clear_of(second) { return }
+  year = migrate(plan)
+  for found in year.outward.walks + year.homeward.walks {
+    expect found.outcome == :turned_back or passes(found.trail, second.to, east, south) % 2 == 0
+  }
+}
