@@ -11,7 +11,11 @@ import ./paint/scenes
 import ./paint/works
 import ./playback
 import ./rules/design { Ground }
+import ./rules/joints { Joinery }
 import ./rules/migration { Leg }
+
+// This compares every piece with every other, which is too much to do for each frame of a replay.
+live joinery = Joinery.of(if editor.is_open { editor.plan_left } else { game.shown })
 
 pub view Board() {
   var pixels = 1200
@@ -77,7 +81,7 @@ pub view Board() {
 
 fn paint_edit(pen: Pen, ground: Ground) {
   if editor.picked is some(feature) { handles.paint_picked(pen, feature.bar(ground)) }
-  scenes.paint_editing(pen, editor.plan_left)
+  scenes.paint_editing(pen, editor.plan_left, @joinery)
   handles.paint_all(pen, ground)
   if editor.flaw is not none and editor.in_progress?.bar is some(bar) {
     handles.paint_refused(pen, bar)
@@ -88,13 +92,13 @@ fn paint_field(pen: Pen) {
   if hints.chalk is some(layout) { works.paint_chalk(pen, layout) }
   if game.picked is some(piece) { works.paint_highlight(pen, game.shown.layout, piece) }
   if playback.on_map is some(replay) {
-    scenes.paint_replay(pen, replay, playback.now)
+    scenes.paint_replay(pen, replay, @joinery, playback.now)
   } else {
     if playback.latest is some(earlier) and earlier.plan.level == game.level {
       scenes.paint_old_mishaps(pen, earlier)
     }
 
-    scenes.paint_building(pen, game.shown)
+    scenes.paint_building(pen, game.shown, @joinery)
   }
 
   if game.fence_in_hand is some(fence) { works.paint_length(pen, fence) }

@@ -49,6 +49,19 @@ test "the toads in the bucket are gone from the verge" {
   expect not verge.is_empty() and verge.all(it => it.r > 250)
 }
 
+test "a joint is painted across its crack, and a narrow gap is ringed, in a replay too" {
+  panel = TestColor { r: 0xec, g: 0xd9, b: 0xa8, a: 255 }
+  blue = TestColor { r: 0x7f, g: 0xdc, b: 0xff, a: 255 }
+  tab = open_tab("/")
+  drag(tab, 2, 5.5, 6, 12)
+  drag(tab, 8, 13.5, 5, 10)
+  drag(tab, 36, 8, 40, 8)
+  drag(tab, 44, 8, 40.5, 8)
+  if each(false, true) { run_to_end(tab) }
+  expect color(tab, 4.78, 9.7) == panel and color(tab, 5.67, 10.05) != blue
+  expect color(tab, 40.25, 8.75) == blue and color(tab, 40.25, 8.3) != panel
+}
+
 test "a lane's walls and pipes are painted where they stand" {
   tab = open_tab("/")
   tab.click("Abbey Walls")

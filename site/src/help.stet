@@ -37,7 +37,7 @@ pub view Help() {
         "Click the lane to dig a tunnel, and drag across the grass to put up a fence. A fence that ends near a tunnel's mouth joins it. The same fences have to serve both trips."
       </p>
       <p>
-        "Drag a post to move it, or drag a tunnel to move it with its fences. To join two fences, draw the second one toward the first. To take a piece back, click it and press Remove."
+        "Drag a post to move it, or drag a tunnel to move it with its fences. To join two fences, draw the second one toward the first, until its post touches. A blue ring marks a narrow gap that's still open. To take a piece back, click it and press Remove."
       </p>
       <p>
         "On a lane of your own, press Edit the lane. Then drag across the grass for a wall, or along the road for a water main. Drag a piece to move it, or its end to resize it."

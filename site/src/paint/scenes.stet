@@ -1,6 +1,7 @@
 // Puts the layers of the picture in order, for building, for editing and for a replay.
 import browser
 import ../rules/forecast
+import ../rules/joints { Joinery }
 import ../rules/plan { Plan }
 import ../rules/replay { Playhead, Replay }
 import ./brush { Pen }
@@ -9,20 +10,20 @@ import ./toads
 import ./trails
 import ./works
 
-pub fn paint_building(pen: Pen, plan: Plan) {
+pub fn paint_building(pen: Pen, plan: Plan, joinery: Joinery) {
   routes = plan.level.routes()
   for route in routes { toads.paint_route(pen, route) }
-  works.paint_layout(pen, plan.layout, () => {
+  works.paint_layout(pen, plan.layout, joinery, () => {
     for number, route in routes { toads.paint_toad(pen, number, route.from, route.direction()) }
   })
 
-  for turn in forecast.first_turns(routes, plan.barriers()) { toads.paint_turn(pen, turn) }
+  for turn in forecast.first_turns(routes, joinery.barriers) { toads.paint_turn(pen, turn) }
 }
 
 // The plan can't be changed here, so it's faint.
-pub fn paint_editing(pen: Pen, plan: Plan) {
+pub fn paint_editing(pen: Pen, plan: Plan, joinery: Joinery) {
   pen.global_alpha = 0.35
-  works.paint_layout(pen, plan.layout, () => {})
+  works.paint_layout(pen, plan.layout, joinery, () => {})
   pen.global_alpha = 1
   routes = plan.level.routes()
   for route in routes { toads.paint_route(pen, route) }
@@ -39,10 +40,10 @@ pub fn paint_old_mishaps(pen: Pen, replay: Replay) {
   pen.global_alpha = 1
 }
 
-pub fn paint_replay(pen: Pen, replay: Replay, now: Playhead) {
+pub fn paint_replay(pen: Pen, replay: Replay, joinery: Joinery, now: Playhead) {
   walks = replay.trip(now.leg).walks
   patrol = replay.patrol(now.leg)
-  works.paint_layout(pen, replay.plan.layout, () => {
+  works.paint_layout(pen, replay.plan.layout, joinery, () => {
     for walk in walks { trails.paint_trail(pen, walk, now) }
     for number, route in replay.plan.level.routes() {
       if patrol.has_in_bucket(number, now.tick()) { continue }

@@ -2,19 +2,23 @@
 import ../rules/field { Bank, half_mouth, lane_north, lane_south, verge }
 import ../rules/geometry { Point, Segment }
 import ../rules/gesture { Piece }
+import ../rules/joints { Joinery }
 import ../rules/plan { Layout }
 import ../rules/snapping { mouth_corners }
 import ../words
 import ./brush { Pen, box, dashes, disc, label, oval, ring, stroke }
 
 pub const highlight = "rgb(255 255 255 / 0.35)"
+const panel = "#ecd9a8"
 
 // The toads are painted above the tunnels' floors, and below their roofs and the fences.
-pub fn paint_layout(pen: Pen, layout: Layout, paint_toads: fn()) {
+pub fn paint_layout(pen: Pen, layout: Layout, joinery: Joinery, paint_toads: fn()) {
   for x in layout.tunnels { paint_tunnel(pen, x) }
   paint_toads()
   for x in layout.tunnels { paint_grating(pen, x) }
+  for joint in joinery.joints { stroke(pen, [joint.from, joint.to], 210, panel) }
   for fence in layout.fences { paint_fence(pen, fence) }
+  for gap in Set.of(joinery.gaps) { paint_gap(pen, gap) }
 }
 
 // A real toad tunnel has a grating for a roof, which also lets the player see who's inside.
@@ -37,7 +41,7 @@ fn paint_grating(pen: Pen, x: Int) {
 fn paint_fence(pen: Pen, fence: Segment) {
   shadow = Point(70, 150)
   stroke(pen, [fence.from.plus(shadow), fence.to.plus(shadow)], 300, "rgb(0 0 0 / 0.35)")
-  stroke(pen, [fence.from, fence.to], 210, "#ecd9a8")
+  stroke(pen, [fence.from, fence.to], 210, panel)
   panels = fence.length() / 1600 + 1
   for i in 1..panels {
     disc(pen, fence.from.toward(fence.to, fence.length() * i / panels), 170, "#b08850")
@@ -49,10 +53,21 @@ fn paint_fence(pen: Pen, fence: Segment) {
   }
 }
 
+fn paint_gap(pen: Pen, middle: Point) {
+  blue = "#7fdcff"
+  ring(pen, middle, 750, 260, "#101a18")
+  ring(pen, middle, 750, 140, blue)
+  label(pen, "Gap", above(middle, 1400), blue)
+}
+
+// A place for a label, which stays on the map.
+fn above(point: Point, height: Int) -> Point {
+  Point(point.x.clamp(1500, field.width - 1500), max(point.y - height, 600))
+}
+
 pub fn paint_length(pen: Pen, fence: Segment) {
   middle = fence.from.toward(fence.to, fence.length() / 2)
-  above = Point(middle.x.clamp(1500, field.width - 1500), max(middle.y - 1200, 600))
-  label(pen, words.meters(fence.length()), above, "#fbf0cf")
+  label(pen, words.meters(fence.length()), above(middle, 1200), "#fbf0cf")
 }
 
 pub fn paint_highlight(pen: Pen, layout: Layout, piece: Piece) {

@@ -94,9 +94,37 @@ pub spec fn Segment.heads_for(self, target: Point, distance: Int) -> Bool {
   if way.whole_length() <= distance { @to == target } else { @goes_along(way, distance, 1) }
 }
 
-pub fn Segment.distance_to(self, point: Point) -> Int {
+// This may be a millimeter or so off the line.
+pub fn Segment.nearest_to(self, point: Point) -> Point {
   along = point.minus(@from).dot(@direction()) / max(@length(), 1)
-  @from.toward(@to, max(along, 0)).distance_to(point)
+  @from.toward(@to, max(along, 0))
+}
+
+pub fn Segment.distance_to(self, point: Point) -> Int { @nearest_to(point).distance_to(point) }
+
+// A key that sorts the nearest first. Two that share a post are often equally near, and then it
+// goes by where they stand, since a player can't see which fence or which end was drawn first.
+pub fn Segment.nearness_to(self, point: Point) -> (Int, Int, Int, Int, Int) {
+  line = @west_first()
+  (line.distance_to(point), line.from.x, line.from.y, line.to.x, line.to.y)
+}
+
+// The point is less than `reach` from an end, or from a place between the ends.
+pub spec fn Segment.passes_within(self, reach: Int, point: Point) -> Bool {
+  (start, end) = (Segment(@from, point), Segment(@to, point))
+  is_alongside = start.dot(self) > 0 and end.dot(self) < 0
+  min(start.squared_length(), end.squared_length()) < reach * reach
+    or (is_alongside and @side_of(point) * @side_of(point) < reach * reach * @squared_length())
+}
+
+pub fn Segment.is_within(self, reach: Int, point: Point) -> Bool {
+  claim result == @passes_within(reach, point)
+
+  (way, start, end) = (@direction(), point.minus(@from), point.minus(@to))
+  if min(start.dot(start), end.dot(end)) < reach * reach { return true }
+  if start.dot(way) <= 0 or end.dot(way) >= 0 { return false }
+  side = @side_of(point)
+  side * side < reach * reach * way.dot(way)
 }
 
 // This is positive to the right of the line, negative to its left, and zero on it.

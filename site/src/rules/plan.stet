@@ -3,6 +3,7 @@
 import json { Json }
 import ./field { half_mouth, meter }
 import ./geometry { Segment }
+import ./joints
 import ./level { Level }
 
 pub const max_tunnels = 2
@@ -153,10 +154,14 @@ pub fn Plan.barriers(self) -> List<Segment> {
   claim every wall in @level.walls { result.has(wall) }
 
   // No toad is stopped by something that the player can't see.
-  claim every barrier in result { @layout.fences.has(barrier) or @level.walls.has(barrier) }
+  claim every barrier in result {
+    @layout.fences.has(barrier) or @level.walls.has(barrier) or joints.all(self).has(barrier)
+  }
+
+  claim every joint in joints.all(self) { result.has(joint) }
   claim every barrier in result { field.is_sound_barrier(barrier) }
 
-  @layout.fences + @level.walls
+  @layout.fences + @level.walls + joints.all(self)
 }
 
 pub fn is_on_a_toad(fence: Segment, routes: [Segment]) -> Bool {

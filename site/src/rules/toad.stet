@@ -192,7 +192,7 @@ pub fn Toad.advance(edit self, target: Point, fences: [Segment]) {
   step = Segment(@at, @ahead(target, stride))
   glance = Segment(@at, @ahead(target, nose))
   in_the_way = fences.filter(fence => not (step.is_clear_of(fence) and glance.is_clear_of(fence)))
-  match in_the_way.min_by(fence => nearness(fence, step.from)) {
+  match in_the_way.min_by(fence => fence.nearness_to(step.from)) {
     some(fence) => {
       prove fences.has(fence) and is_in_the_way(fence, old self, target)
       @guide = meet(fence, target.minus(@at))
@@ -205,13 +205,6 @@ pub fn Toad.advance(edit self, target: Point, fences: [Segment]) {
     some(guide) => @patience - stride * (if guide.is_shallow { 1 } else { steep_strain })
     none => min(@patience + stride, full_patience)
   }
-}
-
-// The nearest fence comes first. Two that share a post are often equally near, and then it goes by
-// where they stand, since a player can't see which fence or which end was drawn first.
-fn nearness(fence: Segment, toad: Point) -> (Int, Int, Int, Int, Int) {
-  line = fence.west_first()
-  (line.distance_to(toad), line.from.x, line.from.y, line.to.x, line.to.y)
 }
 
 fn Toad.ahead(self, target: Point, distance: Int) -> Point {
