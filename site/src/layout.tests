@@ -1,6 +1,11 @@
 // Where the map is on the screen. Spots are in pixels from the window's top left corner.
+import json
 import test_tabs { BrowserTab, css, open_blank_tab }
-import ./helpers { board, has_post, pixels, supplies, win_mill_lane }
+import ./helpers {
+  board, enter, has_post, pixels, point, run_to_end, store_mill_lane, supplies, win_mill_lane,
+}
+import ./rules/design { Ground }
+import ./rules/lanes
 
 with test_tabs
 
@@ -44,4 +49,60 @@ test "a post lands where I point, with the page scrolled down to the verdict" {
   if is_touch { tab.finger_up() } else { tab.pointer_up() }
   expect supplies(tab)[0] == "4.1 m left" and has_post(tab, 32, 25)
   expect held == before
+}
+
+// The drag draws, is refused, and draws again, so that all which follows a drag has changed.
+fn expect_still_map(tab: BrowserTab, meanwhile: fn()) {
+  for down in [0.0, 5000.0] {
+    tab.scroll_by(css("#coach"), 0, -5000)
+    tab.scroll_by(board(), 0, down)
+    point(tab, 5, 30)
+    before = tab.bounding_box(board())
+    tab.pointer_down()
+    for (x, y) in [(9.0, 5.0), (5.0, 30.0), (7.0, 30.0)] {
+      point(tab, x, y)
+      expect tab.bounding_box(board()) == before
+    }
+
+    if down > 1000.0 { meanwhile() }
+    expect tab.bounding_box(board()) == before
+    tab.press("escape")
+    tab.pointer_up()
+  }
+}
+
+const screens: List<(Int, Int)> = [(320, 568), (390, 844), (667, 375), (820, 600), (1366, 657)]
+
+fn open_each_screen() -> BrowserTab {
+  (width, height) = screens[each(0..screens.size)]
+  open_screen(width, height)
+}
+
+test "the map keeps its place and size through a drag after a replay, on any screen" {
+  set_time_limit(120s)
+  tab = open_each_screen()
+  store_mill_lane(tab, `"layout":` + json.encode(lanes.all[0].answer))
+  run_to_end(tab)
+  expect_still_map(tab, () => {})
+}
+
+test "the map keeps its place and size through a drag in the editor, on any screen" {
+  set_time_limit(120s)
+  tab = open_each_screen()
+  tab.click("Make a lane")
+  tab.click("Edit the lane")
+  enter(tab, "Name", "")
+  expect_still_map(tab, () => {})
+}
+
+test "the map keeps its place and size though another tab adds lanes and a record above it" {
+  set_time_limit(120s)
+  tab = open_each_screen()
+  lane = json.fill(`{"name":"A","ground":?}`, Ground.of(lanes.all[0].level))
+  twelve = List.filled_by(12, i => "\"{i}\":{lane}").join(",")
+  expect_still_map(tab, () => {
+    tab.store(:local, "lanes", `{"lanes":{` + twelve + "}}")
+    tab.store(:local, "progress", `{"records":{"Mill Lane":{"stars":3,"shortest":29072}}}`)
+    expect tab.count(css(".lanes button, .record")) == 21 and supplies(tab)[0] == "34.0 m left"
+  })
 }
