@@ -13,7 +13,7 @@ h1, h2, h3, p { margin: 0 }
 
 .game {
   /* The board is as large as it can be without making the page scroll. */
-  --board-width: max(38rem, (100dvh - 10rem) * 1.5);
+  --board-width: max(38rem, (100svh - 10rem) * 1.5);
   --side-width: 21rem;
   max-width: calc(var(--board-width) + var(--side-width) + 4rem);
   margin-inline: auto;
@@ -53,6 +53,13 @@ main {
 .board { display: grid; grid-template-columns: minmax(0, 1fr) }
 .board canvas { grid-area: 1 / 1; width: 100%; aspect-ratio: 3 / 2; border-radius: var(--radius) }
 #field { cursor: crosshair; touch-action: none; user-select: none }
+
+/* A drag keeps the heights that src/stillness.stet measures. The page can't grow either, since a
+   scroll bar that came would push the map aside, and it doesn't scroll to follow any text. */
+.dragging { height: max(var(--game-height) * 1px, 100svh); overflow-y: clip; overflow-anchor: none }
+.dragging > header { height: calc(var(--header-height) * 1px) }
+.dragging .brief { height: calc(var(--brief-height) * 1px) }
+.dragging .toolbar { height: calc(var(--toolbar-height) * 1px) }
 
 .toolbar { display: flex; flex-wrap: wrap; align-items: center; gap: 0.25rem 1rem }
 .supply { display: flex; align-items: center; gap: 0.5rem; color: #ecd9a8; font-variant-numeric: tabular-nums }

@@ -5,6 +5,7 @@ import widgets/toasts { ToastList }
 import widgets/tooltips { Tooltips }
 import ./board { Board }
 import ./commands
+import ./controls
 import ./editor
 import ./editor_panel { EditorCoach, EditorPanel, EditorToolbar }
 import ./game
@@ -12,11 +13,12 @@ import ./help { Help }
 import ./own_lanes { LaneActions }
 import ./results { Results }
 import ./score { StarRow }
+import ./stillness
 import ./words
 import ./toolbar { Coach, Toolbar }
 
 view Page() {
-  <div class="game dark" on.keydown={commands.key_down(event)}>
+  <div class="game dark" class.dragging={controls.is_dragging} style.--game-height={stillness.heights?.game} style.--header-height={stillness.heights?.header} style.--brief-height={stillness.heights?.brief} style.--toolbar-height={stillness.heights?.toolbar} on.keydown={commands.key_down(event)}>
     <header>
       <h1>"Fences for the Toads"</h1>
       <button

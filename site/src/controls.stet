@@ -4,6 +4,7 @@ import ./game
 import ./rules/field
 import ./rules/geometry { Point }
 import ./rules/snapping { grid }
+import ./stillness
 
 const least_reach = 400
 const most_reach = 1500
@@ -17,9 +18,10 @@ var is_using_keys = false
 pub live shown_cursor = if @is_using_keys { some(@cursor) } else { none }
 
 // A press goes to the lane's ground while it's being edited, and otherwise to the plan.
-live is_dragging = game.is_dragging or editor.is_dragging
+pub live is_dragging = game.is_dragging or editor.is_dragging
 
 fn press(point: Point, reach: Int) {
+  stillness.measure()
   if editor.is_open { editor.press(point, reach) } else { game.press(point, reach) }
 }
 

@@ -9,9 +9,9 @@ import ./rules/lanes
 
 with test_tabs
 
-fn open_screen(width: Int, height: Int) -> BrowserTab {
+fn open_screen(width: Int, height: Int, is_touch: Bool = true) -> BrowserTab {
   tab = open_blank_tab()
-  tab.add_touch_screen()
+  if is_touch { tab.add_touch_screen() }
   tab.visit("/")
   tab.resize(width, height)
   tab
@@ -22,7 +22,7 @@ fn scroll_to_bottom(tab: BrowserTab) { tab.scroll_by(css("#coach"), 0, 5000) }
 test "a post lands where I point, with the page scrolled down to the verdict" {
   set_time_limit(120s)
   (width, height, is_touch) = each((390, 844, true), (1366, 657, false))
-  tab = open_screen(width, height)
+  tab = open_screen(width, height, is_touch: is_touch)
   win_mill_lane(tab)
   scroll_to_bottom(tab)
   before = tab.bounding_box(board())
@@ -56,10 +56,10 @@ fn expect_still_map(tab: BrowserTab, meanwhile: fn()) {
   for down in [0.0, 5000.0] {
     tab.scroll_by(css("#coach"), 0, -5000)
     tab.scroll_by(board(), 0, down)
-    point(tab, 5, 30)
+    point(tab, 5, 22)
     before = tab.bounding_box(board())
     tab.pointer_down()
-    for (x, y) in [(9.0, 5.0), (5.0, 30.0), (7.0, 30.0)] {
+    for (x, y) in [(9.0, 5.0), (5.0, 22.0), (7.0, 22.0)] {
       point(tab, x, y)
       expect tab.bounding_box(board()) == before
     }
@@ -75,7 +75,7 @@ const screens: List<(Int, Int)> = [(320, 568), (390, 844), (667, 375), (820, 600
 
 fn open_each_screen() -> BrowserTab {
   (width, height) = screens[each(0..screens.size)]
-  open_screen(width, height)
+  open_screen(width, height, is_touch: width < 1000)
 }
 
 test "the map keeps its place and size through a drag after a replay, on any screen" {
