@@ -106,3 +106,42 @@ test "the map keeps its place and size though another tab adds lanes and a recor
     expect tab.count(css(".lanes button, .record")) == 21 and supplies(tab)[0] == "34.0 m left"
   })
 }
+
+fn is_on_screen(tab: BrowserTab, target: Str, width: Int, height: Int) -> Bool {
+  box = tab.bounding_box(target)
+  min(box.x, box.y) >= 0.0 and box.x + box.width <= F64(width) and box.y + box.height <= F64(height)
+}
+
+// A finger goes this far down the screen's right edge, or up it.
+fn swipe(tab: BrowserTab, width: Int, height: Int, down: F64) {
+  game = tab.bounding_box(css(".game"))
+  (x, y) = (F64(width) - 22.0 - game.x, (F64(height) - down) / 2.0 - game.y)
+  tab.finger_down(css(".game"), x, y)
+  tab.finger_move(css(".game"), x, y + down)
+  tab.finger_up()
+}
+
+test "on a phone held sideways, the whole map shows, and swipes reach each end of the page" {
+  set_time_limit(120s)
+  (width, height) = each((844, 390), (667, 375))
+  is_editing = each(false, true)
+  tab = open_screen(width, height)
+  expect is_on_screen(tab, board(), width, height)
+  if is_editing {
+    tab.click("Make a lane")
+    tab.click("Edit the lane")
+  }
+
+  before = supplies(tab)
+  var has_seen_button = false
+  for _ in 0..4 {
+    swipe(tab, width, height, -200)
+    if is_on_screen(tab, if is_editing { "Done" } else { "Let the toads go" }, width, height) {
+      has_seen_button = true
+    }
+  }
+
+  expect has_seen_button and not is_on_screen(tab, css("h1"), width, height)
+  for _ in 0..5 { swipe(tab, width, height, 200) }
+  expect is_on_screen(tab, css("h1"), width, height) and supplies(tab) == before
+}
