@@ -145,3 +145,20 @@ test "on a phone held sideways, the whole map shows, and swipes reach each end o
   for _ in 0..5 { swipe(tab, width, height, 200) }
   expect is_on_screen(tab, css("h1"), width, height) and supplies(tab) == before
 }
+
+// Wherever the page is scrolled to, one of the strips above and below the map has at least half of
+// the height that's left over.
+test "in a window of any shape, the map fits, and leaves a strip 44 px across to scroll by" {
+  set_time_limit(120s)
+  tab = open_screen(390, 844)
+  for width in [320, 480, 568, 667, 844, 896, 932, 1366] {
+    for height in [280, 320, 375, 430, 480, 500, 600, 844] {
+      tab.resize(width, height)
+      map = tab.bounding_box(board())
+      (east, spare) = (F64(width) - map.x - map.width, F64(height) - map.height)
+      expect [map.x, east, spare].all(it => it >= 0.0)
+      expect [map.x, east, spare / 2.0].any(it => it >= 44.0)
+      expect map.width >= 240.0 and not tab.overflows_horizontally(css("html"))
+    }
+  }
+}
