@@ -50,7 +50,8 @@ main {
 .lane-actions { display: flex; flex-wrap: wrap; gap: 0.4rem }
 #unshared { flex-basis: 100% }
 
-.board { display: grid; grid-template-columns: minmax(0, 1fr) }
+/* A swipe on the map doesn't scroll, so it always leaves 44 px of the screen above or below it. */
+.board { display: grid; grid-template-columns: minmax(0, 1fr); width: min(100%, (100svh - 90px) * 1.5); margin-inline: auto }
 .board canvas { grid-area: 1 / 1; width: 100%; aspect-ratio: 3 / 2; border-radius: var(--radius) }
 #field { cursor: crosshair; touch-action: none; user-select: none }
 
@@ -122,11 +123,28 @@ main {
   60% { scale: 1.35 }
 }
 
-@media (max-width: 56rem) {
+@media (max-width: 56rem), (max-height: 30rem) {
   .game { padding-inline: 0.5rem }
   main { grid-template: "brief" "field" "results" / minmax(0, 1fr) }
   .lanes { display: grid; grid-template-columns: repeat(8, 1fr); flex: 1 1 var(--side-width) }
   .lanes button { width: auto }
   .tools { flex-grow: 1; justify-content: space-between }
   .tools button { padding-inline: 0.35rem }
+}
+
+/* On a phone held sideways, the map and its line stay put, and the rest scrolls beside them. */
+@media (min-width: 40rem) and (max-height: 30rem) {
+  .game {
+    --board-width: min((100svh - 3.25rem) * 1.5, 100vw - 19rem);
+    max-width: 72rem;
+    margin-left: 0;
+    padding-left: calc(var(--board-width) + 1.25rem);
+  }
+
+  h1 { font-size: 1.3rem }
+  .board, #coach { position: fixed; left: 0.5rem; width: var(--board-width) }
+  .board { top: 0.5rem }
+  #coach { top: calc(var(--board-width) / 1.5 + 0.75rem); font-size: 0.85rem; line-height: 1.25 }
+  .tools button { padding-inline: 0.15rem; gap: 0.2rem }
+  .counts :is(th, td) { padding-inline: 0.15rem; white-space: normal }
 }

@@ -146,6 +146,12 @@ test "on a phone held sideways, the whole map shows, and swipes reach each end o
   expect is_on_screen(tab, css("h1"), width, height) and supplies(tab) == before
 }
 
+test "the counts and the tools fit beside the map on a phone held sideways" {
+  tab = open_screen(640, 360)
+  run_to_end(tab)
+  expect not tab.overflows_horizontally(css("html, .tools, .results, .results :has(> table)"))
+}
+
 // Wherever the page is scrolled to, one of the strips above and below the map has at least half of
 // the height that's left over.
 test "in a window of any shape, the map fits, and leaves a strip 44 px across to scroll by" {
