@@ -140,6 +140,64 @@ test "one tab's edit ends another's replay, and an edit goes with a lane that's 
   expect open_lane(first) == "1 Mill Lane" and not first.is_visible("Done")
 }
 
+// The first tab has the editor open, and the second is on the same lane.
+fn open_two_tabs() -> (BrowserTab, BrowserTab) {
+  first = open_copy()
+  first.click("Edit the lane")
+  (first, open_tab("/"))
+}
+
+fn add_wall_and_roll(tab: BrowserTab) {
+  tab.click("Edit the lane")
+  drag(tab, 5, 8, 12, 11)
+  tab.type(roll, "60")
+  tab.click("Done")
+}
+
+// The open lane's name, roll and walls, as a new edit shows them.
+fn lane_in(tab: BrowserTab) -> Text {
+  tab.click("Edit the lane")
+  found = "{tab.value("Name")}, {tab.value(roll)} m, {supplies(tab)[0]}"
+  tab.click("Cancel")
+  found
+}
+
+test "Done keeps another tab's ground, and its win, if I changed only the name or nothing" {
+  set_time_limit(120s)
+  name = each("Alder", "My lane")
+  (first, second) = open_two_tabs()
+  add_wall_and_roll(second)
+  win_mill_lane(second)
+  if name != "My lane" { first.type("Name", name) }
+  expect losses(first) == "Nothing will be lost."
+  first.click("Done")
+  for tab in [first, second] {
+    expect lane_in(tab) == "{name}, 60 m, 7 walls left"
+    expect stars_of(tab, 9) == 3 and best_line(tab) == "Your best is 29.1 m of fence."
+  }
+}
+
+test "if both tabs changed the ground, the editor warns that Done will replace the other's" {
+  set_time_limit(120s)
+  (button, left) =
+    each(("Cancel", "My lane, 60 m, 7 walls left"), ("Done", "My lane, 40 m, 8 walls left"))
+  (first, second) = open_two_tabs()
+  add_wall_and_roll(second)
+  first.type(roll, "40")
+  expect losses(first) == "Done will replace the other tab's change to the ground."
+  first.click(button)
+  expect lane_in(second) == left
+}
+
+test "Done keeps another tab's new name, if I changed only the ground" {
+  (first, second) = open_two_tabs()
+  change_lane(second, "Name", "Birch")
+  first.type(roll, "40")
+  expect losses(first) == "Nothing will be lost."
+  first.click("Done")
+  expect lane_in(second) == "Birch, 40 m, 8 walls left"
+}
+
 // Changes the open lane by one drag, as an edit of its own.
 fn drag_and_finish(tab: BrowserTab, x1: F64, y1: F64, x2: F64, y2: F64) {
   tab.click("Edit the lane")
