@@ -5,8 +5,10 @@ import ./playback
 import ./rules/design { Design, Flaw }
 import ./rules/geometry { Point }
 import ./rules/landscaping { Drag, Feature, with_new_family }
+import ./rules/revision { Revision }
 import ./rules/settings { Setting }
 
+var opened: Design? = none
 var draft: Design? = none
 var history = History<Design>.new()
 
@@ -19,6 +21,8 @@ pub var flaw: Flaw? = none
 pub var picked: Feature? = none
 
 pub live shown = if @trial is none { @draft } else { @trial }
+live revision = if (@opened, @shown) is (some(before), some(now)) { some(Revision { opened: before, draft: now }) } else { none }
+
 pub live is_open = @draft is not none
 pub live is_dragging = @in_progress is not none
 pub live can_undo = @history.can_undo() or @shown != @draft
@@ -40,6 +44,7 @@ pub fn open(design: Design) {
   game.let_go()
   playback.pause()
   @edited_lane = game.lane.key
+  @opened = design
   @draft = design
 }
 
@@ -50,7 +55,7 @@ pub fn close() {
 }
 
 pub fn done() {
-  if @shown is some(design) and game.lane.key == @edited_lane { game.redesign(design) }
+  if @revision is some(revision) and game.lane.key == @edited_lane { game.redesign(revision) }
   close()
 }
 

@@ -11,6 +11,7 @@ import ./rules/link { Challenge }
 import ./rules/listing { own_key }
 import ./rules/plan { Layout, Plan, Refusal }
 import ./rules/replay { Replay }
+import ./rules/revision { Revision }
 import ./rules/shelf { Shelf }
 
 live slot = storage.slot("progress", Progress {}, on.outside_change: load_plan())
@@ -79,10 +80,10 @@ pub fn receive(challenge: Challenge) {
   open_lane(own_key(@own_slot.change(it => it.receive(new_id, challenge))))
 }
 
-pub fn redesign(design: Design) {
+pub fn redesign(revision: Revision) {
   :own(id, _) = @lane.source else panic("only the player's own lanes can be edited")
   edited = copy id
-  @own_slot.change(it => it.redesign(edited, design))
+  @own_slot.change(it => it.redesign(edited, revision))
   load_plan()
 }
 

@@ -7,6 +7,7 @@ import ./migration { migrate, winning_plan }
 import ./plan { Layout, Plan }
 import ./progress { Record }
 import ./replay { Replay }
+import ./revision { Revision }
 
 const max_lanes = 12
 
@@ -115,8 +116,9 @@ pub fn Shelf.delete(edit self, id: Text) {
   @lanes.retain((other, _) => other != id)
 }
 
-pub fn Shelf.redesign(edit self, id: Text, design: Design) {
+pub fn Shelf.redesign(edit self, id: Text, revision: Revision) {
   claim if (old @lanes).get(id) is some(lane) and lane.design() is some(before) {
+    design = revision.applied_to(before)
     @lanes.get(id)
       == if before.level == design.level {
         OwnLane { ..lane, name: design.name, ground: design.ground }
@@ -133,6 +135,7 @@ pub fn Shelf.redesign(edit self, id: Text, design: Design) {
 
   edit lane = @lanes.get(id) else return
   before = lane.design() else return
+  design = revision.applied_to(before)
   if before.level != design.level {
     left = Plan.of_saved(before.level, lane.record.layout).carried_to(design.level)
     lane.record = Record { layout: left.layout }

@@ -74,13 +74,19 @@ test "a shelf is saved as JSON, and is read from that without its lines too" {
   expect read("nonsense") is none
 }
 
+// An edit that no other tab comes between.
+fn redesign(edit shelf: Shelf, id: Text, draft: Design) {
+  opened = shelf.lanes.get(id)?.design() else panic("there's no such lane")
+  shelf.redesign(id, Revision { opened, draft })
+}
+
 test "a new name loses nothing, and new ground loses all but what's left of the plan" {
   var shelf = twelve()
   shelf.keep_layout("id1", win(roll_meters: 41).plan)
   record = shelf.lanes.get("id1")?.record
-  shelf.redesign("id1", design(name: "Mill Lane", roll_meters: 41))
+  redesign(edit shelf, "id1", design(name: "Mill Lane", roll_meters: 41))
   expect shelf.lanes.get("id1")?.name == "Mill Lane" and shelf.lanes.get("id1")?.record == record
-  shelf.redesign("id1", design(roll_meters: 20))
+  redesign(edit shelf, "id1", design(roll_meters: 20))
   layout = Layout { fences: lanes.all[0].answer.fences[..2], tunnels: [24_000] }
   expect shelf.lanes.get("id1")?.record == Record { layout }
   expect shelf.lanes.keys() == twelve().lanes.keys()
@@ -88,7 +94,7 @@ test "a new name loses nothing, and new ground loses all but what's left of the 
 
 test "editing a lane that has gone doesn't bring it back" {
   var shelf = twelve()
-  shelf.redesign("gone", design())
+  shelf.redesign("gone", Revision { opened: design(), draft: design(name: "Back") })
   expect shelf == twelve()
 }
 
@@ -139,9 +145,9 @@ test "with twelve lanes, a link to a new one is refused, and one to an old one k
 test "the warden's plan outlasts a new name, but not new ground" {
   var shelf = Shelf {}
   id = shelf.receive("a", challenge(design()))
-  shelf.redesign(id, design(name: "Ours"))
+  redesign(edit shelf, id, design(name: "Ours"))
   expect warden_of(shelf, id) == win().plan
-  shelf.redesign(id, design(roll_meters: 40))
+  redesign(edit shelf, id, design(roll_meters: 40))
   expect warden_of(shelf, id) is none
 }
 
