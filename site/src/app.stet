@@ -18,7 +18,15 @@ import ./words
 import ./toolbar { Coach, Toolbar }
 
 view Page() {
-  <div class="game dark" class.dragging={controls.is_dragging} style.--game-height={stillness.heights?.game} style.--header-height={stillness.heights?.header} style.--brief-height={stillness.heights?.brief} style.--toolbar-height={stillness.heights?.toolbar} on.keydown={commands.key_down(event)}>
+  <div
+    class="game dark"
+    class.dragging={controls.is_dragging}
+    style.--game-height={stillness.heights?.game}
+    style.--header-height={stillness.heights?.header}
+    style.--brief-height={stillness.heights?.brief}
+    style.--toolbar-height={stillness.heights?.toolbar}
+    on.keydown={commands.key_down(event)}
+  >
     <header>
       <h1>"Fences for the Toads"</h1>
       <button

@@ -21,7 +21,12 @@ pub var flaw: Flaw? = none
 pub var picked: Feature? = none
 
 pub live shown = if @trial is none { @draft } else { @trial }
-live revision = if (@opened, @shown) is (some(before), some(now)) { some(Revision { opened: before, draft: now }) } else { none }
+
+pub live revision = if (@opened, @shown) is (some(before), some(now)) {
+  some(Revision { opened: before, draft: now })
+} else {
+  none
+}
 
 pub live is_open = @draft is not none
 pub live is_dragging = @in_progress is not none

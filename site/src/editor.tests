@@ -198,6 +198,52 @@ test "Done keeps another tab's new name, if I changed only the ground" {
   expect lane_in(second) == "Birch, 40 m, 8 walls left"
 }
 
+test "a name that both tabs changed is warned of too, along with what else will go" {
+  set_time_limit(120s)
+  (first, second) = open_two_tabs()
+  change_lane(second, "Name", "Birch")
+  change_lane(second, roll, "60")
+  win_mill_lane(second)
+  first.type("Name", "Alder")
+  expect losses(first) == "Done will replace the other tab's change to the name."
+  first.type(roll, "40")
+  expect losses(first)
+    == "Done will replace the other tab's change to the ground. Done will replace the other tab's change to the name. If you press Done, the stars, the record and your best plan will go."
+  first.type("Name", "Birch")
+  first.type(roll, "60")
+  expect losses(first) == "Nothing will be lost."
+}
+
+test "Done warns first of a change that this tab hadn't heard of, and keeps one that it can" {
+  tab = open_copy()
+  saved = tab.stored(:local, "lanes") else panic("the lane wasn't saved")
+  longer = saved.replace(`"roll_meters":36`, `"roll_meters":60`)
+  tab.click("Edit the lane")
+  tab.type("Name", "Alder")
+  tab.store(:local, "lanes", longer, is_heard: false)
+  tab.click("Done")
+  expect lane_in(tab) == "Alder, 60 m, 8 walls left"
+
+  tab.click("Edit the lane")
+  tab.type(roll, "40")
+  tab.store(:local, "lanes", saved, is_heard: false)
+  expect losses(tab) == "Nothing will be lost."
+  tab.click("Done")
+  expect losses(tab) == "Done will replace the other tab's change to the ground."
+  expect tab.stored(:local, "lanes") == saved
+  tab.click("Done")
+  expect lane_in(tab) == "My lane, 40 m, 8 walls left"
+}
+
+test "Done applies the edit even when nothing can be saved" {
+  tab = open_tab("/")
+  tab.set_storage_full(true)
+  tab.click("Make a lane")
+  change_lane(tab, roll, "40")
+  change_lane(tab, "Name", "Alder")
+  expect lane_in(tab) == "Alder, 40 m, 8 walls left"
+}
+
 // Changes the open lane by one drag, as an edit of its own.
 fn drag_and_finish(tab: BrowserTab, x1: F64, y1: F64, x2: F64, y2: F64) {
   tab.click("Edit the lane")

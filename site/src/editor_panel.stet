@@ -74,22 +74,11 @@ pub view EditorPanel(design: Design) {
     <button class="small" on.click={editor.add_family()}>
       <Icon name={icons.trees}/>"Add a family"
     </button>
-    <p id="losses" role="status" class.warned={not @losses.is_empty()}>
-      if @losses.is_empty() {
-        "Nothing will be lost."
-      } else {
-        "If you press Done, {words.listed(@losses)} will go."
-      }
+    <p id="losses" role="status" class.warned={not @warnings.is_empty()}>
+      if @warnings.is_empty() { "Nothing will be lost." } else { {@warnings.join(" ")} }
     </p>
     <div class="transport">
-      <button
-        id="done"
-        class="primary"
-        on.click={
-          editor.done()
-          Window.focus("edit")
-        }
-      >
+      <button id="done" class="primary" on.click={finish()}>
         <Icon name={icons.check}/>"Done"
       </button>
       <button
@@ -126,7 +115,35 @@ view SettingField(label: Str, setting: Setting, design: Design, ...input) {
   </label>
 }
 
-// Only what the lane has is named, so one with no warden's plan says nothing of the warden.
+// If there turns out to be more to lose than the editor has said, it stays open and says so.
+fn finish() {
+  said = @warnings
+  game.catch_up()
+  if @warnings.any(warning => not said.has(warning)) { return }
+  editor.done()
+  Window.focus("edit")
+}
+
+live warnings = if (editor.revision, game.lane.source) is (some(revision), :own(_, saved)) {
+  is_new_ground = revision.applied_to(saved).level != saved.level
+  all: List<(Bool, Text)> = [
+    (revision.replaces_ground(saved), "Done will replace the other tab's change to the ground."),
+    (revision.replaces_name(saved), "Done will replace the other tab's change to the name."),
+    (
+      is_new_ground and not @losses.is_empty(),
+      "If you press Done, {words.listed(@losses)} will go.",
+    ),
+  ]
+
+  those_that_apply(all)
+} else {
+  List<Text>()
+}
+
+fn those_that_apply(all: [(Bool, Text)]) -> List<Text> { all.filter(it => it.0).map(it => it.1) }
+
+// What new ground costs. Only what the lane has is named, so one with no warden's plan says
+// nothing of the warden.
 live losses = {
   (before, after, record) = (game.shown.layout, editor.plan_left.layout, game.lane.record)
   tunnels = before.tunnels.size - after.tunnels.size
@@ -142,5 +159,5 @@ live losses = {
     (game.can_undo or game.can_redo, "the plan's Undo history"),
   ]
 
-  all.filter(((is_there, _)) => is_there and editor.level != game.level).map(((_, name)) => name)
+  those_that_apply(all)
 }

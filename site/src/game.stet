@@ -87,6 +87,12 @@ pub fn redesign(revision: Revision) {
   load_plan()
 }
 
+// A tab that was frozen may not have heard of another's changes.
+pub fn catch_up() {
+  @own_slot.read_again()
+  load_plan()
+}
+
 pub fn delete_lane(id: Text) {
   @own_slot.change(it => it.delete(id))
   load_plan()

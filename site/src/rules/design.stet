@@ -156,6 +156,8 @@ pub fn Design.of(name: Str, ground: Ground) -> Design fails Flaw {
   Design { name, ground, level }
 }
 
+pub fn Design.named_as(self, other: Design) -> Design { Design { ..self, name: other.name } }
+
 fn check_family(family: Family) fails Flaw {
   claim succeeds == may_settle(family)
 
