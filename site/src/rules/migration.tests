@@ -210,3 +210,8 @@ test "a post that stands on a wall's stones shuts the way" {
   year = migrate_on("Abbey Walls", [27_500], fences: [line(28.5, 13.5, 32.5, 9)])
   expect year.outward.tally() == Tally { tunneled: 8, carried: 14, turned_back: 2 }
 }
+
+test "toads that pass a fence's end go round its post, though their homes are behind it" {
+  fence = each(line(30, 7.5, 23, 13.5), line(18, 7.5, 25, 13.5))
+  expect counts(migrate_on("Mill Lane", [24_000], fences: [fence])) == "0 20 0, 4 16 0"
+}
