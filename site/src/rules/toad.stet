@@ -16,13 +16,18 @@ pub const full_patience = 12 * meter
 // A fence that it meets steeply wears it out this many times as fast.
 const steep_strain = 10
 
-// A fence that a toad is following, which points the way that the toad is going.
-pub data Guide { fence: Segment, is_shallow: Bool }
+// A straight walk strays by a few millimeters, so one that would pass a post this close may hit it.
+const graze = 10
+
+// A fence that a toad is following, which points the way that the toad is going. Once it's past the
+// end, it may have to go round the post, and then `bend` is the place that it's making for.
+pub data Guide { fence: Segment, is_shallow: Bool, bend: Point? = none }
 
 // Decides which way a toad turns at a fence. If it's exactly square on, it goes east, or else
 // south.
 pub fn meet(fence: Segment, heading: Point) -> Guide {
   claim result.fence == fence or result.fence == fence.reversed()
+  claim result.bend is none
   claim progress(result.fence.from, result.fence.to, heading)
     >= progress(result.fence.to, result.fence.from, heading)
 
@@ -74,20 +79,48 @@ pub spec fn is_tick(before: Toad, after: Toad, target: Point, fences: [Segment])
   (walks_on(before, after, target) or has_turned) and tires(before, after)
 }
 
-// It goes 20 cm along the fence that it has turned to, or with none, straight for its target.
+// It goes 20 cm along the fence that it has turned to, or round its post, or with no fence,
+// straight for its target.
 spec fn walks_on(before: Toad, after: Toad, target: Point) -> Bool {
-  after.guide == before.kept_guide()
+  keeps_to(after.guide, before, target)
     and is_ahead(Segment(before.at, after.at), after.guide, target, 200)
 }
 
-// It keeps to a fence until it's past the end.
-spec fn Toad.kept_guide(self) -> Guide? {
-  guide = @guide else return none
-  if Segment(guide.fence.to, @at).dot(guide.fence) > 0 { none } else { @guide }
+// It keeps to a fence until it's past the end. If that fence would then be in its way again, it
+// keeps to it until it's round the post.
+spec fn keeps_to(kept: Guide?, toad: Toad, target: Point) -> Bool {
+  guide = toad.guide else return kept is none
+  if guide.bend is some(bend) {
+    return kept == if toad.at == bend { none } else { toad.guide }
+  }
+
+  if Segment(guide.fence.to, toad.at).dot(guide.fence) <= 0 { return kept == toad.guide }
+  way = Segment(toad.at, target)
+  if way.is_clear_of(guide.fence) and not way.passes_within(10, guide.fence.to) {
+    return kept is none
+  }
+
+  kept is some(rounding)
+    and rounding.fence == guide.fence
+    and rounding.bend is some(bend)
+    and is_round_the_post(bend, guide.fence, target)
+}
+
+// The place is close to the post, beyond the fence's end, and on the target's side of it.
+spec fn is_round_the_post(bend: Point, fence: Segment, target: Point) -> Bool {
+  way = Segment(fence.to, bend)
+  if fence.whole_length() >= 500 {
+    way.east().abs() <= 400
+      and way.south().abs() <= 400
+      and way.dot(fence) > 0
+      and (fence.side_of(target) <= 0 or fence.side_of(bend) > 0)
+      and (fence.side_of(target) >= 0 or fence.side_of(bend) < 0)
+  }
 }
 
 spec fn is_ahead(step: Segment, guide: Guide?, target: Point, distance: Int) -> Bool {
   match guide {
+    some(followed) if followed.bend is some(bend) => step.heads_for(bend, distance)
     some(followed) => step.goes_along(followed.fence, distance, 2)
     none => step.heads_for(target, distance)
   }
@@ -95,11 +128,12 @@ spec fn is_ahead(step: Segment, guide: Guide?, target: Point, distance: Int) -> 
 
 // Its next step would touch the fence, or else the next 45 cm would.
 spec fn is_in_the_way(fence: Segment, toad: Toad, target: Point) -> Bool {
-  any path: Segment {
-    path.from == toad.at
-      and not path.is_clear_of(fence)
-      and (is_ahead(path, toad.kept_guide(), target, 200)
-        or is_ahead(path, toad.kept_guide(), target, 450))
+  any kept: Guide? {
+    keeps_to(kept, toad, target) and any path: Segment {
+      path.from == toad.at
+        and not path.is_clear_of(fence)
+        and (is_ahead(path, kept, target, 200) or is_ahead(path, kept, target, 450))
+    }
   }
 }
 
@@ -109,6 +143,7 @@ spec fn turns_at(fence: Segment, before: Toad, after: Toad, target: Point) -> Bo
   guide = after.guide else return false
   heading = Segment(before.at, target)
   after.at == before.at
+    and guide.bend is none
     and (guide.fence == fence or guide.fence == fence.reversed())
     and guide.fence.dot(heading) >= 0
     and (guide.fence.dot(heading) > 0 or (guide.fence.east(), guide.fence.south()) >= (0, 0))
@@ -117,9 +152,10 @@ spec fn turns_at(fence: Segment, before: Toad, after: Toad, target: Point) -> Bo
 }
 
 // Its patience lasts for 12 m of a shallow fence or a tenth of that of a steep one, and comes back
-// in the open.
+// in the open. Going round a post costs none, so a toad that gets past an end gets round it.
 pub spec fn tires(before: Toad, after: Toad) -> Bool {
   after.patience == match after.guide {
+    some(guide) if guide.bend is not none => before.patience
     some(guide) => before.patience - if guide.is_shallow { 200 } else { 2000 }
     none => min(before.patience + 200, 12_000)
   }
@@ -130,7 +166,12 @@ pub spec fn Toad.hugs_fence(self) -> Bool {
   gap = 455 + 3 * ((full_patience - @patience) / stride)
   @patience <= full_patience
     and if @guide is some(guide) {
-      field.is_sound_barrier(guide.fence) and is_alongside(guide.fence, @at, gap)
+      field.is_sound_barrier(guide.fence)
+        and (@has_given_up() or is_within_a_verge(guide.fence, @at))
+        and match guide.bend {
+          some(bend) => is_within_a_verge(guide.fence, bend)
+          none => is_alongside(guide.fence, @at, gap)
+        }
     }
 }
 
@@ -152,7 +193,7 @@ pub fn Toad.advance(edit self, target: Point, fences: [Segment]) {
   claim @at == old @at or every fence in fences { Segment(old @at, @at).is_clear_of(fence) }
 
   // No turn ever sends the toad away from where it wants to be.
-  claim if @guide is some(turned) and @guide != old @guide {
+  claim if @guide is some(turned) and turned.bend is none and @guide != old @guide {
     progress(turned.fence.from, turned.fence.to, target.minus(@at)) >= 0
   }
 
@@ -187,8 +228,8 @@ pub fn Toad.advance(edit self, target: Point, fences: [Segment]) {
     stays_by_its_fence(old self, self, target, fences)
   }
 
-  if @guide is some(guide) and guide.is_behind(@at) { @guide = none }
-  prove @guide == (old self).kept_guide()
+  if @guide is some(guide) { @guide = guide.kept_at(@at, target) }
+  prove keeps_to(@guide, old self, target)
   step = Segment(@at, @ahead(target, stride))
   glance = Segment(@at, @ahead(target, nose))
   in_the_way = fences.filter(fence => not (step.is_clear_of(fence) and glance.is_clear_of(fence)))
@@ -202,6 +243,7 @@ pub fn Toad.advance(edit self, target: Point, fences: [Segment]) {
   }
 
   @patience = match @guide {
+    some(guide) if guide.bend is not none => @patience
     some(guide) => @patience - stride * (if guide.is_shallow { 1 } else { steep_strain })
     none => min(@patience + stride, full_patience)
   }
@@ -211,8 +253,10 @@ fn Toad.ahead(self, target: Point, distance: Int) -> Point {
   require distance >= 0
   claim is_ahead(Segment(@at, result), @guide, target, distance)
   claim if @guide is none { result.is_between(@at, target) }
+  claim if @guide?.bend is some(bend) { result.is_between(@at, bend) }
 
   guide = @guide else return @at.toward(target, distance)
+  if guide.bend is some(bend) { return @at.toward(bend, distance) }
   way = guide.fence.direction()
 
   // Rounding could edge the toad into the fence, so it leans a millimeter away with each step.
@@ -222,4 +266,24 @@ fn Toad.ahead(self, target: Point, distance: Int) -> Point {
   @at.plus(way.with_length(distance)).plus(lean)
 }
 
-fn Guide.is_behind(self, toad: Point) -> Bool { toad.minus(@fence.to).dot(@fence.direction()) > 0 }
+fn Guide.kept_at(self, toad: Point, target: Point) -> Guide? {
+  if @bend is some(bend) {
+    return if toad == bend { none } else { self }
+  }
+
+  if toad.minus(@fence.to).dot(@fence.direction()) <= 0 { return self }
+  way = Segment(toad, target)
+  if way.is_clear_of(@fence) and not way.is_within(graze, @fence.to) { return none }
+  Guide { ..self, bend: round_the_post(@fence, target) }
+}
+
+// A stride beyond the post and a stride to the target's side, from where the fence is in the way no
+// more.
+fn round_the_post(fence: Segment, target: Point) -> Point {
+  claim is_round_the_post(result, fence, target)
+
+  onward = fence.direction().with_length(stride)
+  proof if fence.whole_length() >= 500 { points_onward(fence, onward.x, onward.y) }
+  side = fence.side_of(target).sign()
+  fence.to.plus(onward).plus(Point(-onward.y * side, onward.x * side))
+}

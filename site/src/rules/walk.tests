@@ -40,6 +40,18 @@ test "a toad gets round a steep fence whose end is near" {
   expect walk(due_south, [line(10, 10, 20.5, 10)], []).outcome == :carried
 }
 
+test "a toad that passes an end with the last of its patience still gets round the post" {
+  expect walk(due_south, [line(10, 10, 20.79, 10)], []).outcome == :carried
+  expect walk(due_south, [line(10, 10, 20.85, 10)], []).outcome == :turned_back
+}
+
+test "a toad goes round a post on the lane's edge, into a mouth or into the bucket" {
+  (route, fence) = (line(4, 11, 14, 19), line(5, 13.5, 15, 13.5))
+  expect walk(route, [fence], [16_000]).outcome == :tunneled
+  found = walk(route, [fence], [])
+  expect found.outcome == :carried and found.end().distance_to(fence.to) < 300
+}
+
 test "a toad is stuck in a funnel that has no opening" {
   fences = [line(17, 5, 22, 10), line(27, 5, 22, 10)]
   expect walk(due_south, fences, [22_000]).outcome == :turned_back

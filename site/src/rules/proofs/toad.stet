@@ -1,9 +1,11 @@
 // Why a fence can't lead a toad further than a verge's width to its north or south. The toad meets
 // it within a nose, drifts by at most 3 mm with each step, and overshoots its end by a stride.
+// From there it may go straight to a place that's closer to the post than that.
 part of toad
 
 proof fn stays_by_its_fence(before: Toad, after: Toad, target: Point, fences: [Segment]) {
   require is_tick(before, after, target, fences) and before.hugs_fence()
+  require if after.guide?.bend is some(bend) { after.at.is_between(before.at, bend) }
   require every fence in fences { field.is_sound_barrier(fence) }
   claim after.hugs_fence()
   claim if after.guide is some(guide) and not before.has_given_up() {
@@ -11,6 +13,7 @@ proof fn stays_by_its_fence(before: Toad, after: Toad, target: Point, fences: [S
   }
 
   guide = after.guide else return
+  if guide.bend is not none { return }
   gap = 455 + 3 * ((full_patience - before.patience) / stride)
   next_gap = 455 + 3 * ((full_patience - after.patience) / stride)
   if walks_on(before, after, target) {
@@ -23,15 +26,19 @@ proof fn stays_by_its_fence(before: Toad, after: Toad, target: Point, fences: [S
     }
   } else {
     prove every fence in fences {
-      every path: Segment {
-        every distance in [stride, nose] {
-          if is_ahead(path, before.kept_guide(), target, distance) and not path.is_clear_of(fence) {
-            is_alongside(fence, path.from, 455) and is_alongside(fence.reversed(), path.from, 455)
+      every kept: Guide? {
+        every path: Segment {
+          every distance in [stride, nose] {
+            if keeps_to(kept, before, target)
+                and is_ahead(path, kept, target, distance)
+                and not path.is_clear_of(fence) {
+              is_alongside(fence, path.from, 455) and is_alongside(fence.reversed(), path.from, 455)
+            }
           }
         }
       }
     } by {
-      meets_within_a_nose(fence, path, before.kept_guide(), target, distance)
+      meets_within_a_nose(fence, path, kept, target, distance)
     }
 
     prove is_alongside(guide.fence, after.at, 455)
@@ -54,7 +61,7 @@ proof fn meets_within_a_nose(
     is_alongside(fence, path.from, 455) and is_alongside(fence.reversed(), path.from, 455)
   }
 
-  way = if guide is some(followed) { followed.fence } else { Segment(path.from, target) }
+  way = way_ahead(path.from, guide, target)
   if way.whole_length() > distance { rounding_adds_little(path, way, distance) }
   prove path.squared_length() <= 454 * 454
   prove path.south().abs() <= 454
@@ -63,6 +70,11 @@ proof fn meets_within_a_nose(
 
   // A path that meets the fence has its ends on either side, so neither is further off than this.
   prove (fence.side_of(path.to) - fence.side_of(path.from)).abs() <= 455 * length
+}
+
+spec fn way_ahead(at: Point, guide: Guide?, target: Point) -> Segment {
+  followed = guide else return Segment(at, target)
+  if followed.bend is some(bend) { Segment(at, bend) } else { followed.fence }
 }
 
 proof fn rounding_adds_little(step: Segment, way: Segment, distance: Int) {
@@ -143,7 +155,7 @@ proof fn never_leaps(before: Toad, after: Toad, target: Point, fences: [Segment]
   require is_tick(before, after, target, fences)
   claim (after.at.x - before.at.x).abs() <= 202 and (after.at.y - before.at.y).abs() <= 202
 
-  way = if after.guide is some(guide) { guide.fence } else { Segment(before.at, target) }
+  way = way_ahead(before.at, after.guide, target)
 
   // Neither side of the way is longer than the way itself.
   squares_keep_order(way.whole_length() + 1, way.east().abs())
@@ -163,4 +175,30 @@ proof fn gains_ground(step: Segment, target: Point) {
   length = way.whole_length()
   squares_keep_order(length, step.from.blocks_to(target))
   prove (step.east().abs() + step.south().abs()) * length >= 198 * length
+}
+
+// A stride along a fence goes further along it than rounding can take it to either side.
+proof fn points_onward(fence: Segment, x: Int, y: Int) {
+  require fence.whole_length() >= 500
+  require x == fence.east() * stride / fence.whole_length()
+  require y == fence.south() * stride / fence.whole_length()
+  claim x.abs() <= stride and y.abs() <= stride
+  claim (fence.east() * y - fence.south() * x).abs() < fence.east() * x + fence.south() * y
+
+  length = fence.whole_length()
+  squares_keep_order(length + 1, fence.east().abs())
+  squares_keep_order(length + 1, fence.south().abs())
+  prove fence.east().abs() <= length and fence.south().abs() <= length
+  (east, south) = (x * length - fence.east() * stride, y * length - fence.south() * stride)
+  prove east.abs() <= length and south.abs() <= length
+  squares_keep_order(east, length)
+  squares_keep_order(south, length)
+  product_is_bounded(fence.east(), fence.south(), length + 1, east, south, 2 * length)
+  product_is_bounded(fence.east(), -fence.south(), length + 1, south, east, 2 * length)
+  (along, across) = (fence.east() * x + fence.south() * y, fence.east() * y - fence.south() * x)
+  prove across * length == fence.east() * south - fence.south() * east
+  prove along * length
+    == fence.east() * east + fence.south() * south + stride * fence.squared_length()
+  prove across.abs() <= 3 * length
+  prove along * length >= 190 * length * length
 }
