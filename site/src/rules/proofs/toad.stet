@@ -187,18 +187,13 @@ proof fn points_onward(fence: Segment, x: Int, y: Int) {
 
   length = fence.whole_length()
   squares_keep_order(length + 1, fence.east().abs())
-  squares_keep_order(length + 1, fence.south().abs())
   prove fence.east().abs() <= length and fence.south().abs() <= length
   (east, south) = (x * length - fence.east() * stride, y * length - fence.south() * stride)
-  prove east.abs() <= length and south.abs() <= length
   squares_keep_order(east, length)
   squares_keep_order(south, length)
   product_is_bounded(fence.east(), fence.south(), length + 1, east, south, 2 * length)
   product_is_bounded(fence.east(), -fence.south(), length + 1, south, east, 2 * length)
   (along, across) = (fence.east() * x + fence.south() * y, fence.east() * y - fence.south() * x)
-  prove across * length == fence.east() * south - fence.south() * east
-  prove along * length
-    == fence.east() * east + fence.south() * south + stride * fence.squared_length()
   prove across.abs() <= 3 * length
   prove along * length >= 190 * length * length
 }
