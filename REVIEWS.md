@@ -1,5 +1,7 @@
 # Reviews
 
+Bugs 1, 2, 5 and 6 have been fixed. The owner kept the other two, and what the four questions ask about, as the limits that README.md lists.
+
 ## 2027-01-08, of cba0b36
 
 I played the built page in Chromium by mouse, touch and keyboard, at phone and desktop sizes, and found four bugs. None is in how toads walk or are counted.
