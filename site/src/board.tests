@@ -1,5 +1,7 @@
 import test_tabs { BrowserTab, TestColor, open_tab }
-import ./helpers { color, drag, run_to_end, scenery_color }
+import ./helpers {
+  best_line, build_other_three, click_at, color, counts, drag, open_copy, run_to_end, scenery_color,
+}
 
 with test_tabs
 
@@ -60,6 +62,38 @@ test "a joint is painted across its crack, and a narrow gap is ringed, in a repl
   if each(false, true) { run_to_end(tab) }
   expect color(tab, 4.78, 9.7) == panel and color(tab, 5.67, 10.05) != blue
   expect color(tab, 40.25, 8.75) == blue and color(tab, 40.25, 8.3) != panel
+}
+
+// The gap is between (19.5, 10.5) and (20, 10.5), and this place is on its ring.
+fn has_ring(tab: BrowserTab) -> Bool {
+  color(tab, 19.75, 11.25) == TestColor { r: 0x7f, g: 0xdc, b: 0xff, a: 255 }
+}
+
+fn draw_broken_arm(tab: BrowserTab) {
+  drag(tab, 17, 8, 19.5, 10.5)
+  drag(tab, 23, 13.5, 20, 10.5)
+}
+
+test "posts half a meter apart are ringed, and let toads through" {
+  tab = open_tab("/")
+  click_at(tab, 24, 16)
+  draw_broken_arm(tab)
+  build_other_three(tab)
+  expect has_ring(tab)
+  run_to_end(tab)
+  expect counts(tab) == "16 4 0 20 0 0"
+}
+
+test "walls half a meter apart touch, and let no toad through" {
+  tab = open_copy()
+  tab.click("Edit the lane")
+  draw_broken_arm(tab)
+  tab.click("Done")
+  click_at(tab, 24, 16)
+  build_other_three(tab)
+  expect not has_ring(tab)
+  run_to_end(tab)
+  expect counts(tab) == "20 0 0 20 0 0" and best_line(tab) == "Your best is 21.3 m of fence."
 }
 
 test "a lane's walls and pipes are painted where they stand" {

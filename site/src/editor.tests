@@ -390,6 +390,16 @@ test "a lane can be edited with the keyboard alone" {
   expect tab.is_focused("Edit the lane")
 }
 
+test "Backspace removes a picked wall" {
+  tab = open_copy()
+  tab.click("Edit the lane")
+  drag(tab, 2, 5, 8, 5)
+  click_at(tab, 4, 5)
+  expect supplies(tab)[0] == "7 walls left"
+  tab.press("backspace")
+  expect supplies(tab)[0] == "8 walls left"
+}
+
 test "a lane can be edited by touch on a small phone, even with a setting half typed" {
   tab = open_blank_tab()
   tab.add_touch_screen()

@@ -104,3 +104,16 @@ test "a second finger is ignored, and a touch that is canceled builds nothing" {
   tab.cancel_touch()
   expect supplies(tab) == ["36.0 m left", "2 tunnels left"]
 }
+
+test "the line under the map says what to try next, and Backspace removes a picked fence" {
+  now_drag = "Now drag across the grass, to run a fence to a tunnel's mouth."
+  tab = open_tab("/")
+  expect coach(tab) == "Click or tap the lane to dig a tunnel."
+  click_at(tab, 24, 16)
+  expect coach(tab) == now_drag
+  drag(tab, 2, 5, 8, 5)
+  expect coach(tab) == "Drag a post or a tunnel to move it. Click a piece to pick it for removal."
+  click_at(tab, 5, 5)
+  tab.press("backspace")
+  expect supplies(tab)[0] == "36.0 m left" and coach(tab) == now_drag
+}

@@ -132,3 +132,9 @@ pub fn store_mill_lane(tab: BrowserTab, members: Str) {
   tab.store(:local, "progress", `{"records":{"Mill Lane":{` + members + "}}}")
   tab.reload()
 }
+
+// The three fences of Mill Lane's winning plan, without the northwestern one.
+pub fn build_other_three(tab: BrowserTab) {
+  drag(tab, 31, 8.5, 25, 13.5)
+  build_south_funnel(tab)
+}

@@ -1,4 +1,4 @@
-import test_tabs { BrowserTab, css, open_tab }
+import test_tabs { BrowserTab, css, open_blank_tab, open_tab }
 import ./helpers {
   best_line, counts, delete_lane, drag, lane_button, lane_count, open_copy, open_lane, run_to_end,
   stars_of, supplies, toast, win_mill_lane,
@@ -122,4 +122,27 @@ test "a lane can be made and played when nothing can be saved" {
   tab.click("Make a lane")
   drag(tab, 2, 5, 8, 5)
   expect fencing_on(tab, 1) == "36.0 m left" and fencing_on(tab, 9) == "30.0 m left"
+}
+
+// Old saves have to open for good, so this lane is spelled out.
+const old_lane = `"a":{"name":"Old Lane","ground":{"roll_meters":10,"families":[{"west":23000,"east":25000,"pond":24000,"pond_meters":4,"toads":2}],"walls":[],"mains":[{"west":30000,"east":34000}]},"record":{"layout":{"fences":[],"tunnels":[23000]},"stars":3,"shortest":0,"best":{"fences":[],"tunnels":[23000,25000]}},"warden":{"fences":[{"from":{"x":2000,"y":5000},"to":{"x":8000,"y":5000}}],"tunnels":[23000,25000]}}`
+
+test "an old save opens with all that it holds, and is written again in the same form" {
+  set_time_limit(120s)
+  tab = open_blank_tab()
+  tab.store(:local, "lanes", `{"lanes":{` + old_lane + "}}")
+  tab.store(:local, "progress", `{"last_lane":"own/a","records":{"Crossways":{"stars":2}}}`)
+  tab.visit("/")
+  expect open_lane(tab) == "9 Old Lane" and supplies(tab)[1] == "1 tunnel left"
+  expect stars_of(tab, 9) == 3 and stars_of(tab, 6) == 2
+  expect best_line(tab) == "Your best is 0.0 m of fence. The warden's is 6.0 m."
+  run_to_end(tab)
+  expect counts(tab) == "1 1 0 1 1 0"
+  tab.click("Bring back my best")
+  expect supplies(tab)[1] == "0 tunnels left"
+  tab.click("Undo")
+  expect tab.stored(:local, "lanes") == `{"lanes":{` + "\n{old_lane}\n}}"
+  tab.click("Mill Lane")
+  expect tab.stored(:local, "progress")
+    == `{"last_lane":"Mill Lane","records":{"Crossways":{"layout":{"fences":[],"tunnels":[]},"stars":2}}}`
 }

@@ -114,3 +114,16 @@ test "a replay is still there after building on another lane" {
   tab.click("Mill Lane")
   expect tab.value("Time of night") == "10" and tab.is_visible("Play")
 }
+
+test "only the lane whose toads were let go last has a replay" {
+  tab = start_replay()
+  tab.type("Time of night", "10")
+  tab.click("Two Copses")
+  tab.click("Let the toads go")
+  tab.type("Time of night", "30")
+  tab.click("Mill Lane")
+  expect is_building(tab)
+  tab.click("Two Copses")
+  expect open_trip(tab) == ["To the pond"] and tab.value("Time of night") == "30"
+  expect tab.is_visible("Play")
+}

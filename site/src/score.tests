@@ -1,6 +1,6 @@
 import test_tabs { BrowserTab, TestColor, css, open_tab }
 import ./helpers {
-  build_north_funnel, build_south_funnel, click_at, color, counts, drag, run_to_end,
+  build_north_funnel, build_south_funnel, click_at, color, counts, drag, run_to_end, supplies,
 }
 import ./rules/lanes
 
@@ -26,6 +26,27 @@ test "a fence straight across their way turns them all back, and doesn't help th
   drag(tab, 8, 10, 40, 10)
   run_to_end(tab)
   expect counts(tab) == "0 0 20 0 20 0"
+}
+
+test "a dry bucket is no win if the toads turned back" {
+  tab = open_tab("/")
+  drag(tab, 15, 10, 33, 10)
+  drag(tab, 15, 22, 33, 22)
+  run_to_end(tab)
+  expect supplies(tab)[0] == "0.0 m left" and counts(tab) == "0 0 20 0 0 20"
+  expect verdict(tab)
+    == "The bucket stayed dry, but not everyone got through. For the next star, 10 have to tunnel on each trip."
+}
+
+test "a single ride in the bucket costs the third star" {
+  tab = open_tab("/")
+  build_north_funnel(tab)
+  drag(tab, 18, 23, 23, 18.5)
+  drag(tab, 29, 22.5, 25, 18.5)
+  run_to_end(tab)
+  expect counts(tab) == "20 0 0 19 1 0" and stars(tab) == "2 of 3 stars"
+  expect verdict(tab)
+    == "That took 1 ride in the bucket. For the next star, 20 have to tunnel on each trip."
 }
 
 test "a tunnel that is fenced shut lets nobody through" {

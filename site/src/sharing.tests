@@ -1,8 +1,9 @@
 import json
 import test_tabs { BrowserTab, TestColor, css, open_tab }
 import ./helpers {
-  best_line, change_lane, click_at, color, counts, delete_lane, drag, enter, lane_button,
-  lane_count, losses, open_copy, open_lane, run_to_end, stars_of, supplies, toast,
+  best_line, build_other_three, change_lane, click_at, coach, color, open_trip, counts, delete_lane,
+  drag, enter, lane_button, lane_count, losses, open_copy, open_lane, run_to_end, stars_of,
+  supplies, toast,
 }
 import ./rules/design { Family, Ground }
 import ./rules/field { line }
@@ -123,6 +124,44 @@ test "a friend's shorter win comes back to my own lane, as its warden's plan" {
   delete_lane(mine)
   mine.reload()
   expect lane_count(mine) == 8
+}
+
+test "a win that's made by mending a joint can be shared" {
+  set_time_limit(120s)
+  tab = open_copy()
+  click_at(tab, 24, 16)
+  drag(tab, 17, 5.5, 21, 12)
+  drag(tab, 23, 13.5, 21, 10)
+  build_other_three(tab)
+  run_to_end(tab)
+  expect counts(tab) == "14 6 0 20 0 0" and stars_of(tab, 9) == 1
+  tab.type("Time of night", "20")
+  drag(tab, 21, 10, 20, 10)
+  expect open_trip(tab) == ["Back home"] and tab.value("Time of night") == "20"
+  expect counts(tab) == "20 0 0 0 0 0"
+  tab.click("Skip")
+  expect best_line(tab) == "Your best is 33.5 m of fence."
+
+  friend = open_tab(share(tab), browser: "friend")
+  expect open_lane(friend) == "9 My lane" and color(friend, 17, 5.5).a < 100
+  friend.click(chalk_out)
+  expect color(friend, 17, 5.5).a > 200
+}
+
+// Links that have been sent have to open for good, so this one is spelled out.
+const old_link = "/#eyJuYW1lIjoiT2xkIExhbmUiLCJncm91bmQiOnsicm9sbF9tZXRlcnMiOjEwLCJmYW1pbGllcyI6W3sid2VzdCI6MjMwMDAsImVhc3QiOjI1MDAwLCJwb25kIjoyNDAwMCwicG9uZF9tZXRlcnMiOjQsInRvYWRzIjoyfV0sIndhbGxzIjpbeyJmcm9tIjp7IngiOjIwMDAsInkiOjUwMDB9LCJ0byI6eyJ4Ijo4MDAwLCJ5Ijo1MDAwfX1dLCJtYWlucyI6W3sid2VzdCI6MzAwMDAsImVhc3QiOjM0MDAwfV19LCJwbGFuIjp7ImZlbmNlcyI6W10sInR1bm5lbHMiOlsyMzAwMCwyNTAwMF19fQ"
+
+test "an old link opens its lane, and Share writes it again letter for letter" {
+  set_time_limit(120s)
+  tab = open_tab(old_link)
+  expect open_lane(tab) == "9 Old Lane" and supplies(tab) == ["10.0 m left", "2 tunnels left"]
+  click_at(tab, 32, 16)
+  expect coach(tab) == "You can't dig there, because of the water main."
+  for x in [23.0, 25.0] { click_at(tab, x, 16) }
+  run_to_end(tab)
+  expect counts(tab) == "2 0 0 2 0 0"
+  expect best_line(tab) == "Your best is 0.0 m of fence. The warden's is 0.0 m."
+  expect share(tab) == old_link
 }
 
 fn save_of(tab: BrowserTab) -> List<Text?> {
