@@ -5,10 +5,10 @@ import ./helpers {
   drag, enter, lane_button, lane_count, losses, open_copy, open_lane, run_to_end, stars_of,
   supplies, toast,
 }
-import ./rules/design { Family, Ground }
+import ./rules/design { Ground }
 import ./rules/field { line }
 import ./rules/lanes
-import ./rules/level { Pipe }
+import ./rules/level { Family, Pipe }
 import ./rules/plan { Layout }
 import ./rules/samples { answer, church_corner, forged }
 

@@ -21,8 +21,11 @@ pub fn paint(pen: Pen, level: Level, leg: Leg) {
   paint_meadow(pen, season, edit rng)
   paint_lane(pen)
   for pipe in level.pipes { paint_pipe(pen, pipe) }
-  for pond in Set.of(level.colonies.map(colony => colony.pond)) { paint_pond(pen, pond, edit rng) }
-  for colony in level.colonies { paint_wood(pen, colony.wood, season, edit rng) }
+  for pond in Set.of(level.families.map(family => family.water())) {
+    paint_pond(pen, pond, edit rng)
+  }
+
+  for family in level.families { paint_wood(pen, family.wood(), season, edit rng) }
   for wall in level.walls { paint_wall(pen, wall, edit rng) }
   paint_dusk(pen)
 }

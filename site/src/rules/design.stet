@@ -3,29 +3,14 @@
 import json { Json }
 import unicode
 import ./field { meter }
-import ./geometry { Point, Segment }
-import ./level { Colony, Level, Pipe, Pond }
+import ./geometry { Segment }
+import ./level { Family, Level, Pipe }
 import ./plan { in_order, is_on_a_toad, may_stand, pins_a_toad, shortest_fence }
 import ./snapping { grid }
 
 pub const max_families = 3
 pub const max_walls = 8
 pub const max_mains = 2
-
-pub const wood_y = 4 * meter
-pub const pond_y = 28 * meter
-
-// `west` and `east` are the ends of its wood, and `pond` is the middle of its pond.
-pub data Family { west: Int, east: Int, pond: Int, pond_meters: Int, toads: Int }
-pub Family is Json
-
-pub fn Family.half_pond(self) -> Int { @pond_meters * meter / 2 }
-pub fn Family.wood(self) -> Segment { Segment(Point(@west, wood_y), Point(@east, wood_y)) }
-
-fn Family.colony(self) -> Colony {
-  pond = Pond { middle: Point(@pond, pond_y), half_width: @half_pond() }
-  Colony { wood: @wood(), pond, toads: @toads }
-}
 
 // No field has a default, so that a saved ground which has lost one counts as damaged.
 pub data Ground {
@@ -38,45 +23,27 @@ pub data Ground {
 pub Ground is Json
 
 pub fn Ground.of(level: Level) -> Ground {
-  families = level.colonies.map(colony => Family {
-    west: colony.wood.from.x,
-    east: colony.wood.to.x,
-    pond: colony.pond.middle.x,
-    pond_meters: 2 * colony.pond.half_width / meter,
-    toads: colony.toads,
-  })
-
-  Ground { roll_meters: level.roll / meter, families, walls: level.walls, mains: level.pipes }
+  Ground {
+    roll_meters: level.roll / meter,
+    families: level.families,
+    walls: level.walls,
+    mains: level.pipes,
+  }
 }
 
 // The pieces are put in order, so that the same ground makes the same Level however it was laid.
 fn Ground.level(self) -> Level {
   claim result.roll == @roll_meters * 1000
-  claim result.colonies.size == @families.size
-  claim every i, family in @families_in_order() { is_laid_out(family, result.colonies[i]) }
+  claim is_permutation(result.families, @families)
   claim is_permutation(result.walls, @walls.map(wall => wall.west_first()))
   claim is_permutation(result.pipes, @mains)
 
   Level {
     roll: @roll_meters * meter,
-    colonies: @families_in_order().map(family => family.colony()),
+    families: @families.sorted_by(it => (it.west, it.east, it.pond, it.pond_meters, it.toads)),
     walls: in_order(@walls),
     pipes: @mains.sorted_by(pipe => (pipe.west, pipe.east)),
   }
-}
-
-fn Ground.families_in_order(self) -> List<Family> {
-  claim is_permutation(result, @families)
-
-  @families.sorted_by(it => (it.west, it.east, it.pond, it.pond_meters, it.toads))
-}
-
-spec fn is_laid_out(family: Family, colony: Colony) -> Bool {
-  (wood, pond) = (colony.wood, colony.pond)
-  (wood.from.x, wood.from.y, wood.to.x, wood.to.y) == (family.west, 4000, family.east, 4000)
-    and (pond.middle.x, pond.middle.y, pond.half_width)
-      == (family.pond, 28_000, family.pond_meters * 500)
-    and colony.toads == family.toads
 }
 
 pub table Flaw      | reason: Str {

@@ -1,4 +1,5 @@
 import ./field { line }
+import ./geometry { Point }
 import ./lanes
 import ./migration { migrate }
 import ./plan { Layout, Plan }

@@ -3,7 +3,7 @@ import ./lanes
 import ./level { Level, Pipe }
 import ./migration { migrate }
 
-const site = Level { roll: 20_000, colonies: [], pipes: [Pipe { west: 30_000, east: 36_000 }] }
+const site = Level { roll: 20_000, families: [], pipes: [Pipe { west: 30_000, east: 36_000 }] }
 
 fn built(fences: List<Segment> = [], tunnels: List<Int> = []) -> Plan {
   Plan.of(site, Layout { fences, tunnels })

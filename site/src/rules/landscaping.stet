@@ -1,9 +1,9 @@
 // What a press, a drag and a release do to a lane's ground. As with a plan, there are no modes.
-import ./design { Design, Family, Flaw, Ground, pond_y }
+import ./design { Design, Flaw, Ground }
 import ./field { lane_middle, meter }
 import ./geometry { Point, Segment }
 import ./gesture { nearest }
-import ./level { Pipe, pond_half_height }
+import ./level { Family, Pipe, pond_half_height, pond_y }
 import ./snapping { grid, to_grid }
 
 pub type Feature = wood(family: Int) | pond(family: Int) | main(index: Int) | wall(index: Int)

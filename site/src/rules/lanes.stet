@@ -1,6 +1,6 @@
 // The puzzles, in the order that they are played.
-import ./field { line, meter, place }
-import ./level { Colony, Level, Pipe, Pond }
+import ./field { line, meter }
+import ./level { Family, Level, Pipe }
 import ./plan { Layout }
 
 pub data Lane {
@@ -13,9 +13,9 @@ pub data Lane {
   answer: Layout,
 }
 
-fn colony(west: F64, east: F64, pond_x: F64, pond_width: Int, toads: Int) -> Colony {
-  pond = Pond { middle: place(pond_x, 28), half_width: pond_width * meter / 2 }
-  Colony { wood: line(west, 4, east, 4), pond, toads }
+// This takes meters, which are easier to read.
+fn family(west: Int, east: Int, pond: Int, pond_meters: Int, toads: Int) -> Family {
+  Family { west: west * meter, east: east * meter, pond: pond * meter, pond_meters, toads }
 }
 
 pub const all: List<Lane> = [
@@ -23,7 +23,7 @@ pub const all: List<Lane> = [
     name: "Mill Lane",
     brief: "One wood, one pond, and a lane in between. Get the toads under it in spring, and again when they come home.",
     hint: "Dig a tunnel in the middle of the crowd, and make a wide V at each of its mouths.",
-    level: Level { roll: 36 * meter, colonies: [colony(17, 31, 24, 13, 20)] },
+    level: Level { roll: 36 * meter, families: [family(17, 31, 24, 13, 20)] },
     answer: Layout {
       tunnels: [24_000],
       fences: [
@@ -38,7 +38,7 @@ pub const all: List<Lane> = [
     hint: "A tunnel at the edge of a crowd needs only one fence on each side of the lane.",
     level: Level {
       roll: 46 * meter,
-      colonies: [colony(4, 19, 12, 7, 12), colony(33, 38, 35, 16, 12)],
+      families: [family(4, 19, 12, 7, 12), family(33, 38, 35, 16, 12)],
     },
     answer: Layout {
       tunnels: [12_000, 31_500],
@@ -52,7 +52,7 @@ pub const all: List<Lane> = [
     name: "The Long Slant",
     brief: "These toads come at the lane sideways, so an even funnel won't suit them.",
     hint: "To a toad on a slant, even a fence along the verge is at a shallow angle. On the way home it slides the other way.",
-    level: Level { roll: 28 * meter, colonies: [colony(3, 20, 37, 14, 20)] },
+    level: Level { roll: 28 * meter, families: [family(3, 20, 37, 14, 20)] },
     answer: Layout {
       tunnels: [21_000, 23_000],
       fences: [line(33, 18.5, 24, 18.5), line(14, 13.5, 20, 13.5), line(24, 6.5, 24, 13.5)],
@@ -64,7 +64,7 @@ pub const all: List<Lane> = [
     hint: "Dig at both ends of the main, and part the crowd with a wedge on each side.",
     level: Level {
       roll: 42 * meter,
-      colonies: [colony(16, 34, 23, 14, 20)],
+      families: [family(16, 34, 23, 14, 20)],
       pipes: [Pipe { west: 18 * meter, east: 33 * meter }],
     },
     answer: Layout {
@@ -81,7 +81,7 @@ pub const all: List<Lane> = [
     hint: "Let the two outer walls do some of your gathering, and dig where they point.",
     level: Level {
       roll: 46 * meter,
-      colonies: [colony(9, 35, 24, 18, 24)],
+      families: [family(9, 35, 24, 18, 24)],
       walls: [
         line(8, 6, 14, 10.5), line(24, 8, 26, 8), line(35.5, 6, 32, 10), line(22.5, 24.5, 26.5, 21),
       ],
@@ -100,7 +100,7 @@ pub const all: List<Lane> = [
     hint: "One fence along the north verge can send each family its own way, to a tunnel at either end.",
     level: Level {
       roll: 33 * meter,
-      colonies: [colony(3, 14, 39, 10, 14), colony(27, 42, 9, 10, 14)],
+      families: [family(3, 14, 39, 10, 14), family(27, 42, 9, 10, 14)],
     },
     answer: Layout {
       tunnels: [18_000, 31_000],
@@ -116,7 +116,7 @@ pub const all: List<Lane> = [
     hint: "Put one tunnel midway between the two western families. It's about as far as they will go.",
     level: Level {
       roll: 62 * meter,
-      colonies: [colony(3, 9, 8, 7, 8), colony(18, 24, 22, 7, 8), colony(39, 45, 38, 7, 8)],
+      families: [family(3, 9, 8, 7, 8), family(18, 24, 22, 7, 8), family(39, 45, 38, 7, 8)],
     },
     answer: Layout {
       tunnels: [14_500, 42_500],
@@ -132,7 +132,7 @@ pub const all: List<Lane> = [
     hint: "The outermost toads come in on a slant, so their fences can lie almost flat. They leave the pond more squarely.",
     level: Level {
       roll: 62 * meter,
-      colonies: [colony(4, 20, 24, 17, 18), colony(29, 44, 24, 17, 18)],
+      families: [family(4, 20, 24, 17, 18), family(29, 44, 24, 17, 18)],
       pipes: [Pipe { west: 21 * meter, east: 27 * meter }],
     },
     answer: Layout {

@@ -1,5 +1,5 @@
-import ./design { Family }
 import ./field { line }
+import ./level { Family }
 import ./samples { answer, church_corner, forged }
 import ./trip { Tally }
 

@@ -1,14 +1,13 @@
-import ./field { line, place }
+import ./field { line }
 import ./geometry { Point, Segment }
 import ./lanes
-import ./level { Colony, Pond }
+import ./level { Family }
 import ./trip { Tally }
 
 // Three toads walk due south, at 16.5, 20 and 23.5 m. The tunnel is in the middle one's way.
 fn migrate_past(fences: List<Segment>) -> Migration {
-  pond = Pond { middle: place(20, 28), half_width: 5000 }
-  colony = Colony { wood: line(16.5, 4, 23.5, 4), pond, toads: 3 }
-  migrate(Plan.of(Level { roll: 40_000, colonies: [colony] }, Layout { fences, tunnels: [20_000] }))
+  family = Family { west: 16_500, east: 23_500, pond: 20_000, pond_meters: 10, toads: 3 }
+  migrate(Plan.of(Level { roll: 40_000, families: [family] }, Layout { fences, tunnels: [20_000] }))
 }
 
 const north_funnel: List<Segment> = [line(15, 9, 19, 13.5), line(25, 9, 21, 13.5)]

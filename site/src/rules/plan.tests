@@ -1,8 +1,8 @@
 import ./field { line }
 import ./lanes
-import ./level { Colony, Pipe }
+import ./level { Family, Pipe }
 
-const site = Level { roll: 10_000, colonies: [], pipes: [Pipe { west: 20_000, east: 24_000 }] }
+const site = Level { roll: 10_000, families: [], pipes: [Pipe { west: 20_000, east: 24_000 }] }
 
 fn refusal(fences: List<Segment> = [], tunnels: List<Int> = []) -> Refusal? {
   _ = Plan.of(site, Layout { fences, tunnels }) catch reason { return reason }
@@ -80,7 +80,7 @@ test "a main costs only the tunnel that's on it" {
 }
 
 test "a fence on a toad goes first, which leaves its share of the roll to the newer ones" {
-  colonies = mill.level.colonies.map(colony => Colony { ..colony, wood: line(17.5, 4, 31, 4) })
+  families = mill.level.families.map(family => Family { ..family, west: 17_500 })
   longer = Layout { ..mill.answer, fences: [line(17.5, 2, 17.5, 6)] + mill.answer.fences }
-  expect carried(Level { roll: 30_000, colonies }, layout: longer) == mill.answer
+  expect carried(Level { roll: 30_000, families }, layout: longer) == mill.answer
 }

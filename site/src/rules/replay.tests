@@ -66,7 +66,7 @@ test "whatever is drawn on any lane, its replay ends with every toad accounted f
   }
 
   replay = Replay(drawn)
-  toads = lane.level.colonies.sum(colony => colony.toads)
+  toads = lane.level.families.sum(family => family.toads)
   for leg in Leg.all {
     end = replay.end_of(leg)
     tally = replay.tally(leg, end)

@@ -1,9 +1,9 @@
 // The lane that the tests of links send.
 import codec
 import json
-import ./design { Family, Ground }
+import ./design { Ground }
 import ./field { line }
-import ./level { Pipe }
+import ./level { Family, Pipe }
 import ./plan { Layout }
 
 pub const church_corner = Ground {
