@@ -67,7 +67,7 @@ view Brief() {
   if game.lane.record.shortest is some(shortest) {
     <p class="record">
       "Your best is {words.meters(shortest)} of fence."
-      if game.warden is some(layout) { " The warden's is {words.meters(layout.fencing())}." }
+      if game.warden_plan is some(layout) { " The warden's is {words.meters(layout.fencing())}." }
     </p>
   }
   if game.best is not none {

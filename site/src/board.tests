@@ -96,12 +96,12 @@ test "walls half a meter apart touch, and let no toad through" {
   expect counts(tab) == "20 0 0 20 0 0" and best_line(tab) == "Your best is 21.3 m of fence."
 }
 
-test "a lane's walls and pipes are painted where they stand" {
+test "a lane's walls and mains are painted where they stand" {
   tab = open_tab("/")
   tab.click("Abbey Walls")
   (stone, road) = (scenery_color(tab, 25, 8), scenery_color(tab, 20, 15.7))
   tab.click("Waterworks Road")
-  (grass, pipe) = (scenery_color(tab, 25, 8), scenery_color(tab, 20, 15.7))
+  (grass, main) = (scenery_color(tab, 25, 8), scenery_color(tab, 20, 15.7))
   expect stone.r > 100 and grass.r < 70
-  expect pipe.b > 120 and road.b < 80
+  expect main.b > 120 and road.b < 80
 }

@@ -154,7 +154,7 @@ live losses = {
     (record.stars > 0, "the stars"),
     (record.shortest is not none, "the record"),
     (game.best is not none, "your best plan"),
-    (game.warden is not none, "the warden's plan"),
+    (game.warden_plan is not none, "the warden's plan"),
     (playback.latest is not none, "the replay"),
     (game.can_undo or game.can_redo, "the plan's Undo history"),
   ]

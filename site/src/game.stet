@@ -53,14 +53,19 @@ pub live best = @score.best_plan(@level)
 pub live is_best_shown = @best is some(kept) and kept.layout.looks_like(@shown.layout)
 
 // The same goes for checking a warden's plan that came with a link.
-live sent_plan = if @lane.source is :own(id, _) {
-  @own_slot.value.lanes.get(id)?.warden
+live saved_warden_plan = if @lane.source is :own(id, _) {
+  @own_slot.value.lanes.get(id)?.warden_plan
 } else {
   none
 }
 
-live sent_layout = shelf.warden_plan(@sent_plan, @level)?.layout
-pub live warden = if @lane.source is :given(given) { some(given.answer) } else { @sent_layout }
+live own_warden_plan = shelf.saved_win(@saved_warden_plan, @level)?.layout
+
+pub live warden_plan = if @lane.source is :given(given) {
+  some(given.warden_plan)
+} else {
+  @own_warden_plan
+}
 
 pub fn open_lane(key: Text) {
   if key == @lane.key { return }

@@ -5,7 +5,7 @@ import ./game
 type Shown = nothing | sentence | chalk
 
 var shown = Shown.nothing
-pub live chalk = if @shown == :chalk { game.warden } else { none }
+pub live chalk = if @shown == :chalk { game.warden_plan } else { none }
 
 // Only the eight lanes have a hint in words.
 live sentence = if game.lane.source is :given(lane) { some(lane.hint) } else { none }
@@ -19,7 +19,7 @@ task hide_for_new_lane {
 pub view Hint() {
   live is_chalk_next = @shown == :sentence or (@shown == :nothing and @sentence is none)
 
-  if game.warden is not none {
+  if game.warden_plan is not none {
     <div class="hint">
       <p role="status">
         if @shown != :nothing and @sentence is some(hint) { {hint} }

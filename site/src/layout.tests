@@ -81,7 +81,7 @@ fn open_each_screen() -> BrowserTab {
 test "the map keeps its place and size through a drag after a replay, on any screen" {
   set_time_limit(120s)
   tab = open_each_screen()
-  store_mill_lane(tab, `"layout":` + json.encode(lanes.all[0].answer))
+  store_mill_lane(tab, `"layout":` + json.encode(lanes.all[0].warden_plan))
   run_to_end(tab)
   expect_still_map(tab, () => {})
 }

@@ -109,8 +109,8 @@ test "winning the last lane offers no next one" {
   last = lanes.all[lanes.all.size - 1]
   tab = open_tab("/")
   tab.click(last.name)
-  for x in last.answer.tunnels { click_at(tab, meters(x), 16) }
-  for fence in last.answer.fences {
+  for x in last.warden_plan.tunnels { click_at(tab, meters(x), 16) }
+  for fence in last.warden_plan.fences {
     drag(tab, meters(fence.to.x), meters(fence.to.y), meters(fence.from.x), meters(fence.from.y))
   }
 

@@ -8,9 +8,9 @@ import ./helpers {
 import ./rules/design { Ground }
 import ./rules/field { line }
 import ./rules/lanes
-import ./rules/level { Family, Pipe }
+import ./rules/level { Family, WaterMain }
 import ./rules/plan { Layout }
-import ./rules/samples { answer, church_corner, forged }
+import ./rules/samples { church_win, church_corner, forged }
 
 with test_tabs
 
@@ -20,11 +20,11 @@ const refused = "That link doesn't hold a lane that can be won."
 fn meters(millimeters: Int) -> F64 { F64(millimeters) / 1000.0 }
 
 fn dig_tunnels(tab: BrowserTab) {
-  for x in answer.tunnels { click_at(tab, meters(x), 16) }
+  for x in church_win.tunnels { click_at(tab, meters(x), 16) }
 }
 
 fn draw_fences(tab: BrowserTab) {
-  for it in answer.fences {
+  for it in church_win.fences {
     drag(tab, meters(it.from.x), meters(it.from.y), meters(it.to.x), meters(it.to.y))
   }
 }
@@ -92,11 +92,11 @@ test "a lane that I make and win is the same lane for a friend, with my plan as 
   expect color(friend, 29, 22).a < 100
   friend.click(chalk_out)
   expect friend.texts(css(".hint")) == ["Rub out the chalk"]
-  for fence in answer.fences {
+  for fence in church_win.fences {
     expect color(friend, meters(fence.from.x), meters(fence.from.y)).a > 200
   }
 
-  for x in answer.tunnels { expect color(friend, meters(x) - 0.85, 13.5).a > 200 }
+  for x in church_win.tunnels { expect color(friend, meters(x) - 0.85, 13.5).a > 200 }
   friend.click("Rub out the chalk")
   expect friend.is_visible(chalk_out)
   win_church_corner(friend)
@@ -177,12 +177,12 @@ test "a link that can't be won is refused, and leaves every lane and the save as
   crowd = Family { ..church_corner.families[0], toads: 1_000_000 }
   for fragment in [
     forged().first_bytes(forged().size / 2),
-    forged(layout: Layout { ..answer, fences: answer.fences[..5] }),
+    forged(layout: Layout { ..church_win, fences: church_win.fences[..5] }),
     forged(ground: Ground { ..church_corner, walls: [] }),
     forged(ground: Ground { ..church_corner, roll_meters: 29 }),
     forged(ground: Ground { ..church_corner, families: [crowd] }),
     forged(ground: Ground { ..church_corner, roll_meters: Int.max_value() }),
-    forged(layout: Layout { ..answer, tunnels: [Int.min_value()] }),
+    forged(layout: Layout { ..church_win, tunnels: [Int.min_value()] }),
     "%E0%A4%A",
   ] {
     expect toast(tab) == ""
@@ -232,14 +232,14 @@ fn largest_link() -> Text {
     roll_meters: 100,
     families: List.filled(3, family),
     walls: List.filled_by(8, i => line(40, F64(i), 48, F64(i))),
-    mains: [Pipe { west: 0, east: 20_000 }, Pipe { west: 28_000, east: 48_000 }],
+    mains: [WaterMain { west: 0, east: 20_000 }, WaterMain { west: 28_000, east: 48_000 }],
   }
 
   "/#{forged(name: "🐸".repeat(30), ground: ground, layout: largest_layout())}"
 }
 
 fn largest_layout() -> Layout {
-  won = lanes.all[0].answer
+  won = lanes.all[0].warden_plan
   spare = List.filled_by(141, i => line(F64(i % 12), F64(i / 12), F64(i % 12) + 0.5, F64(i / 12)))
   Layout { ..won, fences: won.fences + spare }
 }

@@ -4,7 +4,7 @@ import math { tau }
 import random { Rng }
 import ../rules/field { height, lane_middle, lane_north, lane_south, verge, width }
 import ../rules/geometry { Point, Segment }
-import ../rules/level { Level, Pipe, Pond, pond_half_height }
+import ../rules/level { Level, WaterMain, Pond, pond_half_height }
 import ../rules/migration { Leg }
 import ./brush { Pen, box, dashes, disc, label, oval, stroke }
 
@@ -20,7 +20,7 @@ pub fn paint(pen: Pen, level: Level, leg: Leg) {
   var rng = random.new(level.roll)
   paint_meadow(pen, season, edit rng)
   paint_lane(pen)
-  for pipe in level.pipes { paint_pipe(pen, pipe) }
+  for main in level.mains { paint_main(pen, main) }
   for pond in Set.of(level.families.map(family => family.water())) {
     paint_pond(pen, pond, edit rng)
   }
@@ -70,18 +70,18 @@ fn paint_lane(pen: Pen) {
   dashes(pen, middle, 120, "#9b9d98", dash: 1400, gap: 1640)
 }
 
-fn paint_pipe(pen: Pen, pipe: Pipe) {
+fn paint_main(pen: Pen, main: WaterMain) {
   box(
     pen,
-    pipe.west,
+    main.west,
     lane_north,
-    pipe.east - pipe.west,
+    main.east - main.west,
     lane_south - lane_north,
     "rgb(70 150 220 / 0.2)",
   )
-  box(pen, pipe.west, lane_middle - 520, pipe.east - pipe.west, 1040, "#34648f")
-  for x in [pipe.west, pipe.east - 300] { box(pen, x, lane_middle - 700, 300, 1400, "#6ea5d4") }
-  label(pen, "Water main", Point((pipe.west + pipe.east) / 2, lane_middle + 30), "#d6ebff")
+  box(pen, main.west, lane_middle - 520, main.east - main.west, 1040, "#34648f")
+  for x in [main.west, main.east - 300] { box(pen, x, lane_middle - 700, 300, 1400, "#6ea5d4") }
+  label(pen, "Water main", Point((main.west + main.east) / 2, lane_middle + 30), "#d6ebff")
 }
 
 // A point on a slightly uneven oval. A `scale` of 1 is the water's edge.

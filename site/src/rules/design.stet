@@ -4,7 +4,7 @@ import json { Json }
 import unicode
 import ./field { meter }
 import ./geometry { Segment }
-import ./level { Family, Level, Pipe }
+import ./level { Family, Level, WaterMain }
 import ./plan { in_order, is_on_a_toad, may_stand, pins_a_toad, shortest_fence }
 import ./snapping { grid }
 
@@ -17,7 +17,7 @@ pub data Ground {
   roll_meters: Int,
   families: List<Family>,
   walls: List<Segment>,
-  mains: List<Pipe>,
+  mains: List<WaterMain>,
 }
 
 pub Ground is Json
@@ -27,7 +27,7 @@ pub fn Ground.of(level: Level) -> Ground {
     roll_meters: level.roll / meter,
     families: level.families,
     walls: level.walls,
-    mains: level.pipes,
+    mains: level.mains,
   }
 }
 
@@ -36,13 +36,13 @@ fn Ground.level(self) -> Level {
   claim result.roll == @roll_meters * 1000
   claim is_permutation(result.families, @families)
   claim is_permutation(result.walls, @walls.map(wall => wall.west_first()))
-  claim is_permutation(result.pipes, @mains)
+  claim is_permutation(result.mains, @mains)
 
   Level {
     roll: @roll_meters * meter,
     families: @families.sorted_by(it => (it.west, it.east, it.pond, it.pond_meters, it.toads)),
     walls: in_order(@walls),
-    pipes: @mains.sorted_by(pipe => (pipe.west, pipe.east)),
+    mains: @mains.sorted_by(main => (main.west, main.east)),
   }
 }
 
@@ -77,7 +77,7 @@ pub spec fn is_lawful(name: Str, ground: Ground) -> Bool {
     and ground.walls.size <= 8
     and (every wall in ground.walls { may_stand(wall) and is_on_grid(wall) })
     and ground.mains.size <= 2
-    and (every pipe in ground.mains { is_stretch(pipe.west, pipe.east, 1000) })
+    and (every main in ground.mains { is_stretch(main.west, main.east, 1000) })
     and every wall in ground.walls { not pins_a_toad(ground.level(), wall) }
 }
 
@@ -116,7 +116,7 @@ pub fn Design.of(name: Str, ground: Ground) -> Design fails Flaw {
   if ground.mains.size > max_mains { fail Flaw.too_many_mains }
   for family in ground.families { check_family(family) }
   for wall in ground.walls { check_wall(wall) }
-  for pipe in ground.mains { check_main(pipe) }
+  for main in ground.mains { check_main(main) }
   level = ground.level()
   routes = level.routes()
   if ground.walls.any(wall => is_on_a_toad(wall, routes)) { fail Flaw.wall_on_toad }
@@ -148,10 +148,10 @@ fn check_wall(wall: Segment) fails Flaw {
   if wall.length() < shortest_fence { fail Flaw.wall_too_short }
 }
 
-fn check_main(pipe: Pipe) fails Flaw {
-  check_place(pipe.west, field.width)
-  check_place(pipe.east, field.width)
-  if pipe.east - pipe.west < meter { fail Flaw.main_too_short }
+fn check_main(main: WaterMain) fails Flaw {
+  check_place(main.west, field.width)
+  check_place(main.east, field.width)
+  if main.east - main.west < meter { fail Flaw.main_too_short }
 }
 
 fn check_place(place: Int, edge: Int) fails Flaw {

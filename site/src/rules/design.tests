@@ -15,13 +15,13 @@ fn flaw(ground: Ground, name: Str = "My lane") -> Flaw? {
 
 fn family_flaw(family: Family) -> Flaw? { flaw(Ground { ..mill_lane, families: [family] }) }
 fn walls_flaw(walls: List<Segment>) -> Flaw? { flaw(Ground { ..mill_lane, walls }) }
-fn mains_flaw(mains: List<Pipe>) -> Flaw? { flaw(Ground { ..mill_lane, mains }) }
+fn mains_flaw(mains: List<WaterMain>) -> Flaw? { flaw(Ground { ..mill_lane, mains }) }
 
 test "each of the eight lanes can be copied, and its toads walk the same on the copy" {
   lane = lanes.all[each(0..lanes.all.size)]
   copied = Design.of("My lane", Ground.of(lane.level)).level
-  expect copied.roll == lane.level.roll and copied.pipes == lane.level.pipes
-  layout = each(lane.answer, Layout {})
+  expect copied.roll == lane.level.roll and copied.mains == lane.level.mains
+  layout = each(lane.warden_plan, Layout {})
   expect migrate(Plan.of(copied, layout)) == migrate(Plan.of(lane.level, layout))
 }
 
@@ -79,11 +79,11 @@ test "no toad is on a wall, whichever was put there last" {
 }
 
 test "there are up to two mains of at least 1 m" {
-  short = Pipe { west: 47_000, east: 48_000 }
+  short = WaterMain { west: 47_000, east: 48_000 }
   expect mains_flaw([short, short]) is none
   expect mains_flaw([short, short, short]) == :too_many_mains
-  expect mains_flaw([Pipe { ..short, west: 47_500 }]) == :main_too_short
-  expect mains_flaw([Pipe { ..short, east: 48_500 }]) == :off_map
+  expect mains_flaw([WaterMain { ..short, west: 47_500 }]) == :main_too_short
+  expect mains_flaw([WaterMain { ..short, east: 48_500 }]) == :off_map
 }
 
 test "the same ground makes the same level, in whatever order it was laid" {
@@ -96,7 +96,7 @@ test "the same ground makes the same level, in whatever order it was laid" {
   )
 
   (slanting, upright) = (line(1, 1, 4, 5), line(1, 1, 1, 5))
-  mains: List<Pipe> = [Pipe { west: 0, east: 2000 }, Pipe { west: 0, east: 1000 }]
+  mains: List<WaterMain> = [WaterMain { west: 0, east: 2000 }, WaterMain { west: 0, east: 1000 }]
   laid = Ground { roll_meters: 30, families: [millers, other], walls: [slanting, upright], mains }
   relaid = Ground {
     roll_meters: 30,
@@ -112,10 +112,10 @@ test "no numbers at all make the check panic" (
   name: Text,
   ground: Ground,
   family: Family,
-  pipe: Pipe,
+  main: WaterMain,
 ) {
   _ = flaw(ground, name: name)
-  expect family_flaw(family) != :roll_length and mains_flaw([pipe]) != :roll_length
+  expect family_flaw(family) != :roll_length and mains_flaw([main]) != :roll_length
 }
 
 // Places in half meters.

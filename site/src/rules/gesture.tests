@@ -1,9 +1,9 @@
 import ./field { line, place }
 import ./lanes
-import ./level { Level, Pipe }
+import ./level { Level, WaterMain }
 import ./migration { migrate }
 
-const site = Level { roll: 20_000, families: [], pipes: [Pipe { west: 30_000, east: 36_000 }] }
+const site = Level { roll: 20_000, families: [], mains: [WaterMain { west: 30_000, east: 36_000 }] }
 
 fn built(fences: List<Segment> = [], tunnels: List<Int> = []) -> Plan {
   Plan.of(site, Layout { fences, tunnels })
@@ -55,11 +55,11 @@ test "a fence that is dragged back to its start isn't built" {
   expect gesture.draft.layout == Layout {}
 }
 
-test "a tunnel takes its fences along, and stops short of a pipe" {
+test "a tunnel takes its fences along, and stops short of a main" {
   plan = built(fences: [line(5, 9, 9, 13.5), line(1, 1, 4, 1)], tunnels: [10_000])
   var gesture = drag(plan, line(10.5, 16, 20.5, 16))
   gesture.move_to(place(32, 16))
-  expect gesture.refusal == :tunnel_on_pipe
+  expect gesture.refusal == :tunnel_on_main
   expect gesture.draft.layout
     == Layout { fences: [line(15, 9, 19, 13.5), line(1, 1, 4, 1)], tunnels: [20_000] }
 }
@@ -103,12 +103,12 @@ test "a click picks a piece and changes nothing" {
   expect drag(plan, line(20, 5, 20, 5)).clicked() is none
 }
 
-test "every lane's answer can be drawn by hand" {
+test "every lane's warden's plan can be drawn by hand" {
   lane = lanes.all[each(0..lanes.all.size)]
   var plan = Plan.empty(lane.level)
-  for x in lane.answer.tunnels { plan = Gesture(plan, Point(x, field.lane_middle), 600).draft }
-  for fence in lane.answer.fences { plan = drag(plan, fence.reversed()).draft }
-  expect plan.layout.fences.map(fence => fence.reversed()) == lane.answer.fences
+  for x in lane.warden_plan.tunnels { plan = Gesture(plan, Point(x, field.lane_middle), 600).draft }
+  for fence in lane.warden_plan.fences { plan = drag(plan, fence.reversed()).draft }
+  expect plan.layout.fences.map(fence => fence.reversed()) == lane.warden_plan.fences
   expect migrate(plan).stars() == 3
 }
 

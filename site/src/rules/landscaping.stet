@@ -3,7 +3,7 @@ import ./design { Design, Flaw, Ground }
 import ./field { lane_middle, meter }
 import ./geometry { Point, Segment }
 import ./gesture { nearest }
-import ./level { Family, Pipe, pond_half_height, pond_y }
+import ./level { Family, WaterMain, pond_half_height, pond_y }
 import ./snapping { grid, to_grid }
 
 pub type Feature = wood(family: Int) | pond(family: Int) | main(index: Int) | wall(index: Int)
@@ -45,8 +45,8 @@ fn Feature.laid(self, take ground: Ground, bar: Segment) -> Ground {
       ground.families[i].pond = middle_of(bar).x
       ground.families[i].pond_meters = (east - west) / meter
     }
-    :main(i) if i == ground.mains.size => ground.mains.push(Pipe { west, east })
-    :main(i) => ground.mains[i] = Pipe { west, east }
+    :main(i) if i == ground.mains.size => ground.mains.push(WaterMain { west, east })
+    :main(i) => ground.mains[i] = WaterMain { west, east }
     :wall(i) if i == ground.walls.size => ground.walls.push(bar)
     :wall(i) => ground.walls[i] = bar
   }

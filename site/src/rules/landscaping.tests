@@ -15,7 +15,7 @@ fn dragged_family(path: Segment) -> Family { drag(mill_lane, path).ground.famili
 test "a drag on the grass lays a wall, and one on the road a main, both on the grid" {
   expect drag(mill_lane, line(2.1, 2.9, 5.3, 7)).ground.walls == [line(2, 3, 5.5, 7)]
   expect drag(mill_lane, line(30.1, 15, 24.9, 20)).ground.mains
-    == [Pipe { west: 25_000, east: 30_000 }]
+    == [WaterMain { west: 25_000, east: 30_000 }]
 }
 
 test "a wall doesn't stop short at the lane or the map's edge" {
@@ -45,11 +45,11 @@ test "a pond is moved by any of its water, and grows both ways" {
 }
 
 test "a main is moved and resized from anywhere across the road, even a short one by a finger" {
-  piped = drag(mill_lane, line(25, 16, 26, 16))
-  expect drag(piped, line(25.5, 14.5, 30.5, 16), reach: 1500).ground.mains
-    == [Pipe { west: 30_000, east: 31_000 }]
-  expect drag(piped, line(25, 17.5, 20, 16), reach: 1500).ground.mains
-    == [Pipe { west: 20_000, east: 26_000 }]
+  with_main = drag(mill_lane, line(25, 16, 26, 16))
+  expect drag(with_main, line(25.5, 14.5, 30.5, 16), reach: 1500).ground.mains
+    == [WaterMain { west: 30_000, east: 31_000 }]
+  expect drag(with_main, line(25, 17.5, 20, 16), reach: 1500).ground.mains
+    == [WaterMain { west: 20_000, east: 26_000 }]
 }
 
 test "a click picks a feature and changes nothing, however the hand shakes" {

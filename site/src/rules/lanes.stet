@@ -1,6 +1,6 @@
 // The puzzles, in the order that they are played.
 import ./field { line, meter }
-import ./level { Family, Level, Pipe }
+import ./level { Family, Level, WaterMain }
 import ./plan { Layout }
 
 pub data Lane {
@@ -10,7 +10,7 @@ pub data Lane {
   hint: Text,
   level: Level,
   // One plan that earns three stars. It needn't be the shortest.
-  answer: Layout,
+  warden_plan: Layout,
 }
 
 // This takes meters, which are easier to read.
@@ -24,7 +24,7 @@ pub const all: List<Lane> = [
     brief: "One wood, one pond, and a lane in between. Get the toads under it in spring, and again when they come home.",
     hint: "Dig a tunnel in the middle of the crowd, and make a wide V at each of its mouths.",
     level: Level { roll: 36 * meter, families: [family(17, 31, 24, 13, 20)] },
-    answer: Layout {
+    warden_plan: Layout {
       tunnels: [24_000],
       fences: [
         line(17, 8.5, 23, 13.5), line(31, 8.5, 25, 13.5), line(18, 23, 23, 18.5),
@@ -40,7 +40,7 @@ pub const all: List<Lane> = [
       roll: 46 * meter,
       families: [family(4, 19, 12, 7, 12), family(33, 38, 35, 16, 12)],
     },
-    answer: Layout {
+    warden_plan: Layout {
       tunnels: [12_000, 31_500],
       fences: [
         line(38.5, 8, 32.5, 13.5), line(18, 11, 13, 13.5), line(16, 21.5, 13, 18.5),
@@ -53,7 +53,7 @@ pub const all: List<Lane> = [
     brief: "These toads come at the lane sideways, so an even funnel won't suit them.",
     hint: "To a toad on a slant, even a fence along the verge is at a shallow angle. On the way home it slides the other way.",
     level: Level { roll: 28 * meter, families: [family(3, 20, 37, 14, 20)] },
-    answer: Layout {
+    warden_plan: Layout {
       tunnels: [21_000, 23_000],
       fences: [line(33, 18.5, 24, 18.5), line(14, 13.5, 20, 13.5), line(24, 6.5, 24, 13.5)],
     },
@@ -65,9 +65,9 @@ pub const all: List<Lane> = [
     level: Level {
       roll: 42 * meter,
       families: [family(16, 34, 23, 14, 20)],
-      pipes: [Pipe { west: 18 * meter, east: 33 * meter }],
+      mains: [WaterMain { west: 18 * meter, east: 33 * meter }],
     },
-    answer: Layout {
+    warden_plan: Layout {
       tunnels: [17_000, 34_000],
       fences: [
         line(25, 9, 18, 13.5), line(24.5, 23.5, 18, 18.5), line(25, 22, 33, 18.5),
@@ -86,7 +86,7 @@ pub const all: List<Lane> = [
         line(8, 6, 14, 10.5), line(24, 8, 26, 8), line(35.5, 6, 32, 10), line(22.5, 24.5, 26.5, 21),
       ],
     },
-    answer: Layout {
+    warden_plan: Layout {
       tunnels: [15_500, 31_500],
       fences: [
         line(23.5, 24, 30.5, 18.5), line(24.5, 6.5, 30.5, 13.5), line(24, 6.5, 16.5, 13.5),
@@ -102,7 +102,7 @@ pub const all: List<Lane> = [
       roll: 33 * meter,
       families: [family(3, 14, 39, 10, 14), family(27, 42, 9, 10, 14)],
     },
-    answer: Layout {
+    warden_plan: Layout {
       tunnels: [18_000, 31_000],
       fences: [
         line(29.5, 24, 30, 18.5), line(19.5, 22.5, 19, 18.5), line(30, 13.5, 19, 13.5),
@@ -118,7 +118,7 @@ pub const all: List<Lane> = [
       roll: 62 * meter,
       families: [family(3, 9, 8, 7, 8), family(18, 24, 22, 7, 8), family(39, 45, 38, 7, 8)],
     },
-    answer: Layout {
+    warden_plan: Layout {
       tunnels: [14_500, 42_500],
       fences: [
         line(24.5, 7, 15.5, 13.5), line(24.5, 23.5, 15.5, 18.5), line(38, 10.5, 41.5, 13.5),
@@ -133,9 +133,9 @@ pub const all: List<Lane> = [
     level: Level {
       roll: 62 * meter,
       families: [family(4, 20, 24, 17, 18), family(29, 44, 24, 17, 18)],
-      pipes: [Pipe { west: 21 * meter, east: 27 * meter }],
+      mains: [WaterMain { west: 21 * meter, east: 27 * meter }],
     },
-    answer: Layout {
+    warden_plan: Layout {
       tunnels: [20_000, 29_000],
       fences: [
         line(9, 12.5, 19, 13.5), line(17.5, 27, 19, 18.5), line(23, 10.5, 21, 13.5),

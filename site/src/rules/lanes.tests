@@ -3,10 +3,10 @@ import ./plan { Plan }
 
 test "every lane can be won within its roll" {
   lane = all[each(0..all.size)]
-  expect migrate(Plan.of(lane.level, lane.answer)).stars() == 3
+  expect migrate(Plan.of(lane.level, lane.warden_plan)).stars() == 3
 }
 
-test "the answer's tunnels earn no star without its fences" {
+test "the warden's tunnels earn no star without the fences" {
   lane = all[each(0..all.size)]
-  expect migrate(Plan.of(lane.level, Layout { tunnels: lane.answer.tunnels })).stars() == 0
+  expect migrate(Plan.of(lane.level, Layout { tunnels: lane.warden_plan.tunnels })).stars() == 0
 }

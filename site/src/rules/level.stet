@@ -36,15 +36,15 @@ pub fn Family.water(self) -> Pond {
 pub fn Family.half_pond(self) -> Int { @pond_meters * meter / 2 }
 
 // A stretch of the lane with a water main under it, where no tunnel can be dug.
-pub data Pipe { west: Int, east: Int }
-pub Pipe is Json
+pub data WaterMain { west: Int, east: Int }
+pub WaterMain is Json
 
 pub data Level {
   roll: Size,
   families: List<Family>,
   // A toad treats a wall just as it does a fence.
   walls: List<Segment> = [],
-  pipes: List<Pipe> = [],
+  mains: List<WaterMain> = [],
 }
   where families.all(family => family.toads >= 2),
     walls.all(wall => field.is_on_one_bank(wall) and wall.length() >= 500)
@@ -83,6 +83,6 @@ fn Family.routes(self) -> List<Segment> {
   routes
 }
 
-pub fn Pipe.is_under(self, tunnel: Int) -> Bool {
+pub fn WaterMain.is_under(self, tunnel: Int) -> Bool {
   @west - field.half_mouth < tunnel < @east + field.half_mouth
 }

@@ -1,6 +1,6 @@
 import ./field { line }
 import ./level { Family }
-import ./samples { answer, church_corner, forged }
+import ./samples { church_win, church_corner, forged }
 import ./trip { Tally }
 
 fn tallies(ground: Ground, layout: Layout) -> (Tally, Tally) {
@@ -10,7 +10,7 @@ fn tallies(ground: Ground, layout: Layout) -> (Tally, Tally) {
 
 test "a link gives back its name, ground and plan, to the millimeter" {
   name = `<b>Toad & "Hall"</b> é🐸`
-  layout = Layout { ..answer, fences: answer.fences + [line(1, 1, 1.707, 1.707)] }
+  layout = Layout { ..church_win, fences: church_win.fences + [line(1, 1, 1.707, 1.707)] }
   sent = Challenge.of(Design.of(name, church_corner), layout) else panic("that plan wins")
   expect read(write(sent)) == sent and write(sent) == forged(name: name, layout: layout)
 }
@@ -23,9 +23,9 @@ test "a link that's cut off anywhere is refused" {
 
 test "a link whose plan earns under three stars is refused" {
   (short, open) =
-    (Layout { ..answer, fences: answer.fences[..5] }, Ground { ..church_corner, walls: [] })
+    (Layout { ..church_win, fences: church_win.fences[..5] }, Ground { ..church_corner, walls: [] })
   expect tallies(church_corner, short).1 == Tally { tunneled: 12, carried: 4 }
-  expect tallies(open, answer).0 == Tally { tunneled: 14, carried: 2 }
+  expect tallies(open, church_win).0 == Tally { tunneled: 14, carried: 2 }
   expect read(forged(layout: short)) is none and read(forged(ground: open)) is none
 }
 
@@ -38,9 +38,9 @@ test "a link whose plan is unlawful, or that breaks a limit, is refused" {
       // With no toads, any plan would win.
       forged(ground: Ground { ..church_corner, families: [] }),
       forged(name: " "),
-      forged(layout: Layout { ..answer, tunnels: [13_000, 35_000, 5000] }),
-      forged(layout: Layout { ..answer, tunnels: [Int.min_value(), Int.max_value()] }),
-      forged(layout: Layout { ..answer, fences: List.filled(10_000, line(1, 1, 1, 1)) }),
+      forged(layout: Layout { ..church_win, tunnels: [13_000, 35_000, 5000] }),
+      forged(layout: Layout { ..church_win, tunnels: [Int.min_value(), Int.max_value()] }),
+      forged(layout: Layout { ..church_win, fences: List.filled(10_000, line(1, 1, 1, 1)) }),
     )
   ) is none
 }

@@ -194,7 +194,7 @@ fn counts(year: Migration) -> Text {
 fn funnel_with_post_at(x: F64, is_drawn_first: Bool) -> Migration {
   pair: List<Segment> = [line(17, 5.5, 21, 12), line(23, 13.5, x, 10)]
   drawn = if is_drawn_first { pair.reversed() } else { pair }
-  migrate_on("Mill Lane", [24_000], fences: drawn + lanes.all[0].answer.fences[1..])
+  migrate_on("Mill Lane", [24_000], fences: drawn + lanes.all[0].warden_plan.fences[1..])
 }
 
 test "a post that's drawn on another fence shuts the way, whichever was drawn first" {

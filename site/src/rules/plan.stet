@@ -36,7 +36,7 @@ pub table Refusal  | reason: Str {
   roll_used_up     | "The roll has run out. Shorten or remove a fence."
   too_many_tunnels | "You have only two tunnels. Drag one to move it."
   tunnels_overlap  | "That's too close to the other tunnel."
-  tunnel_on_pipe   | "You can't dig there, because of the water main."
+  tunnel_on_main   | "You can't dig there, because of the water main."
   fence_on_toad    | "A fence can't stand on a toad's home or its place in the pond."
 }
 
@@ -69,7 +69,7 @@ pub spec fn may_stand(fence: Segment) -> Bool {
 
 spec fn may_dig(level: Level, x: Int) -> Bool {
   meter <= x <= field.width - meter
-    and every pipe in level.pipes { x + meter <= pipe.west or pipe.east <= x - meter }
+    and every main in level.mains { x + meter <= main.west or main.east <= x - meter }
 }
 
 pub fn Plan.empty(level: Level) -> Plan { Plan { level, layout: Layout {} } }
@@ -85,7 +85,7 @@ pub fn Plan.of(level: Level, layout: Layout) -> Plan fails Refusal {
   if layout.fencing() > level.roll { fail Refusal.roll_used_up }
   if tunnels.size > max_tunnels { fail Refusal.too_many_tunnels }
   if tunnels is [a, b] and (a - b).abs() < 2 * half_mouth { fail Refusal.tunnels_overlap }
-  if tunnels.any(x => level.pipes.any(pipe => pipe.is_under(x))) { fail Refusal.tunnel_on_pipe }
+  if tunnels.any(x => level.mains.any(main => main.is_under(x))) { fail Refusal.tunnel_on_main }
   routes = level.routes()
   if fences.any(fence => is_on_a_toad(fence, routes)) { fail Refusal.fence_on_toad }
   Plan { level, layout }
@@ -126,7 +126,7 @@ pub fn Plan.carried_to(self, level: Level) -> Plan {
 
   var layout = Layout {
     fences: off_the_toads(@layout.fences, level),
-    tunnels: @layout.tunnels.filter(x => not level.pipes.any(pipe => pipe.is_under(x))),
+    tunnels: @layout.tunnels.filter(x => not level.mains.any(main => main.is_under(x))),
   }
 
   while layout.fencing() > level.roll {

@@ -1,8 +1,8 @@
 import ./field { line }
 import ./lanes
-import ./level { Family, Pipe }
+import ./level { Family, WaterMain }
 
-const site = Level { roll: 10_000, families: [], pipes: [Pipe { west: 20_000, east: 24_000 }] }
+const site = Level { roll: 10_000, families: [], mains: [WaterMain { west: 20_000, east: 24_000 }] }
 
 fn refusal(fences: List<Segment> = [], tunnels: List<Int> = []) -> Refusal? {
   _ = Plan.of(site, Layout { fences, tunnels }) catch reason { return reason }
@@ -26,12 +26,12 @@ test "a fence has to be in the field, and long enough to see" {
   expect refusal(fences: [line(5, 1, 5.499, 1)]) == :fence_too_short
 }
 
-test "there are two tunnels, which keep clear of each other, the pipes and the edges" {
+test "there are two tunnels, which keep clear of each other, the mains and the edges" {
   expect refusal(tunnels: [1000, 3000]) is none
   expect refusal(tunnels: [19_000, 25_000]) is none
   expect refusal(tunnels: [1000, 4000, 8000]) == :too_many_tunnels
   expect refusal(tunnels: [2999, 1000]) == :tunnels_overlap
-  expect refusal(tunnels: [19_001]) == :tunnel_on_pipe
+  expect refusal(tunnels: [19_001]) == :tunnel_on_main
   expect refusal(tunnels: [47_001]) == :outside_field
 }
 
@@ -60,27 +60,27 @@ test "two layouts look alike if they have the same pieces, however they were dra
 
 const mill = lanes.all[0]
 
-fn carried(level: Level, layout: Layout = mill.answer) -> Layout {
+fn carried(level: Level, layout: Layout = mill.warden_plan) -> Layout {
   Plan.of(mill.level, layout).carried_to(level).layout
 }
 
 test "a shorter roll costs the newest fences, even one that would fit without an older one" {
-  northern = Layout { ..mill.answer, fences: mill.answer.fences[..2] }
-  expect carried(Level { ..mill.level, roll: 29_072 }) == mill.answer
+  northern = Layout { ..mill.warden_plan, fences: mill.warden_plan.fences[..2] }
+  expect carried(Level { ..mill.level, roll: 29_072 }) == mill.warden_plan
   expect carried(Level { ..mill.level, roll: 20_000 }) == northern
-  longer = Layout { ..mill.answer, fences: mill.answer.fences + [line(2, 5, 3, 5)] }
+  longer = Layout { ..mill.warden_plan, fences: mill.warden_plan.fences + [line(2, 5, 3, 5)] }
   expect carried(Level { ..mill.level, roll: 20_000 }, layout: longer) == northern
 }
 
 test "a main costs only the tunnel that's on it" {
-  expect carried(Level { ..mill.level, pipes: [Pipe { west: 25_000, east: 30_000 }] })
-    == mill.answer
-  expect carried(Level { ..mill.level, pipes: [Pipe { west: 24_500, east: 30_000 }] })
-    == Layout { ..mill.answer, tunnels: [] }
+  expect carried(Level { ..mill.level, mains: [WaterMain { west: 25_000, east: 30_000 }] })
+    == mill.warden_plan
+  expect carried(Level { ..mill.level, mains: [WaterMain { west: 24_500, east: 30_000 }] })
+    == Layout { ..mill.warden_plan, tunnels: [] }
 }
 
 test "a fence on a toad goes first, which leaves its share of the roll to the newer ones" {
   families = mill.level.families.map(family => Family { ..family, west: 17_500 })
-  longer = Layout { ..mill.answer, fences: [line(17.5, 2, 17.5, 6)] + mill.answer.fences }
-  expect carried(Level { roll: 30_000, families }, layout: longer) == mill.answer
+  longer = Layout { ..mill.warden_plan, fences: [line(17.5, 2, 17.5, 6)] + mill.warden_plan.fences }
+  expect carried(Level { roll: 30_000, families }, layout: longer) == mill.warden_plan
 }

@@ -6,8 +6,8 @@ const mill_lane = lanes.all[0]
 // The warden's plan for Mill Lane, which is 29,072 mm, with some fences that are in no toad's way.
 fn win(spare: List<Segment> = []) -> Replay {
   Replay(Plan.of(mill_lane.level, Layout {
-    ..mill_lane.answer,
-    fences: mill_lane.answer.fences + spare,
+    ..mill_lane.warden_plan,
+    fences: mill_lane.warden_plan.fences + spare,
   }))
 }
 
@@ -17,7 +17,7 @@ fn reloaded(progress: Progress) -> Progress { json.decode<Progress>(json.encode(
 
 test "only a three-star plan can set the record for the least fencing" {
   shortest = win(spare: [line(2, 5, 3, 5)])
-  funnels = mill_lane.answer.fences[..3] + [line(28, 21.5, 25, 18.5)]
+  funnels = mill_lane.warden_plan.fences[..3] + [line(28, 21.5, 25, 18.5)]
   two_stars = Replay(Plan.of(mill_lane.level, Layout { fences: funnels, tunnels: [24_000] }))
   expect two_stars.migration.stars() == 2
 
@@ -56,7 +56,7 @@ test "a damaged best plan loses nothing else, and an equal win replaces it" {
   sound.keep_score(mill_lane, win())
   sound.keep_layout(mill_lane, Layout { tunnels: [8000] })
   sound.keep_layout(lanes.all[1], Layout { tunnels: [9000] })
-  best = json.encode(mill_lane.answer)
+  best = json.encode(mill_lane.warden_plan)
   damaged = each(
     "null",
     "7",

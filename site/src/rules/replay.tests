@@ -6,7 +6,7 @@ import ./plan { Layout }
 
 test "the bucket ends up across the lane, with just the toads that are counted as carried" {
   lane = lanes.all[each(0..lanes.all.size)]
-  replay = Replay(Plan.of(lane.level, Layout { tunnels: lane.answer.tunnels }))
+  replay = Replay(Plan.of(lane.level, Layout { tunnels: lane.warden_plan.tunnels }))
   for leg in Leg.all {
     (round, end) = (replay.patrol(leg), replay.end_of(leg))
     expect round.bucket_at(end.tick()) == replay.tally(leg, end).carried
@@ -19,7 +19,7 @@ test "the bucket ends up across the lane, with just the toads that are counted a
 }
 
 test "the volunteer stays put if nobody needs her" {
-  replay = Replay(Plan.of(lanes.all[0].level, lanes.all[0].answer))
+  replay = Replay(Plan.of(lanes.all[0].level, lanes.all[0].warden_plan))
   expect replay.patrol(:outward).trail.size == 1
 }
 
@@ -31,7 +31,7 @@ test "a replay runs out, then home, and then stops" {
 }
 
 test "a resumed replay lasts beyond the present time, and is otherwise that of its plan" {
-  won = Plan.of(lanes.all[0].level, lanes.all[0].answer)
+  won = Plan.of(lanes.all[0].level, lanes.all[0].warden_plan)
   fresh = Replay(won)
   (leg, other) = each((Leg.outward, Leg.homeward), (Leg.homeward, Leg.outward))
   end = fresh.end_of(leg).time
@@ -58,7 +58,7 @@ test "whatever is drawn on any lane, its replay ends with every toad accounted f
 ) {
   set_time_limit(120s)
   lane = lanes.all[Int(lane_number) % lanes.all.size]
-  var drawn = Plan.of(lane.level, Layout { tunnels: lane.answer.tunnels })
+  var drawn = Plan.of(lane.level, Layout { tunnels: lane.warden_plan.tunnels })
   for (x1, y1, x2, y2) in drags {
     var drag = Gesture(drawn, Point(500 * x1, 500 * y1), 600)
     drag.move_to(Point(500 * x2, 500 * y2))

@@ -3,7 +3,7 @@ import codec
 import json
 import ./design { Ground }
 import ./field { line }
-import ./level { Family, Pipe }
+import ./level { Family, WaterMain }
 import ./plan { Layout }
 
 pub const church_corner = Ground {
@@ -13,10 +13,10 @@ pub const church_corner = Ground {
     Family { west: 35_000, east: 42_000, pond: 30_000, pond_meters: 6, toads: 6 },
   ],
   walls: [line(42, 8, 36, 13.5)],
-  mains: [Pipe { west: 20_000, east: 26_000 }],
+  mains: [WaterMain { west: 20_000, east: 26_000 }],
 }
 
-pub const answer = Layout {
+pub const church_win = Layout {
   tunnels: [13_000, 35_000],
   fences: [
     line(7, 9.5, 12, 13.5), line(16.5, 10, 14, 13.5), line(32, 11, 34, 13.5),
@@ -28,7 +28,7 @@ pub const answer = Layout {
 pub fn forged(
   name: Str = "Church Corner",
   ground: Ground = church_corner,
-  layout: Layout = answer,
+  layout: Layout = church_win,
 ) -> Text {
   codec.base64_url(json.fill(`{"name":?,"ground":?,"plan":?}`, name, ground, layout))
 }

@@ -16,10 +16,10 @@ pub data OwnLane {
   ground: Ground,
   record: Record = Record {},
   // The Layout that came with a link. Like a best plan, it's read apart from the rest.
-  warden: json.RawJson? = none,
+  warden_plan: json.RawJson? = none,
 }
 
-pub OwnLane is Json
+pub OwnLane is Json { warden_plan as "warden" }
 
 // A saved lane may have been edited by hand, and is damaged if it has no design.
 pub fn OwnLane.design(self) -> Design? {
@@ -29,7 +29,8 @@ pub fn OwnLane.design(self) -> Design? {
   Design.of(@name, @ground) catch _ { none }
 }
 
-pub fn warden_plan(saved: json.RawJson?, level: Level) -> Plan? {
+// A plan that was saved as a win counts only if it still is one.
+pub fn saved_win(saved: json.RawJson?, level: Level) -> Plan? {
   claim if result is some(found) { found.level == level and migrate(found).stars() == 3 }
 
   winning_plan(level, try json.try_decode<Layout>((try saved).text()))
@@ -76,19 +77,19 @@ pub fn Shelf.receive(edit self, new_id: Text, challenge: Challenge) -> Text fail
     else OwnLane { name: made.name, ground: made.ground }
   claim if succeeds {
     @lanes.get(result) is some(lane)
-      and lane == OwnLane { ..before, warden: lane.warden }
+      and lane == OwnLane { ..before, warden_plan: lane.warden_plan }
       and lane.name == made.name
       and if lane.design() returns found { found?.level == sent.level }
   }
 
   // The link's plan becomes the warden's, unless the warden has one that's at least as short.
-  spec is_matched = warden_plan(before.warden, sent.level) is some(kept)
+  spec is_matched = saved_win(before.warden_plan, sent.level) is some(kept)
     and kept.layout.fencing() <= sent.layout.fencing()
   claim if succeeds and @lanes.get(result) is some(lane) {
     if is_matched {
-      lane.warden == before.warden
+      lane.warden_plan == before.warden_plan
     } else {
-      if warden_plan(lane.warden, sent.level) returns found { found == sent }
+      if saved_win(lane.warden_plan, sent.level) returns found { found == sent }
     }
   }
 
@@ -97,9 +98,9 @@ pub fn Shelf.receive(edit self, new_id: Text, challenge: Challenge) -> Text fail
   if found is none { @add(new_id, design) }
   id = found else new_id
   edit lane = @lanes.get(id) else panic("the lane was just found or added")
-  least = warden_plan(lane.warden, design.level)?.layout.fencing()
+  least = saved_win(lane.warden_plan, design.level)?.layout.fencing()
   if not (least is some(length) and length <= layout.fencing()) {
-    lane.warden = json.encode_raw(layout)
+    lane.warden_plan = json.encode_raw(layout)
   }
 
   id
@@ -139,7 +140,7 @@ pub fn Shelf.redesign(edit self, id: Text, revision: Revision) {
   if before.level != design.level {
     left = Plan.of_saved(before.level, lane.record.layout).carried_to(design.level)
     lane.record = Record { layout: left.layout }
-    lane.warden = none
+    lane.warden_plan = none
   }
 
   lane.name = design.name

@@ -9,7 +9,7 @@ fn design(name: Str = "My lane", roll_meters: Int = 36) -> Design {
 }
 
 fn win(roll_meters: Int = 36) -> Replay {
-  Replay(Plan.of(design(roll_meters: roll_meters).level, lanes.all[0].answer))
+  Replay(Plan.of(design(roll_meters: roll_meters).level, lanes.all[0].warden_plan))
 }
 
 // Each lane has a roll and a plan of its own, and every other one has been won.
@@ -87,7 +87,7 @@ test "a new name loses nothing, and new ground loses all but what's left of the 
   redesign(edit shelf, "id1", design(name: "Mill Lane", roll_meters: 41))
   expect shelf.lanes.get("id1")?.name == "Mill Lane" and shelf.lanes.get("id1")?.record == record
   redesign(edit shelf, "id1", design(roll_meters: 20))
-  layout = Layout { fences: lanes.all[0].answer.fences[..2], tunnels: [24_000] }
+  layout = Layout { fences: lanes.all[0].warden_plan.fences[..2], tunnels: [24_000] }
   expect shelf.lanes.get("id1")?.record == Record { layout }
   expect shelf.lanes.keys() == twelve().lanes.keys()
 }
@@ -100,14 +100,13 @@ test "editing a lane that has gone doesn't bring it back" {
 
 // The warden's plan for Mill Lane, with some fences that are in no toad's way.
 fn challenge(made: Design, spare: List<Segment> = []) -> Challenge {
-  answer = lanes.all[0].answer
-  Challenge.of(made, Layout { ..answer, fences: answer.fences + spare })
-    else panic("that plan wins")
+  won = lanes.all[0].warden_plan
+  Challenge.of(made, Layout { ..won, fences: won.fences + spare }) else panic("that plan wins")
 }
 
-fn warden_of(shelf: Shelf, id: Text) -> Plan? {
+fn warden_plan_of(shelf: Shelf, id: Text) -> Plan? {
   lane = try shelf.lanes.get(id)
-  warden_plan(lane.warden, try lane.design()?.level)
+  saved_win(lane.warden_plan, try lane.design()?.level)
 }
 
 test "a link adds its lane, whose warden's plan only a shorter one replaces" {
@@ -115,9 +114,9 @@ test "a link adds its lane, whose warden's plan only a shorter one replaces" {
   var shelf = Shelf {}
   expect shelf.receive("a", first) == "a" and shelf.lanes.get("a")?.record == Record {}
   _ = shelf.receive("b", challenge(design(), spare: [line(2, 9, each(4.0, 5.0), 9)]))
-  expect warden_of(shelf, "a") == first.plan
+  expect warden_plan_of(shelf, "a") == first.plan
   _ = shelf.receive("c", challenge(design()))
-  expect warden_of(shelf, "a") == win().plan and shelf.lanes.keys() == ["a"]
+  expect warden_plan_of(shelf, "a") == win().plan and shelf.lanes.keys() == ["a"]
 }
 
 test "a link opens the first lane with its name and ground, in whatever order that was laid" {
@@ -129,7 +128,7 @@ test "a link opens the first lane with its name and ground, in whatever order th
   shelf.add("other ground", design())
   for id in ["first", "second"] { shelf.add(id, Design.of("My lane", mine)) }
   expect shelf.receive("new", challenge(Design.of("My lane", theirs))) == "first"
-  expect shelf.lanes.keys().filter(id => warden_of(shelf, id) is not none) == ["first"]
+  expect shelf.lanes.keys().filter(id => warden_plan_of(shelf, id) is not none) == ["first"]
   expect shelf.lanes.get("first")?.ground == mine
 }
 
@@ -138,7 +137,7 @@ test "with twelve lanes, a link to a new one is refused, and one to an old one k
   expect shelf.receive("new", challenge(design())) fails Full {}
   expect shelf == twelve()
   expect shelf.receive("new", challenge(design(roll_meters: 41))) == "id1"
-  expect shelf.lanes.values().map(lane => OwnLane { ..lane, warden: none })
+  expect shelf.lanes.values().map(lane => OwnLane { ..lane, warden_plan: none })
     == twelve().lanes.values()
 }
 
@@ -146,16 +145,16 @@ test "the warden's plan outlasts a new name, but not new ground" {
   var shelf = Shelf {}
   id = shelf.receive("a", challenge(design()))
   redesign(edit shelf, id, design(name: "Ours"))
-  expect warden_of(shelf, id) == win().plan
+  expect warden_plan_of(shelf, id) == win().plan
   redesign(edit shelf, id, design(roll_meters: 40))
-  expect warden_of(shelf, id) is none
+  expect warden_plan_of(shelf, id) is none
 }
 
 test "a damaged warden's plan loses nothing else, and any link replaces it" {
   var shelf = Shelf {}
   id = shelf.receive("a", challenge(design()))
   shelf = read(write(shelf).replace("[24000]", each("[14000]", "7"))) else panic("it's still JSON")
-  expect shelf.lanes.has(id) and warden_of(shelf, id) is none
+  expect shelf.lanes.has(id) and warden_plan_of(shelf, id) is none
   longer = challenge(design(), spare: [line(2, 5, 4, 5)])
-  expect shelf.receive("b", longer) == id and warden_of(shelf, id) == longer.plan
+  expect shelf.receive("b", longer) == id and warden_plan_of(shelf, id) == longer.plan
 }
