@@ -6,10 +6,10 @@ import ./toad { Toad, is_tick, tires }
 import ./walk { Walk }
 
 // Every walk that the page counts is proved to be like this.
-pub spec fn is_true_walk(found: Walk, route: Segment, fences: [Segment], tunnels: [Int]) -> Bool {
+pub spec fn is_true_walk(found: Walk, route: Segment, barriers: [Segment], tunnels: [Int]) -> Bool {
   found.trail[0] == route.from
-    and keeps_clear(found.trail, fences)
-    and behaves(found, route, fences, tunnels)
+    and keeps_clear(found.trail, barriers)
+    and behaves(found, route, barriers, tunnels)
     and is_judged_at_the_edge(found, tunnels)
     and keeps_off_road(found, route, tunnels)
     and ends_in_its_place(found, route)
@@ -25,10 +25,10 @@ pub spec fn ends_in_its_place(found: Walk, route: Segment) -> Bool {
   }
 }
 
-pub spec fn keeps_clear(trail: [Point], fences: [Segment]) -> Bool {
+pub spec fn keeps_clear(trail: [Point], barriers: [Segment]) -> Bool {
   every i in 1..trail.size {
     trail[i - 1] == trail[i]
-      or every fence in fences { Segment(trail[i - 1], trail[i]).is_clear_of(fence) }
+      or every barrier in barriers { Segment(trail[i - 1], trail[i]).is_clear_of(barrier) }
   }
 }
 
@@ -59,8 +59,8 @@ pub spec fn crosses_in_mouth(from: Point, to: Point, tunnel: Int) -> Bool {
 }
 
 // Every trip over a Plan is like this.
-pub spec fn is_lane_crossing(route: Segment, fences: [Segment]) -> Bool {
-  field.spans_lane(route) and every fence in fences { field.is_sound_barrier(fence) }
+pub spec fn is_lane_crossing(route: Segment, barriers: [Segment]) -> Bool {
+  field.spans_lane(route) and every barrier in barriers { field.is_sound_barrier(barrier) }
 }
 
 // No toad walks across the road. It's only ever under it, in the tunnel whose mouth it entered.
@@ -74,13 +74,13 @@ pub spec fn takes_tunnel(trail: [Point], route: Segment, x: Int) -> Bool {
     first_reaches_lane(trail, tick) and crosses_in_mouth(trail[tick - 1], trail[tick], x)
   }
 
-  has_entered and stays_between_walls(trail, route, x) and every i in 1..trail.size {
+  has_entered and stays_between_sides(trail, route, x) and every i in 1..trail.size {
     is_beside_road(trail[i - 1], trail[i]) or is_in_tunnel(trail[i - 1], trail[i], x)
   }
 }
 
 // Once it's under the road, a toad's only way out is across the far edge, within the mouth.
-spec fn stays_between_walls(trail: [Point], route: Segment, x: Int) -> Bool {
+spec fn stays_between_sides(trail: [Point], route: Segment, x: Int) -> Bool {
   every i, point in trail {
     depth_of(point, route) <= field.verge
       or (depth_of(point, route) < 5000 and (point.x - x).abs() <= field.meter)
@@ -97,12 +97,12 @@ pub spec fn comes_out(from: Point, to: Point, route: Segment, x: Int) -> Bool {
   depth_of(from, route) < 5000 <= depth_of(to, route) and crosses_in_mouth(to, from, x)
 }
 
-// A step from inside a tunnel ends beyond its wall, and doesn't get there by way of the far mouth.
-pub spec fn goes_through_wall(from: Point, to: Point, route: Segment, x: Int) -> Bool {
+// A step from inside a tunnel ends beyond its side, and doesn't get there by way of the far mouth.
+pub spec fn goes_through_side(from: Point, to: Point, route: Segment, x: Int) -> Bool {
   (to.x - x).abs() > field.meter and not comes_out(from, to, route, x)
 }
 
-// A fence may stand on the lane's very edge, so a toad meets it from a millimeter before that.
+// A barrier may stand on the lane's very edge, so a toad meets it from a millimeter before that.
 pub spec fn has_reached_far_mouth(point: Point, route: Segment) -> Bool {
   depth_of(point, route) >= 4999
 }
@@ -122,12 +122,12 @@ pub spec fn is_in_tunnel(from: Point, to: Point, x: Int) -> Bool {
 }
 
 // The whole walk is accounted for, tick by tick, and so is its being turned back.
-pub spec fn behaves(found: Walk, route: Segment, fences: [Segment], tunnels: [Int]) -> Bool {
+pub spec fn behaves(found: Walk, route: Segment, barriers: [Segment], tunnels: [Int]) -> Bool {
   any moments: List<Toad> {
     retraces(moments, found.trail)
-      and follows_rules(moments, route, fences)
+      and follows_rules(moments, route, barriers)
       and if found.outcome == :turned_back {
-        has_cause_to_turn_back(moments, found.trail, route, fences, tunnels)
+        has_cause_to_turn_back(moments, found.trail, route, barriers, tunnels)
       }
   }
 }
@@ -140,17 +140,17 @@ pub spec fn retraces(moments: [Toad], trail: [Point]) -> Bool {
     and every i, point in trail { point == moments[max(i - asleep, 0)].at }
 }
 
-pub spec fn follows_rules(moments: [Toad], route: Segment, fences: [Segment]) -> Bool {
+pub spec fn follows_rules(moments: [Toad], route: Segment, barriers: [Segment]) -> Bool {
   0 < moments.size <= 901
     and moments[0].guide is none
     and moments[0].patience == 12_000
-    and every i in 1..moments.size { may_follow(moments[i - 1], moments[i], route, fences) }
+    and every i in 1..moments.size { may_follow(moments[i - 1], moments[i], route, barriers) }
 }
 
 // Above ground, a toad heads for its goal for as long as its patience lasts. In a tunnel, it lets
-// go of its fence, and never goes backward.
-pub spec fn may_follow(before: Toad, after: Toad, route: Segment, fences: [Segment]) -> Bool {
-  (before.patience > 0 and is_tick(before, after, route.to, fences))
+// go of its barrier, and never goes backward.
+pub spec fn may_follow(before: Toad, after: Toad, route: Segment, barriers: [Segment]) -> Bool {
+  (before.patience > 0 and is_tick(before, after, route.to, barriers))
     or walks_underground(before, after, route)
 }
 
@@ -161,14 +161,14 @@ pub spec fn walks_underground(before: Toad, after: Toad, route: Segment) -> Bool
     and tires(before, after)
 }
 
-// It has run out of patience at a fence, before it reached the lane or after it reached the far
-// mouth, or a wall has stopped it at that mouth, or else it has walked all night. In the field,
-// none of those can happen to a toad that has met no fence.
+// It has run out of patience at a barrier, before it reached the lane or after it reached the far
+// mouth, or the tunnel's side has stopped it there, or else it has walked all night. In the field,
+// none of those can happen to a toad that has met no barrier.
 spec fn has_cause_to_turn_back(
   moments: [Toad],
   trail: [Point],
   route: Segment,
-  fences: [Segment],
+  barriers: [Segment],
   tunnels: [Int],
 ) -> Bool {
   last = moments.last() else return false
@@ -176,23 +176,23 @@ spec fn has_cause_to_turn_back(
     and any moment in moments { has_reached_far_mouth(moment.at, route) }
   may_give_up = is_past_road or every moment in moments { depth_of(moment.at, route) <= 0 }
   has_given_up = last.guide is not none and last.patience <= 0 and may_give_up
-  is_walled_in = is_past_road
-    and any x in tunnels { is_stopped_by_wall(last, trail, route, fences, x) }
-  (has_given_up or is_walled_in or moments.size == 901) and not is_easy_walk(moments, route)
+  is_hemmed_in = is_past_road
+    and any x in tunnels { is_stopped_by_side(last, trail, route, barriers, x) }
+  (has_given_up or is_hemmed_in or moments.size == 901) and not is_easy_walk(moments, route)
 }
 
-// It's still in the tunnel that it took, and the step that it would take next goes through a wall.
-pub spec fn is_stopped_by_wall(
+// It's still in the tunnel that it took, and the step that it would take next goes through a side.
+pub spec fn is_stopped_by_side(
   toad: Toad,
   trail: [Point],
   route: Segment,
-  fences: [Segment],
+  barriers: [Segment],
   x: Int,
 ) -> Bool {
   takes_tunnel(trail, route, x) and not has_come_out(trail, route, x) and any next: Toad {
-    is_tick(toad, next, route.to, fences)
-      and keeps_clear([toad.at, next.at], fences)
-      and goes_through_wall(toad.at, next.at, route, x)
+    is_tick(toad, next, route.to, barriers)
+      and keeps_clear([toad.at, next.at], barriers)
+      and goes_through_side(toad.at, next.at, route, x)
   }
 }
 

@@ -6,7 +6,7 @@ pub const width = 48 * meter
 pub const height = 32 * meter
 
 // The lane includes a strip of verge on each side of its tarmac. A toad stays closer than that to a
-// fence that it follows, so no fence can lead it onto the road.
+// barrier that it follows, so none can lead it onto the road.
 pub const lane_north = 13_500
 pub const lane_south = 18_500
 pub const lane_middle = (lane_north + lane_south) / 2
@@ -41,10 +41,10 @@ pub fn is_on_tarmac(point: Point) -> Bool { lane_north + verge < point.y < lane_
 
 pub fn is_in_field(point: Point) -> Bool { 0 <= point.x <= width and 0 <= point.y <= height }
 
-pub fn is_on_one_bank(fence: Segment) -> Bool {
-  not is_in_lane(fence.from)
-    and not is_in_lane(fence.to)
-    and nearest_bank(fence.from) == nearest_bank(fence.to)
+pub fn is_on_one_bank(barrier: Segment) -> Bool {
+  not is_in_lane(barrier.from)
+    and not is_in_lane(barrier.to)
+    and nearest_bank(barrier.from) == nearest_bank(barrier.to)
 }
 
 // A toad's route starts on one side of the lane, and ends on the other.
@@ -52,14 +52,15 @@ pub spec fn spans_lane(route: Segment) -> Bool {
   min(route.from.y, route.to.y) <= lane_north and max(route.from.y, route.to.y) >= lane_south
 }
 
-// A toad whose goal was any nearer could head for it along the lane, and into its tunnel's wall.
+// A toad whose goal was any nearer could head for it along the lane, and into its tunnel's side.
 pub const setback = 500
 
 pub spec fn is_set_back(goal: Point) -> Bool {
   goal.y <= lane_north - setback or goal.y >= lane_south + setback
 }
 
-// A fence or a wall keeps to one side of the lane, and is at least half a meter long.
+// A barrier is anything that can stop a toad: a fence, a stone wall or a joint. Each keeps to one
+// side of the lane, and is at least half a meter long.
 pub spec fn is_sound_barrier(barrier: Segment) -> Bool {
   (first, second) = (barrier.from.y, barrier.to.y)
   (max(first, second) <= lane_north or min(first, second) >= lane_south)

@@ -5,17 +5,19 @@ import ./toad { Toad }
 
 pub data Turn { at: Point, way: Point, is_shallow: Bool }
 
-// This covers both trips, since the same fences serve them.
-pub fn first_turns(routes: [Segment], fences: [Segment]) -> List<Turn> {
-  routes.flat_map(route => [route, route.reversed()]).filter_map(route => first_turn(route, fences))
+// This covers both trips, since the same barriers serve them.
+pub fn first_turns(routes: [Segment], barriers: [Segment]) -> List<Turn> {
+  routes
+    .flat_map(route => [route, route.reversed()])
+    .filter_map(route => first_turn(route, barriers))
 }
 
-fn first_turn(route: Segment, fences: [Segment]) -> Turn? {
+fn first_turn(route: Segment, barriers: [Segment]) -> Turn? {
   var toad = Toad(route.from)
   while toad.at != route.to and not field.is_in_lane(toad.at) {
-    toad.advance(route.to, fences)
+    toad.advance(route.to, barriers)
     if toad.guide is some(guide) {
-      return Turn { at: toad.at, way: guide.fence.direction(), is_shallow: guide.is_shallow }
+      return Turn { at: toad.at, way: guide.barrier.direction(), is_shallow: guide.is_shallow }
     }
   }
 

@@ -1,5 +1,6 @@
 // A toad meets fences and walls as lines of no width, but they're drawn wider. So wherever one ends
-// touching another, a joint shuts the crack between their lines. It's one more fence, and is free.
+// touching another, a joint shuts the crack between their lines. It's one more barrier, and is
+// free.
 import ./field
 import ./geometry { Point, Segment }
 import ./plan { Plan, is_on_a_toad, pins_a_toad, shortest_fence }
@@ -8,34 +9,34 @@ import ./plan { Plan, is_on_a_toad, pins_a_toad, shortest_fence }
 const half_post = 250
 const half_wall = 350
 
-// A joint that ran square across the crack would trap the toads that follow either piece. So it
-// carries its own piece straight on, or slants over to the other in about this distance.
+// A joint that ran square across the crack would trap the toads that follow either band. So it
+// carries its own band straight on, or slants over to the other in about this distance.
 const longest_run = 1500
 
-// Less grass than this is hard to see between two pieces, above all on a phone.
+// Less grass than this is hard to see between two bands, above all on a phone.
 const plain_gap = 200
 
-// A fence or a wall, as seen from the end that's at `line.to`.
-data Piece { line: Segment, half_width: Int }
+// A fence or a wall at the width that it's painted, as seen from the end that's at `line.to`.
+data Band { line: Segment, half_width: Int }
 
-fn pieces(plan: Plan) -> List<Piece> {
-  plan.layout.fences.map(line => Piece { line, half_width: half_post })
-    + plan.level.walls.map(line => Piece { line, half_width: half_wall })
+fn bands(plan: Plan) -> List<Band> {
+  plan.layout.fences.map(line => Band { line, half_width: half_post })
+    + plan.level.walls.map(line => Band { line, half_width: half_wall })
 }
 
-fn ends(plan: Plan) -> List<Piece> {
-  pieces(plan).flat_map(piece => [piece, Piece { ..piece, line: piece.line.reversed() }])
+fn ends(plan: Plan) -> List<Band> {
+  bands(plan).flat_map(band => [band, Band { ..band, line: band.line.reversed() }])
 }
 
-// Two pieces whose lines meet have no crack between them.
-spec fn has_crack(end: Piece, other: Piece, grass: Int) -> Bool {
+// Two bands whose lines meet have no crack between them.
+spec fn has_crack(end: Band, other: Band, grass: Int) -> Bool {
   opaque
 
   other.line.passes_within(end.half_width + grass + other.half_width, end.line.to)
     and end.line.is_clear_of(other.line)
 }
 
-fn Piece.ends_near(self, other: Piece, grass: Int = 0) -> Bool {
+fn Band.ends_near(self, other: Band, grass: Int = 0) -> Bool {
   claim result == has_crack(self, other, grass)
 
   other.line.is_within(@half_width + grass + other.half_width, @line.to)
@@ -51,21 +52,21 @@ pub fn all(plan: Plan) -> List<Segment> {
     field.is_sound_barrier(joint) and not pins_a_toad(plan.level, joint)
   }
 
-  // A joint stands only between an end and a piece that it touches.
+  // A joint stands only between an end and a band that it touches.
   claim every joint in result {
     any end in ends(plan) {
-      any other in pieces(plan) {
+      any other in bands(plan) {
         has_crack(end, other, 0) and links(joint, end.line, other.line)
       }
     }
   }
 
-  (standing, routes) = (pieces(plan), plan.level.routes())
+  (standing, routes) = (bands(plan), plan.level.routes())
   ends(plan).flat_map(end => end.joints(standing, routes))
 }
 
-// The joint to the furthest piece often crosses the nearer ones, which then need none.
-fn Piece.joints(self, standing: [Piece], routes: [Segment]) -> List<Segment> {
+// The joint to the furthest band often crosses the nearer ones, which then need none.
+fn Band.joints(self, standing: [Band], routes: [Segment]) -> List<Segment> {
   claim every joint in result {
     any other in standing {
       has_crack(self, other, 0) and may_join(joint, @line, other.line, routes)
@@ -78,8 +79,8 @@ fn Piece.joints(self, standing: [Piece], routes: [Segment]) -> List<Segment> {
   var found = List<Segment>()
   for other in reverse touched {
     invariant every joint in found {
-      any piece in standing {
-        has_crack(self, piece, 0) and may_join(joint, @line, piece.line, routes)
+      any band in standing {
+        has_crack(self, band, 0) and may_join(joint, @line, band.line, routes)
       }
     }
 
@@ -134,7 +135,7 @@ pub fn Joinery.of(plan: Plan) -> Joinery {
 
   // No crack is left both open and unmarked.
   claim every end in ends(plan) {
-    every other in pieces(plan) {
+    every other in bands(plan) {
       if has_crack(end, other, plain_gap) {
         result.gaps.has(halfway(end.line.to, other.line))
           or any barrier in plan.barriers() { links(barrier, end.line, other.line) }
@@ -142,12 +143,12 @@ pub fn Joinery.of(plan: Plan) -> Joinery {
     }
   }
 
-  (standing, barriers) = (pieces(plan), plan.barriers())
+  (standing, barriers) = (bands(plan), plan.barriers())
   gaps = ends(plan).flat_map(end => end.gaps(standing, barriers))
   Joinery { joints: barriers[standing.size..], barriers, gaps }
 }
 
-fn Piece.gaps(self, standing: [Piece], barriers: [Segment]) -> List<Point> {
+fn Band.gaps(self, standing: [Band], barriers: [Segment]) -> List<Point> {
   claim every other in standing {
     if has_crack(self, other, plain_gap) {
       result.has(halfway(@line.to, other.line))

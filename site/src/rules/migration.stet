@@ -15,7 +15,7 @@ pub fn migrate(plan: Plan) -> Migration {
   spec toads = plan.level.routes()
   spec barriers = plan.barriers()
 
-  // Both trips are walked over the same fences and tunnels, by the same toads.
+  // Both trips are walked over the same barriers and tunnels, by the same toads.
   claim result.outward == Trip(toads, barriers, plan.layout.tunnels)
   claim result.homeward == Trip(toads.map(route => route.reversed()), barriers, plan.layout.tunnels)
   claim result.outward.walks.size == toads.size and result.homeward.walks.size == toads.size
@@ -33,10 +33,10 @@ pub fn migrate(plan: Plan) -> Migration {
   }
 
   routes = plan.level.routes()
-  (fences, tunnels) = (plan.barriers(), plan.layout.tunnels)
+  (standing, tunnels) = (plan.barriers(), plan.layout.tunnels)
   Migration {
-    outward: Trip(routes, fences, tunnels),
-    homeward: Trip(routes.map(route => route.reversed()), fences, tunnels),
+    outward: Trip(routes, standing, tunnels),
+    homeward: Trip(routes.map(route => route.reversed()), standing, tunnels),
   }
 }
 

@@ -171,7 +171,7 @@ test "toads get round a fence that ends inside the far mouth" {
   expect year.outward.tally() == Tally { tunneled: 3, carried: 17 }
 }
 
-test "a fence over half of the far mouth turns back the toads that it leads to the wall" {
+test "a fence over half of the far mouth turns back the toads that it leads into the tunnel's side" {
   year = migrate_on("The Long Slant", [15_000], fences: [line(14.5, 18.5, 22, 18.5)])
   expect year.outward.tally() == Tally { carried: 17, turned_back: 3 }
   expect stops(year.outward).all(end => 15_800 <= end.x <= 16_000 and field.is_in_lane(end))

@@ -47,10 +47,10 @@ pub spec fn is_lawful(level: Level, layout: Layout) -> Bool {
   fits(level, layout) and every fence in layout.fences { not pins_a_toad(level, fence) }
 }
 
-// No step may touch a fence, so a toad could neither leave nor reach a place that has one on it.
-pub spec fn pins_a_toad(level: Level, fence: Segment) -> Bool {
+// No step may touch a barrier, so a toad could neither leave nor reach a place that has one on it.
+pub spec fn pins_a_toad(level: Level, barrier: Segment) -> Bool {
   any route in level.routes() {
-    fence.passes_through(route.from) or fence.passes_through(route.to)
+    barrier.passes_through(route.from) or barrier.passes_through(route.to)
   }
 }
 
@@ -63,8 +63,10 @@ spec fn fits(level: Level, layout: Layout) -> Bool {
     and (tunnels.size < 2 or (tunnels[0] - tunnels[1]).abs() >= 2 * meter)
 }
 
-pub spec fn may_stand(fence: Segment) -> Bool {
-  field.is_in_field(fence.from) and field.is_in_field(fence.to) and field.is_sound_barrier(fence)
+pub spec fn may_stand(barrier: Segment) -> Bool {
+  field.is_in_field(barrier.from)
+    and field.is_in_field(barrier.to)
+    and field.is_sound_barrier(barrier)
 }
 
 spec fn may_dig(level: Level, x: Int) -> Bool {
@@ -164,8 +166,8 @@ pub fn Plan.barriers(self) -> List<Segment> {
   @layout.fences + @level.walls + joints.all(self)
 }
 
-pub fn is_on_a_toad(fence: Segment, routes: [Segment]) -> Bool {
-  routes.any(route => fence.touches(route.from) or fence.touches(route.to))
+pub fn is_on_a_toad(barrier: Segment, routes: [Segment]) -> Bool {
+  routes.any(route => barrier.touches(route.from) or barrier.touches(route.to))
 }
 
 fn is_in_field(layout: Layout) -> Bool {

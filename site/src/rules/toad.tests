@@ -4,14 +4,14 @@ import ./field { line, place }
 const south = Point(0, 1000)
 
 test "a toad turns whichever way is closer to its heading" {
-  expect meet(line(0, 0, 5, 5), south).fence == line(0, 0, 5, 5)
-  expect meet(line(0, 5, 5, 0), south).fence == line(5, 0, 0, 5)
-  expect meet(line(0, 0, 5, 5), south.opposite()).fence == line(5, 5, 0, 0)
+  expect meet(line(0, 0, 5, 5), south).barrier == line(0, 0, 5, 5)
+  expect meet(line(0, 5, 5, 0), south).barrier == line(5, 0, 0, 5)
+  expect meet(line(0, 0, 5, 5), south.opposite()).barrier == line(5, 5, 0, 0)
 }
 
 test "a toad that is exactly square on goes east, or else south" {
-  expect meet(line(9, 3, 1, 3), south).fence == line(1, 3, 9, 3)
-  expect meet(line(3, 9, 3, 1), Point(1000, 0)).fence == line(3, 1, 3, 9)
+  expect meet(line(9, 3, 1, 3), south).barrier == line(1, 3, 9, 3)
+  expect meet(line(3, 9, 3, 1), Point(1000, 0)).barrier == line(3, 1, 3, 9)
 }
 
 test "59° is shallow and 61° is steep" {
@@ -22,7 +22,7 @@ test "59° is shallow and 61° is steep" {
 fn first_guide(fences: [Segment]) -> Segment? {
   var toad = Toad(place(5, 5))
   toad.advance(place(5, 30), fences)
-  toad.guide?.fence
+  toad.guide?.barrier
 }
 
 test "a toad notices a fence 45 cm ahead, and no further" {
@@ -51,8 +51,8 @@ fn arrives_after_the_end(route: Segment, fence: Segment) -> Bool? {
 
     toad.advance(route.to, [fence])
     if toad.guide is some(guide) {
-      if followed is some(way) and way != guide.fence { return false }
-      followed = guide.fence
+      if followed is some(way) and way != guide.barrier { return false }
+      followed = guide.barrier
     }
   }
 

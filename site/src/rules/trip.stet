@@ -7,15 +7,15 @@ pub data Tally { tunneled: Size = 0, carried: Size = 0, turned_back: Size = 0 }
 
 pub data Trip { walks: List<Walk> }
 
-pub fn Trip.new(routes: [Segment], fences: [Segment], tunnels: [Int]) -> Trip {
+pub fn Trip.new(routes: [Segment], barriers: [Segment], tunnels: [Int]) -> Trip {
   claim result.walks.size == routes.size
   claim every i, route in routes { result.walks[i].trail[0] == route.from }
-  claim every found in result.walks { keeps_clear(found.trail, fences) }
+  claim every found in result.walks { keeps_clear(found.trail, barriers) }
   claim every i, route in routes {
-    if is_lane_crossing(route, fences) { is_true_walk(result.walks[i], route, fences, tunnels) }
+    if is_lane_crossing(route, barriers) { is_true_walk(result.walks[i], route, barriers, tunnels) }
   }
 
-  Trip { walks: routes.map(route => walk.walk(route, fences, tunnels)) }
+  Trip { walks: routes.map(route => walk.walk(route, barriers, tunnels)) }
 }
 
 pub fn Trip.last_tick(self) -> Int {

@@ -1,8 +1,8 @@
 // One toad's whole trip, from where it starts to how it's counted.
 import ./conduct {
   behaves, comes_out, crosses_in_mouth, depth_of, ends_in_its_place, first_reaches_lane,
-  follows_rules, goes_through_wall, has_come_out, has_reached_far_mouth, is_beside_road,
-  is_easy_walk, is_in_tunnel, is_judged_at_the_edge, is_lane_crossing, is_stopped_by_wall,
+  follows_rules, goes_through_side, has_come_out, has_reached_far_mouth, is_beside_road,
+  is_easy_walk, is_in_tunnel, is_judged_at_the_edge, is_lane_crossing, is_stopped_by_side,
   keeps_clear, keeps_off_road, may_follow, retraces, stays_on_one_side, takes_tunnel,
   walks_underground,
 }
@@ -26,25 +26,25 @@ pub fn Walk.end(self) -> Point { @trail[@last_tick()] }
 type Stage =
   | approaching
   | in_tunnel(middle: Int, exit: Point)
-  // It heads for its goal again and can meet a fence, but it's still between the walls.
+  // It heads for its goal again and can meet a barrier, but it's still between the tunnel's sides.
   | at_far_mouth(middle: Int)
-  | stopped_by_wall
+  | stopped_by_side
   | across
   | finished(Outcome)
 
 // A tunnel is given by the x of its middle.
-pub fn walk(route: Segment, fences: [Segment], tunnels: [Int]) -> Walk {
+pub fn walk(route: Segment, barriers: [Segment], tunnels: [Int]) -> Walk {
   claim result.trail[0] == route.from
-  claim keeps_clear(result.trail, fences)
+  claim keeps_clear(result.trail, barriers)
 
   // Nobody is called safe who didn't get there, or who had no tunnel to take.
   claim if result.outcome == :tunneled { result.end() == route.to and not tunnels.is_empty() }
   claim if result.outcome == :carried { field.is_in_lane(result.end()) }
   claim is_judged_at_the_edge(result, tunnels)
 
-  spec is_crossing = is_lane_crossing(route, fences)
+  spec is_crossing = is_lane_crossing(route, barriers)
   claim if is_crossing { keeps_off_road(result, route, tunnels) }
-  claim if is_crossing { behaves(result, route, fences, tunnels) }
+  claim if is_crossing { behaves(result, route, barriers, tunnels) }
   claim if is_crossing { ends_in_its_place(result, route) }
 
   var toad = Toad(route.from), stage = Stage.approaching
@@ -54,8 +54,8 @@ pub fn walk(route: Segment, fences: [Segment], tunnels: [Int]) -> Walk {
     invariant trail.size > 0 and trail[0] == route.from and trail[trail.size - 1] == toad.at
 
     // Each step is clear by `Toad.advance`'s claim, and so the whole trail is.
-    invariant keeps_clear(trail, fences)
-    invariant stage is not (:finished(_) | :stopped_by_wall)
+    invariant keeps_clear(trail, barriers)
+    invariant stage is not (:finished(_) | :stopped_by_side)
     invariant stage == :approaching or not tunnels.is_empty()
 
     // A toad first reaches the lane only once, and walks on only if that was in a mouth.
@@ -76,19 +76,19 @@ pub fn walk(route: Segment, fences: [Segment], tunnels: [Int]) -> Walk {
     invariant if is_crossing {
       stage.may_go_on(toad, route)
         and stage.fits_trail(trail, route, tunnels)
-        and stage.fits_moments(toad, moments, route, fences)
+        and stage.fits_moments(toad, moments, route, barriers)
         and not trail.has(route.to)
     }
 
     spec earlier = stage
     spec before = toad
-    stage = stage.spend_tick(edit toad, route, fences, tunnels)
+    stage = stage.spend_tick(edit toad, route, barriers, tunnels)
 
-    // That step would go through the wall, so it's left out of the trail.
-    if stage == :stopped_by_wall {
+    // That step would go through the tunnel's side, so it's left out of the trail.
+    if stage == :stopped_by_side {
       prove if is_crossing {
         earlier is :at_far_mouth(middle)
-          and is_stopped_by_wall(before, trail, route, fences, middle)
+          and is_stopped_by_side(before, trail, route, barriers, middle)
       }
 
       prove if is_crossing { not is_easy_walk(moments, route) }
@@ -104,8 +104,9 @@ pub fn walk(route: Segment, fences: [Segment], tunnels: [Int]) -> Walk {
     prove retraces(moments, trail)
     if stage is :finished(outcome) { return Walk { trail, outcome } }
 
-    // Once it's in a mouth, a toad goes through, however tired it is and wherever its fence leads.
-    if stage is :in_tunnel(_, _) { toad.leave_fence() } else if toad.has_given_up() { break }
+    // Once it's in a mouth, a toad goes through, however tired it is and wherever its barrier
+    // leads.
+    if stage is :in_tunnel(_, _) { toad.leave_barrier() } else if toad.has_given_up() { break }
   }
 
   Walk { trail, outcome: :turned_back }
@@ -120,33 +121,33 @@ fn Stage.spend_tick(
   self,
   edit toad: Toad,
   route: Segment,
-  fences: [Segment],
+  barriers: [Segment],
   tunnels: [Int],
 ) -> Stage {
-  spec is_on_course = is_lane_crossing(route, fences) and @may_go_on(old toad, route)
-  claim if is_on_course { toad.hugs_fence() and result.fits_toad(toad, route) }
+  spec is_on_course = is_lane_crossing(route, barriers) and @may_go_on(old toad, route)
+  claim if is_on_course { toad.hugs_barrier() and result.fits_toad(toad, route) }
   claim if is_on_course { @allows_step(old toad.at, toad.at) }
-  claim if is_on_course { @allows_tick(old toad, toad, route, fences) }
+  claim if is_on_course { @allows_tick(old toad, toad, route, barriers) }
   claim if is_on_course {
     @may_become(result, Segment(old toad.at, toad.at), route, tunnels)
   }
 
-  claim if is_on_course and toad.guide is none and result is not (:finished(_) | :stopped_by_wall) {
+  claim if is_on_course and toad.guide is none and result is not (:finished(_) | :stopped_by_side) {
     result.way_left(toad.at, route) <= @way_left(old toad.at, route) - 198
   }
 
-  // Only a fence can lead a toad to a wall.
-  claim if is_on_course and result == :stopped_by_wall and (old toad).guide is none {
+  // Only a barrier can lead a toad into a tunnel's side.
+  claim if is_on_course and result == :stopped_by_side and (old toad).guide is none {
     toad.guide is none
   }
 
   spec is_easy = field.is_set_back(route.to) and @way_left(old toad.at, route) <= 100_000
   claim if is_on_course and is_easy and toad.guide is none and @has_room(old toad.at, route) {
-    result != :stopped_by_wall and result.has_room(toad.at, route)
+    result != :stopped_by_side and result.has_room(toad.at, route)
   }
 
   from = toad.at
-  toad.advance(@target(from, route), fences)
+  toad.advance(@target(from, route), barriers)
   proof gains_depth(Segment(from, toad.at), route)
   @next(Segment(from, toad.at), route, tunnels)
 }
@@ -167,7 +168,7 @@ fn Stage.next(self, step: Segment, route: Segment, tunnels: [Int]) -> Stage {
     :approaching if field.is_in_lane(step.to) => reach_lane(step, tunnels)
     :in_tunnel(middle, exit) if step.to == exit => :at_far_mouth(middle)
     :at_far_mouth(middle) if step.is_clear_of(far_bank.mouth(middle)) => {
-      if (step.to.x - middle).abs() > field.half_mouth { :stopped_by_wall } else { self }
+      if (step.to.x - middle).abs() > field.half_mouth { :stopped_by_side } else { self }
     }
     :at_far_mouth(_) | :across => if step.to == route.to { :finished(:tunneled) } else { :across }
     else => self
@@ -190,7 +191,7 @@ fn reach_lane(step: Segment, tunnels: [Int]) -> Stage {
   // On a corner that two mouths share, it takes the western one, whichever was dug first.
   tunnel = entered.min() else return :finished(:carried)
 
-  // The exit is a millimeter short of the far bank, where no fence can stand. A toad looks no
+  // The exit is a millimeter short of the far bank, where no barrier can stand. A toad looks no
   // further than its target, so it meets none underground.
   :in_tunnel(tunnel, Point(tunnel + (step.to.x - tunnel) / 3, bank.other().edge(inset: 1)))
 }

@@ -62,8 +62,8 @@ test "a toad that is stopped beyond the tunnel has turned back" {
   expect found.outcome == :turned_back and found.end().y > 17_800
 }
 
-// The fence is shallow to this toad, which has most of its patience left when it comes to the wall.
-test "a toad that a fence leads to its tunnel's wall stops there, a step short" {
+// The fence is shallow to this toad, which has most of its patience left at the tunnel's side.
+test "a toad that a fence leads to its tunnel's side stops there, a step short" {
   found = walk(line(2, 12, 46, 21), [line(8, 18.5, 12, 18.5)], [9000])
   expect found.outcome == :turned_back
   expect 9800 < found.end().x <= 10_000 and 18_490 < found.end().y < 18_500

@@ -1,15 +1,15 @@
-// Why a fence can't lead a toad further than a verge's width to its north or south. The toad meets
-// it within a nose, drifts by at most 3 mm with each step, and overshoots its end by a stride.
-// From there it may go straight to a place that's closer to the post than that.
+// Why a barrier can't lead a toad further than a verge's width to its north or south. The toad
+// meets it within a nose, drifts by at most 3 mm with each step, and overshoots its end by a
+// stride. From there it may go straight to a place that's closer to the post than that.
 part of toad
 
-proof fn stays_by_its_fence(before: Toad, after: Toad, target: Point, fences: [Segment]) {
-  require is_tick(before, after, target, fences) and before.hugs_fence()
+proof fn stays_by_its_barrier(before: Toad, after: Toad, target: Point, barriers: [Segment]) {
+  require is_tick(before, after, target, barriers) and before.hugs_barrier()
   require if after.guide?.bend is some(bend) { after.at.is_between(before.at, bend) }
-  require every fence in fences { field.is_sound_barrier(fence) }
-  claim after.hugs_fence()
+  require every barrier in barriers { field.is_sound_barrier(barrier) }
+  claim after.hugs_barrier()
   claim if after.guide is some(guide) and not before.has_given_up() {
-    is_within_a_verge(guide.fence, after.at)
+    is_within_a_verge(guide.barrier, after.at)
   }
 
   guide = after.guide else return
@@ -18,63 +18,64 @@ proof fn stays_by_its_fence(before: Toad, after: Toad, target: Point, fences: [S
   next_gap = 455 + 3 * ((full_patience - after.patience) / stride)
   if walks_on(before, after, target) {
     step = Segment(before.at, after.at)
-    drifts_slowly(guide.fence, step, gap)
-    mul_monotonic(gap + 3, next_gap, guide.fence.whole_length())
+    drifts_slowly(guide.barrier, step, gap)
+    mul_monotonic(gap + 3, next_gap, guide.barrier.whole_length())
     if not before.has_given_up() {
-      mul_monotonic(gap, 635, guide.fence.whole_length())
-      overshoots_little(guide.fence, step)
+      mul_monotonic(gap, 635, guide.barrier.whole_length())
+      overshoots_little(guide.barrier, step)
     }
   } else {
-    prove every fence in fences {
+    prove every barrier in barriers {
       every kept: Guide? {
         every path: Segment {
           every distance in [stride, nose] {
             if keeps_to(kept, before, target)
                 and is_ahead(path, kept, target, distance)
-                and not path.is_clear_of(fence) {
-              is_alongside(fence, path.from, 455) and is_alongside(fence.reversed(), path.from, 455)
+                and not path.is_clear_of(barrier) {
+              is_alongside(barrier, path.from, 455)
+                and is_alongside(barrier.reversed(), path.from, 455)
             }
           }
         }
       }
     } by {
-      meets_within_a_nose(fence, path, kept, target, distance)
+      meets_within_a_nose(barrier, path, kept, target, distance)
     }
 
-    prove is_alongside(guide.fence, after.at, 455)
-      and is_alongside(guide.fence.reversed(), after.at, 455)
-    mul_monotonic(455, next_gap, guide.fence.whole_length())
+    prove is_alongside(guide.barrier, after.at, 455)
+      and is_alongside(guide.barrier.reversed(), after.at, 455)
+    mul_monotonic(455, next_gap, guide.barrier.whole_length())
   }
 }
 
 proof fn meets_within_a_nose(
-  fence: Segment,
+  barrier: Segment,
   path: Segment,
   guide: Guide?,
   target: Point,
   distance: Int,
 ) {
   require 0 <= distance <= nose and is_ahead(path, guide, target, distance)
-  require if guide is some(followed) { followed.fence.whole_length() >= 500 }
-  require fence.whole_length() >= 500
-  claim if not path.is_clear_of(fence) {
-    is_alongside(fence, path.from, 455) and is_alongside(fence.reversed(), path.from, 455)
+  require if guide is some(followed) { followed.barrier.whole_length() >= 500 }
+  require barrier.whole_length() >= 500
+  claim if not path.is_clear_of(barrier) {
+    is_alongside(barrier, path.from, 455) and is_alongside(barrier.reversed(), path.from, 455)
   }
 
   way = way_ahead(path.from, guide, target)
   if way.whole_length() > distance { rounding_adds_little(path, way, distance) }
   prove path.squared_length() <= 454 * 454
   prove path.south().abs() <= 454
-  length = fence.whole_length()
-  product_is_bounded(fence.east(), -fence.south(), length + 1, path.south(), path.east(), 454)
+  length = barrier.whole_length()
+  product_is_bounded(barrier.east(), -barrier.south(), length + 1, path.south(), path.east(), 454)
 
-  // A path that meets the fence has its ends on either side, so neither is further off than this.
-  prove (fence.side_of(path.to) - fence.side_of(path.from)).abs() <= 455 * length
+  // A path that meets the barrier has its ends on either side, so neither is further off than this.
+  prove (barrier.side_of(path.to) - barrier.side_of(path.from)).abs() <= 455 * length
 }
 
 spec fn way_ahead(at: Point, guide: Guide?, target: Point) -> Segment {
   followed = guide else return Segment(at, target)
-  if followed.bend is some(bend) { Segment(at, bend) } else { followed.fence }
+  if followed.bend is some(bend) { Segment(at, bend) } else { followed.barrier }
 }
 
 proof fn rounding_adds_little(step: Segment, way: Segment, distance: Int) {
@@ -92,44 +93,44 @@ proof fn rounding_adds_little(step: Segment, way: Segment, distance: Int) {
   prove step.squared_length() * length * length <= reach * reach
 }
 
-proof fn drifts_slowly(fence: Segment, step: Segment, gap: Int) {
-  require fence.whole_length() >= 500 and step.goes_along(fence, stride, 2)
-  require is_alongside(fence, step.from, gap)
-  claim is_alongside(fence, step.to, gap + 3)
+proof fn drifts_slowly(barrier: Segment, step: Segment, gap: Int) {
+  require barrier.whole_length() >= 500 and step.goes_along(barrier, stride, 2)
+  require is_alongside(barrier, step.from, gap)
+  claim is_alongside(barrier, step.to, gap + 3)
 
-  length = fence.whole_length()
-  east = step.east() * length - fence.east() * stride
-  south = step.south() * length - fence.south() * stride
-  drift = fence.side_of(step.to) - fence.side_of(step.from)
+  length = barrier.whole_length()
+  east = step.east() * length - barrier.east() * stride
+  south = step.south() * length - barrier.south() * stride
+  drift = barrier.side_of(step.to) - barrier.side_of(step.from)
   squares_keep_order(east, 2 * length)
   squares_keep_order(south, 2 * length)
-  product_is_bounded(fence.east(), -fence.south(), length + 1, south, east, 3 * length - 3)
-  prove drift * length == fence.east() * south - fence.south() * east
+  product_is_bounded(barrier.east(), -barrier.south(), length + 1, south, east, 3 * length - 3)
+  prove drift * length == barrier.east() * south - barrier.south() * east
   prove drift.abs() <= 3 * length
 
   // Only rounding can take it back toward the first post.
-  prove (fence.south() < 0 or step.south() >= -2) and (fence.south() > 0 or step.south() <= 2)
+  prove (barrier.south() < 0 or step.south() >= -2) and (barrier.south() > 0 or step.south() <= 2)
 }
 
 // Patience lasts for 60 steps, by when the gap is 635 mm. A stride at right angles to that ends 666
 // mm from the post.
-proof fn overshoots_little(fence: Segment, step: Segment) {
-  require fence.whole_length() >= 500 and step.goes_along(fence, stride, 2)
-  require is_alongside(fence, step.from, 635) and Segment(fence.to, step.from).dot(fence) <= 0
-  claim is_within_a_verge(fence, step.to)
+proof fn overshoots_little(barrier: Segment, step: Segment) {
+  require barrier.whole_length() >= 500 and step.goes_along(barrier, stride, 2)
+  require is_alongside(barrier, step.from, 635) and Segment(barrier.to, step.from).dot(barrier) <= 0
+  claim is_within_a_verge(barrier, step.to)
 
-  length = fence.whole_length()
-  beyond = Segment(fence.to, step.from)
-  (east, south) = (fence.east().abs(), fence.south().abs())
-  ahead = if fence.south() < 0 { -beyond.south() } else { beyond.south() }
-  side = fence.side_of(step.from)
-  prove beyond.south() * fence.squared_length()
-    == beyond.dot(fence) * fence.south() + side * fence.east()
-  prove (side * fence.east()).abs() <= 635 * length * east
-  prove ahead * fence.squared_length() <= 635 * length * east
+  length = barrier.whole_length()
+  beyond = Segment(barrier.to, step.from)
+  (east, south) = (barrier.east().abs(), barrier.south().abs())
+  ahead = if barrier.south() < 0 { -beyond.south() } else { beyond.south() }
+  side = barrier.side_of(step.from)
+  prove beyond.south() * barrier.squared_length()
+    == beyond.dot(barrier) * barrier.south() + side * barrier.east()
+  prove (side * barrier.east()).abs() <= 635 * length * east
+  prove ahead * barrier.squared_length() <= 635 * length * east
   prove ahead * length * length <= 635 * length * east
   product_is_bounded(east, south, length + 1, 635, stride, 666)
-  rise = if fence.south() < 0 { -step.south() } else { step.south() }
+  rise = if barrier.south() < 0 { -step.south() } else { step.south() }
   prove (ahead + rise) * length <= 670 * length
   prove ahead + rise <= 670 and rise >= -2
 }
@@ -151,8 +152,8 @@ proof fn squares_keep_order(n: Int, limit: Int) {
   claim (n.abs() <= limit) == (n * n <= limit * limit)
 }
 
-proof fn never_leaps(before: Toad, after: Toad, target: Point, fences: [Segment]) {
-  require is_tick(before, after, target, fences)
+proof fn never_leaps(before: Toad, after: Toad, target: Point, barriers: [Segment]) {
+  require is_tick(before, after, target, barriers)
   claim (after.at.x - before.at.x).abs() <= 202 and (after.at.y - before.at.y).abs() <= 202
 
   way = way_ahead(before.at, after.guide, target)
@@ -177,23 +178,24 @@ proof fn gains_ground(step: Segment, target: Point) {
   prove (step.east().abs() + step.south().abs()) * length >= 198 * length
 }
 
-// A stride along a fence goes further along it than rounding can take it to either side.
-proof fn points_onward(fence: Segment, x: Int, y: Int) {
-  require fence.whole_length() >= 500
-  require x == fence.east() * stride / fence.whole_length()
-  require y == fence.south() * stride / fence.whole_length()
+// A stride along a barrier goes further along it than rounding can take it to either side.
+proof fn points_onward(barrier: Segment, x: Int, y: Int) {
+  require barrier.whole_length() >= 500
+  require x == barrier.east() * stride / barrier.whole_length()
+  require y == barrier.south() * stride / barrier.whole_length()
   claim x.abs() <= stride and y.abs() <= stride
-  claim (fence.east() * y - fence.south() * x).abs() < fence.east() * x + fence.south() * y
+  claim (barrier.east() * y - barrier.south() * x).abs() < barrier.east() * x + barrier.south() * y
 
-  length = fence.whole_length()
-  squares_keep_order(length + 1, fence.east().abs())
-  prove fence.east().abs() <= length and fence.south().abs() <= length
-  (east, south) = (x * length - fence.east() * stride, y * length - fence.south() * stride)
+  length = barrier.whole_length()
+  squares_keep_order(length + 1, barrier.east().abs())
+  prove barrier.east().abs() <= length and barrier.south().abs() <= length
+  (east, south) = (x * length - barrier.east() * stride, y * length - barrier.south() * stride)
   squares_keep_order(east, length)
   squares_keep_order(south, length)
-  product_is_bounded(fence.east(), fence.south(), length + 1, east, south, 2 * length)
-  product_is_bounded(fence.east(), -fence.south(), length + 1, south, east, 2 * length)
-  (along, across) = (fence.east() * x + fence.south() * y, fence.east() * y - fence.south() * x)
+  product_is_bounded(barrier.east(), barrier.south(), length + 1, east, south, 2 * length)
+  product_is_bounded(barrier.east(), -barrier.south(), length + 1, south, east, 2 * length)
+  (along, across) =
+    (barrier.east() * x + barrier.south() * y, barrier.east() * y - barrier.south() * x)
   prove across.abs() <= 3 * length
   prove along * length >= 190 * length * length
 }

@@ -3,15 +3,15 @@ part of walk
 
 spec fn Stage.fits_toad(self, toad: Toad, route: Segment) -> Bool {
   depth = depth_of(toad.at, route)
-  is_tired_only_at_a_fence = toad.patience > 0 or toad.guide is not none
+  is_tired_only_at_a_barrier = toad.patience > 0 or toad.guide is not none
   match self {
-    :approaching => depth <= 0 and is_tired_only_at_a_fence
+    :approaching => depth <= 0 and is_tired_only_at_a_barrier
     :in_tunnel(middle, exit) => is_on_its_way_through(toad, middle, exit, route)
     :at_far_mouth(middle) => 4300 <= depth < 5000
       and (toad.at.x - middle).abs() <= field.meter
-      and is_tired_only_at_a_fence
-    :stopped_by_wall => true
-    :across => depth >= 4300 and toad.at != route.to and is_tired_only_at_a_fence
+      and is_tired_only_at_a_barrier
+    :stopped_by_side => true
+    :across => depth >= 4300 and toad.at != route.to and is_tired_only_at_a_barrier
     :finished(outcome) => (outcome == :tunneled) == (toad.at == route.to)
   }
 }
@@ -33,9 +33,9 @@ spec fn is_on_its_way_through(toad: Toad, middle: Int, exit: Point, route: Segme
 spec fn Stage.may_go_on(self, toad: Toad, route: Segment) -> Bool {
   is_ready = if self is :in_tunnel(_, _) { toad.guide is none } else { toad.patience > 0 }
   is_ready
-    and toad.hugs_fence()
+    and toad.hugs_barrier()
     and @fits_toad(toad, route)
-    and self is not (:finished(_) | :stopped_by_wall)
+    and self is not (:finished(_) | :stopped_by_side)
 }
 
 spec fn Stage.allows_step(self, from: Point, to: Point) -> Bool {
@@ -50,11 +50,11 @@ spec fn Stage.allows_tick(
   before: Toad,
   after: Toad,
   route: Segment,
-  fences: [Segment],
+  barriers: [Segment],
 ) -> Bool {
   match self {
     :in_tunnel(_, _) => walks_underground(before, after, route)
-    else => is_tick(before, after, route.to, fences)
+    else => is_tick(before, after, route.to, barriers)
   }
 }
 
@@ -75,8 +75,8 @@ spec fn Stage.may_become(self, next: Stage, step: Segment, route: Segment, tunne
     :in_tunnel(middle, exit) => next == self or (next == :at_far_mouth(middle) and step.to == exit)
     :at_far_mouth(middle) if comes_out(step.from, step.to, route, middle) =>
       next == :across or next == :finished(:tunneled)
-    :at_far_mouth(middle) if goes_through_wall(step.from, step.to, route, middle) =>
-      next == :stopped_by_wall
+    :at_far_mouth(middle) if goes_through_side(step.from, step.to, route, middle) =>
+      next == :stopped_by_side
     :at_far_mouth(_) => next == self and depth_of(step.to, route) < 5000
     :across => next == self or next == :finished(:tunneled)
     else => next == self
@@ -110,7 +110,7 @@ proof fn extend_trail(
   require stage.fits_toad(before, route) and next.fits_toad(after, route)
   require stage.allows_step(before.at, after.at)
   require stage.may_become(next, Segment(before.at, after.at), route, tunnels)
-  require stage != :stopped_by_wall and next != :stopped_by_wall and stage is not :finished(_)
+  require stage != :stopped_by_side and next != :stopped_by_side and stage is not :finished(_)
   claim next.fits_trail(trail + [after.at], route, tunnels)
 }
 
@@ -119,10 +119,10 @@ spec fn Stage.fits_moments(
   toad: Toad,
   moments: [Toad],
   route: Segment,
-  fences: [Segment],
+  barriers: [Segment],
 ) -> Bool {
   last = moments.last() else return false
-  follows_rules(moments, route, fences)
+  follows_rules(moments, route, barriers)
     and (self != :approaching or every moment in moments { depth_of(moment.at, route) <= 0 })
     and (self is not (:at_far_mouth(_) | :across)
       or any moment in moments { has_reached_far_mouth(moment.at, route) })
@@ -134,7 +134,7 @@ spec fn Stage.fits_moments(
     }
 }
 
-// From a tunnel's exit, a toad's first step in the open takes it out, well short of either wall.
+// From a tunnel's exit, a toad's first step in the open takes it out, well short of either side.
 spec fn Stage.has_room(self, at: Point, route: Segment) -> Bool {
   if self is :at_far_mouth(middle) { depth_of(at, route) == 4999 and (at.x - middle).abs() <= 500 }
 }
