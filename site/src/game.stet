@@ -32,7 +32,7 @@ pub live lane_index: Int = @entries.find_where(it => it.key == @chosen) else 0
 pub live lane = @entries[@lane_index]
 pub live level = @lane.level
 
-pub var built = saved_plan()
+pub var built = @lane.record.plan(@level)
 var built_on = @lane.key
 var history = History<Plan>.new()
 var in_progress: Gesture? = none
@@ -59,7 +59,7 @@ live saved_warden_plan = if @lane.source is :own(id, _) {
   none
 }
 
-live own_warden_plan = shelf.saved_win(@saved_warden_plan, @level)?.layout
+live own_warden_plan = progress.saved_win(@saved_warden_plan, @level)?.layout
 
 pub live warden_plan = if @lane.source is :given(given) {
   some(given.warden_plan)
@@ -103,11 +103,9 @@ pub fn delete_lane(id: Text) {
   load_plan()
 }
 
-fn saved_plan() -> Plan { Plan.of_saved(@level, @lane.record.layout) }
-
 // This also follows another tab's changes, and forgets the history so that Undo can't erase them.
 fn load_plan() {
-  loaded = saved_plan()
+  loaded = @lane.record.plan(@level)
   if loaded == @built and @built_on == @lane.key { return }
   let_go()
   @built = loaded

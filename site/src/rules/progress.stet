@@ -2,7 +2,7 @@
 import json { Json }
 import ./lanes { Lane }
 import ./level { Level }
-import ./migration { Stars, migrate }
+import ./migration { Stars, migrate, winning_plan }
 import ./plan { Layout, Plan }
 import ./replay { Replay }
 
@@ -17,15 +17,23 @@ pub data Record {
 
 pub Record is Json
 
+pub fn Record.plan(self, level: Level) -> Plan { Plan.of_saved(level, @layout) }
+
+// A plan that was saved as a win counts only if it still is one.
+pub fn saved_win(saved: json.RawJson?, level: Level) -> Plan? {
+  claim if result is some(found) { found.level == level and migrate(found).stars() == 3 }
+
+  winning_plan(level, try json.try_decode<Layout>((try saved).text()))
+}
+
 // An old record has no plan, and a damaged plan is one that can't be what set the record.
 pub fn Record.best_plan(self, level: Level) -> Plan? {
   claim if result is some(found) {
     found.level == level and @shortest == found.layout.fencing() and migrate(found).stars() == 3
   }
 
-  layout = try json.try_decode<Layout>((try @best).text())
-  found = Plan.of(level, layout) catch _ { return none }
-  if @shortest == layout.fencing() and migrate(found).stars() == 3 { found } else { none }
+  found = try saved_win(@best, level)
+  if @shortest == found.layout.fencing() { found } else { none }
 }
 
 pub fn Record.with_score(self, replay: Replay) -> Record {
@@ -73,8 +81,6 @@ pub data Progress { last_lane: Text = "", records: Map<Text, Record> = Map() }
 pub Progress is Json
 
 pub fn Progress.record(self, lane: Lane) -> Record { @records.get(lane.name) else Record {} }
-
-pub fn Progress.plan(self, lane: Lane) -> Plan { Plan.of_saved(lane.level, @record(lane).layout) }
 
 pub fn Progress.keep_layout(edit self, lane: Lane, layout: Layout) {
   claim @record(lane).stars == (old self).record(lane).stars

@@ -80,14 +80,12 @@ test "a damaged best plan loses nothing else, and an equal win replaces it" {
 }
 
 test "a saved layout that breaks the rules is dropped" {
-  var progress = Progress {}
-  progress.keep_layout(lanes.all[0], Layout { tunnels: [4000, 8000, 12_000] })
-  expect progress.plan(lanes.all[0]).layout == Layout {}
+  record = Record { layout: Layout { tunnels: [4000, 8000, 12_000] } }
+  expect record.plan(mill_lane.level).layout == Layout {}
 }
 
 test "a layout that was saved with a fence on a toad opens with all of its other pieces" {
   (on_toad, other) = (line(17, 2, 17, 6), line(17, 8.5, 23, 13.5))
-  var progress = Progress {}
-  progress.keep_layout(lanes.all[0], Layout { fences: [on_toad, other], tunnels: [24_000] })
-  expect progress.plan(lanes.all[0]).layout == Layout { fences: [other], tunnels: [24_000] }
+  record = Record { layout: Layout { fences: [on_toad, other], tunnels: [24_000] } }
+  expect record.plan(mill_lane.level).layout == Layout { fences: [other], tunnels: [24_000] }
 }

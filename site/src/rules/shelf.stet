@@ -1,11 +1,9 @@
 // The player's own lanes. Each is saved with its record, so that the two can't come apart.
 import json { Json }
 import ./design { Design, Ground, is_lawful }
-import ./level { Level }
 import ./link { Challenge }
-import ./migration { migrate, winning_plan }
-import ./plan { Layout, Plan }
-import ./progress { Record }
+import ./plan { Plan }
+import ./progress { Record, saved_win }
 import ./replay { Replay }
 import ./revision { Revision }
 
@@ -27,13 +25,6 @@ pub fn OwnLane.design(self) -> Design? {
   claim if result is some(found) { found.name == @name and found.ground == @ground }
 
   Design.of(@name, @ground) catch _ { none }
-}
-
-// A plan that was saved as a win counts only if it still is one.
-pub fn saved_win(saved: json.RawJson?, level: Level) -> Plan? {
-  claim if result is some(found) { found.level == level and migrate(found).stars() == 3 }
-
-  winning_plan(level, try json.try_decode<Layout>((try saved).text()))
 }
 
 // The lanes are in the order that they were added. A name needn't be unique, so each has a random
@@ -138,7 +129,7 @@ pub fn Shelf.redesign(edit self, id: Text, revision: Revision) {
   before = lane.design() else return
   design = revision.applied_to(before)
   if before.level != design.level {
-    left = Plan.of_saved(before.level, lane.record.layout).carried_to(design.level)
+    left = lane.record.plan(before.level).carried_to(design.level)
     lane.record = Record { layout: left.layout }
     lane.warden_plan = none
   }

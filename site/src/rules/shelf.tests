@@ -1,6 +1,7 @@
 import ./field { line }
 import ./geometry { Segment }
 import ./lanes
+import ./plan { Layout }
 
 const mill_lane = Ground.of(lanes.all[0].level)
 
