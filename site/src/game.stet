@@ -4,13 +4,12 @@ import storage
 import extra/undo { History }
 import ./playback
 import ./rules/design { Design }
-import ./rules/progress { Progress, Record }
+import ./rules/progress { Progress, Record, Update }
 import ./rules/geometry { Point }
 import ./rules/gesture { Gesture, Piece, without }
 import ./rules/link { Challenge }
 import ./rules/listing { own_key }
 import ./rules/plan { Layout, Plan, Refusal }
-import ./rules/replay { Replay }
 import ./rules/revision { Revision }
 import ./rules/shelf { Shelf }
 
@@ -53,19 +52,8 @@ pub live best = @score.best_plan(@level)
 pub live is_best_shown = @best is some(kept) and kept.layout.looks_like(@shown.layout)
 
 // The same goes for checking a warden's plan that came with a link.
-live saved_warden_plan = if @lane.source is :own(id, _) {
-  @own_slot.value.lanes.get(id)?.warden_plan
-} else {
-  none
-}
-
-live own_warden_plan = progress.saved_win(@saved_warden_plan, @level)?.layout
-
-pub live warden_plan = if @lane.source is :given(given) {
-  some(given.warden_plan)
-} else {
-  @own_warden_plan
-}
+live listed_warden_plan = @lane.warden_plan
+pub live warden_plan = @listed_warden_plan.checked_on(@level)
 
 pub fn open_lane(key: Text) {
   if key == @lane.key { return }
@@ -113,19 +101,11 @@ fn load_plan() {
   @history.clear()
 }
 
-fn save_plan() {
-  (source, kept) = (@lane.source, @built)
-  match source {
-    :given(given) => @slot.change(it => it.keep_layout(given, kept.layout))
-    :own(id, _) => @own_slot.change(it => it.keep_layout(id, kept))
-  }
-}
-
-pub fn save_score(replay: Replay) {
+pub fn save(update: Update) {
   source = @lane.source
   match source {
-    :given(given) => @slot.change(it => it.keep_score(given, replay))
-    :own(id, _) => @own_slot.change(it => it.keep_score(id, replay))
+    :given(given) => @slot.change(it => it.keep(given, update))
+    :own(id, _) => @own_slot.change(it => it.keep(id, update))
   }
 }
 
@@ -194,5 +174,5 @@ fn build(next: Plan) {
 fn change_to(next: Plan) {
   playback.follow_change(next)
   @built = next
-  save_plan()
+  save(:layout(next))
 }

@@ -7,9 +7,6 @@ type Shown = nothing | sentence | chalk
 var shown = Shown.nothing
 pub live chalk = if @shown == :chalk { game.warden_plan } else { none }
 
-// Only the eight lanes have a hint in words.
-live sentence = if game.lane.source is :given(lane) { some(lane.hint) } else { none }
-
 task hide_for_new_lane {
   restart on game.lane.key, game.level
 
@@ -17,12 +14,12 @@ task hide_for_new_lane {
 }
 
 pub view Hint() {
-  live is_chalk_next = @shown == :sentence or (@shown == :nothing and @sentence is none)
+  live is_chalk_next = @shown == :sentence or (@shown == :nothing and game.lane.hint is none)
 
   if game.warden_plan is not none {
     <div class="hint">
       <p role="status">
-        if @shown != :nothing and @sentence is some(hint) { {hint} }
+        if @shown != :nothing and game.lane.hint is some(hint) { {hint} }
       </p>
       <button
         class="ghost small"

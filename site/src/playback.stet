@@ -89,7 +89,7 @@ fn go_to(moment: Playhead) {
   if @is_at_end {
     @is_playing = false
     @has_seen_end = true
-    game.save_score(replay)
+    game.save(:score(replay))
   }
 }
 

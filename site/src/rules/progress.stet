@@ -36,7 +36,7 @@ pub fn Record.best_plan(self, level: Level) -> Plan? {
   if @shortest == found.layout.fencing() { found } else { none }
 }
 
-pub fn Record.with_score(self, replay: Replay) -> Record {
+fn Record.with_score(self, replay: Replay) -> Record {
   // Trying something worse never loses a star.
   claim result.stars == max(replay.migration.stars(), @stars)
 
@@ -77,27 +77,46 @@ fn Record.gives_way_to(self, fencing: Int, level: Level) -> Bool {
   fencing < least or (fencing == least and @best_plan(level) is none)
 }
 
+// What the player has just done on a lane: changed its plan, or watched a replay to the end.
+pub type Update = layout(Plan) | score(Replay)
+
+pub fn Update.level(self) -> Level {
+  claim if self is :layout(plan) { result == plan.level }
+  claim if self is :score(replay) { result == replay.plan.level }
+
+  match self {
+    :layout(plan) => plan.level
+    :score(replay) => replay.plan.level
+  }
+}
+
+pub fn Record.after(self, update: Update) -> Record {
+  // Building changes nothing that has been won.
+  claim if update is :layout(plan) {
+    result.layout == plan.layout
+      and (result.stars, result.shortest, result.best) == (@stars, @shortest, @best)
+  }
+
+  claim if update is :score(replay) { result == @with_score(replay) }
+
+  match update {
+    :layout(plan) => Record { ..self, layout: plan.layout }
+    :score(replay) => @with_score(replay)
+  }
+}
+
+// The records of the eight lanes, by their names.
 pub data Progress { last_lane: Text = "", records: Map<Text, Record> = Map() }
 pub Progress is Json
 
 pub fn Progress.record(self, lane: Lane) -> Record { @records.get(lane.name) else Record {} }
 
-pub fn Progress.keep_layout(edit self, lane: Lane, layout: Layout) {
-  claim @record(lane).stars == (old self).record(lane).stars
-  claim @record(lane).shortest == (old self).record(lane).shortest
-  claim @record(lane).best == (old self).record(lane).best
-  claim @record(lane).layout == layout
+pub fn Progress.keep(edit self, lane: Lane, update: Update) {
+  require update.level() == lane.level
+  claim @record(lane) == (old self).record(lane).after(update)
   claim keeps_other_lanes(old self, self, lane)
 
-  @records[lane.name] = Record { ..@record(lane), layout }
-}
-
-pub fn Progress.keep_score(edit self, lane: Lane, replay: Replay) {
-  require replay.plan.level == lane.level
-  claim @record(lane) == (old self).record(lane).with_score(replay)
-  claim keeps_other_lanes(old self, self, lane)
-
-  @records[lane.name] = @record(lane).with_score(replay)
+  @records[lane.name] = @record(lane).after(update)
 }
 
 spec fn keeps_other_lanes(before: Progress, after: Progress, lane: Lane) -> Bool {

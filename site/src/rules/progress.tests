@@ -22,10 +22,10 @@ test "only a three-star plan can set the record for the least fencing" {
   expect two_stars.migration.stars() == 2
 
   var progress = Progress {}
-  progress.keep_score(mill_lane, win(spare: [line(2, 5, 5, 5)]))
-  progress.keep_score(mill_lane, shortest)
-  progress.keep_score(mill_lane, win(spare: [line(2, 5, 4, 5)]))
-  progress.keep_score(mill_lane, two_stars)
+  progress.keep(mill_lane, :score(win(spare: [line(2, 5, 5, 5)])))
+  progress.keep(mill_lane, :score(shortest))
+  progress.keep(mill_lane, :score(win(spare: [line(2, 5, 4, 5)])))
+  progress.keep(mill_lane, :score(two_stars))
   expect Record { ..progress.record(mill_lane), best: none }
     == Record { stars: 3, shortest: 30_072 }
   expect best_of(reloaded(progress)) == shortest.plan
@@ -35,8 +35,8 @@ test "only a three-star plan can set the record for the least fencing" {
 test "another win of the same length doesn't replace the best plan" {
   first = win(spare: [line(2, 5, 3, 5)])
   var progress = Progress {}
-  progress.keep_score(mill_lane, first)
-  progress.keep_score(mill_lane, win(spare: [line(2, 9, 3, 9)]))
+  progress.keep(mill_lane, :score(first))
+  progress.keep(mill_lane, :score(win(spare: [line(2, 9, 3, 9)])))
   expect best_of(progress) == first.plan
 }
 
@@ -44,18 +44,18 @@ test "an old record has no plan until a win equals or beats it" {
   least = each(29_072, 29_073)
   var progress = Progress {}
   progress.records[mill_lane.name] = Record { stars: 3, shortest: least }
-  progress.keep_score(mill_lane, win(spare: [line(2, 5, 4, 5)]))
+  progress.keep(mill_lane, :score(win(spare: [line(2, 5, 4, 5)])))
   expect progress.record(mill_lane) == Record { stars: 3, shortest: least }
   expect best_of(progress) is none
-  progress.keep_score(mill_lane, win())
+  progress.keep(mill_lane, :score(win()))
   expect best_of(progress) == win().plan and progress.record(mill_lane).shortest == 29_072
 }
 
 test "a damaged best plan loses nothing else, and an equal win replaces it" {
   var sound = Progress { last_lane: "Crossways" }
-  sound.keep_score(mill_lane, win())
-  sound.keep_layout(mill_lane, Layout { tunnels: [8000] })
-  sound.keep_layout(lanes.all[1], Layout { tunnels: [9000] })
+  sound.keep(mill_lane, :score(win()))
+  sound.keep(mill_lane, :layout(Plan.of(mill_lane.level, Layout { tunnels: [8000] })))
+  sound.keep(lanes.all[1], :layout(Plan.of(lanes.all[1].level, Layout { tunnels: [9000] })))
   best = json.encode(mill_lane.warden_plan)
   damaged = each(
     "null",
@@ -75,7 +75,7 @@ test "a damaged best plan loses nothing else, and an equal win replaces it" {
   var progress = json.decode<Progress>(json.encode(sound).replace(best, damaged))
   expect best_of(progress) is none
   expect progress.record(mill_lane).stars == 3 and progress.record(mill_lane).shortest == 29_072
-  progress.keep_score(mill_lane, win())
+  progress.keep(mill_lane, :score(win()))
   expect progress == sound
 }
 

@@ -3,8 +3,7 @@ import json { Json }
 import ./design { Design, Ground, is_lawful }
 import ./link { Challenge }
 import ./plan { Plan }
-import ./progress { Record, saved_win }
-import ./replay { Replay }
+import ./progress { Record, Update, saved_win }
 import ./revision { Revision }
 
 const max_lanes = 12
@@ -138,36 +137,19 @@ pub fn Shelf.redesign(edit self, id: Text, revision: Revision) {
   lane.ground = design.ground
 }
 
-// Another tab may have deleted the lane or changed its ground since a plan was made for it.
-fn Shelf.is_for(self, id: Text, plan: Plan) -> Bool {
-  @lanes.get(id) is some(lane) and lane.design()?.level == plan.level
-}
-
-pub fn Shelf.keep_layout(edit self, id: Text, plan: Plan) {
-  claim if (old @lanes).get(id) is some(lane) and lane.design()?.level == plan.level {
-    @lanes.get(id) == OwnLane { ..lane, record: Record { ..lane.record, layout: plan.layout } }
+// Another tab may have deleted the lane, or changed its ground, since the plan was made. A plan or
+// a score counts only on the ground that it was made on.
+pub fn Shelf.keep(edit self, id: Text, update: Update) {
+  claim if (old @lanes).get(id) is some(lane) and lane.design()?.level == update.level() {
+    @lanes.get(id) == OwnLane { ..lane, record: lane.record.after(update) }
   } else {
     identical(self, old self)
   }
 
   claim keeps_other_lanes(old self, self, id)
 
-  if @is_for(id, plan) and edit @lanes.get(id) is some(lane) { lane.record.layout = plan.layout }
-}
-
-pub fn Shelf.keep_score(edit self, id: Text, replay: Replay) {
-  // A score counts only on the ground that it was won on.
-  claim if (old @lanes).get(id) is some(lane) and lane.design()?.level == replay.plan.level {
-    @lanes.get(id) == OwnLane { ..lane, record: lane.record.with_score(replay) }
-  } else {
-    identical(self, old self)
-  }
-
-  claim keeps_other_lanes(old self, self, id)
-
-  if @is_for(id, replay.plan) and edit @lanes.get(id) is some(lane) {
-    lane.record = lane.record.with_score(replay)
-  }
+  edit lane = @lanes.get(id) else return
+  if lane.design()?.level == update.level() { lane.record = lane.record.after(update) }
 }
 
 spec fn keeps_other_lanes(before: Shelf, after: Shelf, id: Text) -> Bool {

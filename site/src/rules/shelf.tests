@@ -2,6 +2,7 @@ import ./field { line }
 import ./geometry { Segment }
 import ./lanes
 import ./plan { Layout }
+import ./replay { Replay }
 
 const mill_lane = Ground.of(lanes.all[0].level)
 
@@ -19,8 +20,8 @@ fn twelve() -> Shelf {
   for n in 0..12 {
     made = design(roll_meters: 40 + n)
     shelf.add("id{n}", made)
-    shelf.keep_layout("id{n}", Plan.of(made.level, Layout { tunnels: [1000 * (n + 1)] }))
-    if n % 2 == 1 { shelf.keep_score("id{n}", win(roll_meters: 40 + n)) }
+    shelf.keep("id{n}", :layout(Plan.of(made.level, Layout { tunnels: [1000 * (n + 1)] })))
+    if n % 2 == 1 { shelf.keep("id{n}", :score(win(roll_meters: 40 + n))) }
   }
 
   shelf
@@ -39,15 +40,15 @@ test "a thirteenth lane is refused, and one that follows a deletion starts afres
 test "a win counts only on its own lane, though another has the same name and ground" {
   var shelf = Shelf {}
   for id in ["a", "b"] { shelf.add(id, design()) }
-  shelf.keep_score("b", win())
+  shelf.keep("b", :score(win()))
   expect shelf.lanes.values().map(lane => lane.record.shortest) == [none, some(29_072)]
 }
 
 test "a plan or a score for other ground, or for a lane that has gone, isn't kept" {
   var shelf = twelve()
   id = each("id0", "gone")
-  shelf.keep_score(id, win())
-  shelf.keep_layout(id, win().plan)
+  shelf.keep(id, :score(win()))
+  shelf.keep(id, :layout(win().plan))
   expect shelf == twelve()
 }
 
@@ -83,7 +84,7 @@ fn redesign(edit shelf: Shelf, id: Text, draft: Design) {
 
 test "a new name loses nothing, and new ground loses all but what's left of the plan" {
   var shelf = twelve()
-  shelf.keep_layout("id1", win(roll_meters: 41).plan)
+  shelf.keep("id1", :layout(win(roll_meters: 41).plan))
   record = shelf.lanes.get("id1")?.record
   redesign(edit shelf, "id1", design(name: "Mill Lane", roll_meters: 41))
   expect shelf.lanes.get("id1")?.name == "Mill Lane" and shelf.lanes.get("id1")?.record == record
