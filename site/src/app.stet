@@ -3,6 +3,9 @@ import icons { Icon }
 import widgets/dialog { ConfirmDialog }
 import widgets/toasts { ToastList }
 import widgets/tooltips { Tooltips }
+
+// This starts from the saved plan, so it's imported before the files that it's in a cycle with.
+import ./building
 import ./board { Board }
 import ./commands
 import ./controls
@@ -12,6 +15,7 @@ import ./game
 import ./help { Help }
 import ./own_lanes { LaneActions }
 import ./results { Results }
+import ./saves
 import ./score { StarRow }
 import ./stillness
 import ./words
@@ -70,8 +74,13 @@ view Brief() {
       if game.warden_plan is some(layout) { " The warden's is {words.meters(layout.fencing())}." }
     </p>
   }
-  if game.best is not none {
-    <button id="best" class="small" disabled={game.is_best_shown} on.click={game.bring_back_best()}>
+  if game.best_plan is not none {
+    <button
+      id="best"
+      class="small"
+      disabled={building.is_best_shown}
+      on.click={building.bring_back_best()}
+    >
       <Icon name={icons.trophy}/>"Bring back my best"
     </button>
   }
@@ -80,7 +89,7 @@ view Brief() {
 
 view LanePicker() {
   <nav class="lanes" aria-label="Lanes">
-    for index, lane in game.entries {
+    for index, lane in saves.entries {
       <button
         aria-label={lane.name}
         data-tip="{lane.name}, {lane.record.stars} of 3 stars"

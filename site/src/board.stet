@@ -1,5 +1,6 @@
 // The picture of the field. The scenery seldom changes, so it has a canvas of its own underneath.
 import browser
+import ./building
 import ./controls
 import ./editor
 import ./game
@@ -15,7 +16,7 @@ import ./rules/joints { Joinery }
 import ./rules/migration { Leg }
 
 // This compares every piece with every other, which is too much to do for each frame of a replay.
-live joinery = Joinery.of(if editor.is_open { editor.plan_left } else { game.shown })
+live joinery = Joinery.of(if editor.is_open { editor.plan_left } else { building.shown })
 
 pub view Board() {
   var pixels = 1200
@@ -44,9 +45,9 @@ pub view Board() {
   task repaint_field {
     restart on @pixels,
       game.lane.key,
-      game.shown,
-      game.picked,
-      game.fence_in_hand,
+      building.shown,
+      building.picked,
+      building.fence_in_hand,
       playback.now,
       playback.on_map is none,
       controls.shown_cursor,
@@ -90,7 +91,7 @@ fn paint_edit(pen: Pen, ground: Ground) {
 
 fn paint_field(pen: Pen) {
   if hints.chalk is some(layout) { works.paint_chalk(pen, layout) }
-  if game.picked is some(piece) { works.paint_highlight(pen, game.shown.layout, piece) }
+  if building.picked is some(piece) { works.paint_highlight(pen, building.shown.layout, piece) }
   if playback.on_map is some(replay) {
     scenes.paint_replay(pen, replay, @joinery, playback.now)
   } else {
@@ -98,8 +99,8 @@ fn paint_field(pen: Pen) {
       scenes.paint_old_mishaps(pen, earlier)
     }
 
-    scenes.paint_building(pen, game.shown, @joinery)
+    scenes.paint_building(pen, building.shown, @joinery)
   }
 
-  if game.fence_in_hand is some(fence) { works.paint_length(pen, fence) }
+  if building.fence_in_hand is some(fence) { works.paint_length(pen, fence) }
 }

@@ -1,6 +1,6 @@
 // Turns the board's events into presses, drags and releases on the field.
+import ./building
 import ./editor
-import ./game
 import ./rules/field
 import ./rules/geometry { Point }
 import ./rules/snapping { grid }
@@ -18,23 +18,23 @@ var is_using_keys = false
 pub live shown_cursor = if @is_using_keys { some(@cursor) } else { none }
 
 // A press goes to the lane's ground while it's being edited, and otherwise to the plan.
-pub live is_dragging = game.is_dragging or editor.is_dragging
+pub live is_dragging = building.is_dragging or editor.is_dragging
 
 fn press(point: Point, reach: Int) {
   stillness.measure()
-  if editor.is_open { editor.press(point, reach) } else { game.press(point, reach) }
+  if editor.is_open { editor.press(point, reach) } else { building.press(point, reach) }
 }
 
 fn drag_to(point: Point) {
-  if editor.is_open { editor.drag_to(point) } else { game.drag_to(point) }
+  if editor.is_open { editor.drag_to(point) } else { building.drag_to(point) }
 }
 
 fn release() {
-  if editor.is_open { editor.release() } else { game.release() }
+  if editor.is_open { editor.release() } else { building.release() }
 }
 
 pub fn let_go() {
-  if editor.is_open { editor.let_go() } else { game.let_go() }
+  if editor.is_open { editor.let_go() } else { building.let_go() }
 }
 
 pub fn key_down(event: KeyEvent) {

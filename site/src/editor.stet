@@ -1,5 +1,6 @@
 // The edit that is being made to one of the player's own lanes. Nothing is saved until it's done.
 import extra/undo { History }
+import ./building
 import ./game
 import ./playback
 import ./rules/design { Design, Flaw }
@@ -7,6 +8,7 @@ import ./rules/geometry { Point }
 import ./rules/landscaping { Drag, Feature, with_new_family }
 import ./rules/revision { Revision }
 import ./rules/settings { Setting }
+import ./saves
 
 var opened: Design? = none
 var draft: Design? = none
@@ -35,7 +37,7 @@ pub live can_redo = @history.can_redo()
 
 // The level that's on the map, and what would be left of the plan on it.
 pub live level = @shown?.level else game.level
-pub live plan_left = game.shown.carried_to(@level)
+pub live plan_left = building.shown.carried_to(@level)
 
 var edited_lane = ""
 
@@ -46,7 +48,7 @@ task drop_for_another_lane {
 }
 
 pub fn open(design: Design) {
-  game.let_go()
+  building.let_go()
   playback.pause()
   @edited_lane = game.lane.key
   @opened = design
@@ -60,7 +62,11 @@ pub fn close() {
 }
 
 pub fn done() {
-  if @revision is some(revision) and game.lane.key == @edited_lane { game.redesign(revision) }
+  if (@revision, game.lane.source) is (some(revision), :own(id, _))
+      and game.lane.key == @edited_lane {
+    saves.redesign(id, revision)
+  }
+
   close()
 }
 

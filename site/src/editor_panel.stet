@@ -1,11 +1,13 @@
 // What takes the place of the toolbar, the coach and the results while a lane is being edited.
 import icons { Icon }
+import ./building
 import ./controls
 import ./editor
 import ./game
 import ./playback
 import ./rules/design { Design, Ground, max_mains, max_walls }
 import ./rules/settings { Setting }
+import ./saves
 import ./toolbar { Tool }
 import ./words
 
@@ -118,7 +120,7 @@ view SettingField(label: Str, setting: Setting, design: Design, ...input) {
 // If there turns out to be more to lose than the editor has said, it stays open and says so.
 fn finish() {
   said = @warnings
-  game.catch_up()
+  saves.catch_up()
   if @warnings.any(warning => not said.has(warning)) { return }
   editor.done()
   Window.focus("edit")
@@ -145,7 +147,7 @@ fn those_that_apply(all: [(Bool, Text)]) -> List<Text> { all.filter(it => it.0).
 // What new ground costs. Only what the lane has is named, so one with no warden's plan says
 // nothing of the warden.
 live losses = {
-  (before, after, record) = (game.shown.layout, editor.plan_left.layout, game.lane.record)
+  (before, after, record) = (building.shown.layout, editor.plan_left.layout, game.lane.record)
   tunnels = before.tunnels.size - after.tunnels.size
   fences = before.fences.size - after.fences.size
   all: List<(Bool, Text)> = [
@@ -153,10 +155,10 @@ live losses = {
     (fences > 0, fences.with_noun("fence")),
     (record.stars > 0, "the stars"),
     (record.shortest is not none, "the record"),
-    (game.best is not none, "your best plan"),
+    (game.best_plan is not none, "your best plan"),
     (game.warden_plan is not none, "the warden's plan"),
     (playback.latest is not none, "the replay"),
-    (game.can_undo or game.can_redo, "the plan's Undo history"),
+    (building.can_undo or building.can_redo, "the plan's Undo history"),
   ]
 
   those_that_apply(all)

@@ -5,6 +5,7 @@ import widgets/toasts
 import ./editor
 import ./game
 import ./rules/design { Design, Ground }
+import ./saves
 import ./sharing { ShareButton }
 
 pub const full_reason = "You have twelve lanes of your own already. Delete one to make room."
@@ -14,7 +15,8 @@ fn make_lane() {
     panic("the open lane breaks a limit")
   }
 
-  game.add_lane(copied) catch _ { return toasts.show(full_reason, kind: :error) }
+  key = saves.add_lane(copied) catch _ { return toasts.show(full_reason, kind: :error) }
+  game.open_lane(key)
 }
 
 action delete_lane(id: Text) {
@@ -28,7 +30,7 @@ action delete_lane(id: Text) {
   )
 
   if is_sure {
-    game.delete_lane(id)
+    saves.delete_lane(id)
     Window.focus("lane-name")
   }
 }

@@ -1,8 +1,10 @@
 // The latest replay, and the controls that play it.
+import ./building
 import ./game
 import ./rules/migration { Leg }
 import ./rules/plan { Plan }
 import ./rules/replay { Playhead, Replay }
+import ./saves
 
 // Two lanes can have the same ground and plan, so a replay is kept with its lane's key.
 var played: (Text, Replay)? = none
@@ -22,12 +24,12 @@ var is_dismissed = false
 
 // A replay is shown only over the plan that it was made from, and a mend makes a whole new one. So
 // no change to the fences can come between its two trips.
-live standing = if not @is_dismissed and @latest?.plan == game.built { @latest } else { none }
+live standing = if not @is_dismissed and @latest?.plan == building.built { @latest } else { none }
 pub live is_under_way = @standing is some(replay) and not replay.has_ended(@now)
 
 // While a drag tries out another plan, a replay that's under way is off the map, but keeps its
 // controls and counts.
-pub live on_map = if @standing?.plan == game.shown { @standing } else { none }
+pub live on_map = if @standing?.plan == building.shown { @standing } else { none }
 pub live current = if @is_under_way { @standing } else { @on_map }
 pub live is_at_end = @current is some(replay) and replay.has_ended(@now)
 
@@ -53,8 +55,8 @@ pub fn follow_change(next: Plan) {
 }
 
 pub fn release_toads() {
-  game.let_go()
-  @played = (game.lane.key, Replay(game.shown))
+  building.let_go()
+  @played = (game.lane.key, Replay(building.shown))
   @now = Playhead {}
   @has_seen_end = false
   @is_dismissed = false
@@ -64,7 +66,7 @@ pub fn release_toads() {
 
 pub fn play_or_pause() {
   if @current is none { return release_toads() }
-  if game.is_dragging { game.let_go() }
+  if building.is_dragging { building.let_go() }
   if @is_at_end { @now = Playhead {} }
   @is_playing = not @is_playing
 
@@ -89,12 +91,12 @@ fn go_to(moment: Playhead) {
   if @is_at_end {
     @is_playing = false
     @has_seen_end = true
-    game.save(:score(replay))
+    saves.keep(game.lane.source, :score(replay))
   }
 }
 
 task play {
-  run while @is_playing and @current is not none and not game.is_dragging
+  run while @is_playing and @current is not none and not building.is_dragging
 
   var last_frame = await Window.next_frame()
   loop {

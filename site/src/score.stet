@@ -5,6 +5,7 @@ import ./game
 import ./playback
 import ./rules/migration { Leg, Stars }
 import ./rules/replay { Replay }
+import ./saves
 import ./words
 
 data Row { trip: Text, tunneled: Int?, carried: Int?, turned_back: Int? }
@@ -51,7 +52,7 @@ pub view Verdict(replay: Replay) {
   <div class="verdict">
     <StarRow stars={replay.migration.stars()}/>
     <p>{words.verdict(replay.migration)}</p>
-    if replay.migration.stars() > 0 and game.entries.get(game.lane_index + 1) is some(next) {
+    if replay.migration.stars() > 0 and saves.entries.get(game.lane_index + 1) is some(next) {
       <button
         class.primary={replay.migration.stars() == 3}
         on.click={

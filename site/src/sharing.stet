@@ -8,6 +8,7 @@ import ./game
 import ./own_lanes { full_reason }
 import ./rules/design { Design }
 import ./rules/link { Challenge }
+import ./saves
 
 live page_address: Text = router.url.cut('#').0
 
@@ -22,7 +23,8 @@ task open_link {
   refuse.stop()
   challenge =
     link.read(fragment) else return refuse("That link doesn't hold a lane that can be won.")
-  game.receive(challenge) catch _ { refuse(full_reason) }
+  key = saves.receive(challenge) catch _ { return refuse(full_reason) }
+  game.open_lane(key)
 }
 
 // A link may open in a tab that nobody is looking at yet, so this stays until it's dismissed.
@@ -36,20 +38,20 @@ pub view ShareButton(design: Design) {
   var address: Text? = none
 
   fn share() {
-    best = game.best else return
+    best = game.best_plan else return
     challenge = Challenge.of(design, best.layout) else panic("the best plan doesn't win")
     @address = "{window.origin}{@page_address}#{link.write(challenge)}"
   }
 
   <button
     class="small"
-    disabled={game.best is none}
-    aria-describedby={if game.best is none { "unshared" }}
+    disabled={game.best_plan is none}
+    aria-describedby={if game.best_plan is none { "unshared" }}
     on.click={share()}
   >
     <Icon name={icons.share_2}/>"Share"
   </button>
-  if game.best is none {
+  if game.best_plan is none {
     <small id="unshared" class="muted">"To share this lane, first win it with three stars."</small>
   }
   if @address is some(shared) {

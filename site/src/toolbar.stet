@@ -1,5 +1,6 @@
 // What's left to build with, and the buttons that take things back.
 import icons { Icon }
+import ./building
 import ./controls
 import ./game
 import ./playback
@@ -7,8 +8,8 @@ import ./rules/plan { Layout, max_tunnels }
 import ./words
 
 pub view Toolbar() {
-  live fencing = game.shown.fencing_left()
-  live tunnels = max_tunnels - game.shown.layout.tunnels.size
+  live fencing = building.shown.fencing_left()
+  live tunnels = max_tunnels - building.shown.layout.tunnels.size
 
   <div class="toolbar">
     <p class="supply">
@@ -24,26 +25,26 @@ pub view Toolbar() {
       <Tool
         name="Undo"
         icon={icons.undo_2}
-        disabled={not game.can_undo}
-        on.click={game.undo_step()}
+        disabled={not building.can_undo}
+        on.click={building.undo_step()}
       />
       <Tool
         name="Redo"
         icon={icons.redo_2}
-        disabled={not game.can_redo}
-        on.click={game.redo_step()}
+        disabled={not building.can_redo}
+        on.click={building.redo_step()}
       />
       <Tool
         name="Remove"
         icon={icons.eraser}
-        disabled={game.picked is none}
-        on.click={game.remove_picked()}
+        disabled={building.picked is none}
+        on.click={building.remove_picked()}
       />
       <Tool
         name="Clear"
         icon={icons.trash_2}
-        disabled={game.shown.layout == Layout {}}
-        on.click={game.clear()}
+        disabled={building.shown.layout == Layout {}}
+        on.click={building.clear()}
       />
     </div>
   </div>
@@ -54,19 +55,19 @@ pub view Tool(name: Str, icon: icons.Drawing, ...button) {
 }
 
 pub view Coach() {
-  <p id="coach" role="status" class.refused={game.refusal is not none}>
-    if game.refusal is some(refusal) {
+  <p id="coach" role="status" class.refused={building.refusal is not none}>
+    if building.refusal is some(refusal) {
       {refusal.reason}
-    } else if game.picked is not none {
+    } else if building.picked is not none {
       "Press Remove to take this piece back."
     } else if controls.shown_cursor is some(cursor) {
-      {words.at_cursor(cursor, game.is_dragging)}
+      {words.at_cursor(cursor, building.is_dragging)}
     } else if playback.is_under_way {
       "You can change the fences as you watch."
     } else if playback.current is not none {
       "Change anything on the map to go back to building."
     } else {
-      {words.next_step(game.shown.layout)}
+      {words.next_step(building.shown.layout)}
     }
   </p>
 }
