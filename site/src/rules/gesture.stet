@@ -2,12 +2,12 @@
 // pressed.
 import ./field { Bank }
 import ./geometry { Point, Segment }
+import ./hand { Press, nearest }
 import ./plan { Layout, Plan, Refusal, shortest_fence }
 import ./snapping { mouth_corners, post_at, tunnel_at }
 
 pub type Piece = fence(index: Int) | tunnel(index: Int)
 
-// `reach` is how far off the pointer may be, which is more for a finger on a small screen.
 pub fn piece_at(layout: Layout, point: Point, reach: Int) -> Piece? {
   if field.is_in_lane(point) {
     distances = layout.tunnels.map(x => (x - point.x).abs())
@@ -16,11 +16,6 @@ pub fn piece_at(layout: Layout, point: Point, reach: Int) -> Piece? {
 
   if field.is_on_tarmac(point) { return none }
   :fence(try nearest(layout.fences.map(fence => fence.distance_to(point)), reach))
-}
-
-pub fn nearest(distances: [Int], reach: Int) -> Int? {
-  least = try distances.min()
-  if least <= reach { try distances.find(least) } else { none }
 }
 
 pub fn without(take layout: Layout, piece: Piece) -> Layout {
@@ -61,9 +56,7 @@ pub fn grip_at(layout: Layout, point: Point, reach: Int) -> Grip {
 pub type Gesture {
   before: Plan,
   grip: Grip,
-  start: Point,
-  reach: Int,
-  has_moved: Bool = false,
+  press: Press,
   // The plan as it would be if the pointer were let go now.
   pub readonly draft: Plan,
   pub readonly refusal: Refusal? = none,
@@ -71,20 +64,19 @@ pub type Gesture {
 
 pub fn Gesture.new(plan: Plan, start: Point, reach: Int) -> Gesture {
   grip = grip_at(plan.layout, start, reach)
-  var gesture = Gesture { before: plan, draft: plan, grip, start, reach }
+  var gesture = Gesture { before: plan, draft: plan, grip, press: Press(start, reach) }
   if grip == :new_tunnel { gesture.redraft(start) }
   gesture
 }
 
 pub fn Gesture.move_to(edit self, point: Point) {
-  // A hand that shakes a little is still making a click.
-  if 2 * point.distance_to(@start) >= @reach { @has_moved = true }
-  if @has_moved { @redraft(point) }
+  @press.move_to(point)
+  if @press.is_drag { @redraft(point) }
 }
 
 // The piece that was clicked, if the pointer hasn't been dragged.
 pub fn Gesture.clicked(self) -> Piece? {
-  if @has_moved { none } else { piece_at(@before.layout, @start, @reach) }
+  if @press.is_drag { none } else { piece_at(@before.layout, @press.start, @press.reach) }
 }
 
 // The fence that is being drawn or moved.
@@ -111,10 +103,10 @@ fn Gesture.proposal(self, point: Point) -> Layout fails Refusal {
   left = @before.fencing_left()
   match @grip {
     :new_tunnel => layout.tunnels.push(tunnel_at(point.x))
-    :tunnel(index) => slide_tunnel(edit layout, index, point.x - @start.x)
+    :tunnel(index) => slide_tunnel(edit layout, index, point.x - @press.start.x)
     :new_fence => {
       if left < shortest_fence { fail Refusal.roll_used_up }
-      anchor = post_at(@start, point, field.nearest_bank(@start), layout.tunnels)
+      anchor = post_at(@press.start, point, field.nearest_bank(@press.start), layout.tunnels)
       layout.fences.push(unroll(anchor, point, layout.tunnels, left))
     }
     :post(index, anchor) => {

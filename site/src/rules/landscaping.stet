@@ -2,7 +2,7 @@
 import ./design { Design, Flaw, Ground }
 import ./field { lane_middle, meter }
 import ./geometry { Point, Segment }
-import ./gesture { nearest }
+import ./hand { Press, nearest }
 import ./level { Family, WaterMain, pond_half_height, pond_y }
 import ./snapping { grid, to_grid }
 
@@ -127,20 +127,19 @@ pub type Drag {
   before: Design,
   pub readonly feature: Feature,
   grip: Grip,
-  start: Point,
-  reach: Int,
-  // Where the feature would go, lawful or not. It's none until the pointer has moved.
+  press: Press,
+  // Where the feature would go, lawful or not. It's none until the press becomes a drag.
   pub readonly bar: Segment? = none,
 }
 
 pub fn Drag.new(design: Design, start: Point, reach: Int) -> Drag {
   (feature, grip) = grip_at(design.ground, start, reach)
-  Drag { before: design, feature, grip, start, reach }
+  Drag { before: design, feature, grip, press: Press(start, reach) }
 }
 
 pub fn Drag.move_to(edit self, point: Point) {
-  // A hand that shakes a little is still making a click.
-  if @bar is none and 2 * point.distance_to(@start) < @reach { return }
+  @press.move_to(point)
+  if not @press.is_drag { return }
   loose = @loose_bar(point)
   @bar = match @feature {
     :wall(_) => loose
@@ -151,9 +150,9 @@ pub fn Drag.move_to(edit self, point: Point) {
 
 fn Drag.loose_bar(self, point: Point) -> Segment {
   match @grip {
-    :fresh => Segment(snapped(@start), snapped(point))
+    :fresh => Segment(snapped(@press.start), snapped(point))
     :whole => {
-      (bar, shift) = (@feature.bar(@before.ground), snapped(point.minus(@start)))
+      (bar, shift) = (@feature.bar(@before.ground), snapped(point.minus(@press.start)))
       Segment(bar.from.plus(shift), bar.to.plus(shift))
     }
     // A pond grows both ways, which keeps its middle on the grid.
@@ -172,5 +171,5 @@ pub fn Drag.outcome(self) -> Design fails Flaw {
 }
 
 pub fn Drag.clicked(self) -> Feature? {
-  if @bar is none and @grip != :fresh { @feature } else { none }
+  if @press.is_drag or @grip == :fresh { none } else { @feature }
 }
