@@ -6,6 +6,7 @@ import ./playback
 import ./rules/design { Design, Flaw }
 import ./rules/geometry { Point }
 import ./rules/landscaping { Drag, Feature, with_new_family }
+import ./rules/losses { Stakes, Warning }
 import ./rules/revision { Revision }
 import ./rules/settings { Setting }
 import ./saves
@@ -24,7 +25,7 @@ pub var picked: Feature? = none
 
 pub live shown = if @trial is none { @draft } else { @trial }
 
-pub live revision = if (@opened, @shown) is (some(before), some(now)) {
+live revision = if (@opened, @shown) is (some(before), some(now)) {
   some(Revision { opened: before, draft: now })
 } else {
   none
@@ -38,6 +39,22 @@ pub live can_redo = @history.can_redo()
 // The level that's on the map, and what would be left of the plan on it.
 pub live level = @shown?.level else game.level
 pub live plan_left = building.shown.carried_to(@level)
+
+live stakes = Stakes {
+  record: game.lane.record,
+  built: building.shown.layout,
+  left: @plan_left.layout,
+  has_best_plan: game.best_plan is not none,
+  has_warden_plan: game.warden_plan is not none,
+  has_replay: playback.latest is not none,
+  has_history: building.can_undo or building.can_redo,
+}
+
+pub live warnings = if (@revision, game.lane.source) is (some(revision), :own(_, saved)) {
+  losses.warnings(revision, saved, @stakes)
+} else {
+  List<Warning>()
+}
 
 var edited_lane = ""
 
@@ -61,13 +78,18 @@ pub fn close() {
   @history.clear()
 }
 
-pub fn done() {
-  if (@revision, game.lane.source) is (some(revision), :own(id, _))
-      and game.lane.key == @edited_lane {
+// If there turns out to be more to lose than the editor has said, it stays open, and this is false.
+pub fn done() -> Bool {
+  said = @warnings
+  saves.catch_up()
+  if @warnings.any(warning => not said.has(warning)) { return false }
+  is_same_lane = game.lane.key == @edited_lane
+  if is_same_lane and (@revision, game.lane.source) is (some(revision), :own(id, _)) {
     saves.redesign(id, revision)
   }
 
   close()
+  true
 }
 
 pub fn type_in(setting: Setting, text: Str) {

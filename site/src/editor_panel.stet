@@ -1,13 +1,9 @@
 // What takes the place of the toolbar, the coach and the results while a lane is being edited.
 import icons { Icon }
-import ./building
 import ./controls
 import ./editor
-import ./game
-import ./playback
 import ./rules/design { Design, Ground, max_mains, max_walls }
 import ./rules/settings { Setting }
-import ./saves
 import ./toolbar { Tool }
 import ./words
 
@@ -76,11 +72,11 @@ pub view EditorPanel(design: Design) {
     <button class="small" on.click={editor.add_family()}>
       <Icon name={icons.trees}/>"Add a family"
     </button>
-    <p id="losses" role="status" class.warned={not @warnings.is_empty()}>
-      if @warnings.is_empty() { "Nothing will be lost." } else { {@warnings.join(" ")} }
+    <p id="losses" role="status" class.warned={not editor.warnings.is_empty()}>
+      if editor.warnings.is_empty() { "Nothing will be lost." } else { {editor.warnings.map(words.warning).join(" ")} }
     </p>
     <div class="transport">
-      <button id="done" class="primary" on.click={finish()}>
+      <button id="done" class="primary" on.click={if editor.done() { Window.focus("edit") }}>
         <Icon name={icons.check}/>"Done"
       </button>
       <button
@@ -115,51 +111,4 @@ view SettingField(label: Str, setting: Setting, design: Design, ...input) {
       ...
     />
   </label>
-}
-
-// If there turns out to be more to lose than the editor has said, it stays open and says so.
-fn finish() {
-  said = @warnings
-  saves.catch_up()
-  if @warnings.any(warning => not said.has(warning)) { return }
-  editor.done()
-  Window.focus("edit")
-}
-
-live warnings = if (editor.revision, game.lane.source) is (some(revision), :own(_, saved)) {
-  is_new_ground = revision.applied_to(saved).level != saved.level
-  all: List<(Bool, Text)> = [
-    (revision.replaces_ground(saved), "Done will replace the other tab's change to the ground."),
-    (revision.replaces_name(saved), "Done will replace the other tab's change to the name."),
-    (
-      is_new_ground and not @losses.is_empty(),
-      "If you press Done, {words.listed(@losses)} will go.",
-    ),
-  ]
-
-  those_that_apply(all)
-} else {
-  List<Text>()
-}
-
-fn those_that_apply(all: [(Bool, Text)]) -> List<Text> { all.filter(it => it.0).map(it => it.1) }
-
-// What new ground costs. Only what the lane has is named, so one with no warden's plan says
-// nothing of the warden.
-live losses = {
-  (before, after, record) = (building.shown.layout, editor.plan_left.layout, game.lane.record)
-  tunnels = before.tunnels.size - after.tunnels.size
-  fences = before.fences.size - after.fences.size
-  all: List<(Bool, Text)> = [
-    (tunnels > 0, tunnels.with_noun("tunnel")),
-    (fences > 0, fences.with_noun("fence")),
-    (record.stars > 0, "the stars"),
-    (record.shortest is not none, "the record"),
-    (game.best_plan is not none, "your best plan"),
-    (game.warden_plan is not none, "the warden's plan"),
-    (playback.latest is not none, "the replay"),
-    (building.can_undo or building.can_redo, "the plan's Undo history"),
-  ]
-
-  those_that_apply(all)
 }

@@ -1,6 +1,7 @@
 // The sentences and figures that the page works out.
 import ./rules/geometry { Point, Segment }
 import ./rules/landscaping { Feature, middle_of }
+import ./rules/losses { Loss, Warning }
 import ./rules/migration { Migration, tunneled_for }
 import ./rules/plan { Layout }
 
@@ -11,12 +12,29 @@ pub fn meters(millimeters: Int) -> Text {
 
 expect meters(0) == "0.0 m" and meters(8649) == "8.6 m" and meters(9950) == "10.0 m"
 
-pub fn listed(things: [Text]) -> Text {
+fn listed(things: [Text]) -> Text {
   if things.size < 2 { return things.join("") }
   "{things[..things.size - 1].join(", ")} and {things[things.size - 1]}"
 }
 
 expect listed(["a"]) == "a" and listed(["a", "b", "c"]) == "a, b and c"
+
+pub table warning(what: Warning) -> Text {
+  :replaces_ground => "Done will replace the other tab's change to the ground."
+  :replaces_name => "Done will replace the other tab's change to the name."
+  :loses(losses) => "If you press Done, {listed(losses.map(loss))} will go."
+}
+
+table loss(what: Loss) -> Text {
+  :tunnels(count) => count.with_noun("tunnel")
+  :fences(count) => count.with_noun("fence")
+  :stars => "the stars"
+  :record => "the record"
+  :best_plan => "your best plan"
+  :warden_plan => "the warden's plan"
+  :replay => "the replay"
+  :history => "the plan's Undo history"
+}
 
 pub fn at_cursor(cursor: Point, is_dragging: Bool) -> Text {
   keys = if is_dragging { "Enter lets go, and Escape cancels." } else { "Enter takes hold here." }
