@@ -9,17 +9,17 @@ import ./building
 import ./board { Board }
 import ./commands
 import ./controls
-import ./editor
 import ./editor_panel { EditorCoach, EditorPanel, EditorToolbar }
 import ./game
 import ./help { Help }
+import ./mode { ByMode }
 import ./own_lanes { LaneActions }
 import ./results { Results }
 import ./saves
 import ./score { StarRow }
 import ./stillness
-import ./words
 import ./toolbar { Coach, Toolbar }
+import ./words
 
 view Page() {
   <div
@@ -46,18 +46,14 @@ view Page() {
     <main>
       <section class="brief">
         <h2 id="lane-name" tabindex="-1">{game.lane.name}</h2>
-        if not editor.is_open { <Brief/> }
+        <ByMode playing={Brief}/>
       </section>
       <section class="table-top" aria-label="The field">
-        if editor.shown is some(design) {
-          <EditorToolbar ground={design.ground}/>
-        } else {
-          <Toolbar/>
-        }
+        <ByMode playing={Toolbar} editing={EditorToolbar}/>
         <Board/>
-        if editor.shown is some(design) { <EditorCoach ground={design.ground}/> } else { <Coach/> }
+        <ByMode playing={Coach} editing={EditorCoach}/>
       </section>
-      if editor.shown is some(design) { <EditorPanel design={design}/> } else { <Results/> }
+      <ByMode playing={Results} editing={EditorPanel}/>
     </main>
     if commands.is_help_open { <Help/> }
     <ConfirmDialog/>

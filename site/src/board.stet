@@ -5,27 +5,23 @@ import ./controls
 import ./editor
 import ./game
 import ./hints
+import ./mode { ByMode }
 import ./paint/brush { Pen, fresh_pen }
 import ./paint/handles
 import ./paint/scenery
 import ./paint/scenes
 import ./paint/works
 import ./playback
-import ./rules/design { Ground }
+import ./rules/design { Design }
 import ./rules/joints { Joinery }
-import ./rules/migration { Leg }
 
-// This compares every piece with every other, which is too much to do for each frame of a replay.
-live joinery = Joinery.of(if editor.is_open { editor.plan_left } else { building.shown })
+var pixels = 1200
+
+// Joinery compares every barrier with every other, so it follows only the plan.
+live plan = mode.status.plan
+live joinery = Joinery.of(@plan)
 
 pub view Board() {
-  var pixels = 1200
-  live season = if editor.is_open or playback.on_map is none {
-    Leg.outward
-  } else {
-    playback.now.leg
-  }
-
   // Even a plain screen gets two pixels for each of its own, which keeps thin trails smooth.
   fn follow_size(board: HTMLElement) {
     ResizeObserver(_ => {
@@ -35,31 +31,11 @@ pub view Board() {
   }
 
   task repaint_scenery {
-    restart on @pixels, editor.level, @season
+    restart on @pixels, @plan.level, mode.status.season
 
     await next_draw()
     pen = fresh_pen(document.element("canvas#scenery"), @pixels) else return
-    scenery.paint(pen, editor.level, @season)
-  }
-
-  task repaint_field {
-    restart on @pixels,
-      game.lane.key,
-      building.shown,
-      building.picked,
-      building.fence_in_hand,
-      playback.now,
-      playback.on_map is none,
-      controls.shown_cursor,
-      hints.chalk,
-      editor.shown,
-      editor.picked,
-      editor.in_progress
-
-    await next_draw()
-    pen = fresh_pen(document.element("canvas#field"), @pixels) else return
-    if editor.shown is some(design) { paint_edit(pen, design.ground) } else { paint_field(pen) }
-    if controls.shown_cursor is some(cursor) { works.paint_cursor(pen, cursor) }
+    scenery.paint(pen, @plan.level, mode.status.season)
   }
 
   <div class="board" on.mount={follow_size(element)}>
@@ -77,19 +53,44 @@ pub view Board() {
       on.pointerup={controls.pointer_up(event)}
       on.pointercancel={controls.pointer_cancel(event)}
     ></canvas>
+    <ByMode playing={PlayPainter} editing={EditorPainter}/>
   </div>
 }
 
-fn paint_edit(pen: Pen, ground: Ground) {
-  if editor.picked is some(feature) { handles.paint_picked(pen, feature.bar(ground)) }
-  scenes.paint_editing(pen, editor.plan_left, @joinery)
-  handles.paint_all(pen, ground)
-  if editor.flaw is not none and editor.in_progress?.bar is some(bar) {
-    handles.paint_refused(pen, bar)
+// The two painters have no markup. Whichever is there keeps the upper canvas up to date.
+view PlayPainter() {
+  task repaint {
+    restart on @pixels,
+      controls.shown_cursor,
+      game.lane.key,
+      building.shown,
+      building.picked,
+      building.fence_in_hand,
+      playback.now,
+      playback.on_map is none,
+      hints.chalk
+
+    await next_draw()
+    repaint_field(paint_play)
   }
 }
 
-fn paint_field(pen: Pen) {
+view EditorPainter(design: Design) {
+  task repaint {
+    restart on @pixels, controls.shown_cursor, design, @plan, editor.picked, editor.in_progress
+
+    await next_draw()
+    repaint_field(pen => paint_edit(pen, design))
+  }
+}
+
+fn repaint_field(paint: fn(Pen)) {
+  pen = fresh_pen(document.element("canvas#field"), @pixels) else return
+  paint(pen)
+  if controls.shown_cursor is some(cursor) { works.paint_cursor(pen, cursor) }
+}
+
+fn paint_play(pen: Pen) {
   if hints.chalk is some(layout) { works.paint_chalk(pen, layout) }
   if building.picked is some(piece) { works.paint_highlight(pen, building.shown.layout, piece) }
   if playback.on_map is some(replay) {
@@ -103,4 +104,13 @@ fn paint_field(pen: Pen) {
   }
 
   if building.fence_in_hand is some(fence) { works.paint_length(pen, fence) }
+}
+
+fn paint_edit(pen: Pen, design: Design) {
+  if editor.picked is some(feature) { handles.paint_picked(pen, feature.bar(design.ground)) }
+  scenes.paint_editing(pen, @plan, @joinery)
+  handles.paint_all(pen, design.ground)
+  if editor.flaw is not none and editor.in_progress?.bar is some(bar) {
+    handles.paint_refused(pen, bar)
+  }
 }

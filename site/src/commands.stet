@@ -1,9 +1,6 @@
 // The keyboard shortcuts that work anywhere on the page.
 import widgets/shortcuts { Command, Listener }
-import ./building
-import ./controls
-import ./editor
-import ./playback
+import ./mode
 
 pub type Action = play | undo | redo | remove | cancel | help
 
@@ -30,11 +27,11 @@ pub fn key_down(event: KeyEvent) {
 
 pub fn run(chosen: Action) {
   match chosen {
-    :play => if not editor.is_open { playback.play_or_pause() }
-    :undo => if editor.is_open { editor.undo_step() } else { building.undo_step() }
-    :redo => if editor.is_open { editor.redo_step() } else { building.redo_step() }
-    :remove => if editor.is_open { editor.remove_picked() } else { building.remove_picked() }
-    :cancel => controls.let_go()
+    :play => mode.send(:play)
+    :undo => mode.send(:undo)
+    :redo => mode.send(:redo)
+    :remove => mode.send(:remove)
+    :cancel => mode.send(:let_go)
     :help => @is_help_open = true
   }
 }

@@ -1,6 +1,5 @@
 // Turns the board's events into presses, drags and releases on the field.
-import ./building
-import ./editor
+import ./mode
 import ./rules/field
 import ./rules/geometry { Point }
 import ./rules/snapping { grid }
@@ -17,24 +16,11 @@ var cursor = Point(field.width / 2, field.lane_middle)
 var is_using_keys = false
 pub live shown_cursor = if @is_using_keys { some(@cursor) } else { none }
 
-// A press goes to the lane's ground while it's being edited, and otherwise to the plan.
-pub live is_dragging = building.is_dragging or editor.is_dragging
+pub live is_dragging = mode.status.is_dragging
 
 fn press(point: Point, reach: Int) {
   stillness.measure()
-  if editor.is_open { editor.press(point, reach) } else { building.press(point, reach) }
-}
-
-fn drag_to(point: Point) {
-  if editor.is_open { editor.drag_to(point) } else { building.drag_to(point) }
-}
-
-fn release() {
-  if editor.is_open { editor.release() } else { building.release() }
-}
-
-pub fn let_go() {
-  if editor.is_open { editor.let_go() } else { building.let_go() }
+  mode.send(:press(point, reach))
 }
 
 pub fn key_down(event: KeyEvent) {
@@ -58,15 +44,15 @@ pub fn key_down(event: KeyEvent) {
 fn move_cursor(east: Int, south: Int) {
   @cursor =
     Point((@cursor.x + east).clamp(0, field.width), (@cursor.y + south).clamp(0, field.height))
-  drag_to(@cursor)
+  mode.send(:drag_to(@cursor))
 }
 
 fn press_or_release() {
-  if @is_dragging { release() } else { press(@cursor, least_reach) }
+  if @is_dragging { mode.send(:release) } else { press(@cursor, least_reach) }
 }
 
 pub fn lose_focus() {
-  if @is_dragging { let_go() }
+  if @is_dragging { mode.send(:let_go) }
   @is_using_keys = false
 }
 
@@ -80,15 +66,15 @@ pub fn pointer_down(event: PointerEvent) {
 }
 
 pub fn pointer_move(event: PointerEvent) {
-  if event.id == @pointer_id { drag_to(place_of(event)) }
+  if event.id == @pointer_id { mode.send(:drag_to(place_of(event))) }
 }
 
 pub fn pointer_up(event: PointerEvent) {
-  if event.id == @pointer_id { release() }
+  if event.id == @pointer_id { mode.send(:release) }
 }
 
 pub fn pointer_cancel(event: PointerEvent) {
-  if event.id == @pointer_id { let_go() }
+  if event.id == @pointer_id { mode.send(:let_go) }
 }
 
 fn place_of(event: PointerEvent) -> Point {

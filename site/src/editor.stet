@@ -36,9 +36,8 @@ pub live is_dragging = @in_progress is not none
 pub live can_undo = @history.can_undo() or @shown != @draft
 pub live can_redo = @history.can_redo()
 
-// The level that's on the map, and what would be left of the plan on it.
-pub live level = @shown?.level else game.level
-pub live plan_left = building.shown.carried_to(@level)
+// What would be left of the plan, on the ground that's shown.
+pub live plan_left = building.shown.carried_to(@shown?.level else game.level)
 
 live stakes = Stakes {
   record: game.lane.record,

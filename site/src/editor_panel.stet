@@ -2,50 +2,31 @@
 import icons { Icon }
 import ./controls
 import ./editor
-import ./rules/design { Design, Ground, max_mains, max_walls }
+import ./rules/design { Design, max_mains, max_walls }
 import ./rules/settings { Setting }
-import ./toolbar { Tool }
+import ./toolbar { StepTools }
 import ./words
 
-pub view EditorToolbar(ground: Ground) {
+pub view EditorToolbar(design: Design) {
   <div class="toolbar">
     <p class="supply">
       <Icon name={icons.brick_wall}/>
-      <span>"{(max_walls - ground.walls.size).with_noun("wall")} left"</span>
+      <span>"{(max_walls - design.ground.walls.size).with_noun("wall")} left"</span>
     </p>
     <p class="supply">
       <Icon name={icons.droplets}/>
-      <span>"{(max_mains - ground.mains.size).with_noun("main")} left"</span>
+      <span>"{(max_mains - design.ground.mains.size).with_noun("main")} left"</span>
     </p>
-    <div class="tools">
-      <Tool
-        name="Undo"
-        icon={icons.undo_2}
-        disabled={not editor.can_undo}
-        on.click={editor.undo_step()}
-      />
-      <Tool
-        name="Redo"
-        icon={icons.redo_2}
-        disabled={not editor.can_redo}
-        on.click={editor.redo_step()}
-      />
-      <Tool
-        name="Remove"
-        icon={icons.eraser}
-        disabled={editor.picked is none}
-        on.click={editor.remove_picked()}
-      />
-    </div>
+    <div class="tools"><StepTools/></div>
   </div>
 }
 
-pub view EditorCoach(ground: Ground) {
+pub view EditorCoach(design: Design) {
   <p id="coach" role="status" class.refused={editor.flaw is not none}>
     if editor.flaw is some(flaw) {
       {flaw.reason}
     } else if editor.picked is some(feature) {
-      "{words.feature_at(feature, feature.bar(ground))} Press Remove to take "
+      "{words.feature_at(feature, feature.bar(design.ground))} Press Remove to take "
       if feature is :wood(_) | :pond(_) { "the family away." } else { "it away." }
     } else if editor.in_progress is some(held) and held.bar is some(bar) {
       {words.feature_at(held.feature, bar)}
@@ -73,7 +54,11 @@ pub view EditorPanel(design: Design) {
       <Icon name={icons.trees}/>"Add a family"
     </button>
     <p id="losses" role="status" class.warned={not editor.warnings.is_empty()}>
-      if editor.warnings.is_empty() { "Nothing will be lost." } else { {editor.warnings.map(words.warning).join(" ")} }
+      if editor.warnings.is_empty() {
+        "Nothing will be lost."
+      } else {
+        {editor.warnings.map(words.warning).join(" ")}
+      }
     </p>
     <div class="transport">
       <button id="done" class="primary" on.click={if editor.done() { Window.focus("edit") }}>

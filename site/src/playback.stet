@@ -33,6 +33,9 @@ pub live on_map = if @standing?.plan == building.shown { @standing } else { none
 pub live current = if @is_under_way { @standing } else { @on_map }
 pub live is_at_end = @current is some(replay) and replay.has_ended(@now)
 
+// The map is in spring, unless the way home is on it.
+pub live season = if @on_map is none { Leg.outward } else { @now.leg }
+
 // It doesn't come back even if the ground is changed back.
 task forget_on_new_ground {
   restart on game.lane.key, game.level

@@ -3,6 +3,7 @@ import icons { Icon }
 import ./building
 import ./controls
 import ./game
+import ./mode
 import ./playback
 import ./rules/plan { Layout, max_tunnels }
 import ./words
@@ -22,24 +23,7 @@ pub view Toolbar() {
       <span id="tunnels">"{@tunnels.with_noun("tunnel")} left"</span>
     </p>
     <div class="tools">
-      <Tool
-        name="Undo"
-        icon={icons.undo_2}
-        disabled={not building.can_undo}
-        on.click={building.undo_step()}
-      />
-      <Tool
-        name="Redo"
-        icon={icons.redo_2}
-        disabled={not building.can_redo}
-        on.click={building.redo_step()}
-      />
-      <Tool
-        name="Remove"
-        icon={icons.eraser}
-        disabled={building.picked is none}
-        on.click={building.remove_picked()}
-      />
+      <StepTools/>
       <Tool
         name="Clear"
         icon={icons.trash_2}
@@ -50,7 +34,29 @@ pub view Toolbar() {
   </div>
 }
 
-pub view Tool(name: Str, icon: icons.Drawing, ...button) {
+// The editor's toolbar has these too.
+pub view StepTools() {
+  <Tool
+    name="Undo"
+    icon={icons.undo_2}
+    disabled={not mode.status.can_undo}
+    on.click={mode.send(:undo)}
+  />
+  <Tool
+    name="Redo"
+    icon={icons.redo_2}
+    disabled={not mode.status.can_redo}
+    on.click={mode.send(:redo)}
+  />
+  <Tool
+    name="Remove"
+    icon={icons.eraser}
+    disabled={not mode.status.can_remove}
+    on.click={mode.send(:remove)}
+  />
+}
+
+view Tool(name: Str, icon: icons.Drawing, ...button) {
   <button class="ghost small" ...><Icon name={icon}/>{name}</button>
 }
 

@@ -21,19 +21,19 @@ expect listed(["a"]) == "a" and listed(["a", "b", "c"]) == "a, b and c"
 
 pub table warning(what: Warning) -> Text {
   :replaces_ground => "Done will replace the other tab's change to the ground."
-  :replaces_name => "Done will replace the other tab's change to the name."
-  :loses(losses) => "If you press Done, {listed(losses.map(loss))} will go."
+  :replaces_name   => "Done will replace the other tab's change to the name."
+  :loses(losses)   => "If you press Done, {listed(losses.map(loss))} will go."
 }
 
 table loss(what: Loss) -> Text {
   :tunnels(count) => count.with_noun("tunnel")
-  :fences(count) => count.with_noun("fence")
-  :stars => "the stars"
-  :record => "the record"
-  :best_plan => "your best plan"
-  :warden_plan => "the warden's plan"
-  :replay => "the replay"
-  :history => "the plan's Undo history"
+  :fences(count)  => count.with_noun("fence")
+  :stars          => "the stars"
+  :record         => "the record"
+  :best_plan      => "your best plan"
+  :warden_plan    => "the warden's plan"
+  :replay         => "the replay"
+  :history        => "the plan's Undo history"
 }
 
 pub fn at_cursor(cursor: Point, is_dragging: Bool) -> Text {
