@@ -2,7 +2,8 @@
 // apart from `walk` so that a slip there can't change it too.
 import ./field
 import ./geometry { Point, Segment }
-import ./toad { Toad, is_tick, tires }
+import ./instinct { is_tick, tires }
+import ./toad { Toad }
 import ./walk { Walk }
 
 // Every walk that the page counts is proved to be like this.

@@ -1,5 +1,5 @@
 // A year's two trips over one plan, and the stars that they earn.
-import ./conduct { is_true_walk, keeps_clear }
+import ./conduct { is_true_walk }
 import ./level { Level }
 import ./plan { Layout, Plan, is_lawful }
 import ./trip { Trip }
@@ -19,9 +19,6 @@ pub fn migrate(plan: Plan) -> Migration {
   claim result.outward == Trip(toads, barriers, plan.layout.tunnels)
   claim result.homeward == Trip(toads.map(route => route.reversed()), barriers, plan.layout.tunnels)
   claim result.outward.walks.size == toads.size and result.homeward.walks.size == toads.size
-  claim every leg: Leg {
-    every walk in result.trip(leg).walks { keeps_clear(walk.trail, barriers) }
-  }
 
   // So every rule about one walk holds for each toad, both ways, on any plan.
   claim every i, route in toads {

@@ -8,7 +8,8 @@ import ./conduct {
 }
 import ./field
 import ./geometry { Point, Segment }
-import ./toad { Toad, is_tick }
+import ./instinct { is_tick, least_gain }
+import ./toad { Toad }
 
 part proofs/walk
 
@@ -133,7 +134,7 @@ fn Stage.spend_tick(
   }
 
   claim if is_on_course and toad.guide is none and result is not (:finished(_) | :stopped_by_side) {
-    result.way_left(toad.at, route) <= @way_left(old toad.at, route) - 198
+    result.way_left(toad.at, route) <= @way_left(old toad.at, route) - least_gain
   }
 
   // Only a barrier can lead a toad into a tunnel's side.

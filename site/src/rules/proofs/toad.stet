@@ -3,6 +3,47 @@
 // stride. From there it may go straight to a place that's closer to the post than that.
 part of toad
 
+// A toad turns no further than this from a barrier's line. That's the 450 mm that it looks ahead,
+// and 5 more because the look and the barrier's length are both rounded.
+const turning_gap = 455
+
+// Each step along a barrier may be 2 mm off on each axis, which is under this much to one side.
+const drift_per_step = 3
+
+// Patience lasts for 60 steps along a barrier, so this is the furthest that a toad drifts.
+const widest_gap = turning_gap + 60 * drift_per_step
+
+spec fn gap_at(patience: Int) -> Int {
+  turning_gap + drift_per_step * ((full_patience - patience) / stride)
+}
+
+// A toad stays close to the barrier that it follows, though rounding lets it drift as it tires.
+pub spec fn Toad.hugs_barrier(self) -> Bool {
+  gap = gap_at(@patience)
+  @patience <= full_patience
+    and if @guide is some(guide) {
+      field.is_sound_barrier(guide.barrier)
+        and (@has_given_up() or is_within_a_verge(guide.barrier, @at))
+        and match guide.bend {
+          some(bend) => is_within_a_verge(guide.barrier, bend)
+          none => is_alongside(guide.barrier, @at, gap)
+        }
+    }
+}
+
+// The point is within the gap of the barrier's line, and no further than that to the north or south
+// behind its first post.
+spec fn is_alongside(barrier: Segment, point: Point, gap: Int) -> Bool {
+  barrier.side_of(point).abs() <= gap * barrier.whole_length()
+    and (barrier.south() < 0 or point.y >= barrier.from.y - gap)
+    and (barrier.south() > 0 or point.y <= barrier.from.y + gap)
+}
+
+spec fn is_within_a_verge(barrier: Segment, point: Point) -> Bool {
+  (first, second) = (barrier.from.y, barrier.to.y)
+  min(first, second) - field.verge <= point.y <= max(first, second) + field.verge
+}
+
 proof fn stays_by_its_barrier(before: Toad, after: Toad, target: Point, barriers: [Segment]) {
   require is_tick(before, after, target, barriers) and before.hugs_barrier()
   require if after.guide?.bend is some(bend) { after.at.is_between(before.at, bend) }
@@ -14,14 +55,14 @@ proof fn stays_by_its_barrier(before: Toad, after: Toad, target: Point, barriers
 
   guide = after.guide else return
   if guide.bend is not none { return }
-  gap = 455 + 3 * ((full_patience - before.patience) / stride)
-  next_gap = 455 + 3 * ((full_patience - after.patience) / stride)
+  gap = gap_at(before.patience)
+  next_gap = gap_at(after.patience)
   if walks_on(before, after, target) {
     step = Segment(before.at, after.at)
     drifts_slowly(guide.barrier, step, gap)
-    mul_monotonic(gap + 3, next_gap, guide.barrier.whole_length())
+    mul_monotonic(gap + drift_per_step, next_gap, guide.barrier.whole_length())
     if not before.has_given_up() {
-      mul_monotonic(gap, 635, guide.barrier.whole_length())
+      mul_monotonic(gap, widest_gap, guide.barrier.whole_length())
       overshoots_little(guide.barrier, step)
     }
   } else {
@@ -32,8 +73,8 @@ proof fn stays_by_its_barrier(before: Toad, after: Toad, target: Point, barriers
             if keeps_to(kept, before, target)
                 and is_ahead(path, kept, target, distance)
                 and not path.is_clear_of(barrier) {
-              is_alongside(barrier, path.from, 455)
-                and is_alongside(barrier.reversed(), path.from, 455)
+              is_alongside(barrier, path.from, turning_gap)
+                and is_alongside(barrier.reversed(), path.from, turning_gap)
             }
           }
         }
@@ -42,9 +83,9 @@ proof fn stays_by_its_barrier(before: Toad, after: Toad, target: Point, barriers
       meets_within_a_nose(barrier, path, kept, target, distance)
     }
 
-    prove is_alongside(guide.barrier, after.at, 455)
-      and is_alongside(guide.barrier.reversed(), after.at, 455)
-    mul_monotonic(455, next_gap, guide.barrier.whole_length())
+    prove is_alongside(guide.barrier, after.at, turning_gap)
+      and is_alongside(guide.barrier.reversed(), after.at, turning_gap)
+    mul_monotonic(turning_gap, next_gap, guide.barrier.whole_length())
   }
 }
 
@@ -59,18 +100,21 @@ proof fn meets_within_a_nose(
   require if guide is some(followed) { followed.barrier.whole_length() >= 500 }
   require barrier.whole_length() >= 500
   claim if not path.is_clear_of(barrier) {
-    is_alongside(barrier, path.from, 455) and is_alongside(barrier.reversed(), path.from, 455)
+    is_alongside(barrier, path.from, turning_gap)
+      and is_alongside(barrier.reversed(), path.from, turning_gap)
   }
 
   way = way_ahead(path.from, guide, target)
   if way.whole_length() > distance { rounding_adds_little(path, way, distance) }
+
+  // Rounding adds at most 4 mm to a nose of 450.
   prove path.squared_length() <= 454 * 454
   prove path.south().abs() <= 454
   length = barrier.whole_length()
   product_is_bounded(barrier.east(), -barrier.south(), length + 1, path.south(), path.east(), 454)
 
   // A path that meets the barrier has its ends on either side, so neither is further off than this.
-  prove (barrier.side_of(path.to) - barrier.side_of(path.from)).abs() <= 455 * length
+  prove (barrier.side_of(path.to) - barrier.side_of(path.from)).abs() <= turning_gap * length
 }
 
 spec fn way_ahead(at: Point, guide: Guide?, target: Point) -> Segment {
@@ -96,7 +140,7 @@ proof fn rounding_adds_little(step: Segment, way: Segment, distance: Int) {
 proof fn drifts_slowly(barrier: Segment, step: Segment, gap: Int) {
   require barrier.whole_length() >= 500 and step.goes_along(barrier, stride, 2)
   require is_alongside(barrier, step.from, gap)
-  claim is_alongside(barrier, step.to, gap + 3)
+  claim is_alongside(barrier, step.to, gap + drift_per_step)
 
   length = barrier.whole_length()
   east = step.east() * length - barrier.east() * stride
@@ -112,11 +156,11 @@ proof fn drifts_slowly(barrier: Segment, step: Segment, gap: Int) {
   prove (barrier.south() < 0 or step.south() >= -2) and (barrier.south() > 0 or step.south() <= 2)
 }
 
-// Patience lasts for 60 steps, by when the gap is 635 mm. A stride at right angles to that ends 666
-// mm from the post.
+// A stride at right angles to the widest gap ends 666 mm from the post, and rounding adds 4.
 proof fn overshoots_little(barrier: Segment, step: Segment) {
   require barrier.whole_length() >= 500 and step.goes_along(barrier, stride, 2)
-  require is_alongside(barrier, step.from, 635) and Segment(barrier.to, step.from).dot(barrier) <= 0
+  require is_alongside(barrier, step.from, widest_gap)
+    and Segment(barrier.to, step.from).dot(barrier) <= 0
   claim is_within_a_verge(barrier, step.to)
 
   length = barrier.whole_length()
@@ -126,10 +170,10 @@ proof fn overshoots_little(barrier: Segment, step: Segment) {
   side = barrier.side_of(step.from)
   prove beyond.south() * barrier.squared_length()
     == beyond.dot(barrier) * barrier.south() + side * barrier.east()
-  prove (side * barrier.east()).abs() <= 635 * length * east
-  prove ahead * barrier.squared_length() <= 635 * length * east
-  prove ahead * length * length <= 635 * length * east
-  product_is_bounded(east, south, length + 1, 635, stride, 666)
+  prove (side * barrier.east()).abs() <= widest_gap * length * east
+  prove ahead * barrier.squared_length() <= widest_gap * length * east
+  prove ahead * length * length <= widest_gap * length * east
+  product_is_bounded(east, south, length + 1, widest_gap, stride, 666)
   rise = if barrier.south() < 0 { -step.south() } else { step.south() }
   prove (ahead + rise) * length <= 670 * length
   prove ahead + rise <= 670 and rise >= -2
@@ -154,7 +198,8 @@ proof fn squares_keep_order(n: Int, limit: Int) {
 
 proof fn never_leaps(before: Toad, after: Toad, target: Point, barriers: [Segment]) {
   require is_tick(before, after, target, barriers)
-  claim (after.at.x - before.at.x).abs() <= 202 and (after.at.y - before.at.y).abs() <= 202
+  claim (after.at.x - before.at.x).abs() <= longest_step
+    and (after.at.y - before.at.y).abs() <= longest_step
 
   way = way_ahead(before.at, after.guide, target)
 
@@ -164,18 +209,18 @@ proof fn never_leaps(before: Toad, after: Toad, target: Point, barriers: [Segmen
   prove way.east().abs() <= way.whole_length() and way.south().abs() <= way.whole_length()
   step = Segment(before.at, after.at)
   prove if step.goes_along(way, stride, 2) {
-    step.east().abs() <= 202 and step.south().abs() <= 202
+    step.east().abs() <= longest_step and step.south().abs() <= longest_step
   }
 }
 
 proof fn gains_ground(step: Segment, target: Point) {
   require step.heads_for(target, stride) and step.to != target
-  claim step.from.blocks_to(step.to) >= 198
+  claim step.from.blocks_to(step.to) >= least_gain
 
   way = Segment(step.from, target)
   length = way.whole_length()
   squares_keep_order(length, step.from.blocks_to(target))
-  prove (step.east().abs() + step.south().abs()) * length >= 198 * length
+  prove (step.east().abs() + step.south().abs()) * length >= least_gain * length
 }
 
 // A stride along a barrier goes further along it than rounding can take it to either side.
@@ -198,4 +243,10 @@ proof fn points_onward(barrier: Segment, x: Int, y: Int) {
     (barrier.east() * x + barrier.south() * y, barrier.east() * y - barrier.south() * x)
   prove across.abs() <= 3 * length
   prove along * length >= 190 * length * length
+}
+
+// A player can't see which end of a barrier was drawn first, so that must never matter.
+pub proof fn either_end_may_come_first(barrier: Segment, heading: Point) {
+  require field.is_in_field(barrier.from) and field.is_in_field(barrier.to)
+  claim meet(barrier, heading).barrier == meet(barrier.reversed(), heading).barrier
 }

@@ -128,9 +128,9 @@ spec fn Stage.fits_moments(
       or any moment in moments { has_reached_far_mouth(moment.at, route) })
     and (last == toad
       or (self is :in_tunnel(_, _) and last.at == toad.at and last.patience == toad.patience))
-    // Each step in the open gains 198 mm, so the way runs out long before the night does.
+    // Each step in the open gains ground, so the way runs out long before the night does.
     and if is_easy_walk(moments, route) {
-      198 * moments.size + @way_left(toad.at, route) <= 100_000 and @has_room(toad.at, route)
+      least_gain * moments.size + @way_left(toad.at, route) <= 100_000 and @has_room(toad.at, route)
     }
 }
 
@@ -151,7 +151,7 @@ proof fn gains_depth(step: Segment, route: Segment) {
 spec fn Stage.way_left(self, at: Point, route: Segment) -> Int {
   match self {
     :approaching => at.blocks_to(route.to) + 15_000
-    :in_tunnel(_, exit) => at.blocks_to(exit) + exit.blocks_to(route.to) + 198
+    :in_tunnel(_, exit) => at.blocks_to(exit) + exit.blocks_to(route.to) + least_gain
     else => at.blocks_to(route.to)
   }
 }
