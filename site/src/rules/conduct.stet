@@ -143,7 +143,7 @@ pub spec fn retraces(moments: [Toad], trail: [Point]) -> Bool {
 
 pub spec fn follows_rules(moments: [Toad], route: Segment, barriers: [Segment]) -> Bool {
   0 < moments.size <= 901
-    and moments[0].guide is none
+    and moments[0].course == :straight
     and moments[0].patience == 12_000
     and every i in 1..moments.size { may_follow(moments[i - 1], moments[i], route, barriers) }
 }
@@ -158,7 +158,7 @@ pub spec fn may_follow(before: Toad, after: Toad, route: Segment, barriers: [Seg
 pub spec fn walks_underground(before: Toad, after: Toad, route: Segment) -> Bool {
   0 < depth_of(before.at, route) <= depth_of(after.at, route) < 5000
     and after.at != before.at
-    and after.guide is none
+    and after.course == :straight
     and tires(before, after)
 }
 
@@ -176,7 +176,7 @@ spec fn has_cause_to_turn_back(
   is_past_road = depth_of(last.at, route) >= 4300
     and any moment in moments { has_reached_far_mouth(moment.at, route) }
   may_give_up = is_past_road or every moment in moments { depth_of(moment.at, route) <= 0 }
-  has_given_up = last.guide is not none and last.patience <= 0 and may_give_up
+  has_given_up = last.course != :straight and last.patience <= 0 and may_give_up
   is_hemmed_in = is_past_road
     and any x in tunnels { is_stopped_by_side(last, trail, route, barriers, x) }
   (has_given_up or is_hemmed_in or moments.size == 901) and not is_easy_walk(moments, route)
@@ -201,7 +201,7 @@ pub spec fn is_easy_walk(moments: [Toad], route: Segment) -> Bool {
   field.is_in_field(route.from)
     and field.is_in_field(route.to)
     and field.is_set_back(route.to)
-    and every moment in moments { moment.guide is none }
+    and every moment in moments { moment.course == :straight }
 }
 
 // How far a point is beyond the lane's near edge. The road is from 700 to 4300, and the far edge is

@@ -16,7 +16,7 @@ fn first_turn(route: Segment, barriers: [Segment]) -> Turn? {
   var toad = Toad(route.from)
   while toad.at != route.to and not field.is_in_lane(toad.at) {
     toad.advance(route.to, barriers)
-    if toad.guide is some(guide) {
+    if toad.course is :along(guide) {
       return Turn { at: toad.at, way: guide.barrier.direction(), is_shallow: guide.is_shallow }
     }
   }

@@ -2,7 +2,7 @@
 // and it's written apart from `Toad.advance`, with its own numbers, so that a slip there can't
 // change it too.
 import ./geometry { Point, Segment }
-import ./toad { Guide, Toad }
+import ./toad { Course, Toad }
 
 // A step is 200 mm. On each axis, rounding can add a millimeter, and so can leaning away from a
 // barrier.
@@ -24,28 +24,25 @@ pub spec fn is_tick(before: Toad, after: Toad, target: Point, barriers: [Segment
 // It goes 20 cm along the barrier that it has turned to, or round its post, or with no barrier,
 // straight for its target.
 pub spec fn walks_on(before: Toad, after: Toad, target: Point) -> Bool {
-  keeps_to(after.guide, before, target)
-    and is_ahead(Segment(before.at, after.at), after.guide, target, 200)
+  keeps_to(after.course, before, target)
+    and is_ahead(Segment(before.at, after.at), after.course, target, 200)
 }
 
 // It keeps to a barrier until it's past the end. If that barrier would then be in its way again, it
 // keeps to it until it's round the post.
-pub spec fn keeps_to(kept: Guide?, toad: Toad, target: Point) -> Bool {
-  guide = toad.guide else return kept is none
-  if guide.bend is some(bend) {
-    return kept == if toad.at == bend { none } else { toad.guide }
+pub spec fn keeps_to(kept: Course, toad: Toad, target: Point) -> Bool {
+  match toad.course {
+    :straight => kept == :straight
+    :along(guide) if Segment(guide.barrier.to, toad.at).dot(guide.barrier) <= 0 =>
+      kept == toad.course
+    :along(guide) => passes_end(kept, guide.barrier, Segment(toad.at, target))
+    :round(_, bend) => kept == if toad.at == bend { :straight } else { toad.course }
   }
+}
 
-  if Segment(guide.barrier.to, toad.at).dot(guide.barrier) <= 0 { return kept == toad.guide }
-  way = Segment(toad.at, target)
-  if way.is_clear_of(guide.barrier) and not way.passes_within(10, guide.barrier.to) {
-    return kept is none
-  }
-
-  kept is some(rounding)
-    and rounding.barrier == guide.barrier
-    and rounding.bend is some(bend)
-    and is_round_the_post(bend, guide.barrier, target)
+spec fn passes_end(kept: Course, barrier: Segment, way: Segment) -> Bool {
+  if way.is_clear_of(barrier) and not way.passes_within(10, barrier.to) { return kept == :straight }
+  kept is :round(rounded, bend) and rounded == barrier and is_round_the_post(bend, barrier, way.to)
 }
 
 // The place is close to the post, beyond the barrier's end, and on the target's side of it.
@@ -60,17 +57,17 @@ pub spec fn is_round_the_post(bend: Point, barrier: Segment, target: Point) -> B
   }
 }
 
-pub spec fn is_ahead(step: Segment, guide: Guide?, target: Point, distance: Int) -> Bool {
-  match guide {
-    some(followed) if followed.bend is some(bend) => step.heads_for(bend, distance)
-    some(followed) => step.goes_along(followed.barrier, distance, 2)
-    none => step.heads_for(target, distance)
+pub spec fn is_ahead(step: Segment, course: Course, target: Point, distance: Int) -> Bool {
+  match course {
+    :straight => step.heads_for(target, distance)
+    :along(guide) => step.goes_along(guide.barrier, distance, 2)
+    :round(_, bend) => step.heads_for(bend, distance)
   }
 }
 
 // Its next step would touch the barrier, or else the next 45 cm would.
 pub spec fn is_in_the_way(barrier: Segment, toad: Toad, target: Point) -> Bool {
-  any kept: Guide? {
+  any kept: Course {
     keeps_to(kept, toad, target) and any path: Segment {
       path.from == toad.at
         and not path.is_clear_of(barrier)
@@ -82,10 +79,9 @@ pub spec fn is_in_the_way(barrier: Segment, toad: Toad, target: Point) -> Bool {
 // It stays where it is, and faces whichever way along the barrier is closer to its heading. If
 // neither is, it faces east, or else south.
 pub spec fn turns_at(barrier: Segment, before: Toad, after: Toad, target: Point) -> Bool {
-  guide = after.guide else return false
+  :along(guide) = after.course else return false
   heading = Segment(before.at, target)
   after.at == before.at
-    and guide.bend is none
     and (guide.barrier == barrier or guide.barrier == barrier.reversed())
     and guide.barrier.dot(heading) >= 0
     and (guide.barrier.dot(heading) > 0 or (guide.barrier.east(), guide.barrier.south()) >= (0, 0))
@@ -96,10 +92,10 @@ pub spec fn turns_at(barrier: Segment, before: Toad, after: Toad, target: Point)
 // Its patience lasts for 12 m of a shallow barrier or a tenth of that of a steep one, and comes
 // back in the open. Going round a post costs none, so a toad that gets past an end gets round it.
 pub spec fn tires(before: Toad, after: Toad) -> Bool {
-  after.patience == match after.guide {
-    some(guide) if guide.bend is not none => before.patience
-    some(guide) => before.patience - if guide.is_shallow { 200 } else { 2000 }
-    none => min(before.patience + 200, 12_000)
+  after.patience == match after.course {
+    :straight => min(before.patience + 200, 12_000)
+    :along(guide) => before.patience - if guide.is_shallow { 200 } else { 2000 }
+    :round(_, _) => before.patience
   }
 }
 

@@ -22,7 +22,7 @@ test "59° is shallow and 61° is steep" {
 fn first_guide(fences: [Segment]) -> Segment? {
   var toad = Toad(place(5, 5))
   toad.advance(place(5, 30), fences)
-  toad.guide?.barrier
+  if toad.course is :along(guide) { guide.barrier } else { none }
 }
 
 test "a toad notices a fence 45 cm ahead, and no further" {
@@ -50,7 +50,7 @@ fn arrives_after_the_end(route: Segment, fence: Segment) -> Bool? {
     }
 
     toad.advance(route.to, [fence])
-    if toad.guide is some(guide) {
+    if toad.course is :along(guide) {
       if followed is some(way) and way != guide.barrier { return false }
       followed = guide.barrier
     }

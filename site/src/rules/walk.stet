@@ -133,17 +133,19 @@ fn Stage.spend_tick(
     @may_become(result, Segment(old toad.at, toad.at), route, tunnels)
   }
 
-  claim if is_on_course and toad.guide is none and result is not (:finished(_) | :stopped_by_side) {
+  claim if is_on_course
+      and toad.course == :straight
+      and result is not (:finished(_) | :stopped_by_side) {
     result.way_left(toad.at, route) <= @way_left(old toad.at, route) - least_gain
   }
 
   // Only a barrier can lead a toad into a tunnel's side.
-  claim if is_on_course and result == :stopped_by_side and (old toad).guide is none {
-    toad.guide is none
+  claim if is_on_course and result == :stopped_by_side and (old toad).course == :straight {
+    toad.course == :straight
   }
 
   spec is_easy = field.is_set_back(route.to) and @way_left(old toad.at, route) <= 100_000
-  claim if is_on_course and is_easy and toad.guide is none and @has_room(old toad.at, route) {
+  claim if is_on_course and is_easy and toad.course == :straight and @has_room(old toad.at, route) {
     result != :stopped_by_side and result.has_room(toad.at, route)
   }
 

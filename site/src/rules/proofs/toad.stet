@@ -17,18 +17,25 @@ spec fn gap_at(patience: Int) -> Int {
   turning_gap + drift_per_step * ((full_patience - patience) / stride)
 }
 
+spec fn Course.barrier(self) -> Segment? {
+  match self {
+    :straight => none
+    :along(guide) => guide.barrier
+    :round(barrier, _) => barrier
+  }
+}
+
 // A toad stays close to the barrier that it follows, though rounding lets it drift as it tires.
 pub spec fn Toad.hugs_barrier(self) -> Bool {
-  gap = gap_at(@patience)
-  @patience <= full_patience
-    and if @guide is some(guide) {
-      field.is_sound_barrier(guide.barrier)
-        and (@has_given_up() or is_within_a_verge(guide.barrier, @at))
-        and match guide.bend {
-          some(bend) => is_within_a_verge(guide.barrier, bend)
-          none => is_alongside(guide.barrier, @at, gap)
-        }
-    }
+  is_close = if @course.barrier() is some(barrier) {
+    field.is_sound_barrier(barrier) and (@has_given_up() or is_within_a_verge(barrier, @at))
+  }
+
+  @patience <= full_patience and is_close and match @course {
+    :straight => true
+    :along(guide) => is_alongside(guide.barrier, @at, gap_at(@patience))
+    :round(barrier, bend) => is_within_a_verge(barrier, bend)
+  }
 }
 
 // The point is within the gap of the barrier's line, and no further than that to the north or south
@@ -46,15 +53,14 @@ spec fn is_within_a_verge(barrier: Segment, point: Point) -> Bool {
 
 proof fn stays_by_its_barrier(before: Toad, after: Toad, target: Point, barriers: [Segment]) {
   require is_tick(before, after, target, barriers) and before.hugs_barrier()
-  require if after.guide?.bend is some(bend) { after.at.is_between(before.at, bend) }
+  require if after.course is :round(_, bend) { after.at.is_between(before.at, bend) }
   require every barrier in barriers { field.is_sound_barrier(barrier) }
   claim after.hugs_barrier()
-  claim if after.guide is some(guide) and not before.has_given_up() {
-    is_within_a_verge(guide.barrier, after.at)
+  claim if after.course.barrier() is some(barrier) and not before.has_given_up() {
+    is_within_a_verge(barrier, after.at)
   }
 
-  guide = after.guide else return
-  if guide.bend is not none { return }
+  :along(guide) = after.course else return
   gap = gap_at(before.patience)
   next_gap = gap_at(after.patience)
   if walks_on(before, after, target) {
@@ -67,7 +73,7 @@ proof fn stays_by_its_barrier(before: Toad, after: Toad, target: Point, barriers
     }
   } else {
     prove every barrier in barriers {
-      every kept: Guide? {
+      every kept: Course {
         every path: Segment {
           every distance in [stride, nose] {
             if keeps_to(kept, before, target)
@@ -92,19 +98,19 @@ proof fn stays_by_its_barrier(before: Toad, after: Toad, target: Point, barriers
 proof fn meets_within_a_nose(
   barrier: Segment,
   path: Segment,
-  guide: Guide?,
+  course: Course,
   target: Point,
   distance: Int,
 ) {
-  require 0 <= distance <= nose and is_ahead(path, guide, target, distance)
-  require if guide is some(followed) { followed.barrier.whole_length() >= 500 }
+  require 0 <= distance <= nose and is_ahead(path, course, target, distance)
+  require if course.barrier() is some(followed) { followed.whole_length() >= 500 }
   require barrier.whole_length() >= 500
   claim if not path.is_clear_of(barrier) {
     is_alongside(barrier, path.from, turning_gap)
       and is_alongside(barrier.reversed(), path.from, turning_gap)
   }
 
-  way = way_ahead(path.from, guide, target)
+  way = way_ahead(path.from, course, target)
   if way.whole_length() > distance { rounding_adds_little(path, way, distance) }
 
   // Rounding adds at most 4 mm to a nose of 450.
@@ -117,9 +123,12 @@ proof fn meets_within_a_nose(
   prove (barrier.side_of(path.to) - barrier.side_of(path.from)).abs() <= turning_gap * length
 }
 
-spec fn way_ahead(at: Point, guide: Guide?, target: Point) -> Segment {
-  followed = guide else return Segment(at, target)
-  if followed.bend is some(bend) { Segment(at, bend) } else { followed.barrier }
+spec fn way_ahead(at: Point, course: Course, target: Point) -> Segment {
+  match course {
+    :straight => Segment(at, target)
+    :along(guide) => guide.barrier
+    :round(_, bend) => Segment(at, bend)
+  }
 }
 
 proof fn rounding_adds_little(step: Segment, way: Segment, distance: Int) {
@@ -201,7 +210,7 @@ proof fn never_leaps(before: Toad, after: Toad, target: Point, barriers: [Segmen
   claim (after.at.x - before.at.x).abs() <= longest_step
     and (after.at.y - before.at.y).abs() <= longest_step
 
-  way = way_ahead(before.at, after.guide, target)
+  way = way_ahead(before.at, after.course, target)
 
   // Neither side of the way is longer than the way itself.
   squares_keep_order(way.whole_length() + 1, way.east().abs())

@@ -3,7 +3,7 @@ part of walk
 
 spec fn Stage.fits_toad(self, toad: Toad, route: Segment) -> Bool {
   depth = depth_of(toad.at, route)
-  is_tired_only_at_a_barrier = toad.patience > 0 or toad.guide is not none
+  is_tired_only_at_a_barrier = toad.patience > 0 or toad.course != :straight
   match self {
     :approaching => depth <= 0 and is_tired_only_at_a_barrier
     :in_tunnel(middle, exit) => is_on_its_way_through(toad, middle, exit, route)
@@ -31,7 +31,7 @@ spec fn is_on_its_way_through(toad: Toad, middle: Int, exit: Point, route: Segme
 
 // Whether the toad is ready for another tick.
 spec fn Stage.may_go_on(self, toad: Toad, route: Segment) -> Bool {
-  is_ready = if self is :in_tunnel(_, _) { toad.guide is none } else { toad.patience > 0 }
+  is_ready = if self is :in_tunnel(_, _) { toad.course == :straight } else { toad.patience > 0 }
   is_ready
     and toad.hugs_barrier()
     and @fits_toad(toad, route)
