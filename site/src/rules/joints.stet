@@ -145,6 +145,9 @@ pub fn Joinery.of(plan: Plan) -> Joinery {
 
   (standing, barriers) = (bands(plan), plan.barriers())
   gaps = ends(plan).flat_map(end => end.gaps(standing, barriers))
+
+  // `Plan.barriers` lists the fences and walls first, and then the joints. Taking them from there
+  // saves finding them twice.
   Joinery { joints: barriers[standing.size..], barriers, gaps }
 }
 

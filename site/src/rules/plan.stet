@@ -152,6 +152,9 @@ pub fn Plan.fencing_left(self) -> Int {
 
 // Everything that can stop a toad.
 pub fn Plan.barriers(self) -> List<Segment> {
+  // `Joinery.of` relies on the joints coming last.
+  claim result[@layout.fences.size + @level.walls.size..] == joints.all(self)
+
   claim every fence in @layout.fences { result.has(fence) }
   claim every wall in @level.walls { result.has(wall) }
 
