@@ -67,7 +67,7 @@ view PlayPainter() {
       building.picked,
       building.fence_in_hand,
       playback.now,
-      playback.on_map is none,
+      playback.state.is_on_map,
       hints.chalk
 
     await next_draw()
@@ -93,10 +93,10 @@ fn repaint_field(paint: fn(Pen)) {
 fn paint_play(pen: Pen) {
   if hints.chalk is some(layout) { works.paint_chalk(pen, layout) }
   if building.picked is some(piece) { works.paint_highlight(pen, building.shown.layout, piece) }
-  if playback.on_map is some(replay) {
+  if playback.state.is_on_map and playback.replay is some(replay) {
     scenes.paint_replay(pen, replay, @joinery, playback.now)
   } else {
-    if playback.latest is some(earlier) and earlier.plan.level == game.level {
+    if playback.replay is some(earlier) and earlier.plan.level == game.level {
       scenes.paint_old_mishaps(pen, earlier)
     }
 

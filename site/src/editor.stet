@@ -45,7 +45,7 @@ live stakes = Stakes {
   left: @plan_left.layout,
   has_best_plan: game.best_plan is not none,
   has_warden_plan: game.warden_plan is not none,
-  has_replay: playback.latest is not none,
+  has_replay: playback.replay is not none,
   has_history: building.can_undo or building.can_redo,
 }
 

@@ -12,7 +12,7 @@ pub view Results() {
   <section class="results" aria-label="Replay">
     <div class="transport">
       <PlayButton/>
-      if playback.current is not none and not playback.is_at_end {
+      if playback.state is :under_way | :being_mended {
         <button
           on.click={
             playback.show_end_of(:homeward)
@@ -23,26 +23,28 @@ pub view Results() {
         </button>
       }
     </div>
-    if playback.current is some(replay) {
+    if playback.state.has_controls and playback.replay is some(replay) {
       <Timeline replay={replay}/>
       <Counts replay={replay}/>
     } else {
       <FieldNotes/>
     }
     <div role="status">
-      if playback.current is some(replay) and playback.has_seen_end { <Verdict replay={replay}/> }
+      if playback.state.has_controls and playback.is_judged and playback.replay is some(replay) {
+        <Verdict replay={replay}/>
+      }
     </div>
     <Hint/>
   </section>
 }
 
 view PlayButton() {
-  <button id="play" class.primary={playback.current is none} on.click={playback.play_or_pause()}>
-    if playback.current is none {
+  <button id="play" class.primary={playback.state == :put_away} on.click={playback.play_or_pause()}>
+    if playback.state == :put_away {
       <Icon name={icons.cloud_moon_rain}/>"Let the toads go"
     } else if playback.is_playing {
       <Icon name={icons.pause}/>"Pause"
-    } else if playback.is_at_end {
+    } else if playback.state == :at_end {
       <Icon name={icons.rotate_ccw}/>"Watch again"
     } else {
       <Icon name={icons.play}/>"Play"

@@ -13,7 +13,7 @@ Row is fields.Fields
 
 fn row_for(replay: Replay, leg: Leg) -> Row {
   // The way home isn't given away before it has been watched.
-  is_known = leg == :outward or leg == playback.now.leg or playback.has_seen_end
+  is_known = leg == :outward or leg == playback.now.leg or playback.is_judged
   tally = if is_known { some(replay.tally(leg, playback.now)) } else { none }
   Row {
     trip: leg.title,

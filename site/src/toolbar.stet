@@ -68,9 +68,9 @@ pub view Coach() {
       "Press Remove to take this piece back."
     } else if controls.shown_cursor is some(cursor) {
       {words.at_cursor(cursor, building.is_dragging)}
-    } else if playback.is_under_way {
+    } else if playback.state is :under_way | :being_mended {
       "You can change the fences as you watch."
-    } else if playback.current is not none {
+    } else if playback.state == :at_end {
       "Change anything on the map to go back to building."
     } else {
       {words.next_step(building.shown.layout)}

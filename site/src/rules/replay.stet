@@ -14,8 +14,9 @@ pub type Replay {
   pub readonly migration: Migration,
   outward_patrol: Patrol,
   homeward_patrol: Patrol,
-  // This trip lasts beyond this tick, even if all of its toads have finished.
-  held: (Leg, Int)? = none,
+  // The trip and the tick that it last went on from. That trip lasts beyond that tick, even if all
+  // of its toads have finished.
+  resumed_at: (Leg, Int)? = none,
 }
   // The page draws the plan and counts the migration, so the two have to belong together.
   claim if migrate(@plan) returns year { @migration == year }
@@ -48,7 +49,11 @@ fn Replay.last_tick(self, leg: Leg) -> Int {
   claim result >= @migration.trip(leg).last_tick()
 
   rested = max(@trip(leg).last_tick(), @patrol(leg).trail.size) + resting_ticks
-  if @held is some((held_leg, tick)) and held_leg == leg { max(rested, tick + 1) } else { rested }
+  if @resumed_at is some((resumed, tick)) and resumed == leg {
+    max(rested, tick + 1)
+  } else {
+    rested
+  }
 }
 
 pub fn Replay.end_of(self, leg: Leg) -> Playhead { Playhead { leg, time: F64(@last_tick(leg)) } }
@@ -66,16 +71,17 @@ pub fn Replay.resumed(plan: Plan, now: Playhead) -> Replay {
   claim not result.has_ended(now)
 
   var replay = Replay(plan)
-  replay.hold_past(now)
+  replay.resume_at(now)
   replay
 }
 
-// A mended trip may be over by `now`, and its last picture is then held until just afterward.
-pub fn Replay.hold_past(edit self, now: Playhead) {
+// A mended trip may be over by `now`, and its last picture is then shown until just afterward. Only
+// the latest call counts, so a trip that's wound back and played again has its own length.
+pub fn Replay.resume_at(edit self, now: Playhead) {
   claim @plan == old @plan and @migration == old @migration
   claim now.tick() < @last_tick(now.leg)
 
-  @held = (now.leg, now.tick())
+  @resumed_at = (now.leg, now.tick())
 }
 
 // The way home follows the way out, and then the replay stays at its end.

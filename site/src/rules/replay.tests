@@ -42,7 +42,7 @@ test "a resumed replay lasts beyond the present time, and is otherwise that of i
   expect replay.end_of(leg).time == wanted and replay.end_of(other) == fresh.end_of(other)
   expect not replay.has_ended(now) and not replay.has_ended(replay.end_of(:outward))
   expect replay.has_ended(replay.after(replay.after(now, 999.0), 999.0))
-  replay.hold_past(Playhead {})
+  replay.resume_at(Playhead {})
   expect replay.end_of(leg).time == end
 }
 
