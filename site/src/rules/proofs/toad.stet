@@ -27,15 +27,16 @@ spec fn Course.barrier(self) -> Segment? {
 
 // A toad stays close to the barrier that it follows, though rounding lets it drift as it tires.
 pub spec fn Toad.hugs_barrier(self) -> Bool {
-  is_close = if @course.barrier() is some(barrier) {
-    field.is_sound_barrier(barrier) and (@has_given_up() or is_within_a_verge(barrier, @at))
-  }
-
-  @patience <= full_patience and is_close and match @course {
+  @patience <= full_patience and match @course {
     :straight => true
-    :along(guide) => is_alongside(guide.barrier, @at, gap_at(@patience))
-    :round(barrier, bend) => is_within_a_verge(barrier, bend)
+    :along(guide) =>
+      @is_close_to(guide.barrier) and is_alongside(guide.barrier, @at, gap_at(@patience))
+    :round(barrier, bend) => @is_close_to(barrier) and is_within_a_verge(barrier, bend)
   }
+}
+
+spec fn Toad.is_close_to(self, barrier: Segment) -> Bool {
+  field.is_sound_barrier(barrier) and (@has_given_up() or is_within_a_verge(barrier, @at))
 }
 
 // The point is within the gap of the barrier's line, and no further than that to the north or south
@@ -103,7 +104,7 @@ proof fn meets_within_a_nose(
   distance: Int,
 ) {
   require 0 <= distance <= nose and is_ahead(path, course, target, distance)
-  require if course.barrier() is some(followed) { followed.whole_length() >= 500 }
+  require if course is :along(guide) { guide.barrier.whole_length() >= 500 }
   require barrier.whole_length() >= 500
   claim if not path.is_clear_of(barrier) {
     is_alongside(barrier, path.from, turning_gap)
