@@ -1,8 +1,8 @@
 import test_tabs { BrowserTab, css, open_blank_tab, open_tab, wait }
 import ./helpers {
-  begin_drag, best_line, board, click_at, color, pixels, point, press_keys, scenery_color,
-  change_lane, coach, counts, delete_lane, drag, enter, has_post, has_tunnel, lane_button, losses,
-  open_copy, open_lane, run_to_end, stars_of, supplies, win_mill_lane,
+  begin_drag, best_line, board, change_lane, click_at, coach, color, counts, delete_lane, drag,
+  enter, has_post, has_tunnel, lane_button, losses, open_copy, open_lane, pixels, point, press_keys,
+  run_to_end, scenery_color, stars_of, supplies, win_mill_lane,
 }
 
 with test_tabs

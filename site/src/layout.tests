@@ -4,8 +4,7 @@ import test_tabs { BrowserTab, css, open_blank_tab }
 import ./helpers {
   board, enter, has_post, pixels, point, run_to_end, store_mill_lane, supplies, win_mill_lane,
 }
-import ./rules/design { Ground }
-import ./rules/lanes
+import ./rules/samples { mill_ground, mill_win }
 
 with test_tabs
 
@@ -81,7 +80,7 @@ fn open_each_screen() -> BrowserTab {
 test "the map keeps its place and size through a drag after a replay, on any screen" {
   set_time_limit(120s)
   tab = open_each_screen()
-  store_mill_lane(tab, `"layout":` + json.encode(lanes.all[0].warden_plan))
+  store_mill_lane(tab, `"layout":` + json.encode(mill_win()))
   run_to_end(tab)
   expect_still_map(tab, () => {})
 }
@@ -98,7 +97,7 @@ test "the map keeps its place and size through a drag in the editor, on any scre
 test "the map keeps its place and size though another tab adds lanes and a record above it" {
   set_time_limit(120s)
   tab = open_each_screen()
-  lane = json.fill(`{"name":"A","ground":?}`, Ground.of(lanes.all[0].level))
+  lane = json.fill(`{"name":"A","ground":?}`, mill_ground)
   twelve = List.filled_by(12, i => "\"{i}\":{lane}").join(",")
   expect_still_map(tab, () => {
     tab.store(:local, "lanes", `{"lanes":{` + twelve + "}}")

@@ -3,6 +3,7 @@ import ./helpers {
   build_north_funnel, build_south_funnel, click_at, color, counts, drag, run_to_end, supplies,
 }
 import ./rules/lanes
+import ./rules/samples { mill_level }
 
 with test_tabs
 
@@ -160,7 +161,7 @@ test "every toad leaves a trail, which is pink if it turned back" {
   drag(tab, 8, 12, 40, 12)
   run_to_end(tab)
   tab.click(css("[role=tab]", text: "To the pond"))
-  for route in lanes.all[0].level.routes() {
+  for route in mill_level.routes() {
     passed = route.from.toward(route.to, 2000)
     expect has_trail(tab, meters(passed.x), meters(passed.y), pink)
   }

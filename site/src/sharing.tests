@@ -1,16 +1,15 @@
 import json
 import test_tabs { BrowserTab, TestColor, css, open_tab }
 import ./helpers {
-  best_line, build_other_three, change_lane, click_at, coach, color, open_trip, counts, delete_lane,
-  drag, enter, lane_button, lane_count, losses, open_copy, open_lane, run_to_end, stars_of,
+  best_line, build_other_three, change_lane, click_at, coach, color, counts, delete_lane, drag,
+  enter, lane_button, lane_count, losses, open_copy, open_lane, open_trip, run_to_end, stars_of,
   supplies, toast,
 }
 import ./rules/design { Ground }
 import ./rules/field { line }
-import ./rules/lanes
 import ./rules/level { Family, WaterMain }
 import ./rules/plan { Layout }
-import ./rules/samples { church_win, church_corner, forged }
+import ./rules/samples { church_corner, church_win, forged, mill_win, millers }
 
 with test_tabs
 
@@ -226,8 +225,7 @@ test "new ground costs the warden's plan and its chalk, as the page says it will
 
 // It has 72 toads, eight walls, two mains and 145 fences.
 fn largest_link() -> Text {
-  mill_lane = lanes.all[0]
-  family = Family { ..Ground.of(mill_lane.level).families[0], toads: 24 }
+  family = Family { ..millers, toads: 24 }
   ground = Ground {
     roll_meters: 100,
     families: List.filled(3, family),
@@ -239,9 +237,8 @@ fn largest_link() -> Text {
 }
 
 fn largest_layout() -> Layout {
-  won = lanes.all[0].warden_plan
   spare = List.filled_by(141, i => line(F64(i % 12), F64(i / 12), F64(i % 12) + 0.5, F64(i / 12)))
-  Layout { ..won, fences: won.fences + spare }
+  mill_win(spare: spare)
 }
 
 test "the largest lane opens from its link, and fits a small phone" {

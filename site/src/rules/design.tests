@@ -4,18 +4,16 @@ import ./lanes
 import ./migration { migrate }
 import ./plan { Layout, Plan }
 import ./replay { Replay }
-
-const mill_lane = Ground.of(lanes.all[0].level)
-const millers = mill_lane.families[0]
+import ./samples { mill_ground, mill_level, millers }
 
 fn flaw(ground: Ground, name: Str = "My lane") -> Flaw? {
   _ = Design.of(name, ground) catch found { return found }
   none
 }
 
-fn family_flaw(family: Family) -> Flaw? { flaw(Ground { ..mill_lane, families: [family] }) }
-fn walls_flaw(walls: List<Segment>) -> Flaw? { flaw(Ground { ..mill_lane, walls }) }
-fn mains_flaw(mains: List<WaterMain>) -> Flaw? { flaw(Ground { ..mill_lane, mains }) }
+fn family_flaw(family: Family) -> Flaw? { flaw(Ground { ..mill_ground, families: [family] }) }
+fn walls_flaw(walls: List<Segment>) -> Flaw? { flaw(Ground { ..mill_ground, walls }) }
+fn mains_flaw(mains: List<WaterMain>) -> Flaw? { flaw(Ground { ..mill_ground, mains }) }
 
 test "each of the eight lanes can be copied, and its toads walk the same on the copy" {
   lane = lanes.all[each(0..lanes.all.size)]
@@ -26,19 +24,19 @@ test "each of the eight lanes can be copied, and its toads walk the same on the 
 }
 
 test "a name has 1 to 30 characters, and no space at either end" {
-  expect flaw(mill_lane, name: each("a", "🐸".repeat(30))) is none
-  expect flaw(mill_lane, name: each("", "  ", " a", "a\u{3000}", "a".repeat(31))) == :name_length
+  expect flaw(mill_ground, name: each("a", "🐸".repeat(30))) is none
+  expect flaw(mill_ground, name: each("", "  ", " a", "a\u{3000}", "a".repeat(31))) == :name_length
 }
 
 test "the roll is 10 to 100 m" {
-  expect flaw(Ground { ..mill_lane, roll_meters: each(10, 100) }) is none
-  expect flaw(Ground { ..mill_lane, roll_meters: each(9, 101, Int.max_value()) }) == :roll_length
+  expect flaw(Ground { ..mill_ground, roll_meters: each(10, 100) }) is none
+  expect flaw(Ground { ..mill_ground, roll_meters: each(9, 101, Int.max_value()) }) == :roll_length
 }
 
 test "there are one to three families of 2 to 24 toads, which may overlap" {
-  expect flaw(Ground { ..mill_lane, families: [] }) == :no_family
-  expect flaw(Ground { ..mill_lane, families: List.filled(3, millers) }) is none
-  expect flaw(Ground { ..mill_lane, families: List.filled(4, millers) }) == :too_many_families
+  expect flaw(Ground { ..mill_ground, families: [] }) == :no_family
+  expect flaw(Ground { ..mill_ground, families: List.filled(3, millers) }) is none
+  expect flaw(Ground { ..mill_ground, families: List.filled(4, millers) }) == :too_many_families
   expect family_flaw(Family { ..millers, toads: each(2, 24) }) is none
   expect family_flaw(Family { ..millers, toads: each(1, 25, 1_000_000) }) == :family_size
 }
@@ -68,13 +66,13 @@ test "up to eight walls stand wherever a fence may" {
 
 test "no toad is on a wall, whichever was put there last" {
   expect walls_flaw([line(17, 2, 17, 6)]) == :wall_on_toad
-  walled = Ground { ..mill_lane, walls: [line(17.5, 2, 17.5, 6)] }
+  walled = Ground { ..mill_ground, walls: [line(17.5, 2, 17.5, 6)] }
   expect flaw(walled) is none
   expect flaw(Ground { ..walled, families: [Family { ..millers, west: 17_500 }] }) == :wall_on_toad
 
   // Of three toads, the second goes to the pond's middle.
   trio = Family { ..millers, toads: 3 }
-  expect flaw(Ground { ..mill_lane, families: [trio], walls: [line(24, 26, 24, 30)] })
+  expect flaw(Ground { ..mill_ground, families: [trio], walls: [line(24, 26, 24, 30)] })
     == :wall_on_toad
 }
 
@@ -133,7 +131,7 @@ test "on any lane, toads start and end on the map, and none turns back where not
   pond: Column,
   toads: Toads,
 ) {
-  level = Design.of("A", Ground { ..mill_lane, families: [family_at(wood, pond, toads)] }).level
+  level = Design.of("A", Ground { ..mill_ground, families: [family_at(wood, pond, toads)] }).level
   routes = level.routes()
   expect routes.all(route => field.is_in_field(route.from) and field.is_in_field(route.to))
 
@@ -148,8 +146,8 @@ test "any plan can be carried to new ground, and played there among any walls" (
   pond: Column,
   ends: List<(Column, Row, Column, Row, Bool)>,
 ) {
-  var ground = Ground { ..mill_lane, roll_meters: 10, families: [family_at(wood, pond, 3)] }
-  var built = Plan.of(lanes.all[0].level, Layout { tunnels: [24_000] })
+  var ground = Ground { ..mill_ground, roll_meters: 10, families: [family_at(wood, pond, 3)] }
+  var built = Plan.of(mill_level, Layout { tunnels: [24_000] })
   for i, (a, b, c, d, is_south) in ends {
     top = if is_south { field.lane_south } else { 0 }
     barrier = Segment(Point(a * 500, top + b * 500), Point(c * 500, top + d * 500))

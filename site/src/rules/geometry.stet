@@ -12,7 +12,6 @@ pub Point is Json
 pub fn Point.new(x: Coordinate, y: Coordinate) -> Point { Point { x, y } }
 pub fn Point.plus(self, other: Point) -> Point { Point(@x + other.x, @y + other.y) }
 pub fn Point.minus(self, other: Point) -> Point { Point(@x - other.x, @y - other.y) }
-pub fn Point.opposite(self) -> Point { Point(-@x, -@y) }
 pub fn Point.dot(self, other: Point) -> Int { @x * other.x + @y * other.y }
 pub fn Point.length(self) -> Int { @dot(self).isqrt() }
 pub fn Point.distance_to(self, other: Point) -> Int { other.minus(self).length() }

@@ -2,6 +2,7 @@ import ./field { line, place }
 import ./lanes
 import ./level { Level, WaterMain }
 import ./migration { migrate }
+import ./samples { level_named, mill_level }
 
 const site = Level { roll: 20_000, families: [], mains: [WaterMain { west: 30_000, east: 36_000 }] }
 
@@ -66,7 +67,7 @@ test "a tunnel takes its fences along, and stops short of a main" {
 
 test "a fence that joins both tunnels stretches when one is moved, until the roll runs out" {
   (joining, other) = (line(19, 13.5, 30, 13.5), line(2, 25, 23, 25))
-  (level, tunnels) = (lane_named("Crossways"), [18_000, 31_000])
+  (level, tunnels) = (level_named("Crossways"), [18_000, 31_000])
   moved = drag(Plan.of(level, Layout { fences: [joining], tunnels }), line(31, 16, 33, 16)).draft
   expect moved.layout == Layout { fences: [line(19, 13.5, 32, 13.5)], tunnels: [18_000, 33_000] }
   expect moved.fencing_left() == 20_000
@@ -120,13 +121,9 @@ test "cutting a fence to fit the roll never overshoots" (x: Across, y: Down) {
     != :roll_used_up
 }
 
-fn lane_named(name: Str) -> Level {
-  lanes.all.first_where(it => it.name == name)?.level else panic("there's no such lane")
-}
-
 // One toad lives at (17, 4.28) on Mill Lane, and one is bound for (35.5, 28.076) on Crossways.
 test "a fence can't be drawn over a toad's home or its place in the pond, but can be beside them" {
-  (mill, crossways) = (Plan.empty(lane_named("Mill Lane")), Plan.empty(lane_named("Crossways")))
+  (mill, crossways) = (Plan.empty(mill_level), Plan.empty(level_named("Crossways")))
   expect drag(mill, line(17, 2, 17, 6)).draft == mill
   expect drag(crossways, line(35.5, 26, 35.5, 30)).draft == crossways
   for fence in [line(17.5, 2, 17.5, 6), line(17, 5, 17, 8)] {
@@ -135,7 +132,7 @@ test "a fence can't be drawn over a toad's home or its place in the pond, but ca
 }
 
 test "a post that would put its fence on a toad stays where it last fitted" {
-  plan = Plan.of(lane_named("Mill Lane"), Layout { fences: [line(17, 2, 15, 6)] })
+  plan = Plan.of(mill_level, Layout { fences: [line(17, 2, 15, 6)] })
   var gesture = drag(plan, line(15, 6, 16.5, 6))
   gesture.move_to(place(17, 6))
   expect gesture.draft.layout.fences == [line(17, 2, 16.5, 6)] and gesture.refusal == :fence_on_toad
@@ -143,7 +140,7 @@ test "a post that would put its fence on a toad stays where it last fitted" {
 
 test "a tunnel that would carry its fence onto a toad stays where it last fitted" {
   layout = Layout { fences: [line(14, 2, 14, 13.5)], tunnels: [15_000] }
-  var gesture = drag(Plan.of(lane_named("Mill Lane"), layout), line(15, 16, 17.5, 16))
+  var gesture = drag(Plan.of(mill_level, layout), line(15, 16, 17.5, 16))
   gesture.move_to(place(18, 16))
   expect gesture.draft.layout == Layout { fences: [line(16.5, 2, 16.5, 13.5)], tunnels: [17_500] }
   expect gesture.refusal == :fence_on_toad

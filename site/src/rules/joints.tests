@@ -1,11 +1,9 @@
 import random { Rng }
 import ./field { line, place }
-import ./lanes
 import ./level { Level }
 import ./migration { Leg, migrate }
 import ./plan { Layout }
-
-const mill_lane = lanes.all[0].level
+import ./samples { mill_level }
 
 // How far a post and a wall's stones are painted from their middles.
 table Kind | radius: Int {
@@ -17,7 +15,7 @@ fn plan_of(pieces: [(Kind, Segment)]) -> Plan? {
   walls = pieces.filter(it => it.0 == :wall).map(it => it.1)
   fences = pieces.filter(it => it.0 == :fence).map(it => it.1)
   if walls.any(wall => wall.length() < 500) { return none }
-  level = Level { ..mill_lane, roll: 100_000, walls }
+  level = Level { ..mill_level, roll: 100_000, walls }
   Plan.of(level, Layout { fences, tunnels: [24_000] }) catch _ { none }
 }
 

@@ -1,6 +1,6 @@
 import ./field { line }
 import ./level { Family }
-import ./samples { church_win, church_corner, forged }
+import ./samples { church_corner, church_win, forged }
 import ./trip { Tally }
 
 fn tallies(ground: Ground, layout: Layout) -> (Tally, Tally) {

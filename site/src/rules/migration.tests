@@ -1,7 +1,7 @@
 import ./field { line }
 import ./geometry { Point, Segment }
-import ./lanes
 import ./level { Family }
+import ./samples { level_named, mill_win }
 import ./trip { Tally }
 
 // Three toads walk due south, at 16.5, 20 and 23.5 m. The tunnel is in the middle one's way.
@@ -42,12 +42,11 @@ test "stars come at a half, three quarters and all" {
 }
 
 fn migrate_on(name: Str, tunnels: List<Int>, fences: List<Segment> = []) -> Migration {
-  lane = lanes.all.first_where(it => it.name == name) else panic("there's no such lane")
-  migrate(Plan.of(lane.level, Layout { fences, tunnels }))
+  migrate(Plan.of(level_named(name), Layout { fences, tunnels }))
 }
 
 test "a wall turns the toads of both trips just as a fence in its place would" {
-  walled = lanes.all.first_where(it => it.name == "Abbey Walls")?.level else panic("it's gone")
+  walled = level_named("Abbey Walls")
   open = Level { ..walled, walls: [] }
   tunnels: List<Int> = [15_500, 31_500]
   by_walls = migrate(Plan.of(walled, Layout { tunnels }))
@@ -194,7 +193,7 @@ fn counts(year: Migration) -> Text {
 fn funnel_with_post_at(x: F64, is_drawn_first: Bool) -> Migration {
   pair: List<Segment> = [line(17, 5.5, 21, 12), line(23, 13.5, x, 10)]
   drawn = if is_drawn_first { pair.reversed() } else { pair }
-  migrate_on("Mill Lane", [24_000], fences: drawn + lanes.all[0].warden_plan.fences[1..])
+  migrate_on("Mill Lane", [24_000], fences: drawn + mill_win().fences[1..])
 }
 
 test "a post that's drawn on another fence shuts the way, whichever was drawn first" {

@@ -1,6 +1,6 @@
 import ./field { line }
-import ./lanes
 import ./level { Family, WaterMain }
+import ./samples { mill_level, mill_win, millers }
 
 const site = Level { roll: 10_000, families: [], mains: [WaterMain { west: 20_000, east: 24_000 }] }
 
@@ -36,13 +36,12 @@ test "there are two tunnels, which keep clear of each other, the mains and the e
 }
 
 test "a post can't stand on a toad either, but can a millimeter from it" {
-  mill_lane = lanes.all[0].level
-  expect Plan.of(mill_lane, Layout { fences: [line(15, 2, 17, 4.28)] }) fails Refusal.fence_on_toad
-  expect Plan.of(mill_lane, Layout {
+  expect Plan.of(mill_level, Layout { fences: [line(15, 2, 17, 4.28)] }) fails Refusal.fence_on_toad
+  expect Plan.of(mill_level, Layout {
     fences: [line(19.45, 28.503, 15, 30)],
   }) fails Refusal.fence_on_toad
 
-  expect Plan.of(mill_lane, Layout { fences: [line(17, 2, 17, 4.279)] }) succeeds
+  expect Plan.of(mill_level, Layout { fences: [line(17, 2, 17, 4.279)] }) succeeds
 }
 
 test "two layouts look alike if they have the same pieces, however they were drawn" {
@@ -58,29 +57,27 @@ test "two layouts look alike if they have the same pieces, however they were dra
   expect not layout.looks_like(Layout { ..layout, fences: [slanting, upright, upright] })
 }
 
-const mill = lanes.all[0]
-
-fn carried(level: Level, layout: Layout = mill.warden_plan) -> Layout {
-  Plan.of(mill.level, layout).carried_to(level).layout
+fn carried(level: Level, layout: Layout = mill_win()) -> Layout {
+  Plan.of(mill_level, layout).carried_to(level).layout
 }
 
 test "a shorter roll costs the newest fences, even one that would fit without an older one" {
-  northern = Layout { ..mill.warden_plan, fences: mill.warden_plan.fences[..2] }
-  expect carried(Level { ..mill.level, roll: 29_072 }) == mill.warden_plan
-  expect carried(Level { ..mill.level, roll: 20_000 }) == northern
-  longer = Layout { ..mill.warden_plan, fences: mill.warden_plan.fences + [line(2, 5, 3, 5)] }
-  expect carried(Level { ..mill.level, roll: 20_000 }, layout: longer) == northern
+  northern = Layout { ..mill_win(), fences: mill_win().fences[..2] }
+  expect carried(Level { ..mill_level, roll: 29_072 }) == mill_win()
+  expect carried(Level { ..mill_level, roll: 20_000 }) == northern
+  longer = mill_win(spare: [line(2, 5, 3, 5)])
+  expect carried(Level { ..mill_level, roll: 20_000 }, layout: longer) == northern
 }
 
 test "a main costs only the tunnel that's on it" {
-  expect carried(Level { ..mill.level, mains: [WaterMain { west: 25_000, east: 30_000 }] })
-    == mill.warden_plan
-  expect carried(Level { ..mill.level, mains: [WaterMain { west: 24_500, east: 30_000 }] })
-    == Layout { ..mill.warden_plan, tunnels: [] }
+  expect carried(Level { ..mill_level, mains: [WaterMain { west: 25_000, east: 30_000 }] })
+    == mill_win()
+  expect carried(Level { ..mill_level, mains: [WaterMain { west: 24_500, east: 30_000 }] })
+    == Layout { ..mill_win(), tunnels: [] }
 }
 
 test "a fence on a toad goes first, which leaves its share of the roll to the newer ones" {
-  families = mill.level.families.map(family => Family { ..family, west: 17_500 })
-  longer = Layout { ..mill.warden_plan, fences: [line(17.5, 2, 17.5, 6)] + mill.warden_plan.fences }
-  expect carried(Level { roll: 30_000, families }, layout: longer) == mill.warden_plan
+  families = [Family { ..millers, west: 17_500 }]
+  longer = Layout { ..mill_win(), fences: [line(17.5, 2, 17.5, 6)] + mill_win().fences }
+  expect carried(Level { roll: 30_000, families }, layout: longer) == mill_win()
 }

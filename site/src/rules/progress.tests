@@ -1,24 +1,17 @@
 import ./field { line }
 import ./geometry { Segment }
+import ./samples { mill_lane, mill_level, mill_win }
 
-const mill_lane = lanes.all[0]
+fn win(spare: List<Segment> = []) -> Replay { Replay(Plan.of(mill_level, mill_win(spare: spare))) }
 
-// The warden's plan for Mill Lane, which is 29,072 mm, with some fences that are in no toad's way.
-fn win(spare: List<Segment> = []) -> Replay {
-  Replay(Plan.of(mill_lane.level, Layout {
-    ..mill_lane.warden_plan,
-    fences: mill_lane.warden_plan.fences + spare,
-  }))
-}
-
-fn best_of(progress: Progress) -> Plan? { progress.record(mill_lane).best_plan(mill_lane.level) }
+fn best_of(progress: Progress) -> Plan? { progress.record(mill_lane).best_plan(mill_level) }
 
 fn reloaded(progress: Progress) -> Progress { json.decode<Progress>(json.encode(progress)) }
 
 test "only a three-star plan can set the record for the least fencing" {
   shortest = win(spare: [line(2, 5, 3, 5)])
-  funnels = mill_lane.warden_plan.fences[..3] + [line(28, 21.5, 25, 18.5)]
-  two_stars = Replay(Plan.of(mill_lane.level, Layout { fences: funnels, tunnels: [24_000] }))
+  funnels = mill_win().fences[..3] + [line(28, 21.5, 25, 18.5)]
+  two_stars = Replay(Plan.of(mill_level, Layout { fences: funnels, tunnels: [24_000] }))
   expect two_stars.migration.stars() == 2
 
   var progress = Progress {}
@@ -54,9 +47,9 @@ test "an old record has no plan until a win equals or beats it" {
 test "a damaged best plan loses nothing else, and an equal win replaces it" {
   var sound = Progress { last_lane: "Crossways" }
   sound.keep(mill_lane, :score(win()))
-  sound.keep(mill_lane, :layout(Plan.of(mill_lane.level, Layout { tunnels: [8000] })))
+  sound.keep(mill_lane, :layout(Plan.of(mill_level, Layout { tunnels: [8000] })))
   sound.keep(lanes.all[1], :layout(Plan.of(lanes.all[1].level, Layout { tunnels: [9000] })))
-  best = json.encode(mill_lane.warden_plan)
+  best = json.encode(mill_win())
   damaged = each(
     "null",
     "7",
@@ -81,11 +74,11 @@ test "a damaged best plan loses nothing else, and an equal win replaces it" {
 
 test "a saved layout that breaks the rules is dropped" {
   record = Record { layout: Layout { tunnels: [4000, 8000, 12_000] } }
-  expect record.plan(mill_lane.level).layout == Layout {}
+  expect record.plan(mill_level).layout == Layout {}
 }
 
 test "a layout that was saved with a fence on a toad opens with all of its other pieces" {
   (on_toad, other) = (line(17, 2, 17, 6), line(17, 8.5, 23, 13.5))
   record = Record { layout: Layout { fences: [on_toad, other], tunnels: [24_000] } }
-  expect record.plan(mill_lane.level).layout == Layout { fences: [other], tunnels: [24_000] }
+  expect record.plan(mill_level).layout == Layout { fences: [other], tunnels: [24_000] }
 }

@@ -3,6 +3,7 @@ import ./geometry { Point }
 import ./gesture { Gesture }
 import ./lanes
 import ./plan { Layout }
+import ./samples { mill_level, mill_win }
 
 test "the bucket ends up across the lane, with just the toads that are counted as carried" {
   lane = lanes.all[each(0..lanes.all.size)]
@@ -19,19 +20,19 @@ test "the bucket ends up across the lane, with just the toads that are counted a
 }
 
 test "the volunteer stays put if nobody needs her" {
-  replay = Replay(Plan.of(lanes.all[0].level, lanes.all[0].warden_plan))
+  replay = Replay(Plan.of(mill_level, mill_win()))
   expect replay.patrol(:outward).trail.size == 1
 }
 
 test "a replay runs out, then home, and then stops" {
-  replay = Replay(Plan.empty(lanes.all[0].level))
+  replay = Replay(Plan.empty(mill_level))
   expect replay.after(Playhead {}, 0.5) == Playhead { time: 13.0 }
   expect replay.after(replay.end_of(:outward), 0.01) == Playhead { leg: :homeward }
   expect replay.after(Playhead { leg: :homeward }, 999.0) == replay.end_of(:homeward)
 }
 
 test "a resumed replay lasts beyond the present time, and is otherwise that of its plan" {
-  won = Plan.of(lanes.all[0].level, lanes.all[0].warden_plan)
+  won = Plan.of(mill_level, mill_win())
   fresh = Replay(won)
   (leg, other) = each((Leg.outward, Leg.homeward), (Leg.homeward, Leg.outward))
   end = fresh.end_of(leg).time

@@ -1,11 +1,33 @@
-// The lane that the tests of links send.
+// The lanes and plans that the tests share.
 import codec
 import json
-import ./design { Ground }
+import ./design { Design, Ground }
 import ./field { line }
-import ./level { Family, WaterMain }
+import ./geometry { Segment }
+import ./lanes
+import ./level { Family, Level, WaterMain }
 import ./plan { Layout }
 
+pub const mill_lane = lanes.all[0]
+pub const mill_level = mill_lane.level
+pub const mill_ground = Ground.of(mill_level)
+pub const millers = mill_ground.families[0]
+
+// A copy of Mill Lane, as a player might have it.
+pub fn mill_design(name: Str = "My lane", roll_meters: Int = 36) -> Design {
+  Design.of(name, Ground { ..mill_ground, roll_meters })
+}
+
+// The warden's plan for Mill Lane, which is 29,072 mm, with any fences that are in no toad's way.
+pub fn mill_win(spare: List<Segment> = []) -> Layout {
+  Layout { ..mill_lane.warden_plan, fences: mill_lane.warden_plan.fences + spare }
+}
+
+pub fn level_named(name: Str) -> Level {
+  lanes.all.first_where(it => it.name == name)?.level else panic("there's no such lane")
+}
+
+// The lane that the tests of links send, and a plan that wins it.
 pub const church_corner = Ground {
   roll_meters: 32,
   families: [

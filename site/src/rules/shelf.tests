@@ -1,24 +1,18 @@
 import ./field { line }
 import ./geometry { Segment }
-import ./lanes
 import ./plan { Layout }
 import ./replay { Replay }
-
-const mill_lane = Ground.of(lanes.all[0].level)
-
-fn design(name: Str = "My lane", roll_meters: Int = 36) -> Design {
-  Design.of(name, Ground { ..mill_lane, roll_meters })
-}
+import ./samples { mill_design, mill_ground, mill_win }
 
 fn win(roll_meters: Int = 36) -> Replay {
-  Replay(Plan.of(design(roll_meters: roll_meters).level, lanes.all[0].warden_plan))
+  Replay(Plan.of(mill_design(roll_meters: roll_meters).level, mill_win()))
 }
 
 // Each lane has a roll and a plan of its own, and every other one has been won.
 fn twelve() -> Shelf {
   var shelf = Shelf {}
   for n in 0..12 {
-    made = design(roll_meters: 40 + n)
+    made = mill_design(roll_meters: 40 + n)
     shelf.add("id{n}", made)
     shelf.keep("id{n}", :layout(Plan.of(made.level, Layout { tunnels: [1000 * (n + 1)] })))
     if n % 2 == 1 { shelf.keep("id{n}", :score(win(roll_meters: 40 + n))) }
@@ -29,17 +23,17 @@ fn twelve() -> Shelf {
 
 test "a thirteenth lane is refused, and one that follows a deletion starts afresh, at the end" {
   var shelf = twelve()
-  expect shelf.add("new", design()) fails Full {}
+  expect shelf.add("new", mill_design()) fails Full {}
   shelf.delete("id1")
-  shelf.add("new", design(roll_meters: 41))
+  shelf.add("new", mill_design(roll_meters: 41))
   before = twelve().lanes.values()
-  fresh = OwnLane { name: "My lane", ground: Ground { ..mill_lane, roll_meters: 41 } }
+  fresh = OwnLane { name: "My lane", ground: Ground { ..mill_ground, roll_meters: 41 } }
   expect read(write(shelf))?.lanes.values() == before[..1] + before[2..] + [fresh]
 }
 
 test "a win counts only on its own lane, though another has the same name and ground" {
   var shelf = Shelf {}
-  for id in ["a", "b"] { shelf.add(id, design()) }
+  for id in ["a", "b"] { shelf.add(id, mill_design()) }
   shelf.keep("b", :score(win()))
   expect shelf.lanes.values().map(lane => lane.record.shortest) == [none, some(29_072)]
 }
@@ -69,7 +63,7 @@ test "a damaged lane is dropped, and loses nothing else" {
 
 test "a shelf is saved as JSON, and is read from that without its lines too" {
   var oddly_named = Shelf {}
-  oddly_named.add("a", design(name: "\"A\",\nb"))
+  oddly_named.add("a", mill_design(name: "\"A\",\nb"))
   shelf = each(Shelf {}, oddly_named, twelve())
   expect json.decode<Shelf>(write(shelf)) == shelf
   expect read(write(shelf)) == shelf and read(json.encode(shelf)) == shelf
@@ -86,24 +80,22 @@ test "a new name loses nothing, and new ground loses all but what's left of the 
   var shelf = twelve()
   shelf.keep("id1", :layout(win(roll_meters: 41).plan))
   record = shelf.lanes.get("id1")?.record
-  redesign(edit shelf, "id1", design(name: "Mill Lane", roll_meters: 41))
+  redesign(edit shelf, "id1", mill_design(name: "Mill Lane", roll_meters: 41))
   expect shelf.lanes.get("id1")?.name == "Mill Lane" and shelf.lanes.get("id1")?.record == record
-  redesign(edit shelf, "id1", design(roll_meters: 20))
-  layout = Layout { fences: lanes.all[0].warden_plan.fences[..2], tunnels: [24_000] }
+  redesign(edit shelf, "id1", mill_design(roll_meters: 20))
+  layout = Layout { fences: mill_win().fences[..2], tunnels: [24_000] }
   expect shelf.lanes.get("id1")?.record == Record { layout }
   expect shelf.lanes.keys() == twelve().lanes.keys()
 }
 
 test "editing a lane that has gone doesn't bring it back" {
   var shelf = twelve()
-  shelf.redesign("gone", Revision { opened: design(), draft: design(name: "Back") })
+  shelf.redesign("gone", Revision { opened: mill_design(), draft: mill_design(name: "Back") })
   expect shelf == twelve()
 }
 
-// The warden's plan for Mill Lane, with some fences that are in no toad's way.
 fn challenge(made: Design, spare: List<Segment> = []) -> Challenge {
-  won = lanes.all[0].warden_plan
-  Challenge.of(made, Layout { ..won, fences: won.fences + spare }) else panic("that plan wins")
+  Challenge.of(made, mill_win(spare: spare)) else panic("that plan wins")
 }
 
 fn warden_plan_of(shelf: Shelf, id: Text) -> Plan? {
@@ -112,22 +104,22 @@ fn warden_plan_of(shelf: Shelf, id: Text) -> Plan? {
 }
 
 test "a link adds its lane, whose warden's plan only a shorter one replaces" {
-  first = challenge(design(), spare: [line(2, 5, 4, 5)])
+  first = challenge(mill_design(), spare: [line(2, 5, 4, 5)])
   var shelf = Shelf {}
   expect shelf.receive("a", first) == "a" and shelf.lanes.get("a")?.record == Record {}
-  _ = shelf.receive("b", challenge(design(), spare: [line(2, 9, each(4.0, 5.0), 9)]))
+  _ = shelf.receive("b", challenge(mill_design(), spare: [line(2, 9, each(4.0, 5.0), 9)]))
   expect warden_plan_of(shelf, "a") == first.plan
-  _ = shelf.receive("c", challenge(design()))
+  _ = shelf.receive("c", challenge(mill_design()))
   expect warden_plan_of(shelf, "a") == win().plan and shelf.lanes.keys() == ["a"]
 }
 
 test "a link opens the first lane with its name and ground, in whatever order that was laid" {
   walls: List<Segment> = [line(1, 1, 4, 1), line(1, 2, 4, 2)]
-  mine = Ground { ..mill_lane, walls }
-  theirs = Ground { ..mill_lane, walls: [walls[1].reversed(), walls[0]] }
+  mine = Ground { ..mill_ground, walls }
+  theirs = Ground { ..mill_ground, walls: [walls[1].reversed(), walls[0]] }
   var shelf = Shelf {}
   shelf.add("other name", Design.of("my lane", mine))
-  shelf.add("other ground", design())
+  shelf.add("other ground", mill_design())
   for id in ["first", "second"] { shelf.add(id, Design.of("My lane", mine)) }
   expect shelf.receive("new", challenge(Design.of("My lane", theirs))) == "first"
   expect shelf.lanes.keys().filter(id => warden_plan_of(shelf, id) is not none) == ["first"]
@@ -136,27 +128,27 @@ test "a link opens the first lane with its name and ground, in whatever order th
 
 test "with twelve lanes, a link to a new one is refused, and one to an old one keeps its record" {
   var shelf = twelve()
-  expect shelf.receive("new", challenge(design())) fails Full {}
+  expect shelf.receive("new", challenge(mill_design())) fails Full {}
   expect shelf == twelve()
-  expect shelf.receive("new", challenge(design(roll_meters: 41))) == "id1"
+  expect shelf.receive("new", challenge(mill_design(roll_meters: 41))) == "id1"
   expect shelf.lanes.values().map(lane => OwnLane { ..lane, warden_plan: none })
     == twelve().lanes.values()
 }
 
 test "the warden's plan outlasts a new name, but not new ground" {
   var shelf = Shelf {}
-  id = shelf.receive("a", challenge(design()))
-  redesign(edit shelf, id, design(name: "Ours"))
+  id = shelf.receive("a", challenge(mill_design()))
+  redesign(edit shelf, id, mill_design(name: "Ours"))
   expect warden_plan_of(shelf, id) == win().plan
-  redesign(edit shelf, id, design(roll_meters: 40))
+  redesign(edit shelf, id, mill_design(roll_meters: 40))
   expect warden_plan_of(shelf, id) is none
 }
 
 test "a damaged warden's plan loses nothing else, and any link replaces it" {
   var shelf = Shelf {}
-  id = shelf.receive("a", challenge(design()))
+  id = shelf.receive("a", challenge(mill_design()))
   shelf = read(write(shelf).replace("[24000]", each("[14000]", "7"))) else panic("it's still JSON")
   expect shelf.lanes.has(id) and warden_plan_of(shelf, id) is none
-  longer = challenge(design(), spare: [line(2, 5, 4, 5)])
+  longer = challenge(mill_design(), spare: [line(2, 5, 4, 5)])
   expect shelf.receive("b", longer) == id and warden_plan_of(shelf, id) == longer.plan
 }

@@ -6,7 +6,7 @@ const south = Point(0, 1000)
 test "a toad turns whichever way is closer to its heading" {
   expect meet(line(0, 0, 5, 5), south).barrier == line(0, 0, 5, 5)
   expect meet(line(0, 5, 5, 0), south).barrier == line(5, 0, 0, 5)
-  expect meet(line(0, 0, 5, 5), south.opposite()).barrier == line(5, 5, 0, 0)
+  expect meet(line(0, 0, 5, 5), Point(0, -1000)).barrier == line(5, 5, 0, 0)
 }
 
 test "a toad that is exactly square on goes east, or else south" {
