@@ -1,7 +1,8 @@
 import test_tabs { css, open_tab }
 import ./helpers {
-  best_line, build_north_funnel, build_south_funnel, click_at, counts, drag, has_post, has_tunnel,
-  run_to_end, store_mill_lane, supplies, win_mill_lane,
+  best_line, build_north_funnel, build_other_three, build_south_funnel, click_at, counts, drag,
+  has_post, has_tunnel, run_to_end, stars_of, stars_of_all_lanes, store_mill_lane, supplies,
+  verdict_stars, win_mill_lane,
 }
 
 with test_tabs
@@ -27,9 +28,8 @@ test "a win is remembered, even after a worse try and a reload" {
   tab.click("Clear")
   run_to_end(tab)
   tab.reload()
-  expect tab.count(css(".lanes .earned")) == 3
-    and tab.count(css(".lanes > :first-child .earned")) == 3
-  expect tab.texts(css(".record")) == ["Your best is 31.1 m of fence. The warden's is 29.1 m."]
+  expect stars_of_all_lanes(tab) == 3 and stars_of(tab, 1) == 3
+  expect best_line(tab) == "Your best is 31.1 m of fence. The warden's is 29.1 m."
 }
 
 const bring_back = "Bring back my best"
@@ -42,7 +42,7 @@ test "the best plan outlasts a longer win, Clear, another lane and a reload, and
   expect tab.is_disabled(bring_back)
   drag(tab, 2, 5, 4, 5)
   run_to_end(tab)
-  expect tab.count(css(".verdict .earned")) == 3 and not tab.is_disabled(bring_back)
+  expect verdict_stars(tab) == 3 and not tab.is_disabled(bring_back)
   tab.click("Clear")
   tab.click("Two Copses")
   expect not tab.is_visible(bring_back)
@@ -83,9 +83,9 @@ test "a record whose plan is missing or damaged has no button until a win equals
       + best,
   )
   expect best_line(tab).starts_with("Your best is 29.1 m") and not tab.is_visible(bring_back)
-  expect supplies(tab)[0] == "34.0 m left" and tab.count(css(".lanes .earned")) == 3
+  expect supplies(tab)[0] == "34.0 m left" and stars_of_all_lanes(tab) == 3
   win_mill_lane(tab)
-  expect tab.count(css(".verdict .earned")) == 3
+  expect verdict_stars(tab) == 3
   expect best_line(tab).starts_with("Your best is 29.1 m") and not tab.is_visible(bring_back)
   click_at(tab, 3, 5)
   tab.click("Remove")
@@ -126,8 +126,8 @@ test "a plan that was saved with a fence on a toad opens without it, and loses n
   store_mill_lane(tab, "\"layout\":{layout},\"stars\":3,\"shortest\":29072")
   expect supplies(tab) == ["28.2 m left", "1 tunnel left"] and has_tunnel(tab, 24)
   expect has_post(tab, 17, 8.5) and not has_post(tab, 17, 2)
-  expect tab.count(css(".lanes .earned")) == 3
-  expect tab.texts(css(".record")) == ["Your best is 29.1 m of fence. The warden's is 29.1 m."]
+  expect stars_of_all_lanes(tab) == 3
+  expect best_line(tab) == "Your best is 29.1 m of fence. The warden's is 29.1 m."
 }
 
 test "a fence that's ended on another holds the toads, and still does after a reload" {
@@ -136,10 +136,9 @@ test "a fence that's ended on another holds the toads, and still does after a re
   click_at(tab, 24, 16)
   drag(tab, 17, 5.5, 21, 12)
   drag(tab, 23, 13.5, 20, 10)
-  drag(tab, 31, 8.5, 25, 13.5)
-  build_south_funnel(tab)
+  build_other_three(tab)
   run_to_end(tab)
-  expect counts(tab) == "20 0 0 20 0 0" and tab.count(css(".verdict .earned")) == 3
+  expect counts(tab) == "20 0 0 20 0 0" and verdict_stars(tab) == 3
   tab.reload()
   run_to_end(tab)
   expect counts(tab) == "20 0 0 20 0 0"

@@ -1,28 +1,21 @@
-import test_tabs { BrowserTab, TestColor, open_tab }
+import test_tabs { BrowserTab, open_tab }
 import ./helpers {
-  best_line, build_other_three, click_at, color, counts, drag, open_copy, run_to_end, scenery_color,
+  best_line, blue, build_other_three, click_at, color, counts, drag, green, has_turn_mark,
+  open_copy, pink, run_to_end, scenery_color, straw,
 }
 
 with test_tabs
 
-// The westernmost toad on Mill Lane passes this spot, so a fence just below it marks it.
-fn mark(tab: BrowserTab) -> List<TestColor> {
-  List.filled_by(8, i => color(tab, 17.56, 9.45 + 0.05 * F64(i)))
-}
-
 test "a steep fence gets a pink cross, and a shallow one a green arrow" {
-  pink = TestColor { r: 0xff, g: 0x8f, b: 0x9c, a: 255 }
-  green = TestColor { r: 0x9d, g: 0xf2, b: 0xb4, a: 255 }
   tab = open_tab("/")
   drag(tab, 14, 10, 22, 10)
-  expect mark(tab).has(pink)
+  expect has_turn_mark(tab, pink)
   tab.click("Clear")
   drag(tab, 15, 7.5, 20, 12.5)
-  expect mark(tab).has(green)
+  expect has_turn_mark(tab, green)
 }
 
 test "a wall that is too steep gets pink crosses, as a fence does" {
-  pink = TestColor { r: 0xff, g: 0x8f, b: 0x9c, a: 255 }
   tab = open_tab("/")
   tab.click("Abbey Walls")
   expect 40.any_below(i => color(tab, 24.0 + 0.05 * F64(i), 7.65) == pink)
@@ -52,22 +45,18 @@ test "the toads in the bucket are gone from the verge" {
 }
 
 test "a joint is painted across its crack, and a narrow gap is ringed, in a replay too" {
-  panel = TestColor { r: 0xec, g: 0xd9, b: 0xa8, a: 255 }
-  blue = TestColor { r: 0x7f, g: 0xdc, b: 0xff, a: 255 }
   tab = open_tab("/")
   drag(tab, 2, 5.5, 6, 12)
   drag(tab, 8, 13.5, 5, 10)
   drag(tab, 36, 8, 40, 8)
   drag(tab, 44, 8, 40.5, 8)
   if each(false, true) { run_to_end(tab) }
-  expect color(tab, 4.78, 9.7) == panel and color(tab, 5.67, 10.05) != blue
-  expect color(tab, 40.25, 8.75) == blue and color(tab, 40.25, 8.3) != panel
+  expect color(tab, 4.78, 9.7) == straw and color(tab, 5.67, 10.05) != blue
+  expect color(tab, 40.25, 8.75) == blue and color(tab, 40.25, 8.3) != straw
 }
 
 // The gap is between (19.5, 10.5) and (20, 10.5), and this place is on its ring.
-fn has_ring(tab: BrowserTab) -> Bool {
-  color(tab, 19.75, 11.25) == TestColor { r: 0x7f, g: 0xdc, b: 0xff, a: 255 }
-}
+fn has_ring(tab: BrowserTab) -> Bool { color(tab, 19.75, 11.25) == blue }
 
 fn draw_broken_arm(tab: BrowserTab) {
   drag(tab, 17, 8, 19.5, 10.5)

@@ -1,6 +1,7 @@
-import test_tabs { open_blank_tab, open_tab }
+import test_tabs { open_tab }
 import ./helpers {
-  begin_drag, board, click_at, coach, drag, has_post, has_tunnel, pixels, point, supplies,
+  begin_drag, board, click_at, coach, drag, has_post, has_tunnel, open_touch_tab, pixels, point,
+  supplies,
 }
 
 with test_tabs
@@ -93,9 +94,7 @@ test "undoing a fence that is picked unpicks it" {
 }
 
 test "a second finger is ignored, and a touch that is canceled builds nothing" {
-  tab = open_blank_tab()
-  tab.add_touch_screen()
-  tab.visit("/")
+  tab = open_touch_tab()
   tab.finger_down(board(), pixels(tab, 2), pixels(tab, 5))
   tab.finger_move(board(), pixels(tab, 12), pixels(tab, 5))
   tab.finger_down(board(), pixels(tab, 30), pixels(tab, 16), finger: 2)

@@ -1,8 +1,8 @@
-import test_tabs { BrowserTab, css, open_blank_tab, open_tab, wait }
+import test_tabs { BrowserTab, css, open_tab, wait }
 import ./helpers {
   begin_drag, best_line, board, change_lane, click_at, coach, color, counts, delete_lane, drag,
-  enter, has_post, has_tunnel, lane_button, losses, open_copy, open_lane, pixels, point, press_keys,
-  run_to_end, scenery_color, stars_of, supplies, win_mill_lane,
+  enter, has_post, has_tunnel, lane_button, losses, open_copy, open_lane, open_touch_tab, pixels,
+  point, press_keys, run_to_end, scenery_color, stars_of, supplies, win_mill_lane,
 }
 
 with test_tabs
@@ -401,9 +401,7 @@ test "Backspace removes a picked wall" {
 }
 
 test "a lane can be edited by touch on a small phone, even with a setting half typed" {
-  tab = open_blank_tab()
-  tab.add_touch_screen()
-  tab.visit("/")
+  tab = open_touch_tab()
   tab.resize(360, 640)
   tab.tap("Make a lane")
   tab.tap("Edit the lane")

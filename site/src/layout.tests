@@ -1,17 +1,16 @@
 // Where the map is on the screen. Spots are in pixels from the window's top left corner.
 import json
-import test_tabs { BrowserTab, css, open_blank_tab }
+import test_tabs { BrowserTab, css, open_tab }
 import ./helpers {
-  board, enter, has_post, pixels, point, run_to_end, store_mill_lane, supplies, win_mill_lane,
+  board, enter, has_post, open_touch_tab, pixels, point, run_to_end, store_mill_lane, supplies,
+  win_mill_lane,
 }
 import ./rules/samples { mill_ground, mill_win }
 
 with test_tabs
 
 fn open_screen(width: Int, height: Int, is_touch: Bool = true) -> BrowserTab {
-  tab = open_blank_tab()
-  if is_touch { tab.add_touch_screen() }
-  tab.visit("/")
+  tab = if is_touch { open_touch_tab() } else { open_tab("/") }
   tab.resize(width, height)
   tab
 }

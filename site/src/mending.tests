@@ -1,14 +1,12 @@
 // Changing the plan while a replay is under way. All of these are on Mill Lane, or a copy of it.
-import test_tabs { BrowserTab, TestColor, becomes_true, css, open_tab, wait }
+import test_tabs { BrowserTab, becomes_true, css, open_tab, wait }
 import ./helpers {
-  begin_drag, best_line, board, build_north_funnel, build_south_funnel, click_at, coach, color,
-  counts, drag, has_post, is_building, open_copy, open_trip, press_keys, run_to_end, stars_of,
-  supplies,
+  begin_drag, best_line, board, build_north_funnel, build_south_funnel, click_at, clock, coach,
+  counts, drag, green, has_post, has_turn_mark, has_verdict, is_building, open_copy, open_trip,
+  press_keys, run_to_end, stars_of, supplies, verdict_stars,
 }
 
 with test_tabs
-
-const clock = "Time of night"
 
 // Where the replay stands, as in "Back home at 20, paused".
 fn moment(tab: BrowserTab) -> Text {
@@ -20,10 +18,6 @@ fn moment(tab: BrowserTab) -> Text {
 
   "{open_trip(tab).join("")} at {tab.value(clock)}, {state}"
 }
-
-fn has_verdict(tab: BrowserTab) -> Bool { tab.count(css(".verdict")) == 1 }
-
-fn verdict_stars(tab: BrowserTab) -> Int { tab.count(css(".verdict .earned")) }
 
 fn mend_the_way_home(tab: BrowserTab) {
   build_north_funnel(tab)
@@ -252,19 +246,13 @@ test "the key that pauses calls a drag off, and doesn't start the replay again" 
   expect moment(tab) == "To the pond at {began}, paused" and supplies(tab)[0] == "20.4 m left"
 }
 
-// The westernmost toad meets the fence here on its way out.
-fn has_arrow(tab: BrowserTab) -> Bool {
-  green = TestColor { r: 0x9d, g: 0xf2, b: 0xb4, a: 255 }
-  8.any_below(i => color(tab, 17.56, 9.45 + 0.05 * F64(i)) == green)
-}
-
 test "a drag shows the arrows, and counts as a change only when it's let go" {
   tab = open_tab("/")
   run_to_end(tab)
   tab.type(clock, "20")
   begin_drag(tab, 15, 7.5, 20, 12.5)
-  expect has_arrow(tab) and has_post(tab, 20, 12.5) and has_verdict(tab)
+  expect has_turn_mark(tab, green) and has_post(tab, 20, 12.5) and has_verdict(tab)
   expect moment(tab) == "Back home at 20, paused" and counts(tab) == "0 20 0 0 0 0"
   tab.pointer_up()
-  expect not has_arrow(tab) and has_post(tab, 20, 12.5) and not has_verdict(tab)
+  expect not has_turn_mark(tab, green) and has_post(tab, 20, 12.5) and not has_verdict(tab)
 }

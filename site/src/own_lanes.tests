@@ -1,7 +1,7 @@
-import test_tabs { BrowserTab, css, open_blank_tab, open_tab }
+import test_tabs { BrowserTab, open_blank_tab, open_tab }
 import ./helpers {
   best_line, counts, delete_lane, drag, lane_button, lane_count, open_copy, open_lane, run_to_end,
-  stars_of, supplies, toast, win_mill_lane,
+  stars_of, stars_of_all_lanes, supplies, toast, win_mill_lane,
 }
 
 with test_tabs
@@ -101,7 +101,7 @@ test "a thirteenth lane is refused, and deleting or damaging one of twelve leave
   tab.reload()
   expect lane_count(tab) == 19 and open_lane(tab) == "19 My lane"
   expect fencing_on(tab, 11) == "33.0 m left" and fencing_on(tab, 10) == "6.9 m left"
-  expect best_line(tab) == "Your best is 29.1 m of fence." and tab.count(css(".lanes .earned")) == 3
+  expect best_line(tab) == "Your best is 29.1 m of fence." and stars_of_all_lanes(tab) == 3
 }
 
 test "two tabs make lanes side by side, and one lets go of a lane that the other deletes" {

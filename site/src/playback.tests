@@ -1,7 +1,7 @@
 import test_tabs { BrowserTab, css, open_tab, wait }
 import ./helpers {
-  begin_drag, best_line, click_at, counts, drag, is_building, open_trip, point, run_to_end,
-  supplies, win_mill_lane,
+  begin_drag, best_line, click_at, clock, counts, drag, has_verdict, is_building, open_trip, point,
+  run_to_end, supplies, win_mill_lane,
 }
 
 with test_tabs
@@ -27,13 +27,13 @@ test "pausing and scrubbing both stop the clock" {
   tab = start_replay()
   wait(1s)
   tab.click("Pause")
-  paused_at = tab.value("Time of night")
+  paused_at = tab.value(clock)
   wait(1s)
-  expect paused_at != "0" and tab.value("Time of night") == paused_at
+  expect paused_at != "0" and tab.value(clock) == paused_at
   tab.click("Play")
-  tab.type("Time of night", "70")
+  tab.type(clock, "70")
   wait(1s)
-  expect tab.value("Time of night") == "70"
+  expect tab.value(clock) == "70"
 }
 
 test "changing a fence after both trips ends the replay, and the next one starts over" {
@@ -42,7 +42,7 @@ test "changing a fence after both trips ends the replay, and the next one starts
   drag(tab, 2, 22, 8, 22)
   expect open_trip(tab).is_empty()
   tab.click("Let the toads go")
-  expect open_trip(tab) == ["To the pond"] and tab.value("Time of night") == "0"
+  expect open_trip(tab) == ["To the pond"] and tab.value(clock) == "0"
 }
 
 test "someone who has asked for less motion goes straight to the end" {
@@ -79,7 +79,7 @@ test "dragging a post away and back leaves the replay as it was, and is no step 
   expect counts(tab) == ""
   point(tab, x, 22)
   tab.pointer_up()
-  expect counts(tab) == "0 20 0 0 20 0" and tab.count(css(".verdict")) == 1
+  expect counts(tab) == "0 20 0 0 20 0" and has_verdict(tab)
   tab.click("Undo")
   expect supplies(tab)[0] == "36.0 m left"
 }
@@ -106,24 +106,24 @@ test "Clear ends a replay that's playing, and Undo doesn't bring it back" {
 
 test "a replay is still there after building on another lane" {
   tab = start_replay()
-  tab.type("Time of night", "10")
+  tab.type(clock, "10")
   tab.click("Two Copses")
   click_at(tab, 24, 16)
   expect is_building(tab)
   tab.click("Clear")
   tab.click("Mill Lane")
-  expect tab.value("Time of night") == "10" and tab.is_visible("Play")
+  expect tab.value(clock) == "10" and tab.is_visible("Play")
 }
 
 test "only the lane whose toads were let go last has a replay" {
   tab = start_replay()
-  tab.type("Time of night", "10")
+  tab.type(clock, "10")
   tab.click("Two Copses")
   tab.click("Let the toads go")
-  tab.type("Time of night", "30")
+  tab.type(clock, "30")
   tab.click("Mill Lane")
   expect is_building(tab)
   tab.click("Two Copses")
-  expect open_trip(tab) == ["To the pond"] and tab.value("Time of night") == "30"
+  expect open_trip(tab) == ["To the pond"] and tab.value(clock) == "30"
   expect tab.is_visible("Play")
 }

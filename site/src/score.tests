@@ -1,6 +1,8 @@
 import test_tabs { BrowserTab, TestColor, css, open_tab }
 import ./helpers {
-  build_north_funnel, build_south_funnel, click_at, color, counts, drag, run_to_end, supplies,
+  amber, build_north_funnel, build_south_funnel, click_at, clock, color, counts, dig_tunnels, drag,
+  draw_fences, has_verdict, meters, mint, pink, run_to_end, stars_of_all_lanes, supplies,
+  verdict_stars,
 }
 import ./rules/lanes
 import ./rules/samples { mill_level }
@@ -9,15 +11,11 @@ with test_tabs
 
 fn verdict(tab: BrowserTab) -> Text { tab.texts(css(".verdict p"))[0] }
 
-fn stars(tab: BrowserTab) -> Text { tab.name_of(css(".verdict .stars")) }
-
-fn meters(millimeters: Int) -> F64 { F64(millimeters) / 1000.0 }
-
 test "with nothing built, all twenty are carried both ways" {
   tab = open_tab("/")
   run_to_end(tab)
   expect tab.texts(css("thead th")) == ["20 toads", "Tunneled", "Carried", "Turned back"]
-  expect counts(tab) == "0 20 0 0 20 0" and stars(tab) == "0 of 3 stars"
+  expect counts(tab) == "0 20 0 0 20 0" and verdict_stars(tab) == 0
   expect verdict(tab)
     == "That took 40 rides in the bucket. For the next star, 10 have to tunnel on each trip."
 }
@@ -45,7 +43,7 @@ test "a single ride in the bucket costs the third star" {
   drag(tab, 18, 23, 23, 18.5)
   drag(tab, 29, 22.5, 25, 18.5)
   run_to_end(tab)
-  expect counts(tab) == "20 0 0 19 1 0" and stars(tab) == "2 of 3 stars"
+  expect counts(tab) == "20 0 0 19 1 0" and verdict_stars(tab) == 2
   expect verdict(tab)
     == "That took 1 ride in the bucket. For the next star, 20 have to tunnel on each trip."
 }
@@ -64,14 +62,14 @@ test "one funnel serves one trip, and two serve both" {
   tab = open_tab("/")
   build_north_funnel(tab)
   run_to_end(tab)
-  expect counts(tab) == "20 0 0 4 16 0" and stars(tab) == "0 of 3 stars"
+  expect counts(tab) == "20 0 0 4 16 0" and verdict_stars(tab) == 0
   expect verdict(tab).starts_with("That took 16 rides in the bucket.")
   build_south_funnel(tab)
   expect tab.count(css(".counts, .verdict")) == 0
   tab.click("Let the toads go")
-  expect counts(tab) == "0 0 0" and tab.count(css(".verdict")) == 0
+  expect counts(tab) == "0 0 0" and not has_verdict(tab)
   tab.click("Skip")
-  expect counts(tab) == "20 0 0 20 0 0" and stars(tab) == "3 of 3 stars"
+  expect counts(tab) == "20 0 0 20 0 0" and verdict_stars(tab) == 3
   expect verdict(tab) == "All 20 got there and back, and the bucket stayed dry."
 }
 
@@ -85,7 +83,7 @@ test "a plan that leads every toad into a mouth earns three stars" {
   drag(tab, 33, 18.5, 24, 22.5)
   drag(tab, 26, 6.5, 33, 13.5)
   run_to_end(tab)
-  expect counts(tab) == "20 0 0 20 0 0" and stars(tab) == "3 of 3 stars"
+  expect counts(tab) == "20 0 0 20 0 0" and verdict_stars(tab) == 3
 }
 
 // Coming home, four toads fit the mouth, and the eight to their west meet the first fence. The
@@ -97,40 +95,37 @@ test "half of the toads earn one star and three quarters earn two, which are sav
   expect not tab.is_visible("Next lane")
   drag(tab, 18, 23, 23, 18.5)
   run_to_end(tab)
-  expect counts(tab) == "20 0 0 12 8 0" and tab.count(css(".verdict .earned")) == 1
+  expect counts(tab) == "20 0 0 12 8 0" and verdict_stars(tab) == 1
   expect verdict(tab).ends_with("15 have to tunnel on each trip.") and tab.is_visible("Next lane")
   drag(tab, 28, 21.5, 25, 18.5)
   run_to_end(tab)
-  expect counts(tab) == "20 0 0 17 3 0" and tab.count(css(".verdict .earned")) == 2
+  expect counts(tab) == "20 0 0 17 3 0" and verdict_stars(tab) == 2
   tab.reload()
-  expect tab.count(css(".lanes .earned")) == 2 and tab.count(css(".record")) == 0
+  expect stars_of_all_lanes(tab) == 2 and tab.count(css(".record")) == 0
 }
 
 test "winning the last lane offers no next one" {
   last = lanes.all[lanes.all.size - 1]
   tab = open_tab("/")
   tab.click(last.name)
-  for x in last.warden_plan.tunnels { click_at(tab, meters(x), 16) }
-  for fence in last.warden_plan.fences {
-    drag(tab, meters(fence.to.x), meters(fence.to.y), meters(fence.from.x), meters(fence.from.y))
-  }
-
+  dig_tunnels(tab, last.warden_plan.tunnels)
+  draw_fences(tab, last.warden_plan.fences.map(fence => fence.reversed()))
   run_to_end(tab)
-  expect stars(tab) == "3 of 3 stars" and not tab.is_visible("Next lane")
+  expect verdict_stars(tab) == 3 and not tab.is_visible("Next lane")
 }
 
 test "the way out keeps its whole count while the way home is watched" {
   tab = open_tab("/")
   run_to_end(tab)
-  tab.type("Time of night", "10")
+  tab.type(clock, "10")
   expect counts(tab) == "0 20 0 0 0 0"
 }
 
 test "the count follows the clock, and watching twice counts nobody twice" {
   tab = open_tab("/")
   tab.click("Let the toads go")
-  expect counts(tab) == "0 0 0" and tab.count(css(".verdict")) == 0
-  tab.type("Time of night", "110")
+  expect counts(tab) == "0 0 0" and not has_verdict(tab)
+  tab.type(clock, "110")
   expect counts(tab) == "0 20 0"
   tab.click("Skip")
   tab.click("Watch again")
@@ -145,8 +140,6 @@ fn has_trail(tab: BrowserTab, x: F64, y: F64, wanted: TestColor) -> Bool {
 
 // The westernmost toad walks between about (17, 4) and (19.45, 28).
 test "each trip shows its own trails, in the colors of their endings" {
-  mint = TestColor { r: 0x8f, g: 0xe8, b: 0xc0, a: 255 }
-  amber = TestColor { r: 0xff, g: 0xc9, b: 0x4d, a: 255 }
   tab = open_tab("/")
   build_north_funnel(tab)
   run_to_end(tab)
@@ -156,7 +149,6 @@ test "each trip shows its own trails, in the colors of their endings" {
 }
 
 test "every toad leaves a trail, which is pink if it turned back" {
-  pink = TestColor { r: 0xff, g: 0x8f, b: 0x9c, a: 255 }
   tab = open_tab("/")
   drag(tab, 8, 12, 40, 12)
   run_to_end(tab)

@@ -1,9 +1,9 @@
 import json
 import test_tabs { BrowserTab, TestColor, css, open_tab }
 import ./helpers {
-  best_line, build_other_three, change_lane, click_at, coach, color, counts, delete_lane, drag,
-  enter, lane_button, lane_count, losses, open_copy, open_lane, open_trip, run_to_end, stars_of,
-  supplies, toast,
+  best_line, build_other_three, change_lane, click_at, clock, coach, color, counts, delete_lane,
+  dig_tunnels, drag, draw_fences, enter, lane_button, lane_count, losses, meters, open_copy,
+  open_lane, open_trip, run_to_end, stars_of, supplies, toast, verdict_stars,
 }
 import ./rules/design { Ground }
 import ./rules/field { line }
@@ -16,21 +16,9 @@ with test_tabs
 const chalk_out = "Chalk out the warden's plan"
 const refused = "That link doesn't hold a lane that can be won."
 
-fn meters(millimeters: Int) -> F64 { F64(millimeters) / 1000.0 }
-
-fn dig_tunnels(tab: BrowserTab) {
-  for x in church_win.tunnels { click_at(tab, meters(x), 16) }
-}
-
-fn draw_fences(tab: BrowserTab) {
-  for it in church_win.fences {
-    drag(tab, meters(it.from.x), meters(it.from.y), meters(it.to.x), meters(it.to.y))
-  }
-}
-
 fn win_church_corner(tab: BrowserTab) {
-  dig_tunnels(tab)
-  draw_fences(tab)
+  dig_tunnels(tab, church_win.tunnels)
+  draw_fences(tab, church_win.fences)
   run_to_end(tab)
 }
 
@@ -73,10 +61,10 @@ fn trails(tab: BrowserTab) -> List<TestColor> {
 test "a lane that I make and win is the same lane for a friend, with my plan as the warden's" {
   set_time_limit(240s)
   mine = make_church_corner()
-  dig_tunnels(mine)
+  dig_tunnels(mine, church_win.tunnels)
   run_to_end(mine)
   expect counts(mine) == "7 9 0 4 12 0" and mine.is_disabled("Share")
-  draw_fences(mine)
+  draw_fences(mine, church_win.fences)
   run_to_end(mine)
   expect counts(mine) == "16 0 0 16 0 0" and supplies(mine)[0] == "2.6 m left"
   my_trails = trails(mine)
@@ -134,9 +122,9 @@ test "a win that's made by mending a joint can be shared" {
   build_other_three(tab)
   run_to_end(tab)
   expect counts(tab) == "14 6 0 20 0 0" and stars_of(tab, 9) == 1
-  tab.type("Time of night", "20")
+  tab.type(clock, "20")
   drag(tab, 21, 10, 20, 10)
-  expect open_trip(tab) == ["Back home"] and tab.value("Time of night") == "20"
+  expect open_trip(tab) == ["Back home"] and tab.value(clock) == "20"
   expect counts(tab) == "20 0 0 0 0 0"
   tab.click("Skip")
   expect best_line(tab) == "Your best is 33.5 m of fence."
@@ -264,10 +252,10 @@ test "the largest plan on the largest lane can be mended during its replay" {
   )
   run_to_end(tab)
   expect counts(tab) == "72 0 0 72 0 0"
-  tab.type("Time of night", "20")
+  tab.type(clock, "20")
   click_at(tab, 27.5, 20.75)
   tab.click("Remove")
-  expect tab.value("Time of night") == "20" and counts(tab) == "72 0 0 0 0 0"
+  expect tab.value(clock) == "20" and counts(tab) == "72 0 0 0 0 0"
   tab.click("Skip")
-  expect tab.count(css(".verdict .earned")) == 1 and stars_of(tab, 9) == 3
+  expect verdict_stars(tab) == 1 and stars_of(tab, 9) == 3
 }
