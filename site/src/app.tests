@@ -14,6 +14,22 @@ test "the page opens on the first lane, and any other can be picked" {
   expect tab.texts(css("h2")) == ["Crossways"]
 }
 
+test "Mill Lane is won as README.md shows" {
+  set_time_limit(120s)
+  tab = open_tab("/")
+  run_to_end(tab)
+  expect counts(tab) == "0 20 0 0 20 0"
+  tab.click("Ask the toad warden for a hint")
+  tab.click("Chalk out the warden's plan")
+  build_north_funnel(tab)
+  run_to_end(tab)
+  expect counts(tab) == "20 0 0 4 16 0" and verdict_stars(tab) == 0
+  build_south_funnel(tab)
+  run_to_end(tab)
+  expect counts(tab) == "20 0 0 20 0 0" and verdict_stars(tab) == 3
+  expect best_line(tab).starts_with("Your best is 29.1 m of fence.") and tab.is_visible("Next lane")
+}
+
 // The north fences are each √61 m long, and the south ones √45.25 m.
 test "a win is remembered, even after a worse try and a reload" {
   set_time_limit(120s)
