@@ -20,11 +20,11 @@ pub table State | has_controls: Bool | is_on_map: Bool {
 
 // A replay is judged once its end has been seen, until it's mended. One that's dismissed doesn't
 // come back, even if its plan does.
-type Standing = unjudged | judged | dismissed
+type Viewing = unjudged | judged | dismissed
 
 // Only one replay is kept. Two lanes can have the same ground and plan, so it has its lane's key.
 var kept: (Text, Replay)? = none
-var standing = Standing.unjudged
+var viewing = Viewing.unjudged
 pub var now = Playhead {}
 pub var is_playing = false
 
@@ -36,7 +36,7 @@ pub live replay = if @kept is some((key, replay)) and key == game.lane.key {
 
 // A replay is shown only over the plan that it was made from, and a mend makes a whole new one. So
 // no change to the fences can come between its two trips.
-pub live state: State = if @standing == :dismissed or @replay?.plan != building.built {
+pub live state: State = if @viewing == :dismissed or @replay?.plan != building.built {
   :put_away
 } else if building.shown == building.built {
   if @has_ended { :at_end } else { :under_way }
@@ -47,7 +47,7 @@ pub live state: State = if @standing == :dismissed or @replay?.plan != building.
 // This is apart from `state`, so that no plans are compared for each frame.
 live has_ended = @replay is some(replay) and replay.has_ended(@now)
 
-pub live is_judged = @standing == :judged
+pub live is_judged = @viewing == :judged
 
 // The map is in spring, unless the way home is on it.
 pub live season = if @state.is_on_map { @now.leg } else { Leg.outward }
@@ -63,7 +63,7 @@ pub fn pause() { @is_playing = false }
 
 // Building on one lane leaves another's replay alone.
 pub fn dismiss() {
-  if @replay is not none { @standing = :dismissed }
+  if @replay is not none { @viewing = :dismissed }
 }
 
 // This comes just before the player's plan changes to `next`.
@@ -76,7 +76,7 @@ pub fn follow_change(next: Plan) {
 
 fn keep(fresh: Replay) {
   @kept = (game.lane.key, fresh)
-  @standing = :unjudged
+  @viewing = :unjudged
 }
 
 fn release_toads() {
@@ -111,7 +111,7 @@ fn go_to(moment: Playhead) {
   @now = moment
   if @state == :at_end and @replay is some(replay) {
     @is_playing = false
-    @standing = :judged
+    @viewing = :judged
     saves.keep(game.lane.source, :score(replay))
   }
 }

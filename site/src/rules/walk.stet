@@ -125,27 +125,27 @@ fn Stage.spend_tick(
   barriers: [Segment],
   tunnels: [Int],
 ) -> Stage {
-  spec is_on_course = is_lane_crossing(route, barriers) and @may_go_on(old toad, route)
-  claim if is_on_course { toad.hugs_barrier() and result.fits_toad(toad, route) }
-  claim if is_on_course { @allows_step(old toad.at, toad.at) }
-  claim if is_on_course { @allows_tick(old toad, toad, route, barriers) }
-  claim if is_on_course {
+  spec is_going_on = is_lane_crossing(route, barriers) and @may_go_on(old toad, route)
+  claim if is_going_on { toad.hugs_barrier() and result.fits_toad(toad, route) }
+  claim if is_going_on { @allows_step(old toad.at, toad.at) }
+  claim if is_going_on { @allows_tick(old toad, toad, route, barriers) }
+  claim if is_going_on {
     @may_become(result, Segment(old toad.at, toad.at), route, tunnels)
   }
 
-  claim if is_on_course
+  claim if is_going_on
       and toad.course == :straight
       and result is not (:finished(_) | :stopped_by_side) {
     result.way_left(toad.at, route) <= @way_left(old toad.at, route) - least_gain
   }
 
   // Only a barrier can lead a toad into a tunnel's side.
-  claim if is_on_course and result == :stopped_by_side and (old toad).course == :straight {
+  claim if is_going_on and result == :stopped_by_side and (old toad).course == :straight {
     toad.course == :straight
   }
 
   spec is_easy = field.is_set_back(route.to) and @way_left(old toad.at, route) <= 100_000
-  claim if is_on_course and is_easy and toad.course == :straight and @has_room(old toad.at, route) {
+  claim if is_going_on and is_easy and toad.course == :straight and @has_room(old toad.at, route) {
     result != :stopped_by_side and result.has_room(toad.at, route)
   }
 
