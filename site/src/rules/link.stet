@@ -27,6 +27,10 @@ pub fn write(challenge: Challenge) -> Text {
 
   (made, layout) = (challenge.design, challenge.plan.layout)
   sent = Sent { name: made.name, ground: made.ground, plan: layout }
+
+  // The reader checks the lane and the plan again, and comes to the same ones.
+  prove if Design.of(made.name, made.ground) returns again { again == made }
+  prove if Challenge.of(made, layout) returns again { again == challenge }
   codec.base64_with(json.encode(sent), codec.base64_url_safe)
 }
 
